@@ -1,0 +1,1 @@
+// Solves a groundwater model's water levels without a matrix.
