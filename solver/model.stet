@@ -1,0 +1,85 @@
+// What the solver asks of the caller's model, and the checks on its answers.
+
+import ./problem { Problem }
+
+pub type CellState =
+  | wet    // The solver finds its level.
+  | dry    // It takes no part in the flow. This also suits a cell that's outside the aquifer.
+  | fixed  // Its level is given, and it supplies or takes whatever water that needs.
+
+// One cell's equation. `update` gets the level and the state, and fills in the rest, which start
+// at zero.
+pub data Cell {
+  level: F64,  // `update` may change it only as it rewets the cell, to give it a new start.
+  state: CellState,  // `update` may change wet to dry, or dry to wet.
+  source: F64 = 0.0,  // The net flow in from outside at this level: rain, wells, rivers, storage.
+  leakage: F64 = 0.0,  // How much the source falls if the level rises by one unit.
+  conductance: F64 = 0.0,  // The sum of the conductances to its neighbors.
+}
+
+// Rebuilds the model's equations for the cells' levels. Returns false to stop the solve.
+pub type Update = fn(edit [Cell]) -> Bool
+
+// Gives each cell's net flow out to its neighbors for the proposed levels, by the conductances of
+// the last update. The flows start at zero. Returns false to stop the solve.
+pub type Apply = fn([F64], edit [F64]) -> Bool
+
+// All that the model said about one set of levels.
+pub type Snapshot {
+  pub readonly cells: List<Cell>,
+  pub readonly outflows: List<F64>,
+  pub readonly flipped: List<Size>,  // The cells that this update dried or rewetted.
+} where outflows.size == cells.size
+
+// Has the model update itself for these levels, and then asks it for the flows that they cause.
+// The cells that it dries or rewets are changed in `states` and `levels`.
+pub fn observe(
+  edit levels: [F64],
+  edit states: [CellState],
+  update: Update,
+  apply: Apply,
+) -> Snapshot {
+  require states.size == levels.size
+
+  var cells = List.filled_by(levels.size, i => Cell { level: levels[i], state: states[i] })
+  call_update(edit cells, update)
+
+  var flipped = List<Size>()
+  for i, cell in cells {
+    if not cell.is_well_formed() { fail Problem.bad_cell(i) }
+    match (states[i], cell.state) {
+      (:dry, :wet) => levels[i] = cell.level
+      (:wet, :wet | :dry) | (:dry, :dry) | (:fixed, :fixed) if cell.level == levels[i] => {}
+      else => fail Problem.forbidden_change(i)
+    }
+
+    if cell.state != states[i] { flipped.push(i) }
+    states[i] = cell.state
+  }
+
+  var outflows = List.filled(levels.size, 0.0)
+  call_apply(levels, edit outflows, apply)
+  check_flows(outflows)
+  Snapshot { cells, outflows, flipped }
+}
+
+fn Cell.is_well_formed(self) -> Bool {
+  @level.is_finite()
+    and @source.is_finite()
+    and @leakage >= 0.0
+    and @conductance >= 0.0
+    and (@leakage + @conductance).is_finite()
+}
+
+pub fn check_flows(outflows: [F64]) {
+  if outflows.find_where(flow => not flow.is_finite()) is some(i) { fail Problem.bad_flow(i) }
+}
+
+// A claim can't name a callback, so every call of one goes through these.
+fn call_update(edit cells: [Cell], update: Update) {
+  if not update(edit cells) { fail Problem.stopped }
+}
+
+pub fn call_apply(levels: [F64], edit outflows: [F64], apply: Apply) {
+  if not apply(levels, edit outflows) { fail Problem.stopped }
+}

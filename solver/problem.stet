@@ -1,0 +1,21 @@
+// The reasons that a solve can fail.
+
+// Why a solve failed. Where a case holds an integer, it's the index of the cell to look at.
+pub type Problem =
+  | stopped  // A callback returned false.
+  | bad_cell(Size)  // `update` gave a number that isn't finite, or is negative and can't be.
+  | forbidden_change(Size)  // `update` changed a level or a state that it may only read.
+  | bad_flow(Size)  // `apply` gave a flow that isn't finite.
+
+pub Problem is Shown {
+  fn text(self) -> Text {
+    match self {
+      :stopped => "the model asked to stop"
+      :bad_cell(cell) =>
+        "update gave cell {cell} a negative conductance or leakage, or a number that isn't finite"
+      :forbidden_change(cell) =>
+        "update fixed or freed cell {cell}, or moved its level without rewetting it"
+      :bad_flow(cell) => "apply gave cell {cell} a flow that isn't finite"
+    }
+  }
+}
