@@ -2,6 +2,7 @@
 
 // Why a solve failed. Where a case holds an integer, it's the index of the cell to look at.
 pub type Problem =
+  | bad_option(Text)  // The option of this name is out of its range.
   | stopped  // A callback returned false.
   | bad_cell(Size)  // `update` gave a number that isn't finite, or is negative and can't be.
   | forbidden_change(Size)  // `update` changed a level or a state that it may only read.
@@ -10,6 +11,7 @@ pub type Problem =
 pub Problem is Shown {
   fn text(self) -> Text {
     match self {
+      :bad_option(name) => "the option {name} is out of range"
       :stopped => "the model asked to stop"
       :bad_cell(cell) =>
         "update gave cell {cell} a negative conductance or leakage, or a number that isn't finite"

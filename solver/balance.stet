@@ -1,0 +1,91 @@
+// Judges whether the water balances, in each cell and in the aquifer as a whole.
+
+import ./model { Cell, Snapshot }
+import ./options { Options }
+
+// The water that enters and leaves the cells that aren't fixed.
+pub data Budget {
+  added: F64 = 0.0,    // The sum of the sources that are positive.
+  removed: F64 = 0.0,  // The sum of those that are negative, as a positive number.
+
+  // What the fixed cells supply, less what they take. It's a net figure so that a large flow from
+  // one fixed cell to another can't make the aquifer's own error look small.
+  from_fixed: F64 = 0.0,
+}
+
+// Returns the water that enters and is never seen to leave.
+export fn Budget.discrepancy(self) -> F64 { @added - @removed + @from_fixed }
+
+// Returns the largest discrepancy that the options accept.
+pub fn Budget.allowance(self, options: Options) -> F64 {
+  max(options.budget_floor, options.budget_tolerance * max(@added, @removed))
+}
+
+// How well one set of levels balances.
+pub data Balance {
+  worst_imbalance: F64 = 0.0,  // The most that one cell gains or loses.
+  total_imbalance: F64 = 0.0,  // All the cells' gains and losses, without their signs.
+  budget: Budget = Budget {},
+}
+
+// A cell, and the water that it gains, which is negative for a loss.
+pub data CellImbalance { cell: Size, imbalance: F64 }
+
+// A dry cell is judged like a wet one, so that water that the model leaves in one isn't lost
+// silently.
+pub fn imbalance(cell: Cell, outflow: F64) -> F64 {
+  if cell.state is :fixed { 0.0 } else { cell.source - outflow }
+}
+
+// The budget is taken at the aquifer's edges, and not from the cells' imbalances, so it also
+// catches a model that loses water between two cells.
+pub fn measure(snapshot: Snapshot) -> Balance {
+  var balance = Balance {}
+  for i, cell in snapshot.cells {
+    amount = imbalance(cell, snapshot.outflows[i]).abs()
+    balance.worst_imbalance = max(balance.worst_imbalance, amount)
+    balance.total_imbalance += amount
+
+    if cell.state is :fixed {
+      balance.budget.from_fixed += snapshot.outflows[i]
+    } else if cell.source > 0.0 {
+      balance.budget.added += cell.source
+    } else {
+      balance.budget.removed -= cell.source
+    }
+  }
+
+  balance
+}
+
+pub fn Balance.is_acceptable(self, options: Options) -> Bool {
+  discrepancy = @budget.discrepancy()
+
+  // If a sum has overflowed, the allowance is infinite too.
+  @worst_imbalance <= options.cell_tolerance
+    and discrepancy.is_finite()
+    and discrepancy.abs() <= @budget.allowance(options)
+}
+
+// Returns up to `count` cells, worst first, with ties in the cells' order. A cell that balances
+// exactly is left out.
+pub fn worst_cells(snapshot: Snapshot, count: Int) -> List<CellImbalance> {
+  var worst = Heap<CellImbalance>()
+  for i, cell in snapshot.cells {
+    entry = CellImbalance { cell: i, imbalance: imbalance(cell, snapshot.outflows[i]) }
+    if entry.imbalance == 0.0 { continue }
+    if worst.size < count {
+      worst.push(entry, is_milder)
+    } else if worst.peek() is some(mildest) and is_milder(mildest, entry) {
+      worst.replace_first(entry, is_milder)
+    }
+  }
+
+  var entries = worst.into_list()
+  entries.sort_with((a, b) => is_milder(b, a))
+  entries
+}
+
+fn is_milder(a: CellImbalance, b: CellImbalance) -> Bool {
+  (a.imbalance.abs(), b.cell) < (b.imbalance.abs(), a.cell)
+}

@@ -1,0 +1,33 @@
+// The caller's tolerances and limits.
+
+import ./problem { Problem }
+
+// Flows and levels are in the model's own units.
+pub data Options {
+  // The most that any one cell may gain or lose. Finite, and 0 or more.
+  cell_tolerance: F64,
+
+  // The most that the whole aquifer may gain or lose, as a fraction of what its sources add or
+  // remove, whichever is more. From 0 to 1.
+  budget_tolerance: F64 = 1e-5,
+
+  // A gain or loss of the whole aquifer that's small enough whatever that fraction comes to.
+  // Without it, a model with no sources could never balance. Finite, and 0 or more.
+  budget_floor: F64,
+}
+
+// Returns the default options. No tolerance suits every unit of flow, so that has no default.
+export fn Options.new(cell_tolerance: F64) -> Options {
+  Options { cell_tolerance, budget_floor: cell_tolerance }
+}
+
+// These ranges aren't in the types, since a value that broke one would abort the caller's program.
+pub fn Options.check(self) {
+  check_range("cell_tolerance", 0.0 <= @cell_tolerance < F64.infinity())
+  check_range("budget_tolerance", 0.0 <= @budget_tolerance <= 1.0)
+  check_range("budget_floor", 0.0 <= @budget_floor < F64.infinity())
+}
+
+fn check_range(name: Str, is_in_range: Bool) {
+  if not is_in_range { fail Problem.bad_option(name) }
+}
