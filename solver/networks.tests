@@ -1,5 +1,6 @@
 // Small groundwater models for the tests.
 
+import random
 import ./model { Cell, CellState, Snapshot }
 
 pub data Link { from: Size, to: Size, conductance: F64 }
@@ -47,4 +48,62 @@ pub fn Network.snapshot(self, take levels: List<F64>, take states: List<CellStat
     (edit cells) => @update(edit cells),
     (proposed, edit outflows) => @apply(proposed, edit outflows),
   )
+}
+
+// A connected network with conductances over four orders of magnitude, and a river in its last
+// cell.
+pub fn tangle(size: Size, seed: Int) -> Network {
+  var rng = random.new(seed), links = List<Link>()
+  for to in 1..size {
+    for _ in 0..2 {
+      links.push(Link { from: rng.below(to), to, conductance: 10.0.pow(4.0 * rng.float() - 2.0) })
+    }
+  }
+
+  river = River { cell: size - 1, stage: 3.0, conductance: 2.0 }
+  Network { sources: List.filled_by(size, _ => rng.normal()), links, rivers: [river] }
+}
+
+// The first cell is fixed, and the others are wet.
+pub fn first_fixed(size: Size) -> List<CellState> {
+  List.filled_by(size, i => if i == 0 { CellState.fixed } else { CellState.wet })
+}
+
+// The plain version of a solve, which builds the matrix and eliminates it.
+pub fn Network.exact_levels(self, start: [F64], states: [CellState]) -> List<F64> {
+  size = start.size
+  var rows = List.filled(size, List.filled(size + 1, 0.0))
+  for i, source in @sources { rows[i][size] = source }
+  for link in @links {
+    for (i, j) in [(link.from, link.to), (link.to, link.from)] {
+      rows[i][i] += link.conductance
+      rows[i][j] -= link.conductance
+    }
+  }
+
+  for river in @rivers {
+    rows[river.cell][river.cell] += river.conductance
+    rows[river.cell][size] += river.conductance * river.stage
+  }
+
+  for i, state in states {
+    if state is :wet { continue }
+    rows[i].fill(0.0)
+    rows[i][i] = 1.0
+    rows[i][size] = start[i]
+  }
+
+  for pivot in 0..size {
+    for i in 0..size {
+      if i == pivot { continue }
+      factor = rows[i][pivot] / rows[pivot][pivot]
+      for j in pivot..=size { rows[i][j] -= factor * rows[pivot][j] }
+    }
+  }
+
+  List.filled_by(size, i => rows[i][size] / rows[i][i])
+}
+
+pub fn are_near(a: [F64], b: [F64], tolerance: F64) -> Bool {
+  a.size == b.size and List.filled_by(a.size, i => a[i] - b[i]).all(gap => gap.abs() <= tolerance)
 }

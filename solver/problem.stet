@@ -7,6 +7,9 @@ pub type Problem =
   | bad_cell(Size)  // `update` gave a number that isn't finite, or is negative and can't be.
   | forbidden_change(Size)  // `update` changed a level or a state that it may only read.
   | bad_flow(Size)  // `apply` gave a flow that isn't finite.
+  | cut_off(Size)  // The cell is in a pocket that has no fixed cell and no leakage.
+  | not_positive(Size)  // `apply` sends water uphill near the cell.
+  | overflow  // The levels or the flows grew too large to compute with.
 
 pub Problem is Shown {
   fn text(self) -> Text {
@@ -18,6 +21,9 @@ pub Problem is Shown {
       :forbidden_change(cell) =>
         "update fixed or freed cell {cell}, or moved its level without rewetting it"
       :bad_flow(cell) => "apply gave cell {cell} a flow that isn't finite"
+      :cut_off(cell) => "cell {cell} can't balance, as it's cut off from any fixed level or leakage"
+      :not_positive(cell) => "apply sends water uphill near cell {cell}: check its signs"
+      :overflow => "the levels or the flows grew too large to compute with"
     }
   }
 }

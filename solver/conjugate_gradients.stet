@@ -1,0 +1,147 @@
+// Solves one round's equations by preconditioned conjugate gradients.
+
+import math
+import ./equations { Equations }
+import ./model { Apply }
+import ./problem { Problem }
+
+pub data Solution {
+  changes: List<F64>,
+  iterations: Int,
+  reduction: F64,  // The length of the residual, as a fraction of what it was at the start.
+}
+
+// Iterates until the residual is down to `target` of its first length. If the iterations run out
+// first, the changes so far are still a step in the right direction, so they're returned.
+//
+// The residual's length can rise for hundreds of iterations on a healthy grid, so it's the outer
+// loop that looks for a stall.
+pub fn solve(equations: Equations, target: F64, max_iterations: Int, apply: Apply) -> Solution {
+  claim if succeeds { result.changes.size == equations.diagonal.size }
+
+  size = equations.diagonal.size
+  var changes = List.filled(size, 0.0), direction = List.filled(size, 0.0)
+  var residual = copy equations.imbalances
+
+  // This holds the direction's flows and the preconditioned residual in turn.
+  var scratch = List.filled(size, 0.0)
+
+  first = lower_residual(equations, 0.0, edit residual, edit scratch)
+  if not first.squared_length.is_finite() { fail Problem.overflow }
+  if first.squared_length == 0.0 { return Solution { changes, iterations: 0, reduction: 0.0 } }
+  advance(0.0, 0.0, edit changes, edit direction, edit scratch)
+
+  var sums = first, iterations = 0
+  while iterations < max_iterations
+      and sums.squared_length > target * target * first.squared_length {
+    model.call_apply(direction, edit scratch, apply)
+    curvature = complete_flows(equations, direction, edit scratch)
+    check_curvature(curvature, direction, scratch)
+
+    step = sums.alignment / curvature.actual
+    next = lower_residual(equations, step, edit residual, edit scratch)
+    advance(step, next.alignment / sums.alignment, edit changes, edit direction, edit scratch)
+    sums = next
+    iterations += 1
+  }
+
+  Solution { changes, iterations, reduction: (sums.squared_length / first.squared_length).sqrt() }
+}
+
+// The product of a direction and its flows, and what the diagonal alone would make of it.
+data Curvature { actual: F64 = 0.0, of_diagonal: F64 = 0.0 }
+
+// A curvature that's less than this fraction of the diagonal's can't be told from rounding.
+const flat = 16.0 * F64.epsilon()
+
+// If moving the levels in some direction causes no flow, that direction lifts a pocket of cells
+// that has no outlet. If it causes flow the wrong way, a conductance is negative. In either case
+// the direction is largest where the trouble is.
+fn check_curvature(curvature: Curvature, direction: [F64], flows: [F64]) {
+  if not curvature.of_diagonal.is_finite() { fail Problem.overflow }
+  if not curvature.actual.is_finite() {
+    model.check_flows(flows)
+    fail Problem.overflow
+  }
+
+  noise = flat * curvature.of_diagonal
+  if curvature.actual > noise { return }
+  cell = direction.find_max_by(x => x.abs()) else panic("a grid with a residual has a cell")
+  fail if curvature.actual < -noise { Problem.not_positive(cell) } else { Problem.cut_off(cell) }
+}
+
+// A large grid's iterations are limited by memory, so each makes just the three passes below. They
+// work a block at a time, and take their sums while it's still in the cache.
+const block_size = 256
+
+// Adds the leakage to the model's flows, and clears those of the held cells.
+simd fn complete_flows(equations: Equations, direction: [F64], edit flows: [F64]) -> Curvature {
+  require direction.size == equations.diagonal.size, flows.size == direction.size
+
+  (diagonal, leakage) = (equations.diagonal[..], equations.leakage[..])
+  var curvature = Curvature {}
+  for from in 0..flows.size by block_size {
+    to = min(from + block_size, flows.size)
+    for i in from..to {
+      flow = flows[i] + leakage[i] * direction[i]
+      flows[i] = if diagonal[i] > 0.0 { flow } else { 0.0 }
+    }
+
+    curvature.actual += math.dot(direction[from..to], flows[from..to])
+    curvature.of_diagonal += math.sum_of_pairs(
+      direction[from..to],
+      diagonal[from..to],
+      (x, d) => x * d * x,
+    )
+  }
+
+  curvature
+}
+
+// The residual's product with itself, and with its preconditioned form.
+data ResidualSums { squared_length: F64 = 0.0, alignment: F64 = 0.0 }
+
+// Takes `step` times the flows in `scratch` from the residual, and replaces them with the residual
+// divided by the diagonal.
+simd fn lower_residual(
+  equations: Equations,
+  step: F64,
+  edit residual: [F64],
+  edit scratch: [F64],
+) -> ResidualSums {
+  require residual.size == equations.diagonal.size, scratch.size == residual.size
+
+  diagonal = equations.diagonal[..]
+  var sums = ResidualSums {}
+  for from in 0..residual.size by block_size {
+    to = min(from + block_size, residual.size)
+    for i in from..to {
+      residual[i] -= step * scratch[i]
+      scaled = residual[i] / diagonal[i]
+      scratch[i] = if diagonal[i] > 0.0 { scaled } else { 0.0 }
+    }
+
+    sums.squared_length += math.dot(residual[from..to], residual[from..to])
+    sums.alignment += math.dot(residual[from..to], scratch[from..to])
+  }
+
+  sums
+}
+
+// Takes a step in the direction, and turns it toward the preconditioned residual in `scratch`,
+// which is cleared for the next call of `apply`.
+simd fn advance(
+  step: F64,
+  momentum: F64,
+  edit changes: [F64],
+  edit direction: [F64],
+  edit scratch: [F64],
+) {
+  require direction.size == changes.size, scratch.size == changes.size
+
+  for i in 0..changes.size {
+    changes[i] += step * direction[i]
+    direction[i] = scratch[i] + momentum * direction[i]
+    scratch[i] = 0.0
+  }
+}
