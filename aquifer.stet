@@ -1,1 +1,27 @@
 // Solves a groundwater model's water levels without a matrix.
+
+import ./solver/model { Apply, CellState, Update }
+import ./solver/options { Options }
+import ./solver/outer_loop
+import ./solver/report { Report }
+
+// Finds the levels at which the model's water balances, starting from `levels` and `states`. Those
+// are overwritten if the report says `converged`, and otherwise they're left alone.
+//
+// `update(cells)` decides which cells are wet, rebuilds the model's conductances for the cells'
+// levels, and fills in each cell's source, leakage and conductance.
+//
+// `apply(proposed, outflows)` gives each cell's net flow out to its neighbors for the proposed
+// levels, by the conductances of the last update. That includes the fixed cells' flows. The
+// outflows start at zero. Most proposals aren't real levels, so it mustn't judge wetness by them.
+//
+// Either can return false to stop the solve.
+export fn solve(
+  edit levels: [F64],
+  edit states: [CellState],
+  options: Options,
+  update: Update,
+  apply: Apply,
+) -> Report {
+  outer_loop.solve(edit levels, edit states, options, update, apply)
+}

@@ -14,6 +14,18 @@ pub data Options {
   // A gain or loss of the whole aquifer that's small enough whatever that fraction comes to.
   // Without it, a model with no sources could never balance. Finite, and 0 or more.
   budget_floor: F64,
+
+  // The most steps of the outer loop. With 0, the starting levels are only checked.
+  max_steps: Int = 200,
+
+  // The most iterations of conjugate gradients in one step. 1 or more.
+  max_iterations: Int = 10_000,
+
+  // A step's iterations end when they've cut the residual to this fraction. Between 0 and 1.
+  reduction: F64 = 0.01,
+
+  // How many of the worst cells to report. 0 or more.
+  worst_count: Int = 10,
 }
 
 // Returns the default options. No tolerance suits every unit of flow, so that has no default.
@@ -26,6 +38,10 @@ pub fn Options.check(self) {
   check_range("cell_tolerance", 0.0 <= @cell_tolerance < F64.infinity())
   check_range("budget_tolerance", 0.0 <= @budget_tolerance <= 1.0)
   check_range("budget_floor", 0.0 <= @budget_floor < F64.infinity())
+  check_range("max_steps", @max_steps >= 0)
+  check_range("max_iterations", @max_iterations >= 1)
+  check_range("reduction", 0.0 < @reduction < 1.0)
+  check_range("worst_count", @worst_count >= 0)
 }
 
 fn check_range(name: Str, is_in_range: Bool) {

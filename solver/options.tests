@@ -8,3 +8,10 @@ test "a tolerance that would accept anything, or nothing, is refused by name" {
   expect Options { ..defaults, budget_tolerance: bad }.check() fails :bad_option("budget_tolerance")
   expect Options { ..defaults, budget_floor: bad }.check() fails :bad_option("budget_floor")
 }
+
+test "a limit that's out of range is refused by name" {
+  expect Options { ..defaults, max_steps: -1 }.check() fails :bad_option("max_steps")
+  expect Options { ..defaults, max_iterations: 0 }.check() fails :bad_option("max_iterations")
+  expect Options { ..defaults, reduction: each(0.0, 1.0) }.check() fails :bad_option("reduction")
+  expect Options { ..defaults, worst_count: -1 }.check() fails :bad_option("worst_count")
+}

@@ -3,6 +3,8 @@
 // Why a solve failed. Where a case holds an integer, it's the index of the cell to look at.
 pub type Problem =
   | bad_option(Text)  // The option of this name is out of its range.
+  | wrong_size  // There isn't one state for each level.
+  | bad_level(Size)  // A starting level isn't finite.
   | stopped  // A callback returned false.
   | bad_cell(Size)  // `update` gave a number that isn't finite, or is negative and can't be.
   | forbidden_change(Size)  // `update` changed a level or a state that it may only read.
@@ -10,11 +12,14 @@ pub type Problem =
   | cut_off(Size)  // The cell is in a pocket that has no fixed cell and no leakage.
   | not_positive(Size)  // `apply` sends water uphill near the cell.
   | overflow  // The levels or the flows grew too large to compute with.
+  | out_of_steps  // It took `max_steps` steps, and may only need more.
 
 pub Problem is Shown {
   fn text(self) -> Text {
     match self {
       :bad_option(name) => "the option {name} is out of range"
+      :wrong_size => "there must be one state for each level"
+      :bad_level(cell) => "the starting level of cell {cell} isn't finite"
       :stopped => "the model asked to stop"
       :bad_cell(cell) =>
         "update gave cell {cell} a negative conductance or leakage, or a number that isn't finite"
@@ -24,6 +29,7 @@ pub Problem is Shown {
       :cut_off(cell) => "cell {cell} can't balance, as it's cut off from any fixed level or leakage"
       :not_positive(cell) => "apply sends water uphill near cell {cell}: check its signs"
       :overflow => "the levels or the flows grew too large to compute with"
+      :out_of_steps => "the solve hadn't finished after max_steps steps"
     }
   }
 }

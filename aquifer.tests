@@ -1,0 +1,137 @@
+import ./solver/networks { Network, River, are_near, first_fixed, row, tangle }
+
+const tight = Options.new(1e-9)
+
+// A solve's report, and the levels and states that it left.
+data Run { report: Report, levels: List<F64>, states: List<CellState> }
+
+fn run_with(
+  take levels: List<F64>,
+  take states: List<CellState>,
+  options: Options,
+  update: Update,
+  apply: Apply,
+) -> Run {
+  (start_bits, start_states) = (levels.map(level => level.bits()), copy states)
+  report = solve(edit levels, edit states, options, update, apply)
+
+  // Every test checks these two rules.
+  if report.outcome is :failed(_) {
+    expect levels.map(level => level.bits()) == start_bits and states == start_states
+  } else {
+    for i, state in start_states {
+      if state is :fixed {
+        expect levels[i].bits() == start_bits[i] and states[i] is :fixed
+      }
+    }
+  }
+
+  Run { report, levels, states }
+}
+
+fn run_from(network: Network, levels: [F64], states: [CellState], options: Options = tight) -> Run {
+  run_with(
+    levels,
+    states,
+    options,
+    (edit cells) => network.update(edit cells),
+    (proposed, edit outflows) => network.apply(proposed, edit outflows),
+  )
+}
+
+// Starts from levels of 0, with the first cell fixed.
+fn run(network: Network, options: Options = tight) -> Run {
+  size = network.sources.size
+  run_from(network, List.filled(size, 0.0), first_fixed(size), options)
+}
+
+data Start { level: i8, is_fixed: Bool }
+type Starts = List<Start> where 1 <= it.size <= 25
+
+test "it finds the levels that elimination does" (starts: Starts, seed: u32) {
+  network = tangle(starts.size, seed)
+  levels = starts.map(start => F64(start.level) / 3.0)
+  states = starts.map(start => if start.is_fixed { CellState.fixed } else { CellState.wet })
+  solved = run_from(network, levels, states)
+  expect solved.report.outcome == :converged
+  expect are_near(solved.levels, network.exact_levels(levels, states), 1e-6)
+}
+
+test "the history runs from the starting levels to the final check" {
+  history = run(row([0.0, 0.0, -2.0])).report.history
+  expect history.map(round => round.balance.worst_imbalance) == [2.0, 0.0]
+  expect history.map(round => round.balance.budget.from_fixed) == [0.0, 2.0]
+  expect history.map(round => (round.step.iterations, round.step.largest_change))
+    == [(2, -4.0), (0, 0.0)]
+}
+
+test "a fixed level keeps its very bits" {
+  level = each(-0.0, 5e-324, 0.1, -430.5)
+  expect run_from(row([1.0; 3]), [level, 0.0, 0.0], first_fixed(3)).report.outcome == :converged
+}
+
+test "a river can stand in for a fixed cell" {
+  network = Network {
+    ..row([0.0, 3.0]),
+    rivers: [River { cell: 0, stage: 500.0, conductance: 2.0 }],
+  }
+
+  expect are_near(run_from(network, [0.0, 0.0], [:wet, :wet]).levels, [501.5, 504.5], 1e-8)
+}
+
+test "an empty grid balances" {
+  expect run(Network { sources: [], links: [] }).report.outcome == :converged
+}
+
+test "with no steps it only checks, and reports the worst cells" {
+  report = run(row([9.0, 1.0, -3.0, 2.0]), Options { ..tight, max_steps: 0, worst_count: 2 }).report
+  expect report.outcome == :failed(:out_of_steps) and report.history.size == 1
+  expect report.worst_cells.map(entry => (entry.cell, entry.imbalance)) == [(2, -3.0), (3, 2.0)]
+}
+
+test "the last step that's allowed is still checked" {
+  network = tangle(40, 1)
+  steps = run(network).report.history.size - 1
+  expect run(network, Options { ..tight, max_steps: steps }).report.outcome == :converged
+  expect run(network, Options { ..tight, max_steps: steps - 1 }).report.outcome
+    == :failed(:out_of_steps)
+}
+
+test "the model can stop the solve at any call" {
+  network = tangle(30, 1)
+  update_limit = each(0..3)
+  var updates = 0
+  stopped = run_with(
+    [0.0; 30],
+    first_fixed(30),
+    tight,
+    (edit cells) => {
+      updates += 1
+      updates <= update_limit and network.update(edit cells)
+    },
+    (proposed, edit outflows) => network.apply(proposed, edit outflows),
+  )
+  expect stopped.report.outcome == :failed(:stopped) and stopped.report.history.size == update_limit
+
+  apply_limit = each(0..15)
+  var applies = 0
+  interrupted = run_with(
+    [0.0; 30],
+    first_fixed(30),
+    tight,
+    (edit cells) => network.update(edit cells),
+    (proposed, edit outflows) => {
+      applies += 1
+      applies <= apply_limit and network.apply(proposed, edit outflows)
+    },
+  )
+  expect interrupted.report.outcome == :failed(:stopped) and applies == apply_limit + 1
+}
+
+test "bad arguments are reported" {
+  network = row([0.0; 2])
+  expect run_from(network, [0.0, 0.0], [:wet]).report.outcome == :failed(:wrong_size)
+  expect run_from(network, [0.0, F64.nan()], first_fixed(2)).report.outcome
+    == :failed(:bad_level(1))
+  expect run(network, Options.new(-1.0)).report.outcome == :failed(:bad_option("cell_tolerance"))
+}

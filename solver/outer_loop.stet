@@ -1,0 +1,95 @@
+// Updates the model and solves its equations in turn, until the water balances.
+
+import ./balance
+import ./conjugate_gradients
+import ./equations { Equations, is_held }
+import ./model { Apply, Cell, CellState, Update }
+import ./options { Options }
+import ./problem { Problem }
+import ./report { Journal, Report, Step }
+
+// Works on copies of the levels and the states, and hands them over only if they balance.
+pub fn solve(
+  edit levels: [F64],
+  edit states: [CellState],
+  options: Options,
+  update: Update,
+  apply: Apply,
+) -> Report {
+  var draft_levels = copy levels, draft_states = copy states, journal = Journal()
+  converge(
+    edit draft_levels,
+    edit draft_states,
+    edit journal,
+    options,
+    update,
+    apply,
+  ) catch problem {
+    return journal.report(:failed(problem))
+  }
+
+  report = journal.report(:converged)
+  levels.copy_from(draft_levels)
+  states.copy_from(draft_states)
+  report
+}
+
+fn converge(
+  edit levels: [F64],
+  edit states: [CellState],
+  edit journal: Journal,
+  options: Options,
+  update: Update,
+  apply: Apply,
+) {
+  options.check()
+  if states.size != levels.size { fail Problem.wrong_size }
+  if levels.find_where(level => not level.is_finite()) is some(i) { fail Problem.bad_level(i) }
+
+  var steps = 0
+  loop {
+    snapshot = model.observe(edit levels, edit states, update, apply)
+    measured = balance.measure(snapshot)
+    journal.begin_round(snapshot, measured, options)
+
+    // A cell that has just flipped may flip back, so that round can't be the last.
+    if snapshot.flipped.is_empty() and measured.is_acceptable(options) { return }
+    if steps >= options.max_steps { fail Problem.out_of_steps }
+
+    solution = conjugate_gradients.solve(
+      Equations(snapshot),
+      options.reduction,
+      options.max_iterations,
+      apply,
+    )
+    move_levels(edit levels, snapshot.cells, solution.changes)
+    journal.end_round(Step {
+      iterations: solution.iterations,
+      reduction: solution.reduction,
+      largest_change: largest(solution.changes),
+    })
+
+    steps += 1
+  }
+}
+
+// Returns the change that's furthest from 0.
+fn largest(changes: [F64]) -> F64 {
+  var furthest = 0.0
+  for change in changes {
+    if change.abs() > furthest.abs() { furthest = change }
+  }
+
+  furthest
+}
+
+fn move_levels(edit levels: [F64], cells: [Cell], changes: [F64]) {
+  require cells.size == levels.size, changes.size == levels.size
+
+  for i, cell in cells {
+    // A held cell's change is 0, but even adding that would turn a level of -0 into 0.
+    if is_held(cell) { continue }
+    levels[i] += changes[i]
+    if not levels[i].is_finite() { fail Problem.overflow }
+  }
+}

@@ -1,0 +1,62 @@
+// What a solve tells its caller, and the journal that collects it along the way.
+
+import ./balance { Balance, CellImbalance }
+import ./model { Snapshot }
+import ./options { Options }
+import ./problem { Problem }
+
+pub type Outcome = converged | failed(Problem)
+
+pub Outcome is Shown {
+  fn text(self) -> Text { @explain() }
+}
+
+// Says in a sentence how the solve ended.
+export fn Outcome.explain(self) -> Text {
+  match self {
+    :converged => "every cell balances, and so does the whole aquifer"
+    :failed(problem) => problem.text()
+  }
+}
+
+// One move of the levels.
+pub data Step {
+  iterations: Int = 0,        // How many iterations of conjugate gradients it took.
+  reduction: F64 = 0.0,       // The fraction of the residual that those left.
+  largest_change: F64 = 0.0,  // The largest change of a level that they asked for, with its sign.
+}
+
+// One pass of the outer loop, which updates the model, checks the balance and then takes a step.
+pub data Round {
+  balance: Balance,
+  dry_cells: Size = 0,
+  flips: Size = 0,       // How many cells the update dried or rewetted.
+  step: Step = Step {},  // It's all zero if the solve ended before the step.
+}
+
+// Its lists are filled in as far as the solve got, even if it failed.
+pub data Report {
+  outcome: Outcome,
+  history: List<Round>,              // The first round is of the starting levels.
+  worst_cells: List<CellImbalance>,  // Those of the last round, worst first.
+}
+
+pub type Journal { pub readonly history: List<Round> = [], worst_cells: List<CellImbalance> = [] }
+
+pub fn Journal.new() -> Journal { Journal {} }
+
+pub fn Journal.begin_round(edit self, snapshot: Snapshot, measured: Balance, options: Options) {
+  dry_cells = snapshot.cells.count(cell => cell.state is :dry)
+  @history.push(Round { balance: measured, dry_cells, flips: snapshot.flipped.size })
+  @worst_cells = balance.worst_cells(snapshot, options.worst_count)
+}
+
+pub fn Journal.end_round(edit self, step: Step) {
+  require @history.size > 0
+
+  @history[@history.size - 1].step = step
+}
+
+pub fn Journal.report(take self, outcome: Outcome) -> Report {
+  Report { outcome, history: @history, worst_cells: @worst_cells }
+}
