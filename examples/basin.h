@@ -1,0 +1,32 @@
+// A small groundwater model, standing in for the office's own: one unconfined layer under a
+// made-up desert basin, 40 km square. Its units are meters and days.
+//
+// Rain on the western hills flows east, around a buried ridge, to an oasis whose level is fixed. A
+// well field and a spring take some of it on the way.
+#ifndef BASIN_H
+#define BASIN_H
+
+#include "aquifer.h"
+
+typedef struct {
+  size_t side, size;  // The cells along one edge, and in all. Cell i is in row i / side.
+  double *levels;
+  aquifer_CellState *states;
+  double *bedrock;
+  double *rain, *pumping;  // In cubic meters a day.
+  double *spring;          // The conductance of the spring's bed.
+  double *beside;          // The lowest level among the wet neighbors.
+  double *east, *south;    // The conductances to those neighbors, as of the last update.
+} Basin;
+
+// `pumping` is the whole well field's rate.
+Basin basin_new(size_t side, double pumping);
+void basin_free(Basin *basin);
+
+// The solver's callbacks. Their context is a Basin.
+bool basin_update(void *context, aquifer_MutableCellSlice cells);
+bool basin_apply(void *context, aquifer_F64Slice proposed, aquifer_MutableF64Slice outflows);
+
+aquifer_Report basin_solve(Basin *basin, const aquifer_Options *options);
+
+#endif

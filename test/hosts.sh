@@ -1,0 +1,26 @@
+#!/bin/sh
+set -e
+# Builds the library for C, and tries it from there. It runs in the package's folder.
+
+stet build aquifer.stet --lib c -o dist/c
+
+compile() {
+  cc -O2 -Wall -Wextra -Werror -iquote dist/c -iquote examples "$1" examples/basin.c \
+    dist/c/aquifer_rt.c dist/c/libaquifer.a -pthread -lm -o "$2"
+}
+
+# Runs the demo with the remaining arguments, and expects an exit status and a line of output.
+expect_demo() {
+  wanted=$1 line=$2 status=0
+  shift 2
+  dist/demo "$@" > dist/demo.txt 2>&1 || status=$?
+  if [ "$status" != "$wanted" ] || ! grep -q "$line" dist/demo.txt; then
+    cat dist/demo.txt
+    echo "demo $*: wanted status $wanted and '$line', and got status $status"
+    exit 1
+  fi
+}
+
+compile examples/demo.c dist/demo
+expect_demo 0 '^Solved'
+expect_demo 2 '^usage' 1
