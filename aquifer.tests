@@ -1,4 +1,5 @@
 import ./solver/networks { Network, River, are_near, first_fixed, row, tangle }
+import ./solver/strips { Grid, Strip }
 
 const tight = Options.new(1e-9)
 
@@ -134,4 +135,65 @@ test "bad arguments are reported" {
   expect run_from(network, [0.0, F64.nan()], first_fixed(2)).report.outcome
     == :failed(:bad_level(1))
   expect run(network, Options.new(-1.0)).report.outcome == :failed(:bad_option("cell_tolerance"))
+}
+
+fn run_strip(
+  take strip: Strip,
+  levels: [F64],
+  states: [CellState],
+  options: Options = tight,
+) -> Run {
+  with Grid = take strip {
+    run_with(
+      levels,
+      states,
+      options,
+      (edit cells) => Grid.update(edit cells),
+      (proposed, edit outflows) => Grid.apply(proposed, edit outflows),
+    )
+  }
+}
+
+test "rain on an unconfined strip makes Dupuit's mound" {
+  strip = Strip { bedrock: [0.0; 20], sources: [0.5; 20] }
+  solved = run_strip(strip, [10.0] + List.filled(19, each(0.1, 10.0, 500.0)), first_fixed(20))
+  expect solved.report.outcome == :converged
+  expect are_near(
+    solved.levels,
+    List.filled_by(20, i => (100.0 + 0.5 * F64(i * (39 - i))).sqrt()),
+    1e-7,
+  )
+}
+
+test "damping settles a level that would swing for thousands of steps" {
+  // Undamped, each step takes the level from h to about 100 / h. Damped, the error falls 2.6 times.
+  solved =
+    run_strip(Strip { bedrock: [0.0; 2], sources: [0.0, 50.0] }, [0.001, 1.0], first_fixed(2))
+  expect solved.levels[1].is_near(10.0, 1e-6) and solved.report.history.size < 40
+}
+
+test "no step moves a level further than max_change" {
+  solved = run(row([0.0, 10.0]), Options { ..tight, max_change: 0.25 })
+  expect solved.report.outcome == :converged
+  left = solved.report.history.map(round => round.balance.worst_imbalance)
+  expect are_near(left, List.filled_by(41, i => 10.0 - 0.25 * F64(i)), 1e-9)
+}
+
+test "a shelf above the water dries out, and its well stops" {
+  strip = Strip { bedrock: [0.0, 0.0, 12.0], sources: [0.0, -18.0, -1.0] }
+  solved = run_strip(strip, [10.0, 15.0, 15.0], first_fixed(3))
+  expect solved.states == [:fixed, :wet, :dry] and solved.levels[1].is_near(8.0, 1e-8)
+  expect solved.report.history.last()?.dry_cells == 1
+  expect solved.report.history.sum(round => round.flips) == 1
+}
+
+test "a wetting front isn't taken for a solution while it's still moving" {
+  // The water is level, so every round balances exactly.
+  start = List.filled_by(60, i => if i == 0 { CellState.fixed } else { CellState.dry })
+  solved = run_strip(
+    Strip { bedrock: [0.0; 60], sources: [0.0; 60] },
+    [10.0] + List.filled(59, 0.0),
+    start,
+  )
+  expect solved.states == first_fixed(60) and solved.levels == List.filled(60, 10.0)
 }

@@ -9,12 +9,13 @@
 #include "basin.h"
 
 static void print_history(aquifer_RoundList history) {
-  puts("round  worst cell  discrepancy     dry   flips  iterations    change");
+  puts("round  worst cell  discrepancy     dry   flips  iterations    change  damping");
   for (size_t i = 0; i < history.size; i++) {
     const aquifer_Round *round = &history.data[i];
-    printf("%5zu  %10.2e  %11.2e  %6" PRId64 "  %6" PRId64 "  %10" PRId64 "  %8.2g\n", i,
+    printf("%5zu  %10.2e  %11.2e  %6" PRId64 "  %6" PRId64 "  %10" PRId64 "  %8.2g  %7.2g\n", i,
            round->balance.worst_imbalance, aquifer_Budget_discrepancy(&round->balance.budget),
-           round->dry_cells, round->flips, round->step.iterations, round->step.largest_change);
+           round->dry_cells, round->flips, round->step.iterations, round->step.largest_change,
+           round->step.damping);
   }
 
   if (history.size == 0) return;

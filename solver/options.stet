@@ -24,6 +24,14 @@ pub data Options {
   // A step's iterations end when they've cut the residual to this fraction. Between 0 and 1.
   reduction: F64 = 0.01,
 
+  // The largest fraction of a step to take. Above 0, and at most 1. The solver takes less by itself
+  // when the levels swing back and forth.
+  max_damping: F64 = 1.0,
+
+  // The furthest that one step may move a level. Above 0. A limit can keep an early step from
+  // drying cells that should stay wet.
+  max_change: F64 = F64.infinity(),
+
   // How many of the worst cells to report. 0 or more.
   worst_count: Int = 10,
 }
@@ -41,6 +49,8 @@ pub fn Options.check(self) {
   check_range("max_steps", @max_steps >= 0)
   check_range("max_iterations", @max_iterations >= 1)
   check_range("reduction", 0.0 < @reduction < 1.0)
+  check_range("max_damping", 0.0 < @max_damping <= 1.0)
+  check_range("max_change", @max_change > 0.0)
   check_range("worst_count", @worst_count >= 0)
 }
 

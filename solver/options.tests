@@ -13,5 +13,9 @@ test "a limit that's out of range is refused by name" {
   expect Options { ..defaults, max_steps: -1 }.check() fails :bad_option("max_steps")
   expect Options { ..defaults, max_iterations: 0 }.check() fails :bad_option("max_iterations")
   expect Options { ..defaults, reduction: each(0.0, 1.0) }.check() fails :bad_option("reduction")
+  expect Options { ..defaults, max_damping: each(0.0, 1.1) }.check() fails :bad_option(
+    "max_damping"
+  )
+  expect Options { ..defaults, max_change: 0.0 }.check() fails :bad_option("max_change")
   expect Options { ..defaults, worst_count: -1 }.check() fails :bad_option("worst_count")
 }

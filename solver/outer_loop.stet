@@ -2,6 +2,7 @@
 
 import ./balance
 import ./conjugate_gradients
+import ./damping
 import ./equations { Equations, is_held }
 import ./model { Apply, Cell, CellState, Update }
 import ./options { Options }
@@ -46,7 +47,7 @@ fn converge(
   if states.size != levels.size { fail Problem.wrong_size }
   if levels.find_where(level => not level.is_finite()) is some(i) { fail Problem.bad_level(i) }
 
-  var steps = 0
+  var steps = 0, step = Step {}
   loop {
     snapshot = model.observe(edit levels, edit states, update, apply)
     measured = balance.measure(snapshot)
@@ -62,13 +63,16 @@ fn converge(
       options.max_iterations,
       apply,
     )
-    move_levels(edit levels, snapshot.cells, solution.changes)
-    journal.end_round(Step {
+    largest_change = largest(solution.changes)
+    step = Step {
       iterations: solution.iterations,
       reduction: solution.reduction,
-      largest_change: largest(solution.changes),
-    })
+      largest_change,
+      damping: damping.choose(largest_change, step, options),
+    }
 
+    move_levels(edit levels, snapshot.cells, solution.changes, step.damping)
+    journal.end_round(step)
     steps += 1
   }
 }
@@ -83,13 +87,13 @@ fn largest(changes: [F64]) -> F64 {
   furthest
 }
 
-fn move_levels(edit levels: [F64], cells: [Cell], changes: [F64]) {
+fn move_levels(edit levels: [F64], cells: [Cell], changes: [F64], fraction: F64) {
   require cells.size == levels.size, changes.size == levels.size
 
   for i, cell in cells {
     // A held cell's change is 0, but even adding that would turn a level of -0 into 0.
     if is_held(cell) { continue }
-    levels[i] += changes[i]
+    levels[i] += fraction * changes[i]
     if not levels[i].is_finite() { fail Problem.overflow }
   }
 }
