@@ -197,3 +197,81 @@ test "a wetting front isn't taken for a solution while it's still moving" {
   )
   expect solved.states == first_fixed(60) and solved.levels == List.filled(60, 10.0)
 }
+
+test "a mound that max_change builds slowly isn't taken for a stall" {
+  options = Options { ..tight, max_change: 0.05, max_steps: 400 }
+  solved = run_strip(
+    Strip { bedrock: [0.0; 2], sources: [0.0, 50.0] },
+    [0.01, 0.01],
+    first_fixed(2),
+    options,
+  )
+  expect solved.report.outcome == :converged
+}
+
+test "a well that dries its cell each time it's rewetted is named" {
+  strip = Strip { bedrock: [0.0, 0.0, 8.0, 20.0], sources: [0.0, 0.0, -15.0, 0.0] }
+  report = run_strip(strip, [10.0; 4], first_fixed(4)).report
+  expect report.outcome == :failed(:flipping) and report.history.size < 30
+
+  // The last cell dried just once.
+  flips = report.history.sum(round => round.flips) - 1
+  expect report.flipping_cells.map(entry => (entry.cell, entry.flips)) == [(2, flips)]
+}
+
+test "a cell is named from its flip_limit on, even if it settles" {
+  flips = each(0..7)
+  var updates = 0
+  report = run_with(
+    [0.0],
+    [:wet],
+    tight,
+    (edit cells) => {
+      if updates < flips {
+        cells[0].state = if cells[0].state is :wet { :dry } else { :wet }
+      }
+
+      updates += 1
+      true
+    },
+    (_, edit _outflows) => true,
+  ).report
+  expect report.outcome == :converged
+  expect report.flipping_cells.size == Int(flips >= 4)
+  expect report.history.sum(round => round.repeated_flips) == max(flips - 3, 0)
+}
+
+test "a tolerance that rounding can't meet is a stall" {
+  report = run(tangle(30, each(1..6)), Options { ..Options.new(0.0), budget_tolerance: 0.0 }).report
+  expect report.outcome == :failed(:stalled) and report.history.size < 50
+}
+
+test "a dry cell that the model hasn't shut off is named" {
+  report = run_from(row([0.0, 1.0, 0.0]), [0.0; 3], [:fixed, :wet, :dry]).report
+  expect report.outcome == :failed(:flow_in_dry_cell(2)) and report.worst_cells[0].cell == 2
+}
+
+test "rain on cells with no neighbors is named, whichever tolerance it breaks" {
+  sources = each([0.0, 1.0, -2.0, 1.0], [0.0, 7e-10, 9e-10, 8e-10])
+  expect run(Network { sources, links: [] }).report.outcome == :failed(:cut_off(2))
+}
+
+test "a pond with no sources just levels out" {
+  expect are_near(run_from(row([0.0; 2]), [1.0, 3.0], [:wet, :wet]).levels, [2.0, 2.0], 1e-9)
+}
+
+test "balanced cells aren't a success if the model loses water" {
+  network = row([0.0, 1.0, 2.0])
+  report = run_with(
+    [0.0; 3],
+    first_fixed(3),
+    tight,
+    (edit cells) => network.update(edit cells),
+    (proposed, edit outflows) => {
+      _ = network.apply(proposed, edit outflows)
+      outflows[0] = 0.0
+      true
+    },
+  ).report
+  expect report.outcome is :failed(:leaking(lost)) and lost.is_near(3.0, 1e-9)
+}

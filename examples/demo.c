@@ -34,6 +34,15 @@ static void print_cells(const Basin *basin, const aquifer_Report *report) {
     print_cell(basin, report->worst_cells.data[i].cell);
     printf("%.2e m3/day\n", report->worst_cells.data[i].imbalance);
   }
+
+  enum { SHOWN = 5 };
+  aquifer_FlippingCellList flipping = report->flipping_cells;
+  if (flipping.size > 0) puts("\nThe cells that kept flipping between wet and dry:");
+  for (size_t i = 0; i < flipping.size && i < SHOWN; i++) {
+    print_cell(basin, flipping.data[i].cell);
+    printf("%" PRId64 " flips\n", flipping.data[i].flips);
+  }
+  if (flipping.size > SHOWN) printf("  and %zu more\n", flipping.size - SHOWN);
 }
 
 static void print_map(const Basin *basin) {

@@ -32,6 +32,12 @@ pub data Options {
   // drying cells that should stay wet.
   max_change: F64 = F64.infinity(),
 
+  // The solve has stalled when this many rounds are no better than as many before them. 2 or more.
+  patience: Int = 8,
+
+  // A cell keeps flipping once it has dried or rewetted this many times in all. 2 or more.
+  flip_limit: Int = 4,
+
   // How many of the worst cells to report. 0 or more.
   worst_count: Int = 10,
 }
@@ -51,6 +57,8 @@ pub fn Options.check(self) {
   check_range("reduction", 0.0 < @reduction < 1.0)
   check_range("max_damping", 0.0 < @max_damping <= 1.0)
   check_range("max_change", @max_change > 0.0)
+  check_range("patience", @patience >= 2)
+  check_range("flip_limit", @flip_limit >= 2)
   check_range("worst_count", @worst_count >= 0)
 }
 

@@ -8,6 +8,7 @@ import ./model { Apply, Cell, CellState, Update }
 import ./options { Options }
 import ./problem { Problem }
 import ./report { Journal, Report, Step }
+import ./stall
 
 // Works on copies of the levels and the states, and hands them over only if they balance.
 pub fn solve(
@@ -26,10 +27,10 @@ pub fn solve(
     update,
     apply,
   ) catch problem {
-    return journal.report(:failed(problem))
+    return journal.report(:failed(problem), options)
   }
 
-  report = journal.report(:converged)
+  report = journal.report(:converged, options)
   levels.copy_from(draft_levels)
   states.copy_from(draft_states)
   report
@@ -47,15 +48,23 @@ fn converge(
   if states.size != levels.size { fail Problem.wrong_size }
   if levels.find_where(level => not level.is_finite()) is some(i) { fail Problem.bad_level(i) }
 
-  var steps = 0, step = Step {}
+  var step = Step {}
   loop {
     snapshot = model.observe(edit levels, edit states, update, apply)
     measured = balance.measure(snapshot)
     journal.begin_round(snapshot, measured, options)
 
     // A cell that has just flipped may flip back, so that round can't be the last.
-    if snapshot.flipped.is_empty() and measured.is_acceptable(options) { return }
-    if steps >= options.max_steps { fail Problem.out_of_steps }
+    is_balanced = measured.is_acceptable(options)
+    if is_balanced and snapshot.flipped.is_empty() { return }
+    if stall.has_stalled(journal.history, options) {
+      fail stall.diagnose(journal.history, snapshot, measured, options)
+    }
+
+    if journal.history.size > options.max_steps { fail Problem.out_of_steps }
+
+    // What's left may be mere rounding, and chasing that would make a still pond look cut off.
+    if is_balanced { continue }
 
     solution = conjugate_gradients.solve(
       Equations(snapshot),
@@ -73,7 +82,6 @@ fn converge(
 
     move_levels(edit levels, snapshot.cells, solution.changes, step.damping)
     journal.end_round(step)
-    steps += 1
   }
 }
 

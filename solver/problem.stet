@@ -13,6 +13,10 @@ pub type Problem =
   | not_positive(Size)  // `apply` sends water uphill near the cell.
   | overflow  // The levels or the flows grew too large to compute with.
   | out_of_steps  // It took `max_steps` steps, and may only need more.
+  | flipping  // The solve stalled, with cells going between wet and dry. The report names them.
+  | flow_in_dry_cell(Size)  // The model left a source or a conductance in a dry cell.
+  | leaking(F64)  // The outflows that `apply` gives add up to this, and not to 0.
+  | stalled  // The imbalance stopped falling, for none of the reasons above.
 
 pub Problem is Shown {
   fn text(self) -> Text {
@@ -30,6 +34,11 @@ pub Problem is Shown {
       :not_positive(cell) => "apply sends water uphill near cell {cell}: check its signs"
       :overflow => "the levels or the flows grew too large to compute with"
       :out_of_steps => "the solve hadn't finished after max_steps steps"
+      :flipping => "some cells keep flipping between wet and dry"
+      :flow_in_dry_cell(cell) => "cell {cell} is dry, but the model still gives it a flow"
+      :leaking(lost) =>
+        "the outflows from apply add up to {lost} and not 0: are the fixed cells' missing?"
+      :stalled => "the imbalance stopped falling: a tolerance may be too tight, or a flow may jump"
     }
   }
 }

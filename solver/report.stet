@@ -31,24 +31,46 @@ pub data Step {
 pub data Round {
   balance: Balance,
   dry_cells: Size = 0,
-  flips: Size = 0,       // How many cells the update dried or rewetted.
-  step: Step = Step {},  // It's all zero if the solve ended before the step.
+  flips: Size = 0,           // How many cells the update dried or rewetted.
+  repeated_flips: Size = 0,  // How many of those cells keep flipping.
+  step: Step = Step {},      // It's all zero if the round took no step.
 }
+
+// A cell, and how many times it dried or rewetted.
+pub data FlippingCell { cell: Size, flips: Int }
 
 // Its lists are filled in as far as the solve got, even if it failed.
 pub data Report {
   outcome: Outcome,
-  history: List<Round>,              // The first round is of the starting levels.
-  worst_cells: List<CellImbalance>,  // Those of the last round, worst first.
+  history: List<Round>,                // The first round is of the starting levels.
+  worst_cells: List<CellImbalance>,    // Those of the last round, worst first.
+  flipping_cells: List<FlippingCell>,  // All that reached `flip_limit`, most flips first.
 }
 
-pub type Journal { pub readonly history: List<Round> = [], worst_cells: List<CellImbalance> = [] }
+pub type Journal {
+  pub readonly history: List<Round> = [],
+  worst_cells: List<CellImbalance> = [],
+  flips: Map<Size, Int> = Map(),  // How many times each cell has dried or rewetted.
+}
 
 pub fn Journal.new() -> Journal { Journal {} }
 
 pub fn Journal.begin_round(edit self, snapshot: Snapshot, measured: Balance, options: Options) {
+  var repeated_flips = 0
+  for cell in snapshot.flipped {
+    edit flips = @flips.get_or_insert(cell, 0)
+    flips += 1
+    if flips >= options.flip_limit { repeated_flips += 1 }
+  }
+
   dry_cells = snapshot.cells.count(cell => cell.state is :dry)
-  @history.push(Round { balance: measured, dry_cells, flips: snapshot.flipped.size })
+  @history.push(Round {
+    balance: measured,
+    dry_cells,
+    flips: snapshot.flipped.size,
+    repeated_flips,
+  })
+
   @worst_cells = balance.worst_cells(snapshot, options.worst_count)
 }
 
@@ -58,6 +80,12 @@ pub fn Journal.end_round(edit self, step: Step) {
   @history[@history.size - 1].step = step
 }
 
-pub fn Journal.report(take self, outcome: Outcome) -> Report {
-  Report { outcome, history: @history, worst_cells: @worst_cells }
+pub fn Journal.report(take self, outcome: Outcome, options: Options) -> Report {
+  var flipping_cells = List<FlippingCell>()
+  for cell, flips in @flips {
+    if flips >= options.flip_limit { flipping_cells.push(FlippingCell { cell, flips }) }
+  }
+
+  flipping_cells.sort_with((a, b) => a.flips > b.flips)
+  Report { outcome, history: @history, worst_cells: @worst_cells, flipping_cells }
 }

@@ -1,0 +1,101 @@
+// Recognizes that a solve is getting nowhere, and works out why.
+
+import math
+import ./balance { Balance }
+import ./equations { is_held }
+import ./model { Snapshot }
+import ./options { Options }
+import ./problem { Problem }
+import ./report { Round }
+
+// An imbalance has improved if it's down to less than this fraction.
+const improvement = 0.99
+
+// Compares the last `patience` rounds with as many before them.
+pub fn has_stalled(history: [Round], options: Options) -> Bool {
+  require options.patience >= 2
+
+  if history.size / 2 < options.patience { return false }
+  recent = history.last_items(options.patience)
+  earlier = history[..history.size - options.patience].last_items(options.patience)
+  not (has_improved(earlier, recent)
+    or is_shoreline_moving(recent)
+    or is_held_back(recent, options.max_change))
+}
+
+// Either the best round or the worst may show the progress. The best alone would miss a recovery
+// from a first step that made things worse, and the worst alone would give up at one bad round.
+fn has_improved(earlier: [Round], recent: [Round]) -> Bool {
+  (earlier_best, earlier_worst) = imbalance_range(earlier)
+  (recent_best, recent_worst) = imbalance_range(recent)
+  recent_best < improvement * earlier_best or recent_worst < improvement * earlier_worst
+}
+
+fn imbalance_range(rounds: [Round]) -> (F64, F64) {
+  var best = F64.infinity(), worst = 0.0
+  for round in rounds {
+    best = min(best, round.balance.total_imbalance)
+    worst = max(worst, round.balance.total_imbalance)
+  }
+
+  (best, worst)
+}
+
+// A wetting front may gain just one cell a round, and the imbalance needn't fall until it stops.
+fn is_shoreline_moving(rounds: [Round]) -> Bool {
+  rounds.any(round => round.flips > 2 * round.repeated_flips)
+}
+
+// Says whether the levels are heading one way as fast as `max_change` lets them. The last round
+// hasn't taken its step yet.
+fn is_held_back(rounds: [Round], max_change: F64) -> Bool {
+  require rounds.size >= 1
+
+  stepped = rounds[..rounds.size - 1]
+  stepped.all(round => round.step.largest_change > max_change)
+    or stepped.all(round => round.step.largest_change < -max_change)
+}
+
+// Returns the most specific reason for a stall that the last round shows.
+pub fn diagnose(
+  history: [Round],
+  snapshot: Snapshot,
+  measured: Balance,
+  options: Options,
+) -> Problem {
+  require options.patience >= 2
+
+  if history.last_items(options.patience).any(round => round.repeated_flips > 0) {
+    return :flipping
+  }
+
+  allowance = measured.budget.allowance(options)
+  if find_stranded(snapshot, options.cell_tolerance, allowance) is some(cell) {
+    return if snapshot.cells[cell].state is :dry { :flow_in_dry_cell(cell) } else { :cut_off(cell) }
+  }
+
+  // What leaves one cell enters another, so the outflows should add up to 0.
+  lost = math.exact_sum(snapshot.outflows)
+  rounding = 16.0 * F64.epsilon() * math.sum_of(snapshot.outflows, flow => flow.abs())
+  if lost.abs() > max(allowance, measured.total_imbalance + rounding) {
+    :leaking(lost)
+  } else {
+    :stalled
+  }
+}
+
+// No step can mend the imbalance of a cell that's held. If those alone break a tolerance, this
+// returns the worst of them.
+fn find_stranded(snapshot: Snapshot, cell_tolerance: F64, allowance: F64) -> Size? {
+  claim if result is some(cell) { cell < snapshot.cells.size }
+
+  var worst_cell: Size? = none, worst = 0.0, total = 0.0
+  for i, cell in snapshot.cells {
+    if not is_held(cell) { continue }
+    imbalance = balance.imbalance(cell, snapshot.outflows[i])
+    total += imbalance
+    if imbalance.abs() > worst { (worst_cell, worst) = (i, imbalance.abs()) }
+  }
+
+  if worst > cell_tolerance or total.abs() > allowance { worst_cell } else { none }
+}

@@ -1,0 +1,46 @@
+import ./report { Step }
+
+const impatient = Options { ..Options.new(1e-6), patience: 3 }
+
+fn rounds(imbalances: [F64]) -> List<Round> {
+  imbalances.map(total_imbalance => Round { balance: Balance { total_imbalance } })
+}
+
+fn stalls(imbalances: [F64]) -> Bool { has_stalled(rounds(imbalances), impatient) }
+
+test "a plateau, a crawl, a cycle and a climb are stalls" {
+  expect stalls([5.0; 6])
+  expect stalls([100.0, 99.9, 99.8, 99.7, 99.6, 99.5])
+  expect stalls([9.0, 1.0, 9.0, 1.0, 9.0, 1.0])
+  expect stalls([1.0, 2.0, 3.0, 4.0, 5.0, 6.0])
+}
+
+test "it looks at exactly twice its patience" {
+  expect not stalls([5.0; 5])
+  expect not stalls([9.0, 5.0, 5.0, 5.0, 5.0, 5.0])
+  expect stalls([9.0, 5.0, 5.0, 5.0, 5.0, 5.0, 5.0])
+  expect not has_stalled(rounds([5.0; 6]), Options { ..impatient, patience: Int.max_value() })
+}
+
+test "slow progress, a recovery and one bad round aren't stalls" {
+  expect not stalls([100.0, 99.0, 98.0, 97.0, 96.0, 95.0])
+  expect not stalls([1.0, 90.0, 80.0, 70.0, 60.0, 50.0])
+  expect not stalls([9.0, 8.0, 7.0, 6.0, 5.0, 90.0])
+}
+
+test "flips are progress only while most of them are new" {
+  with_repeats = Round { balance: Balance {}, flips: 4, repeated_flips: 1 }
+  expect not has_stalled([with_repeats; 6], impatient)
+  expect has_stalled([Round { ..with_repeats, repeated_flips: 2 }; 6], impatient)
+}
+
+test "steps that max_change cuts short are progress only while they go one way" {
+  limited = Options { ..impatient, max_change: 1.0 }
+  change = each(-2.0, 2.0)
+  var history = [Round { balance: Balance {}, step: Step { largest_change: change } }; 6]
+  history[5].step = Step {}
+  expect not has_stalled(history, limited)
+
+  history[4].step.largest_change = -change
+  expect has_stalled(history, limited)
+}
