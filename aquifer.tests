@@ -1,4 +1,4 @@
-import ./solver/networks { Network, River, are_near, first_fixed, row, tangle }
+import ./solver/networks { Link, Network, River, are_near, first_fixed, row, tangle }
 import ./solver/strips { Grid, Strip }
 
 const tight = Options.new(1e-9)
@@ -274,4 +274,29 @@ test "balanced cells aren't a success if the model loses water" {
     },
   ).report
   expect report.outcome is :failed(:leaking(lost)) and lost.is_near(3.0, 1e-9)
+}
+
+test "symmetry that breaks partway through a solve is caught, even in the tightest rock" {
+  var network = tangle(30, 1)
+  network.sources.append([0.0, 0.0])
+  network.links.append([
+    Link { from: 29, to: 30, conductance: 1e-9 },
+    Link { from: 30, to: 31, conductance: 1e-9 },
+  ])
+
+  // Only the fresh check of each round proposes a level for the fixed cell.
+  var rounds = 0
+  report = run_with(
+    [1.0; 32],
+    first_fixed(32),
+    tight,
+    (edit cells) => network.update(edit cells),
+    (proposed, edit outflows) => {
+      if proposed[0] != 0.0 { rounds += 1 }
+      if rounds >= 3 { outflows[31] += 1e-9 * (proposed[31] - proposed[30]) }
+      network.apply(proposed, edit outflows)
+    },
+  ).report
+  :failed(:asymmetric(pair)) = report.outcome else panic("{report.outcome}")
+  expect [pair.cell, pair.other].sorted() == [30, 31] and report.history.size == 3
 }

@@ -38,6 +38,10 @@ pub data Options {
   // A cell keeps flipping once it has dried or rewetted this many times in all. 2 or more.
   flip_limit: Int = 4,
 
+  // The largest relative difference that the probe for symmetry lets pass. Above 0. With infinity,
+  // it lets anything pass.
+  symmetry_tolerance: F64 = 1e-6,
+
   // How many of the worst cells to report. 0 or more.
   worst_count: Int = 10,
 }
@@ -59,6 +63,7 @@ pub fn Options.check(self) {
   check_range("max_change", @max_change > 0.0)
   check_range("patience", @patience >= 2)
   check_range("flip_limit", @flip_limit >= 2)
+  check_range("symmetry_tolerance", @symmetry_tolerance > 0.0)
   check_range("worst_count", @worst_count >= 0)
 }
 

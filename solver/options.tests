@@ -19,5 +19,8 @@ test "a limit that's out of range is refused by name" {
   expect Options { ..defaults, max_change: 0.0 }.check() fails :bad_option("max_change")
   expect Options { ..defaults, patience: 1 }.check() fails :bad_option("patience")
   expect Options { ..defaults, flip_limit: 1 }.check() fails :bad_option("flip_limit")
+  expect Options { ..defaults, symmetry_tolerance: 0.0 }.check() fails :bad_option(
+    "symmetry_tolerance"
+  )
   expect Options { ..defaults, worst_count: -1 }.check() fails :bad_option("worst_count")
 }

@@ -9,6 +9,7 @@ import ./options { Options }
 import ./problem { Problem }
 import ./report { Journal, Report, Step }
 import ./stall
+import ./symmetry
 
 // Works on copies of the levels and the states, and hands them over only if they balance.
 pub fn solve(
@@ -66,12 +67,10 @@ fn converge(
     // What's left may be mere rounding, and chasing that would make a still pond look cut off.
     if is_balanced { continue }
 
-    solution = conjugate_gradients.solve(
-      Equations(snapshot),
-      options.reduction,
-      options.max_iterations,
-      apply,
-    )
+    equations = Equations(snapshot)
+    symmetry.check_apply(equations, options.symmetry_tolerance, journal.history.size, apply)
+    solution =
+      conjugate_gradients.solve(equations, options.reduction, options.max_iterations, apply)
     largest_change = largest(solution.changes)
     step = Step {
       iterations: solution.iterations,

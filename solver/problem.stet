@@ -1,5 +1,19 @@
 // The reasons that a solve can fail.
 
+// Two cells that should act on each other equally, and don't.
+pub data Asymmetry {
+  cell: Size,
+  other: Size,
+  forward: F64,   // What a rise of one unit in `cell` does to `other`.
+  backward: F64,  // What a rise of one unit in `other` does to `cell`.
+}
+
+pub Asymmetry is Shown {
+  fn text(self) -> Text {
+    "cell {@cell} acts on cell {@other} by {@forward}, but is acted on by {@backward}"
+  }
+}
+
 // Why a solve failed. Where a case holds an integer, it's the index of the cell to look at.
 pub type Problem =
   | bad_option(Text)  // The option of this name is out of its range.
@@ -9,6 +23,8 @@ pub type Problem =
   | bad_cell(Size)  // `update` gave a number that isn't finite, or is negative and can't be.
   | forbidden_change(Size)  // `update` changed a level or a state that it may only read.
   | bad_flow(Size)  // `apply` gave a flow that isn't finite.
+  | asymmetric(Asymmetry)  // `apply` has a conductance that differs from one side to the other.
+  | not_linear(Size)  // `apply` gives a flow that isn't in proportion to the proposed levels.
   | cut_off(Size)  // The cell is in a pocket that has no fixed cell and no leakage.
   | not_positive(Size)  // `apply` sends water uphill near the cell.
   | overflow  // The levels or the flows grew too large to compute with.
@@ -30,6 +46,9 @@ pub Problem is Shown {
       :forbidden_change(cell) =>
         "update fixed or freed cell {cell}, or moved its level without rewetting it"
       :bad_flow(cell) => "apply gave cell {cell} a flow that isn't finite"
+      :asymmetric(pair) => "apply isn't symmetric: {pair}"
+      :not_linear(cell) =>
+        "apply isn't linear at cell {cell}: sources and thresholds belong in update"
       :cut_off(cell) => "cell {cell} can't balance, as it's cut off from any fixed level or leakage"
       :not_positive(cell) => "apply sends water uphill near cell {cell}: check its signs"
       :overflow => "the levels or the flows grew too large to compute with"
