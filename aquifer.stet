@@ -1,6 +1,6 @@
 // Solves a groundwater model's water levels without a matrix.
 
-import ./solver/model { Apply, CellState, Update }
+import ./solver/model { Apply, CellState, Precondition, Update }
 import ./solver/options { Options }
 import ./solver/outer_loop
 import ./solver/report { Report }
@@ -23,5 +23,29 @@ export fn solve(
   update: Update,
   apply: Apply,
 ) -> Report {
-  outer_loop.solve(edit levels, edit states, options, update, apply)
+  outer_loop.solve(
+    edit levels,
+    edit states,
+    options,
+    update,
+    apply,
+    :by_diagonal,
+    (_, edit _changes) => true,
+  )
+}
+
+// The same as `solve`, with the model's own preconditioner in place of the diagonal.
+//
+// `precondition(imbalances, changes)` estimates the changes of level that would carry the
+// imbalances away. It has to be linear, symmetric and positive definite. The changes start at
+// zero, and those of dry and fixed cells are ignored. It can return false to stop the solve.
+export fn solve_preconditioned(
+  edit levels: [F64],
+  edit states: [CellState],
+  options: Options,
+  update: Update,
+  apply: Apply,
+  precondition: Precondition,
+) -> Report {
+  outer_loop.solve(edit levels, edit states, options, update, apply, :by_model, precondition)
 }

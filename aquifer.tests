@@ -300,3 +300,60 @@ test "symmetry that breaks partway through a solve is caught, even in the tighte
   :failed(:asymmetric(pair)) = report.outcome else panic("{report.outcome}")
   expect [pair.cell, pair.other].sorted() == [30, 31] and report.history.size == 3
 }
+
+fn run_preconditioned(precondition: Precondition) -> Run {
+  network = row([1.0; 6])
+  var levels = List.filled(6, 0.0), states = first_fixed(6)
+  report = solve_preconditioned(
+    edit levels,
+    edit states,
+    tight,
+    (edit cells) => network.update(edit cells),
+    (proposed, edit outflows) => network.apply(proposed, edit outflows),
+    precondition,
+  )
+  if report.outcome is :failed(_) { expect levels == [0.0; 6] }
+  Run { report, levels, states }
+}
+
+// The exact inverse of that row's equations, times `factor`.
+fn invert_row(imbalances: [F64], edit changes: [F64], factor: F64 = 1.0) -> Bool {
+  for i in 0..6 {
+    for j in 0..6 { changes[i] += factor * F64(min(i, j)) * imbalances[j] }
+  }
+
+  changes[0] = F64.nan()  // The fixed cell's is ignored.
+  true
+}
+
+test "a perfect preconditioner takes one iteration" {
+  solved = run_preconditioned((imbalances, edit changes) => invert_row(imbalances, edit changes))
+  expect solved.levels == [0.0, 5.0, 9.0, 12.0, 14.0, 15.0]
+  expect solved.report.history.map(round => round.step.iterations) == [1, 0]
+}
+
+test "a preconditioner that's negative, zero, not finite or not linear is blamed" {
+  factor = each(-1.0, 0.0, F64.nan())
+  scaled =
+    run_preconditioned((imbalances, edit changes) => invert_row(imbalances, edit changes, factor))
+  expect scaled.report.outcome == :failed(:bad_preconditioner)
+
+  constant = run_preconditioned((_, edit changes) => {
+    changes.fill(1.0)
+    true
+  })
+
+  expect constant.report.outcome == :failed(:bad_preconditioner)
+}
+
+test "a preconditioner that only sweeps one way is blamed" {
+  report = run_preconditioned((imbalances, edit changes) => {
+    for i in 1..6 { changes[i] = (imbalances[i] + changes[i - 1]) / 2.0 }
+    true
+  }).report
+
+  expect report.outcome is :failed(:asymmetric_preconditioner(pair))
+    and pair.forward != pair.backward
+}
+
+expect run_preconditioned((_, edit _changes) => false).report.outcome == :failed(:stopped)

@@ -50,6 +50,7 @@ Basin basin_new(size_t side, double pumping) {
       .beside = zeroed(size, sizeof(double)),
       .east = zeroed(size, sizeof(double)),
       .south = zeroed(size, sizeof(double)),
+      .inverse_pivot = zeroed(size, sizeof(double)),
   };
 
   for (size_t i = 0; i < size; i++) {
@@ -75,6 +76,7 @@ void basin_free(Basin *basin) {
   free(basin->beside);
   free(basin->east);
   free(basin->south);
+  free(basin->inverse_pivot);
 }
 
 // A dry cell gives NaN, which fmin ignores.
@@ -119,6 +121,24 @@ static double join(const Basin *basin, aquifer_Cell *cells, size_t i, size_t j) 
   return conductance;
 }
 
+// A modified incomplete Cholesky factorization, which on this grid only changes the diagonal.
+static void factorize(Basin *basin, const aquifer_Cell *cells) {
+  const double relaxation = 0.999;
+  const double *east = basin->east, *south = basin->south;
+  double *inverse = basin->inverse_pivot;
+
+  for (size_t i = 0; i < basin->size; i++) {
+    size_t w = i - 1, n = i - basin->side;
+    double pivot = cells[i].conductance + cells[i].leakage;
+    if (i >= 1) pivot -= east[w] * (east[w] + relaxation * south[w]) * inverse[w];
+    if (i >= basin->side) pivot -= south[n] * (south[n] + relaxation * east[n]) * inverse[n];
+
+    // The pivot vanishes in a dead end, and the plain diagonal is a safe stand-in there.
+    if (pivot < 0.01 * cells[i].conductance) pivot = cells[i].conductance;
+    inverse[i] = cells[i].state == aquifer_CellState_wet && pivot > 0 ? 1 / pivot : 0;
+  }
+}
+
 bool basin_update(void *context, aquifer_MutableCellSlice slice) {
   Basin *basin = context;
   aquifer_Cell *cells = slice.data;
@@ -137,6 +157,8 @@ bool basin_update(void *context, aquifer_MutableCellSlice slice) {
       cells[i].leakage = basin->spring[i];
     }
   }
+
+  factorize(basin, cells);
   return true;
 }
 
@@ -157,8 +179,28 @@ bool basin_apply(void *context, aquifer_F64Slice proposed, aquifer_MutableF64Sli
   return true;
 }
 
+bool basin_precondition(void *context, aquifer_F64Slice imbalances, aquifer_MutableF64Slice changes) {
+  const Basin *basin = context;
+  const double *east = basin->east, *south = basin->south, *inverse = basin->inverse_pivot;
+  double *change = changes.data;
+  size_t side = basin->side, size = basin->size;
+
+  for (size_t i = 0; i < size; i++) {
+    double from_north = i >= side ? south[i - side] * change[i - side] : 0;
+    change[i] = inverse[i] * (imbalances.data[i] + from_north);
+    if (i >= 1) change[i] += inverse[i] * east[i - 1] * change[i - 1];
+  }
+
+  for (size_t i = size; i-- > 0;) {
+    if (i + side < size) change[i] += inverse[i] * south[i] * change[i + side];
+    if (i + 1 < size) change[i] += inverse[i] * east[i] * change[i + 1];
+  }
+  return true;
+}
+
 aquifer_Report basin_solve(Basin *basin, const aquifer_Options *options) {
-  return aquifer_solve((aquifer_MutableF64Slice){basin->levels, basin->size},
-                       (aquifer_MutableCellStateSlice){basin->states, basin->size}, options,
-                       basin_update, basin, basin_apply, basin);
+  return aquifer_solve_preconditioned((aquifer_MutableF64Slice){basin->levels, basin->size},
+                                      (aquifer_MutableCellStateSlice){basin->states, basin->size},
+                                      options, basin_update, basin, basin_apply, basin,
+                                      basin_precondition, basin);
 }

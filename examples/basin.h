@@ -17,6 +17,7 @@ typedef struct {
   double *spring;          // The conductance of the spring's bed.
   double *beside;          // The lowest level among the wet neighbors.
   double *east, *south;    // The conductances to those neighbors, as of the last update.
+  double *inverse_pivot;   // The preconditioner's, as of the last update.
 } Basin;
 
 // `pumping` is the whole well field's rate.
@@ -26,6 +27,7 @@ void basin_free(Basin *basin);
 // The solver's callbacks. Their context is a Basin.
 bool basin_update(void *context, aquifer_MutableCellSlice cells);
 bool basin_apply(void *context, aquifer_F64Slice proposed, aquifer_MutableF64Slice outflows);
+bool basin_precondition(void *context, aquifer_F64Slice imbalances, aquifer_MutableF64Slice changes);
 
 aquifer_Report basin_solve(Basin *basin, const aquifer_Options *options);
 

@@ -2,7 +2,7 @@
 
 import math
 import ./equations { Equations }
-import ./model { Apply }
+import ./model { Apply, Precondition, Preconditioning }
 import ./problem { Problem }
 
 pub data Solution {
@@ -16,7 +16,14 @@ pub data Solution {
 //
 // The residual's length can rise for hundreds of iterations on a healthy grid, so it's the outer
 // loop that looks for a stall.
-pub fn solve(equations: Equations, target: F64, max_iterations: Int, apply: Apply) -> Solution {
+pub fn solve(
+  equations: Equations,
+  target: F64,
+  max_iterations: Int,
+  apply: Apply,
+  preconditioning: Preconditioning,
+  precondition: Precondition,
+) -> Solution {
   claim if succeeds { result.changes.size == equations.diagonal.size }
 
   size = equations.diagonal.size
@@ -29,23 +36,46 @@ pub fn solve(equations: Equations, target: F64, max_iterations: Int, apply: Appl
   first = lower_residual(equations, 0.0, edit residual, edit scratch)
   if not first.squared_length.is_finite() { fail Problem.overflow }
   if first.squared_length == 0.0 { return Solution { changes, iterations: 0, reduction: 0.0 } }
-  advance(0.0, 0.0, edit changes, edit direction, edit scratch)
 
-  var sums = first, iterations = 0
+  // Each step is taken in the next iteration, in the same pass that turns the direction.
+  var sums = first, iterations = 0, step = 0.0, last_alignment = F64.infinity()
   while iterations < max_iterations
       and sums.squared_length > target * target * first.squared_length {
+    alignment = match preconditioning {
+      :by_diagonal => sums.alignment
+      :by_model => ask_preconditioner(equations, residual, edit scratch, precondition)
+    }
+
+    advance(step, alignment / last_alignment, edit changes, edit direction, edit scratch)
     model.call_apply(direction, edit scratch, apply)
     curvature = complete_flows(equations, direction, edit scratch)
     check_curvature(curvature, direction, scratch)
 
-    step = sums.alignment / curvature.actual
-    next = lower_residual(equations, step, edit residual, edit scratch)
-    advance(step, next.alignment / sums.alignment, edit changes, edit direction, edit scratch)
-    sums = next
+    step = alignment / curvature.actual
+    sums = lower_residual(equations, step, edit residual, edit scratch)
+    last_alignment = alignment
     iterations += 1
   }
 
+  advance(step, 0.0, edit changes, edit direction, edit scratch)
   Solution { changes, iterations, reduction: (sums.squared_length / first.squared_length).sqrt() }
+}
+
+// Puts the model's estimate in place of the diagonal's, and returns its product with the residual.
+fn ask_preconditioner(
+  equations: Equations,
+  residual: [F64],
+  edit estimate: [F64],
+  precondition: Precondition,
+) -> F64 {
+  require residual.size == equations.diagonal.size, estimate.size == residual.size
+
+  estimate.fill(0.0)
+  model.call_precondition(residual, edit estimate, precondition)
+  equations.clear_held(edit estimate)
+  alignment = math.dot(residual, estimate)
+  if not 0.0 < alignment < F64.infinity() { fail Problem.bad_preconditioner }
+  alignment
 }
 
 // The product of a direction and its flows, and what the diagonal alone would make of it.

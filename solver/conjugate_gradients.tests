@@ -6,8 +6,17 @@ fn equations_of(network: Network) -> Equations {
   Equations(network.snapshot(List.filled(size, 0.0), first_fixed(size)))
 }
 
+fn solve_by_diagonal(
+  equations: Equations,
+  target: F64,
+  max_iterations: Int,
+  apply: Apply,
+) -> Solution {
+  solve(equations, target, max_iterations, apply, :by_diagonal, (_, edit _changes) => false)
+}
+
 fn solve_network(network: Network, target: F64 = 1e-13, max_iterations: Int = 2000) -> Solution {
-  solve(
+  solve_by_diagonal(
     equations_of(network),
     target,
     max_iterations,
@@ -60,7 +69,7 @@ test "a negative conductance is found" {
   var network = row([1.0; 40])
   network.links[38].conductance = -0.2
   equations = equations_of(row([1.0; 40]))
-  expect solve(
+  expect solve_by_diagonal(
     equations,
     1e-9,
     100,
@@ -70,8 +79,8 @@ test "a negative conductance is found" {
 
 test "a stop, a bad flow and an overflow are told apart" {
   equations = equations_of(row([1.0; 4]))
-  expect solve(equations, 0.1, 9, (_, edit _outflows) => false) fails :stopped
-  expect solve(equations, 0.1, 9, (_, edit outflows) => {
+  expect solve_by_diagonal(equations, 0.1, 9, (_, edit _outflows) => false) fails :stopped
+  expect solve_by_diagonal(equations, 0.1, 9, (_, edit outflows) => {
     outflows[2] = F64.nan()
     true
   }) fails :bad_flow(2)

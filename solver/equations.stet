@@ -32,3 +32,12 @@ pub fn Equations.new(snapshot: Snapshot) -> Equations {
 
   Equations { diagonal, leakage, imbalances }
 }
+
+// Drops whatever a callback gave for the held cells.
+pub simd fn Equations.clear_held(self, edit values: [F64]) {
+  require values.size == @diagonal.size
+
+  for i, entry in @diagonal {
+    values[i] = if entry > 0.0 { values[i] } else { 0.0 }
+  }
+}

@@ -24,6 +24,14 @@ pub type Update = fn(edit [Cell]) -> Bool
 // the last update. The flows start at zero. Returns false to stop the solve.
 pub type Apply = fn([F64], edit [F64]) -> Bool
 
+// Estimates the changes of level that would carry the given imbalances away. The changes start at
+// zero. Returns false to stop the solve.
+pub type Precondition = fn([F64], edit [F64]) -> Bool
+
+// Says whether to divide by the diagonal, or to call the model's Precondition. A callback can't be
+// optional, so this is passed beside it.
+pub type Preconditioning = by_diagonal | by_model
+
 // All that the model said about one set of levels.
 pub type Snapshot {
   pub readonly cells: List<Cell>,
@@ -82,4 +90,8 @@ fn call_update(edit cells: [Cell], update: Update) {
 
 pub fn call_apply(levels: [F64], edit outflows: [F64], apply: Apply) {
   if not apply(levels, edit outflows) { fail Problem.stopped }
+}
+
+pub fn call_precondition(imbalances: [F64], edit changes: [F64], precondition: Precondition) {
+  if not precondition(imbalances, edit changes) { fail Problem.stopped }
 }

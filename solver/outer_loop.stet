@@ -1,10 +1,10 @@
 // Updates the model and solves its equations in turn, until the water balances.
 
 import ./balance
-import ./conjugate_gradients
+import ./conjugate_gradients { Solution }
 import ./damping
 import ./equations { Equations, is_held }
-import ./model { Apply, Cell, CellState, Update }
+import ./model { Apply, Cell, CellState, Precondition, Preconditioning, Update }
 import ./options { Options }
 import ./problem { Problem }
 import ./report { Journal, Report, Step }
@@ -18,6 +18,8 @@ pub fn solve(
   options: Options,
   update: Update,
   apply: Apply,
+  preconditioning: Preconditioning,
+  precondition: Precondition,
 ) -> Report {
   var draft_levels = copy levels, draft_states = copy states, journal = Journal()
   converge(
@@ -27,6 +29,8 @@ pub fn solve(
     options,
     update,
     apply,
+    preconditioning,
+    precondition,
   ) catch problem {
     return journal.report(:failed(problem), options)
   }
@@ -44,6 +48,8 @@ fn converge(
   options: Options,
   update: Update,
   apply: Apply,
+  preconditioning: Preconditioning,
+  precondition: Precondition,
 ) {
   options.check()
   if states.size != levels.size { fail Problem.wrong_size }
@@ -67,10 +73,14 @@ fn converge(
     // What's left may be mere rounding, and chasing that would make a still pond look cut off.
     if is_balanced { continue }
 
-    equations = Equations(snapshot)
-    symmetry.check_apply(equations, options.symmetry_tolerance, journal.history.size, apply)
-    solution =
-      conjugate_gradients.solve(equations, options.reduction, options.max_iterations, apply)
+    solution = probe_and_solve(
+      Equations(snapshot),
+      journal.history.size,
+      options,
+      apply,
+      preconditioning,
+      precondition,
+    )
     largest_change = largest(solution.changes)
     step = Step {
       iterations: solution.iterations,
@@ -82,6 +92,25 @@ fn converge(
     move_levels(edit levels, snapshot.cells, solution.changes, step.damping)
     journal.end_round(step)
   }
+}
+
+// The equations change with each update, so each round probes them again, with new vectors.
+fn probe_and_solve(
+  equations: Equations,
+  round: Int,
+  options: Options,
+  apply: Apply,
+  preconditioning: Preconditioning,
+  precondition: Precondition,
+) -> Solution {
+  symmetry.check_apply(equations, options.symmetry_tolerance, round, apply)
+  if preconditioning is :by_model {
+    symmetry.check_preconditioner(equations, options.symmetry_tolerance, round, precondition)
+  }
+
+  conjugate_gradients.solve(
+    equations, options.reduction, options.max_iterations, apply, preconditioning, precondition,
+  )
 }
 
 // Returns the change that's furthest from 0.

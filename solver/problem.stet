@@ -27,6 +27,8 @@ pub type Problem =
   | not_linear(Size)  // `apply` gives a flow that isn't in proportion to the proposed levels.
   | cut_off(Size)  // The cell is in a pocket that has no fixed cell and no leakage.
   | not_positive(Size)  // `apply` sends water uphill near the cell.
+  | asymmetric_preconditioner(Asymmetry)  // `precondition` treats two cells unequally.
+  | bad_preconditioner  // `precondition` isn't linear, positive and finite.
   | overflow  // The levels or the flows grew too large to compute with.
   | out_of_steps  // It took `max_steps` steps, and may only need more.
   | flipping  // The solve stalled, with cells going between wet and dry. The report names them.
@@ -51,6 +53,8 @@ pub Problem is Shown {
         "apply isn't linear at cell {cell}: sources and thresholds belong in update"
       :cut_off(cell) => "cell {cell} can't balance, as it's cut off from any fixed level or leakage"
       :not_positive(cell) => "apply sends water uphill near cell {cell}: check its signs"
+      :asymmetric_preconditioner(pair) => "the preconditioner isn't symmetric: {pair}"
+      :bad_preconditioner => "the preconditioner isn't linear, positive and finite"
       :overflow => "the levels or the flows grew too large to compute with"
       :out_of_steps => "the solve hadn't finished after max_steps steps"
       :flipping => "some cells keep flipping between wet and dry"

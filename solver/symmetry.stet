@@ -6,7 +6,7 @@
 import math
 import random
 import ./equations { Equations }
-import ./model { Apply }
+import ./model { Apply, Precondition }
 import ./problem { Asymmetry, Problem }
 
 // The probes are scaled so that a fault in clay shows as clearly as one in gravel.
@@ -20,6 +20,25 @@ pub fn check_apply(equations: Equations, tolerance: F64, seed: Int, apply: Apply
   match flaw {
     some(:asymmetric(pair)) => fail Problem.asymmetric(pair)
     some(:not_linear(cell)) => fail Problem.not_linear(cell)
+    none => {}
+  }
+}
+
+pub fn check_preconditioner(
+  equations: Equations,
+  tolerance: F64,
+  seed: Int,
+  precondition: Precondition,
+) {
+  weights = equations.diagonal.map(entry => entry.sqrt())
+  flaw = probe(weights, tolerance, seed, (imbalances, edit changes) => {
+    model.call_precondition(imbalances, edit changes, precondition)
+    equations.clear_held(edit changes)
+  })
+
+  match flaw {
+    some(:asymmetric(pair)) => fail Problem.asymmetric_preconditioner(pair)
+    some(:not_linear(_)) => fail Problem.bad_preconditioner
     none => {}
   }
 }
