@@ -13,7 +13,7 @@ static const double FIRST_GUESS = 550;
 // Where the ridge is higher than this, the rain runs off it.
 static const double BARE_ROCK = 460;
 
-// A dry cell rewets when the water in all its wet neighbors stands this far above its bedrock.
+// A dry cell rewets when the water in its wet neighbors stands this far above its bedrock.
 static const double REWET_DEPTH = 2;
 
 static void *zeroed(size_t count, size_t size) {
@@ -79,25 +79,25 @@ void basin_free(Basin *basin) {
   free(basin->inverse_pivot);
 }
 
-// A dry cell gives NaN, which fmin ignores.
-static double water_level(const aquifer_Cell *cell) {
-  return cell->state == aquifer_CellState_dry ? NAN : cell->level;
-}
-
-// Returns the lowest level among a cell's wet neighbors, or NaN if it has none.
-static double lowest_neighbor(const Basin *basin, const aquifer_Cell *cells, size_t i) {
+// Returns the mean level of a cell's wet neighbors, or minus infinity if it has none.
+static double level_beside(const Basin *basin, const aquifer_Cell *cells, size_t i) {
   size_t side = basin->side;
-  double lowest = NAN;
-  if (i % side > 0) lowest = fmin(lowest, water_level(&cells[i - 1]));
-  if (i % side < side - 1) lowest = fmin(lowest, water_level(&cells[i + 1]));
-  if (i >= side) lowest = fmin(lowest, water_level(&cells[i - side]));
-  if (i + side < basin->size) lowest = fmin(lowest, water_level(&cells[i + side]));
-  return lowest;
+  size_t neighbors[] = {i - 1, i + 1, i - side, i + side};
+  bool exists[] = {i % side > 0, i % side < side - 1, i >= side, i + side < basin->size};
+
+  double sum = 0;
+  int count = 0;
+  for (int k = 0; k < 4; k++) {
+    if (!exists[k] || cells[neighbors[k]].state == aquifer_CellState_dry) continue;
+    sum += cells[neighbors[k]].level;
+    count++;
+  }
+  return count > 0 ? sum / count : -INFINITY;
 }
 
 // The neighbors are all read before any cell changes, so that the cells' order doesn't matter.
 static void dry_and_rewet(Basin *basin, aquifer_Cell *cells) {
-  for (size_t i = 0; i < basin->size; i++) basin->beside[i] = lowest_neighbor(basin, cells, i);
+  for (size_t i = 0; i < basin->size; i++) basin->beside[i] = level_beside(basin, cells, i);
 
   for (size_t i = 0; i < basin->size; i++) {
     double bedrock = basin->bedrock[i];

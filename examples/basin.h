@@ -15,7 +15,7 @@ typedef struct {
   double *bedrock;
   double *rain, *pumping;  // In cubic meters a day.
   double *spring;          // The conductance of the spring's bed.
-  double *beside;          // The lowest level among the wet neighbors.
+  double *beside;          // The mean level of the wet neighbors.
   double *east, *south;    // The conductances to those neighbors, as of the last update.
   double *inverse_pivot;   // The preconditioner's, as of the last update.
 } Basin;
