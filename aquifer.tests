@@ -84,18 +84,19 @@ test "an empty grid balances" {
   expect run(Network { sources: [], links: [] }).report.outcome == :converged
 }
 
-test "with no steps it only checks, and reports the worst cells" {
-  report = run(row([9.0, 1.0, -3.0, 2.0]), Options { ..tight, max_steps: 0, worst_count: 2 }).report
-  expect report.outcome == :failed(:out_of_steps) and report.history.size == 1
+test "with one round it only checks, and reports the worst cells" {
+  report =
+    run(row([9.0, 1.0, -3.0, 2.0]), Options { ..tight, max_rounds: 1, worst_count: 2 }).report
+  expect report.outcome == :failed(:out_of_rounds) and report.history.size == 1
   expect report.worst_cells.map(entry => (entry.cell, entry.imbalance)) == [(2, -3.0), (3, 2.0)]
 }
 
-test "the last step that's allowed is still checked" {
+test "the last round that's allowed can still succeed" {
   network = tangle(40, 1)
-  steps = run(network).report.history.size - 1
-  expect run(network, Options { ..tight, max_steps: steps }).report.outcome == :converged
-  expect run(network, Options { ..tight, max_steps: steps - 1 }).report.outcome
-    == :failed(:out_of_steps)
+  rounds = run(network).report.history.size
+  expect run(network, Options { ..tight, max_rounds: rounds }).report.outcome == :converged
+  expect run(network, Options { ..tight, max_rounds: rounds - 1 }).report.outcome
+    == :failed(:out_of_rounds)
 }
 
 test "the model can stop the solve at any call" {
@@ -199,7 +200,7 @@ test "a wetting front isn't taken for a solution while it's still moving" {
 }
 
 test "a mound that max_change builds slowly isn't taken for a stall" {
-  options = Options { ..tight, max_change: 0.05, max_steps: 400 }
+  options = Options { ..tight, max_change: 0.05, max_rounds: 400 }
   solved = run_strip(
     Strip { bedrock: [0.0; 2], sources: [0.0, 50.0] },
     [0.01, 0.01],
@@ -357,3 +358,15 @@ test "a preconditioner that only sweeps one way is blamed" {
 }
 
 expect run_preconditioned((_, edit _changes) => false).report.outcome == :failed(:stopped)
+
+test "a model that forgets to give its conductances is told so" {
+  network = row([0.0; 2])
+  report = run_with(
+    [1.0, 0.0],
+    first_fixed(2),
+    tight,
+    (edit _cells) => true,
+    (proposed, edit outflows) => network.apply(proposed, edit outflows),
+  ).report
+  expect report.outcome == :failed(:missing_conductance(1))
+}

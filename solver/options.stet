@@ -15,8 +15,8 @@ pub data Options {
   // Without it, a model with no sources could never balance. Finite, and 0 or more.
   budget_floor: F64,
 
-  // The most steps of the outer loop. With 0, the starting levels are only checked.
-  max_steps: Int = 200,
+  // The most rounds of the outer loop. 1 or more. With 1, the starting levels are only checked.
+  max_rounds: Int = 200,
 
   // The most iterations of conjugate gradients in one step. 1 or more.
   max_iterations: Int = 10_000,
@@ -56,7 +56,7 @@ pub fn Options.check(self) {
   check_range("cell_tolerance", 0.0 <= @cell_tolerance < F64.infinity())
   check_range("budget_tolerance", 0.0 <= @budget_tolerance <= 1.0)
   check_range("budget_floor", 0.0 <= @budget_floor < F64.infinity())
-  check_range("max_steps", @max_steps >= 0)
+  check_range("max_rounds", @max_rounds >= 1)
   check_range("max_iterations", @max_iterations >= 1)
   check_range("reduction", 0.0 < @reduction < 1.0)
   check_range("max_damping", 0.0 < @max_damping <= 1.0)

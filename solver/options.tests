@@ -10,7 +10,7 @@ test "a tolerance that would accept anything, or nothing, is refused by name" {
 }
 
 test "a limit that's out of range is refused by name" {
-  expect Options { ..defaults, max_steps: -1 }.check() fails :bad_option("max_steps")
+  expect Options { ..defaults, max_rounds: 0 }.check() fails :bad_option("max_rounds")
   expect Options { ..defaults, max_iterations: 0 }.check() fails :bad_option("max_iterations")
   expect Options { ..defaults, reduction: each(0.0, 1.0) }.check() fails :bad_option("reduction")
   expect Options { ..defaults, max_damping: each(0.0, 1.1) }.check() fails :bad_option(

@@ -68,7 +68,7 @@ fn converge(
       fail stall.diagnose(journal.history, snapshot, measured, options)
     }
 
-    if journal.history.size > options.max_steps { fail Problem.out_of_steps }
+    if journal.history.size >= options.max_rounds { fail Problem.out_of_rounds }
 
     // What's left may be mere rounding, and chasing that would make a still pond look cut off.
     if is_balanced { continue }

@@ -30,9 +30,10 @@ pub type Problem =
   | asymmetric_preconditioner(Asymmetry)  // `precondition` treats two cells unequally.
   | bad_preconditioner  // `precondition` isn't linear, positive and finite.
   | overflow  // The levels or the flows grew too large to compute with.
-  | out_of_steps  // It took `max_steps` steps, and may only need more.
+  | out_of_rounds  // It reached `max_rounds`, and may only need more.
   | flipping  // The solve stalled, with cells going between wet and dry. The report names them.
   | flow_in_dry_cell(Size)  // The model left a source or a conductance in a dry cell.
+  | missing_conductance(Size)  // `apply` gives the cell a flow, but `update` no conductance.
   | leaking(F64)  // The outflows that `apply` gives add up to this, and not to 0.
   | stalled  // The imbalance stopped falling, for none of the reasons above.
 
@@ -56,9 +57,11 @@ pub Problem is Shown {
       :asymmetric_preconditioner(pair) => "the preconditioner isn't symmetric: {pair}"
       :bad_preconditioner => "the preconditioner isn't linear, positive and finite"
       :overflow => "the levels or the flows grew too large to compute with"
-      :out_of_steps => "the solve hadn't finished after max_steps steps"
+      :out_of_rounds => "the solve hadn't finished when it reached max_rounds"
       :flipping => "some cells keep flipping between wet and dry"
       :flow_in_dry_cell(cell) => "cell {cell} is dry, but the model still gives it a flow"
+      :missing_conductance(cell) =>
+        "apply gives cell {cell} a flow, but update gave it no conductance"
       :leaking(lost) =>
         "the outflows from apply add up to {lost} and not 0: are the fixed cells' missing?"
       :stalled => "the imbalance stopped falling: a tolerance may be too tight, or a flow may jump"

@@ -71,7 +71,8 @@ pub fn diagnose(
 
   allowance = measured.budget.allowance(options)
   if find_stranded(snapshot, options.cell_tolerance, allowance) is some(cell) {
-    return if snapshot.cells[cell].state is :dry { :flow_in_dry_cell(cell) } else { :cut_off(cell) }
+    if snapshot.cells[cell].state is :dry { return :flow_in_dry_cell(cell) }
+    return if snapshot.outflows[cell] == 0.0 { :cut_off(cell) } else { :missing_conductance(cell) }
   }
 
   // What leaves one cell enters another, so the outflows should add up to 0.
