@@ -25,3 +25,6 @@ compile examples/demo.c dist/demo
 expect_demo 0 '^Solved'
 expect_demo 1 '^Failed: some cells keep flipping' 60 130000
 expect_demo 2 '^usage' 1
+
+compile test/caller.c dist/caller
+dist/caller
