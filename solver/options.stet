@@ -22,7 +22,7 @@ pub data Options {
   max_iterations: Int = 10_000,
 
   // A step's iterations end when they've cut the residual to this fraction. Between 0 and 1.
-  reduction: F64 = 0.01,
+  reduction: F64 = 0.1,
 
   // The largest fraction of a step to take. Above 0, and at most 1. The solver takes less by itself
   // when the levels swing back and forth.
