@@ -1,9 +1,14 @@
 // Solves a groundwater model's water levels without a matrix.
 
+import cost
 import ./solver/model { Apply, CellState, Precondition, Update }
 import ./solver/options { Options }
 import ./solver/outer_loop
+import ./solver/promises { keeps_fixed }
 import ./solver/report { Report }
+
+// A panic would abort the caller's whole program.
+must only panic explicitly
 
 // Finds the levels at which the model's water balances, starting from `levels` and `states`. Those
 // are overwritten if the report says `converged`, and otherwise they're left alone.
@@ -23,6 +28,11 @@ export fn solve(
   update: Update,
   apply: Apply,
 ) -> Report {
+  claim terminates
+  claim cost.wait_time() <= 0s
+  claim if result.outcome is :failed(_) { identical(levels, old levels) and states == old states }
+  claim if result.outcome is :converged { keeps_fixed(old levels, old states, levels, states) }
+
   outer_loop.solve(
     edit levels,
     edit states,
@@ -47,5 +57,10 @@ export fn solve_preconditioned(
   apply: Apply,
   precondition: Precondition,
 ) -> Report {
+  claim terminates
+  claim cost.wait_time() <= 0s
+  claim if result.outcome is :failed(_) { identical(levels, old levels) and states == old states }
+  claim if result.outcome is :converged { keeps_fixed(old levels, old states, levels, states) }
+
   outer_loop.solve(edit levels, edit states, options, update, apply, :by_model, precondition)
 }

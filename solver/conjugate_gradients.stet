@@ -35,7 +35,9 @@ pub fn solve(
 
   first = lower_residual(equations, 0.0, edit residual, edit scratch)
   if not first.squared_length.is_finite() { fail Problem.overflow }
-  if first.squared_length == 0.0 { return Solution { changes, iterations: 0, reduction: 0.0 } }
+  if size == 0 or first.squared_length == 0.0 {
+    return Solution { changes, iterations: 0, reduction: 0.0 }
+  }
 
   // Each step is taken in the next iteration, in the same pass that turns the direction.
   var sums = first, iterations = 0, step = 0.0, last_alignment = F64.infinity()
@@ -88,6 +90,8 @@ const flat = 16.0 * F64.epsilon()
 // that has no outlet. If it causes flow the wrong way, a conductance is negative. In either case
 // the direction is largest where the trouble is.
 fn check_curvature(curvature: Curvature, direction: [F64], flows: [F64]) {
+  require direction.size > 0
+
   if not curvature.of_diagonal.is_finite() { fail Problem.overflow }
   if not curvature.actual.is_finite() {
     model.check_flows(flows)
@@ -96,7 +100,7 @@ fn check_curvature(curvature: Curvature, direction: [F64], flows: [F64]) {
 
   noise = flat * curvature.of_diagonal
   if curvature.actual > noise { return }
-  cell = direction.find_max_by(x => x.abs()) else panic("a grid with a residual has a cell")
+  cell = direction.find_max_by(x => x.abs()) else never
   fail if curvature.actual < -noise { Problem.not_positive(cell) } else { Problem.cut_off(cell) }
 }
 

@@ -1,6 +1,7 @@
 // What the solver asks of the caller's model, and the checks on its answers.
 
 import ./problem { Problem }
+import ./promises { keeps_fixed }
 
 pub type CellState =
   | wet    // The solver finds its level.
@@ -48,6 +49,12 @@ pub fn observe(
   apply: Apply,
 ) -> Snapshot {
   require states.size == levels.size
+
+  claim if succeeds { keeps_fixed(old levels, old states, levels, states) }
+  claim if succeeds {
+    result.cells.size == levels.size
+      and every i in 0..levels.size { result.cells[i].state == states[i] }
+  }
 
   var cells = List.filled_by(levels.size, i => Cell { level: levels[i], state: states[i] })
   call_update(edit cells, update)

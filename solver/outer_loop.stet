@@ -7,6 +7,7 @@ import ./equations { Equations, is_held }
 import ./model { Apply, Cell, CellState, Precondition, Preconditioning, Update }
 import ./options { Options }
 import ./problem { Problem }
+import ./promises { keeps_fixed }
 import ./report { Journal, Report, Step }
 import ./stall
 import ./symmetry
@@ -51,12 +52,17 @@ fn converge(
   preconditioning: Preconditioning,
   precondition: Precondition,
 ) {
+  claim if succeeds { keeps_fixed(old levels, old states, levels, states) }
+
   options.check()
   if states.size != levels.size { fail Problem.wrong_size }
   if levels.find_where(level => not level.is_finite()) is some(i) { fail Problem.bad_level(i) }
 
   var step = Step {}
   loop {
+    invariant keeps_fixed(old levels, old states, levels, states)
+    decreases max(options.max_rounds - journal.history.size, 0)
+
     snapshot = model.observe(edit levels, edit states, update, apply)
     measured = balance.measure(snapshot)
     journal.begin_round(snapshot, measured, options)
@@ -125,6 +131,10 @@ fn largest(changes: [F64]) -> F64 {
 
 fn move_levels(edit levels: [F64], cells: [Cell], changes: [F64], fraction: F64) {
   require cells.size == levels.size, changes.size == levels.size
+
+  claim every i in 0..levels.size {
+    if cells[i].state is :fixed { identical(levels[i], (old levels)[i]) }
+  }
 
   for i, cell in cells {
     // A held cell's change is 0, but even adding that would turn a level of -0 into 0.

@@ -53,6 +53,8 @@ type Operator = fn([F64], edit [F64]) fails Problem
 
 // Each cell is probed in proportion to its weight, and one whose weight is 0 is left out.
 fn probe(weights: [F64], tolerance: F64, seed: Int, operator: Operator) -> Flaw? {
+  if weights.is_empty() { return none }
+
   var rng = random.new(seed)
   u = sample(weights.map(weight => weight * (2.0 * rng.float() - 1.0)), operator)
   v = sample(weights.map(weight => weight * (2.0 * rng.float() - 1.0)), operator)
@@ -80,6 +82,8 @@ fn probe(weights: [F64], tolerance: F64, seed: Int, operator: Operator) -> Flaw?
 }
 
 fn sample(take input: List<F64>, operator: Operator) -> Sample {
+  claim if succeeds { result.input.size == old input.size }
+
   var output = List.filled(input.size, 0.0)
   operator(input, edit output)
   Sample { input, output }
@@ -106,6 +110,8 @@ fn spread(a: [F64], b: [F64]) -> F64 {
 // large, by keeping the half with the larger gap until one cell is left.
 fn find_culprit(suspect: Sample, partner: Sample, operator: Operator) -> Size {
   require suspect.input.size == partner.input.size
+
+  claim if succeeds and suspect.input.size > 0 { result < suspect.input.size }
 
   var from: Size = 0, to: Size = suspect.input.size, remaining = gap(suspect, partner)
   while to - from > 1 {
