@@ -4,7 +4,7 @@ import cost
 import ./solver/model { Apply, CellState, Precondition, Update }
 import ./solver/options { Options }
 import ./solver/outer_loop
-import ./solver/promises { keeps_fixed }
+import ./solver/promises { keeps_fixed, was_freshly_checked }
 import ./solver/report { Report }
 
 // A panic would abort the caller's whole program.
@@ -32,6 +32,7 @@ export fn solve(
   claim cost.wait_time() <= 0s
   claim if result.outcome is :failed(_) { identical(levels, old levels) and states == old states }
   claim if result.outcome is :converged { keeps_fixed(old levels, old states, levels, states) }
+  claim if result.outcome is :converged { was_freshly_checked(levels, states, options) }
 
   outer_loop.solve(
     edit levels,
@@ -61,6 +62,7 @@ export fn solve_preconditioned(
   claim cost.wait_time() <= 0s
   claim if result.outcome is :failed(_) { identical(levels, old levels) and states == old states }
   claim if result.outcome is :converged { keeps_fixed(old levels, old states, levels, states) }
+  claim if result.outcome is :converged { was_freshly_checked(levels, states, options) }
 
   outer_loop.solve(edit levels, edit states, options, update, apply, :by_model, precondition)
 }

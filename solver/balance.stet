@@ -2,6 +2,7 @@
 
 import ./model { Cell, Snapshot }
 import ./options { Options }
+import ./promises { water_added, water_from_fixed, water_removed }
 
 // The water that enters and leaves the cells that aren't fixed.
 pub data Budget {
@@ -40,8 +41,12 @@ pub fn imbalance(cell: Cell, outflow: F64) -> F64 {
 // The budget is taken at the aquifer's edges, and not from the cells' imbalances, so it also
 // catches a model that loses water between two cells.
 pub fn measure(snapshot: Snapshot) -> Balance {
+  claim result.covers(snapshot, snapshot.cells.size)
+
   var balance = Balance {}
   for i, cell in snapshot.cells {
+    invariant balance.covers(snapshot, i)
+
     amount = imbalance(cell, snapshot.outflows[i]).abs()
     balance.worst_imbalance = max(balance.worst_imbalance, amount)
     balance.total_imbalance += amount
@@ -50,12 +55,26 @@ pub fn measure(snapshot: Snapshot) -> Balance {
       balance.budget.from_fixed += snapshot.outflows[i]
     } else if cell.source > 0.0 {
       balance.budget.added += cell.source
-    } else {
+    } else if cell.source < 0.0 {
       balance.budget.removed -= cell.source
     }
   }
 
   balance
+}
+
+// This is the balance of the first `count` cells.
+pub spec fn Balance.covers(self, snapshot: Snapshot, count: Int) -> Bool {
+  (cells, outflows) = (snapshot.cells, snapshot.outflows)
+  0 <= count <= cells.size
+    and identical(@budget.added, water_added(cells[..count]))
+    and identical(@budget.removed, water_removed(cells[..count]))
+    and identical(@budget.from_fixed, water_from_fixed(cells, outflows, count))
+    and every i in 0..count {
+      cells[i].state is :fixed
+        or @worst_imbalance.is_nan()
+        or (cells[i].source - outflows[i]).abs() <= @worst_imbalance
+    }
 }
 
 pub fn Balance.is_acceptable(self, options: Options) -> Bool {

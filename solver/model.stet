@@ -1,7 +1,7 @@
 // What the solver asks of the caller's model, and the checks on its answers.
 
 import ./problem { Problem }
-import ./promises { keeps_fixed }
+import ./promises { describes, keeps_fixed }
 
 pub type CellState =
   | wet    // The solver finds its level.
@@ -51,9 +51,13 @@ pub fn observe(
   require states.size == levels.size
 
   claim if succeeds { keeps_fixed(old levels, old states, levels, states) }
+  claim if succeeds { describes(result.cells, levels, states) }
   claim if succeeds {
-    result.cells.size == levels.size
-      and every i in 0..levels.size { result.cells[i].state == states[i] }
+    last call_update(answer, _) returned _
+      and identical(answer, result.cells)
+      and last call_apply(proposed, flows, _) returned _
+      and identical(proposed, levels)
+      and identical(flows, result.outflows)
   }
 
   var cells = List.filled_by(levels.size, i => Cell { level: levels[i], state: states[i] })

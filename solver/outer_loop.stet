@@ -7,7 +7,7 @@ import ./equations { Equations, is_held }
 import ./model { Apply, Cell, CellState, Precondition, Preconditioning, Update }
 import ./options { Options }
 import ./problem { Problem }
-import ./promises { keeps_fixed }
+import ./promises { keeps_fixed, was_freshly_checked }
 import ./report { Journal, Report, Step }
 import ./stall
 import ./symmetry
@@ -53,6 +53,7 @@ fn converge(
   precondition: Precondition,
 ) {
   claim if succeeds { keeps_fixed(old levels, old states, levels, states) }
+  claim if succeeds { was_freshly_checked(levels, states, options) }
 
   options.check()
   if states.size != levels.size { fail Problem.wrong_size }

@@ -1,7 +1,8 @@
 // The terms that the solver's claims are written in. None of this runs, and it shares no logic with
 // the code that it judges.
 
-import ./model { CellState }
+import ./model { Cell, CellState }
+import ./options { Options }
 
 // The same cells are fixed as before, at exactly the same levels.
 pub spec fn keeps_fixed(
@@ -20,4 +21,55 @@ pub spec fn keeps_fixed(
         states[i] is not :fixed
       }
     }
+}
+
+// The model's last update was of these levels and states. It was then asked for the flows of these
+// very levels, and its answers balance.
+pub spec fn was_freshly_checked(levels: [F64], states: [CellState], options: Options) -> Bool {
+  last model.call_update(cells, _) returned _
+    and last model.call_apply(proposed, outflows, _) returned _
+    and describes(cells, levels, states)
+    and identical(proposed, levels)
+    and every_cell_balances(cells, outflows, options)
+    and aquifer_balances(cells, outflows, options)
+    and after model.call_update returned _ { model.call_apply returned _ }
+}
+
+pub spec fn describes(cells: [Cell], levels: [F64], states: [CellState]) -> Bool {
+  cells.size == levels.size
+    and cells.size == states.size
+    and every i, cell in cells { cell.level == levels[i] and cell.state == states[i] }
+}
+
+pub spec fn every_cell_balances(cells: [Cell], outflows: [F64], options: Options) -> Bool {
+  outflows.size == cells.size and every i, cell in cells {
+    cell.state is :fixed or (cell.source - outflows[i]).abs() <= options.cell_tolerance
+  }
+}
+
+pub spec fn aquifer_balances(cells: [Cell], outflows: [F64], options: Options) -> Bool {
+  (added, removed) = (water_added(cells), water_removed(cells))
+  missing = (added - removed + water_from_fixed(cells, outflows, cells.size)).abs()
+  missing.is_finite()
+    and (missing <= options.budget_floor
+      or missing <= options.budget_tolerance * max(added, removed))
+}
+
+pub spec fn water_added(cells: [Cell]) -> F64 {
+  cell = cells.last() else return 0.0
+  earlier = water_added(cells[..cells.size - 1])
+  if cell.state is not :fixed and cell.source > 0.0 { earlier + cell.source } else { earlier }
+}
+
+pub spec fn water_removed(cells: [Cell]) -> F64 {
+  cell = cells.last() else return 0.0
+  earlier = water_removed(cells[..cells.size - 1])
+  if cell.state is not :fixed and cell.source < 0.0 { earlier - cell.source } else { earlier }
+}
+
+// The net outflow of the fixed cells among the first `count`.
+pub spec fn water_from_fixed(cells: [Cell], outflows: [F64], count: Int) -> F64 {
+  if not 0 < count <= min(cells.size, outflows.size) { return 0.0 }
+  earlier = water_from_fixed(cells, outflows, count - 1)
+  if cells[count - 1].state is :fixed { earlier + outflows[count - 1] } else { earlier }
 }
