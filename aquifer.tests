@@ -370,3 +370,36 @@ test "a model that forgets to give its conductances is told so" {
   ).report
   expect report.outcome == :failed(:missing_conductance(1))
 }
+
+test "with max_change, a closed basin fills until its spring runs" {
+  network = row([1.0; 5])
+  spring_level = each(10.0, 1e6)
+  max_change = each(2.0, F64.infinity())
+  solved = run_with(
+    [0.0; 5],
+    [CellState.wet; 5],
+    Options { ..tight, max_change },
+    (edit cells) => {
+      var rivers = List<River>()
+      if cells[0].level > spring_level {
+        rivers.push(River { cell: 0, stage: spring_level, conductance: 1.0 })
+      }
+
+      Network { ..network, rivers }.update(edit cells)
+    },
+    (proposed, edit outflows) => network.apply(proposed, edit outflows),
+  )
+
+  if spring_level == 10.0 and max_change == 2.0 {
+    expect are_near(solved.levels, [15.0, 19.0, 22.0, 24.0, 25.0], 1e-7)
+  } else {
+    expect solved.report.outcome is :failed(:cut_off(_))
+    expect solved.report.history.size == if max_change == 2.0 { 16 } else { 1 }
+  }
+}
+
+test "with max_change, a well that's cut off by a dry ridge empties its pocket" {
+  strip = Strip { bedrock: [0.0, 20.0, 0.0, 0.0], sources: [0.0, 0.0, 0.0, -1.0] }
+  solved = run_strip(strip, [10.0; 4], first_fixed(4), Options { ..tight, max_change: 3.0 })
+  expect solved.states == [:fixed, :dry, :dry, :dry]
+}

@@ -9,6 +9,10 @@ pub data Solution {
   changes: List<F64>,
   iterations: Int,
   reduction: F64,  // The length of the residual, as a fraction of what it was at the start.
+
+  // A cell in a pocket that has no outlet. The equations then have no solution, and `changes` is
+  // just the way that the pocket would drift, scaled so that this cell moves by 1.
+  pocket: Size? = none,
 }
 
 // Iterates until the residual is down to `target` of its first length. If the iterations run out
@@ -51,7 +55,10 @@ pub fn solve(
     advance(step, alignment / last_alignment, edit changes, edit direction, edit scratch)
     model.call_apply(direction, edit scratch, apply)
     curvature = complete_flows(equations, direction, edit scratch)
-    check_curvature(curvature, direction, scratch)
+    if find_pocket(curvature, direction, scratch) is some(cell) {
+      drift = direction.map(x => x / direction[cell].abs())
+      return Solution { changes: drift, iterations, reduction: 1.0, pocket: cell }
+    }
 
     step = alignment / curvature.actual
     sums = lower_residual(equations, step, edit residual, edit scratch)
@@ -89,8 +96,10 @@ const flat = 16.0 * F64.epsilon()
 // If moving the levels in some direction causes no flow, that direction lifts a pocket of cells
 // that has no outlet. If it causes flow the wrong way, a conductance is negative. In either case
 // the direction is largest where the trouble is.
-fn check_curvature(curvature: Curvature, direction: [F64], flows: [F64]) {
+fn find_pocket(curvature: Curvature, direction: [F64], flows: [F64]) -> Size? {
   require direction.size > 0
+
+  claim if succeeds and result is some(cell) { cell < direction.size }
 
   if not curvature.of_diagonal.is_finite() { fail Problem.overflow }
   if not curvature.actual.is_finite() {
@@ -99,9 +108,10 @@ fn check_curvature(curvature: Curvature, direction: [F64], flows: [F64]) {
   }
 
   noise = flat * curvature.of_diagonal
-  if curvature.actual > noise { return }
+  if curvature.actual > noise { return none }
   cell = direction.find_max_by(x => x.abs()) else never
-  fail if curvature.actual < -noise { Problem.not_positive(cell) } else { Problem.cut_off(cell) }
+  if curvature.actual < -noise { fail Problem.not_positive(cell) }
+  cell
 }
 
 // A large grid's iterations are limited by memory, so each makes just the three passes below. They

@@ -56,7 +56,7 @@ test "nothing moves if nothing is out of balance" {
 test "a pocket with rain and no outlet is named" {
   var network = row([1.0; 40])
   network.links[29].conductance = 0.0
-  expect solve_network(network) fails :cut_off(30..=39)
+  expect solve_network(network).pocket is some(30..=39)
 }
 
 test "a pocket behind a tight fault isn't taken for one with no outlet" {

@@ -59,7 +59,7 @@ fn converge(
   if states.size != levels.size { fail Problem.wrong_size }
   if levels.find_where(level => not level.is_finite()) is some(i) { fail Problem.bad_level(i) }
 
-  var step = Step {}
+  var step = Step {}, pocket: Size? = none
   loop {
     invariant keeps_fixed(old levels, old states, levels, states)
     decreases max(options.max_rounds - journal.history.size, 0)
@@ -71,14 +71,21 @@ fn converge(
     // A cell that has just flipped may flip back, so that round can't be the last.
     is_balanced = measured.is_acceptable(options)
     if is_balanced and snapshot.flipped.is_empty() { return }
-    if stall.has_stalled(journal.history, options) {
-      fail stall.diagnose(journal.history, snapshot, measured, options)
+    is_stalled = stall.has_stalled(journal.history, options)
+    if is_stalled or journal.history.size >= options.max_rounds {
+      if pocket is some(cell) { fail Problem.cut_off(cell) }
+      if is_stalled {
+        fail stall.diagnose(journal.history, snapshot, measured, options)
+      }
+
+      fail Problem.out_of_rounds
     }
 
-    if journal.history.size >= options.max_rounds { fail Problem.out_of_rounds }
-
     // What's left may be mere rounding, and chasing that would make a still pond look cut off.
-    if is_balanced { continue }
+    if is_balanced {
+      pocket = none
+      continue
+    }
 
     solution = probe_and_solve(
       Equations(snapshot),
@@ -88,6 +95,7 @@ fn converge(
       preconditioning,
       precondition,
     )
+    pocket = solution.pocket
     largest_change = largest(solution.changes)
     step = Step {
       iterations: solution.iterations,
@@ -115,9 +123,17 @@ fn probe_and_solve(
     symmetry.check_preconditioner(equations, options.symmetry_tolerance, round, precondition)
   }
 
-  conjugate_gradients.solve(
+  var solution = conjugate_gradients.solve(
     equations, options.reduction, options.max_iterations, apply, preconditioning, precondition,
   )
+
+  // A pocket may yet fill up to a spring, or dry out. Only `max_change` says how far to let it go.
+  if solution.pocket is some(cell) {
+    if not options.max_change.is_finite() { fail Problem.cut_off(cell) }
+    for edit change in solution.changes { change *= options.max_change }
+  }
+
+  solution
 }
 
 // Returns the change that's furthest from 0.
