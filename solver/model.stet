@@ -51,6 +51,12 @@ pub fn observe(
   require states.size == levels.size
 
   claim if succeeds { keeps_fixed(old levels, old states, levels, states) }
+  claim if succeeds {
+    every i in 0..states.size {
+      result.flipped.count(cell => cell == i) == Int(states[i] != (old states)[i])
+    }
+  }
+
   claim if succeeds { describes(result.cells, levels, states) }
   claim if succeeds {
     last call_update(answer, _) returned _

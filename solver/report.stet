@@ -55,7 +55,13 @@ pub type Journal {
 
 pub fn Journal.new() -> Journal { Journal {} }
 
+pub spec fn Journal.flips_of(self, cell: Size) -> Int { @flips.get(cell) else 0 }
+
 pub fn Journal.begin_round(edit self, snapshot: Snapshot, measured: Balance, options: Options) {
+  claim every i: Size {
+    @flips_of(i) == (old self).flips_of(i) + snapshot.flipped.count(flipped => flipped == i)
+  }
+
   var repeated_flips = 0
   for cell in snapshot.flipped {
     edit flips = @flips.get_or_insert(cell, 0)
@@ -81,6 +87,15 @@ pub fn Journal.end_round(edit self, step: Step) {
 }
 
 pub fn Journal.report(take self, outcome: Outcome, options: Options) -> Report {
+  // It names every cell that reached the limit, and no other.
+  claim every cell, flips in old @flips {
+    if flips >= options.flip_limit { result.flipping_cells.has(FlippingCell { cell, flips }) }
+  }
+
+  claim every named in result.flipping_cells {
+    named.flips >= options.flip_limit and named.flips == (old self).flips_of(named.cell)
+  }
+
   var flipping_cells = List<FlippingCell>()
   for cell, flips in @flips {
     if flips >= options.flip_limit { flipping_cells.push(FlippingCell { cell, flips }) }
