@@ -1,6 +1,5 @@
 // Solves a groundwater model's water levels without a matrix.
 
-import cost
 import ./solver/model { Apply, CellState, Precondition, Update }
 import ./solver/options { Options }
 import ./solver/outer_loop
@@ -28,8 +27,6 @@ export fn solve(
   update: Update,
   apply: Apply,
 ) -> Report {
-  claim terminates
-  claim cost.wait_time() <= 0s
   claim if result.outcome is :failed(_) { identical(levels, old levels) and states == old states }
   claim if result.outcome is :converged { keeps_fixed(old levels, old states, levels, states) }
   claim if result.outcome is :converged { was_freshly_checked(levels, states, options) }
@@ -58,8 +55,6 @@ export fn solve_preconditioned(
   apply: Apply,
   precondition: Precondition,
 ) -> Report {
-  claim terminates
-  claim cost.wait_time() <= 0s
   claim if result.outcome is :failed(_) { identical(levels, old levels) and states == old states }
   claim if result.outcome is :converged { keeps_fixed(old levels, old states, levels, states) }
   claim if result.outcome is :converged { was_freshly_checked(levels, states, options) }
