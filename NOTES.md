@@ -2,10 +2,11 @@
 
 ## Open questions for the owner
 - **What happens to a well in a cell that has dried out?** The spec doesn't say. The solver never
-  drops water silently, so the model has to switch such a well off itself. If it leaves a flow in a
-  dry cell, the solve fails and names that cell.
+  drops water silently, so the model has to switch such a well off itself. If it leaves more than
+  the tolerance in a dry cell, the solve fails and names that cell.
 - **How closely must the water balance?** The spec gives no numbers or units. So the caller has to
-  give the tolerance for a cell, and the other limits have defaults that it can change.
+  give the tolerance for a cell. By default the whole aquifer may be out by that much, or by 0.001%
+  of what its sources add or remove if that's more.
 
 ## Rules that must always hold
 1. **Success means that every cell balances.** No cell, apart from a fixed one, gains or loses more
@@ -18,3 +19,18 @@
 5. **A failed solve leaves my starting values alone.**
 6. **Cells that keep flipping between wet and dry are named,** all of them.
 7. **A solve always ends, and if it fails it says why.**
+
+## Other rules
+- A cell keeps flipping once it has dried or rewetted `flip_limit` times, which is 4 by default.
+  It's named even if it then settles and the solve succeeds.
+- A round in which any cell flipped is never a success, however well it balances.
+- Success depends on flows alone, and not on how far the levels last moved.
+- The budget takes the fixed cells' flows as one net figure, and ignores a source in a fixed cell.
+- A dry cell comes back with the level at which it dried. Every starting level has to be finite,
+  even a dry cell's.
+- The starting values are the levels and the states. After a failure, the model's own conductances
+  and the report's worst cells are those of the last levels that were tried.
+- A solve that fails before it has checked one round has no history and no worst cells.
+- Symmetry is probed before each step, among the wet cells. Levels that already balance are accepted
+  with no probe.
+- The probes are seeded by the round, so the same model and start always give the same answer.

@@ -5,8 +5,8 @@ set -e
 stet build aquifer.stet --lib c -o dist/c
 
 compile() {
-  cc -O2 -Wall -Wextra -Werror -iquote dist/c -iquote examples "$1" examples/basin.c \
-    dist/c/aquifer_rt.c dist/c/libaquifer.a -pthread -lm -o "$2"
+  cc -O2 -Wall -Wextra -Werror -Wno-unused-parameter -iquote dist/c -iquote examples \
+    "$1" examples/basin.c dist/c/aquifer_rt.c dist/c/libaquifer.a -pthread -lm -o "$2"
 }
 
 # Runs the demo with the remaining arguments, and expects an exit status and a line of output.
@@ -25,6 +25,10 @@ compile examples/demo.c dist/demo
 expect_demo 0 '^Solved'
 expect_demo 1 '^Failed: some cells keep flipping' 60 130000
 expect_demo 2 '^usage' 1
+
+awk '/^```/ { is_c = $0 == "```c"; next } is_c' README.md > dist/readme.c
+compile dist/readme.c dist/readme
+[ "$(dist/readme)" = "The well stands at 492.50 m" ]
 
 compile test/caller.c dist/caller
 dist/caller
