@@ -1,33 +1,56 @@
+import ./solver/model { Preconditioning }
 import ./solver/networks { Link, Network, River, are_near, first_fixed, row, tangle }
 import ./solver/strips { Grid, Strip }
+import ./solver/transcripts {
+  Recorder, Run, Transcript, record_apply, record_precondition, record_update,
+}
 
 const tight = Options.new(1e-9)
 
-// A solve's report, and the levels and states that it left.
-data Run { report: Report, levels: List<F64>, states: List<CellState> }
-
-fn run_with(
+// Every test solves through this, which audits the solve against what the model really answered.
+fn run_audited(
   take levels: List<F64>,
   take states: List<CellState>,
   options: Options,
   update: Update,
   apply: Apply,
+  preconditioning: Preconditioning,
+  precondition: Precondition,
 ) -> Run {
-  (start_bits, start_states) = (levels.map(level => level.bits()), copy states)
-  report = solve(edit levels, edit states, options, update, apply)
-
-  // Every test checks these two rules.
-  if report.outcome is :failed(_) {
-    expect levels.map(level => level.bits()) == start_bits and states == start_states
-  } else {
-    for i, state in start_states {
-      if state is :fixed {
-        expect levels[i].bits() == start_bits[i] and states[i] is :fixed
-      }
+  var transcript = Transcript(levels, states)
+  report = with Recorder = edit transcript {
+    match preconditioning {
+      :by_diagonal => solve(
+        edit levels,
+        edit states,
+        options,
+        (edit cells) => record_update(edit cells, update),
+        (proposed, edit outflows) => record_apply(proposed, edit outflows, apply),
+      )
+      :by_model => solve_preconditioned(
+        edit levels,
+        edit states,
+        options,
+        (edit cells) => record_update(edit cells, update),
+        (proposed, edit outflows) => record_apply(proposed, edit outflows, apply),
+        (imbalances, edit changes) => record_precondition(imbalances, edit changes, precondition),
+      )
     }
   }
 
-  Run { report, levels, states }
+  finished = Run { report, levels, states }
+  transcript.audit(finished, options)
+  finished
+}
+
+fn run_with(
+  levels: [F64],
+  states: [CellState],
+  options: Options,
+  update: Update,
+  apply: Apply,
+) -> Run {
+  run_audited(levels, states, options, update, apply, :by_diagonal, (_, edit _changes) => false)
 }
 
 fn run_from(network: Network, levels: [F64], states: [CellState], options: Options = tight) -> Run {
@@ -304,17 +327,15 @@ test "symmetry that breaks partway through a solve is caught, even in the tighte
 
 fn run_preconditioned(precondition: Precondition) -> Run {
   network = row([1.0; 6])
-  var levels = List.filled(6, 0.0), states = first_fixed(6)
-  report = solve_preconditioned(
-    edit levels,
-    edit states,
+  run_audited(
+    [0.0; 6],
+    first_fixed(6),
     tight,
     (edit cells) => network.update(edit cells),
     (proposed, edit outflows) => network.apply(proposed, edit outflows),
+    :by_model,
     precondition,
   )
-  if report.outcome is :failed(_) { expect levels == [0.0; 6] }
-  Run { report, levels, states }
 }
 
 // The exact inverse of that row's equations, times `factor`.

@@ -1,0 +1,184 @@
+// Records what a model is asked and what it answers, and judges a solve by that alone. It calls
+// none of the solver's code.
+
+import ./balance { Balance, Budget, CellImbalance }
+import ./model { Apply, Cell, CellState, Precondition, Update }
+import ./options { Options }
+import ./report { FlippingCell, Report }
+
+// A solve's report, and the levels and states that it left.
+pub data Run { report: Report, levels: List<F64>, states: List<CellState> }
+
+// The cells that `update` was given, its answer, and the answer of the next `apply`.
+data Check { asked: List<Cell>, cells: List<Cell>, outflows: List<F64> = [] }
+
+pub type Transcript {
+  start_levels: List<F64>,
+  start_states: List<CellState>,
+  checks: List<Check> = [],
+  unfinished: Check? = none,  // An update that no `apply` has followed yet.
+  is_stopped: Bool = false,
+}
+
+pub fn Transcript.new(start_levels: [F64], start_states: [CellState]) -> Transcript {
+  Transcript { start_levels, start_states }
+}
+
+// The three callbacks share one transcript through this port.
+pub port Recorder {
+  note_update(asked: [Cell], cells: [Cell], goes_on: Bool)
+  note_apply(proposed: [F64], outflows: [F64], goes_on: Bool)
+  note_precondition(goes_on: Bool)
+}
+
+pub fn record_update(edit cells: [Cell], update: Update) -> Bool {
+  asked = copy cells
+  goes_on = update(edit cells)
+  Recorder.note_update(asked, cells, goes_on)
+  goes_on
+}
+
+pub fn record_apply(proposed: [F64], edit outflows: [F64], apply: Apply) -> Bool {
+  expect outflows.all(flow => flow == 0.0)
+  goes_on = apply(proposed, edit outflows)
+  Recorder.note_apply(proposed, outflows, goes_on)
+  goes_on
+}
+
+pub fn record_precondition(
+  imbalances: [F64],
+  edit changes: [F64],
+  precondition: Precondition,
+) -> Bool {
+  expect changes.all(change => change == 0.0)
+  goes_on = precondition(imbalances, edit changes)
+  Recorder.note_precondition(goes_on)
+  goes_on
+}
+
+pub Transcript is Recorder {
+  fn note_update(edit self, asked: [Cell], cells: [Cell], goes_on: Bool) {
+    @note_call(goes_on)
+    expect @unfinished is none
+    expect asked.all(cell => cell == Cell { level: cell.level, state: cell.state })
+    if @checks.last() is some(previous) {
+      // Only the model changes a state, and the solver moves only the wet cells.
+      expect states_of(asked) == states_of(previous.cells)
+      for i, cell in asked {
+        expect cell.state is :wet or cell.level == previous.cells[i].level
+      }
+    } else {
+      expect bits(levels_of(asked)) == bits(@start_levels) and states_of(asked) == @start_states
+    }
+
+    @unfinished = Check { asked, cells }
+  }
+
+  fn note_apply(edit self, proposed: [F64], outflows: [F64], goes_on: Bool) {
+    @note_call(goes_on)
+    begun = @unfinished.take() else return
+    expect proposed == levels_of(begun.cells)
+    if goes_on and outflows.all(flow => flow.is_finite()) {
+      @checks.push(Check { ..begun, outflows })
+    }
+  }
+
+  fn note_precondition(edit self, goes_on: Bool) { @note_call(goes_on) }
+}
+
+fn Transcript.note_call(edit self, goes_on: Bool) {
+  expect not @is_stopped
+  @is_stopped = not goes_on
+}
+
+// Expects the run to have kept each of the rules in NOTES.md.
+pub fn Transcript.audit(self, run: Run, options: Options) {
+  expect (run.report.outcome == :failed(:stopped)) == @is_stopped
+
+  // The solve succeeds at the first check that passes, and at no other.
+  passed = @checks.find_where(check => check.passes(options))
+  if run.report.outcome is :converged {
+    expect passed == @checks.size - 1
+    cells = @checks[@checks.size - 1].cells
+    expect run.levels == levels_of(cells) and run.states == states_of(cells)
+    for i, state in @start_states {
+      if state is :fixed {
+        expect run.levels[i].bits() == @start_levels[i].bits() and run.states[i] is :fixed
+      }
+    }
+  } else {
+    expect passed is none
+    expect bits(run.levels) == bits(@start_levels) and run.states == @start_states
+  }
+
+  @audit_history(run.report, options)
+  ranked = @checks.last().map(check => check.ranked_cells()) else []
+  expect run.report.worst_cells == ranked.first_items(options.worst_count)
+}
+
+fn Transcript.audit_history(self, report: Report, options: Options) {
+  expect report.history.size == @checks.size and @checks.size <= options.max_rounds
+
+  var counts = List.filled_by(@start_states.size, cell => FlippingCell { cell, flips: 0 })
+  for i, round in report.history {
+    flipped = @checks[i].flipped()
+    for cell in flipped { counts[cell].flips += 1 }
+
+    expect round.balance == @checks[i].balance()
+    expect round.dry_cells == @checks[i].cells.count(cell => cell.state is :dry)
+    expect round.flips == flipped.size
+    expect round.repeated_flips == flipped.count(cell => counts[cell].flips >= options.flip_limit)
+  }
+
+  expect report.flipping_cells.sorted_by(named => named.cell)
+    == counts.filter(count => count.flips >= options.flip_limit)
+  expect report.flipping_cells.map(named => -named.flips).is_sorted()
+}
+
+fn Check.passes(self, options: Options) -> Bool {
+  Budget { added, removed, from_fixed } = @balance().budget
+  missing = (added - removed + from_fixed).abs()
+  @flipped().is_empty()
+    and @imbalances().all(entry => entry.imbalance.abs() <= options.cell_tolerance)
+    and missing <= max(options.budget_floor, options.budget_tolerance * max(added, removed))
+}
+
+fn Check.flipped(self) -> List<Size> { @cells_where(i => @cells[i].state != @asked[i].state) }
+
+fn Check.imbalances(self) -> List<CellImbalance> {
+  @cells_where(i => @cells[i].state is not :fixed)
+    .map(cell => CellImbalance { cell, imbalance: @cells[cell].source - @outflows[cell] })
+}
+
+fn Check.ranked_cells(self) -> List<CellImbalance> {
+  @imbalances().filter(entry => entry.imbalance != 0.0).sorted_by(entry => -entry.imbalance.abs())
+}
+
+fn Check.balance(self) -> Balance {
+  amounts = @imbalances().map(entry => entry.imbalance.abs())
+  sources = @cells.filter(cell => cell.state is not :fixed).map(cell => cell.source)
+  Balance {
+    worst_imbalance: amounts.max() else 0.0,
+    total_imbalance: total(amounts),
+    budget: Budget {
+      added: total(sources.filter(source => source > 0.0)),
+      removed: -total(sources.filter(source => source < 0.0)),
+      from_fixed: total(@cells_where(i => @cells[i].state is :fixed).map(i => @outflows[i])),
+    },
+  }
+}
+
+fn Check.cells_where(self, is_wanted: fn(Size) -> Bool) -> List<Size> {
+  List<Size>.filled_by(@cells.size, i => i).filter(is_wanted)
+}
+
+// Adds in order, so that the sums can be compared exactly.
+fn total(amounts: [F64]) -> F64 {
+  var sum = 0.0
+  for amount in amounts { sum += amount }
+  sum
+}
+
+fn levels_of(cells: [Cell]) -> List<F64> { cells.map(cell => cell.level) }
+fn states_of(cells: [Cell]) -> List<CellState> { cells.map(cell => cell.state) }
+fn bits(levels: [F64]) -> List<u64> { levels.map(level => level.bits()) }
