@@ -33,4 +33,5 @@
 - A solve that fails before it has checked one round has no history and no worst cells.
 - Symmetry is probed before each step, among the wet cells. Levels that already balance are accepted
   with no probe.
+- A very fine `reduction` isn't followed past a tenth of the tolerances, or past rounding.
 - The probes are seeded by the round, so the same model and start always give the same answer.

@@ -284,6 +284,30 @@ test "a pond with no sources just levels out" {
   expect are_near(run_from(row([0.0; 2]), [1.0, 3.0], [:wet, :wet]).levels, [2.0, 2.0], 1e-9)
 }
 
+test "a reduction that's finer than rounding still solves" {
+  options = Options { ..tight, reduction: 1e-300 }
+  network = tangle(12, each(0..10))
+  expect run(network, options).report.outcome == :converged
+
+  // No tolerance ends these iterations.
+  exact = Options { ..options, cell_tolerance: 0.0 }
+  expect run(network, exact).report.outcome == :failed(:stalled)
+}
+
+test "a closed basin whose well takes just its rain isn't cut off by a fine reduction" {
+  sources = [100.0] + List.filled(28, 0.0) + [-100.0]
+  basin = Network { ..tangle(30, each(0..10)), sources, rivers: [] }
+  options = Options { ..Options.new(1e-7), reduction: 1e-8 }
+  expect run_from(basin, [500.0; 30], [CellState.wet; 30], options).report.outcome == :converged
+}
+
+test "a fine reduction is followed while the tolerances need it" {
+  history = run(tangle(100, 1), Options { ..tight, reduction: 1e-6 }).report.history
+  expect history.size == 3
+    and history[0].step.reduction <= 1e-6
+    and history[1].step.reduction > 1e-6
+}
+
 test "balanced cells aren't a success if the model loses water" {
   network = row([0.0, 1.0, 2.0])
   report = run_with(

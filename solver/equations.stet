@@ -3,8 +3,10 @@
 //
 //     apply(changes) + leakage * changes = imbalances
 
-import ./balance
+import math
+import ./balance { Budget }
 import ./model { Cell, Snapshot }
+import ./options { Options }
 
 // A cell that's held has no equation, and is 0 in all three lists.
 pub type Equations {
@@ -32,6 +34,21 @@ pub fn Equations.new(snapshot: Snapshot) -> Equations {
 
   Equations { diagonal, leakage, imbalances }
 }
+
+// Returns the fraction to cut the residual to. That's the caller's `reduction`, unless it's finer
+// than the tolerances need or than doubles can show. Iterating on from there would chase rounding,
+// which can look like a pocket with no outlet or a bad preconditioner.
+pub fn Equations.useful_reduction(self, budget: Budget, options: Options) -> F64 {
+  length = math.dot(@imbalances, @imbalances).sqrt()
+
+  // A residual of this length meets both tolerances, however it's spread among the cells.
+  enough = min(options.cell_tolerance, budget.allowance(options) / F64(@imbalances.size).sqrt())
+  needed = if length > enough { enough / length } else { 1.0 }
+  max(options.reduction, max(margin * needed, F64.epsilon()))
+}
+
+// A step aims at this fraction of the tolerances, since the next update changes the equations.
+const margin = 0.1
 
 // Drops whatever a callback gave for the held cells.
 pub simd fn Equations.clear_held(self, edit values: [F64]) {

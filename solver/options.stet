@@ -21,7 +21,8 @@ pub data Options {
   // The most iterations of conjugate gradients in one step. 1 or more.
   max_iterations: Int = 10_000,
 
-  // A step's iterations end when they've cut the residual to this fraction. Between 0 and 1.
+  // A step's iterations end when they've cut the residual to this fraction. Between 0 and 1. They
+  // may end sooner, once it's well within the tolerances or is down to rounding.
   reduction: F64 = 0.1,
 
   // The largest fraction of a step to take. Above 0, and at most 1. The solver takes less by itself

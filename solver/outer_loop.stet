@@ -1,6 +1,6 @@
 // Updates the model and solves its equations in turn, until the water balances.
 
-import ./balance
+import ./balance { Budget }
 import ./conjugate_gradients { Solution }
 import ./damping
 import ./equations { Equations, is_held }
@@ -89,6 +89,7 @@ fn converge(
 
     solution = probe_and_solve(
       Equations(snapshot),
+      measured.budget,
       journal.history.size,
       options,
       apply,
@@ -112,6 +113,7 @@ fn converge(
 // The equations change with each update, so each round probes them again, with new vectors.
 fn probe_and_solve(
   equations: Equations,
+  budget: Budget,
   round: Int,
   options: Options,
   apply: Apply,
@@ -123,8 +125,9 @@ fn probe_and_solve(
     symmetry.check_preconditioner(equations, options.symmetry_tolerance, round, precondition)
   }
 
+  target = equations.useful_reduction(budget, options)
   var solution = conjugate_gradients.solve(
-    equations, options.reduction, options.max_iterations, apply, preconditioning, precondition,
+    equations, target, options.max_iterations, apply, preconditioning, precondition,
   )
 
   // A pocket may yet fill up to a spring, or dry out. Only `max_change` says how far to let it go.
