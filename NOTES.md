@@ -34,4 +34,5 @@
 - Symmetry is probed before each step, among the wet cells. Levels that already balance are accepted
   with no probe.
 - A very fine `reduction` isn't followed past a tenth of the tolerances, or past rounding.
+- A solve that gives up blames a pocket only if the last round's equations still have it.
 - The probes are seeded by the round, so the same model and start always give the same answer.

@@ -416,14 +416,13 @@ test "a model that forgets to give its conductances is told so" {
   expect report.outcome == :failed(:missing_conductance(1))
 }
 
-test "with max_change, a closed basin fills until its spring runs" {
+// Rain falls on a closed basin, whose only outlet is a spring in its first cell.
+fn run_basin(spring_level: F64, options: Options) -> Run {
   network = row([1.0; 5])
-  spring_level = each(10.0, 1e6)
-  max_change = each(2.0, F64.infinity())
-  solved = run_with(
+  run_with(
     [0.0; 5],
     [CellState.wet; 5],
-    Options { ..tight, max_change },
+    options,
     (edit cells) => {
       var rivers = List<River>()
       if cells[0].level > spring_level {
@@ -434,7 +433,12 @@ test "with max_change, a closed basin fills until its spring runs" {
     },
     (proposed, edit outflows) => network.apply(proposed, edit outflows),
   )
+}
 
+test "with max_change, a closed basin fills until its spring runs" {
+  spring_level = each(10.0, 1e6)
+  max_change = each(2.0, F64.infinity())
+  solved = run_basin(spring_level, Options { ..tight, max_change })
   if spring_level == 10.0 and max_change == 2.0 {
     expect are_near(solved.levels, [15.0, 19.0, 22.0, 24.0, 25.0], 1e-7)
   } else {
@@ -447,4 +451,19 @@ test "with max_change, a well that's cut off by a dry ridge empties its pocket" 
   strip = Strip { bedrock: [0.0, 20.0, 0.0, 0.0], sources: [0.0, 0.0, 0.0, -1.0] }
   solved = run_strip(strip, [10.0; 4], first_fixed(4), Options { ..tight, max_change: 3.0 })
   expect solved.states == [:fixed, :dry, :dry, :dry]
+}
+
+test "a pocket isn't blamed if its spring has begun to run by the last round" {
+  options = Options { ..tight, max_change: 3.0 }
+  expect run_basin(10.0, Options { ..options, max_rounds: 4 }).report.outcome
+    is :failed(:cut_off(_))
+  expect run_basin(10.0, Options { ..options, max_rounds: 5 }).report.outcome
+    == :failed(:out_of_rounds)
+}
+
+test "a pocket isn't blamed if a wetting front has reached it by the last round" {
+  strip = Strip { bedrock: [0.0; 5], sources: [0.0, 0.0, 0.0, 0.0, 1.0] }
+  options = Options { ..tight, max_change: 1.0, max_rounds: 2 }
+  report = run_strip(strip, [10.0; 5], [:fixed, :dry, :dry, :wet, :wet], options).report
+  expect report.outcome == :failed(:out_of_rounds)
 }

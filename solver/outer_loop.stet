@@ -59,7 +59,7 @@ fn converge(
   if states.size != levels.size { fail Problem.wrong_size }
   if levels.find_where(level => not level.is_finite()) is some(i) { fail Problem.bad_level(i) }
 
-  var step = Step {}, pocket: Size? = none
+  var step = Step {}, had_pocket = false
   loop {
     invariant keeps_fixed(old levels, old states, levels, states)
     decreases max(options.max_rounds - journal.history.size, 0)
@@ -71,19 +71,14 @@ fn converge(
     // A cell that has just flipped may flip back, so that round can't be the last.
     is_balanced = measured.is_acceptable(options)
     if is_balanced and snapshot.flipped.is_empty() { return }
-    is_stalled = stall.has_stalled(journal.history, options)
-    if is_stalled or journal.history.size >= options.max_rounds {
-      if pocket is some(cell) { fail Problem.cut_off(cell) }
-      if is_stalled {
-        fail stall.diagnose(journal.history, snapshot, measured, options)
-      }
 
-      fail Problem.out_of_rounds
-    }
+    // A pocket is a better reason to give up, but only if this round's equations still have one.
+    reason = stall.reason_to_give_up(journal.history, snapshot, measured, options)
+    if reason is some(problem) and (is_balanced or not had_pocket) { fail problem }
 
     // What's left may be mere rounding, and chasing that would make a still pond look cut off.
     if is_balanced {
-      pocket = none
+      had_pocket = false
       continue
     }
 
@@ -96,7 +91,11 @@ fn converge(
       preconditioning,
       precondition,
     )
-    pocket = solution.pocket
+    if reason is some(problem) {
+      fail if solution.pocket is some(cell) { Problem.cut_off(cell) } else { problem }
+    }
+
+    had_pocket = solution.pocket is not none
     largest_change = largest(solution.changes)
     step = Step {
       iterations: solution.iterations,

@@ -11,8 +11,23 @@ import ./report { Round }
 // An imbalance has improved if it's down to less than this fraction.
 const improvement = 0.99
 
+// Returns none if the solve should take another step.
+pub fn reason_to_give_up(
+  history: [Round],
+  snapshot: Snapshot,
+  measured: Balance,
+  options: Options,
+) -> Problem? {
+  require options.patience >= 2
+
+  claim if result is none { history.size < options.max_rounds }
+
+  if has_stalled(history, options) { return diagnose(history, snapshot, measured, options) }
+  if history.size >= options.max_rounds { Problem.out_of_rounds } else { none }
+}
+
 // Compares the last `patience` rounds with as many before them.
-pub fn has_stalled(history: [Round], options: Options) -> Bool {
+fn has_stalled(history: [Round], options: Options) -> Bool {
   require options.patience >= 2
 
   if history.size / 2 < options.patience { return false }
@@ -57,12 +72,7 @@ fn is_held_back(rounds: [Round], max_change: F64) -> Bool {
 }
 
 // Returns the most specific reason for a stall that the last round shows.
-pub fn diagnose(
-  history: [Round],
-  snapshot: Snapshot,
-  measured: Balance,
-  options: Options,
-) -> Problem {
+fn diagnose(history: [Round], snapshot: Snapshot, measured: Balance, options: Options) -> Problem {
   require options.patience >= 2
 
   if history.last_items(options.patience).any(round => round.repeated_flips > 0) {
