@@ -1,6 +1,8 @@
+import random
 import ./solver/model { Preconditioning }
 import ./solver/networks { Link, Network, River, are_near, first_fixed, row, tangle }
 import ./solver/strips { Grid, Strip }
+import ./solver/terrains { Ground, Terrain, farmland, hills }
 import ./solver/transcripts {
   Recorder, Run, Transcript, record_apply, record_precondition, record_update,
 }
@@ -466,4 +468,153 @@ test "a pocket isn't blamed if a wetting front has reached it by the last round"
   options = Options { ..tight, max_change: 1.0, max_rounds: 2 }
   report = run_strip(strip, [10.0; 5], [:fixed, :dry, :dry, :wet, :wet], options).report
   expect report.outcome == :failed(:out_of_rounds)
+}
+
+type Side = Int where 1 <= it <= 6
+
+// All that's drawn for one solve of a terrain.
+data Trial { width: Side, height: Side, seed: u32, preconditioning: Preconditioning }
+
+// The first cell is fixed at 10. The others are wet or dry at random, at levels below any hill.
+fn Trial.start(self) -> (List<F64>, List<CellState>) {
+  var rng = random.stream(@seed, 2), levels: List<F64> = [10.0], states: List<CellState> = [:fixed]
+  for _ in 1..@width * @height {
+    levels.push(14.0 * rng.float())
+    states.push(if rng.chance(0.3) { :dry } else { :wet })
+  }
+
+  (levels, states)
+}
+
+fn Trial.options(self) -> Options {
+  var rng = random.stream(@seed, 3)
+  Options {
+    cell_tolerance: pick(edit rng, [0.0, 1e-9, 1e-3, 1.0]),
+    budget_tolerance: pick(edit rng, [0.0, 1e-5, 1.0]),
+    budget_floor: pick(edit rng, [0.0, 1e-9, 1e-3, 1.0]),
+    max_rounds: pick(edit rng, [1, 5, 40, 100, 200, 200]),
+    max_iterations: pick(edit rng, [1, 5, Int.max_value()]),
+    reduction: pick(edit rng, [1e-300, 1e-8, 0.1, 0.9]),
+    max_damping: pick(edit rng, [0.3, 0.7, 1.0]),
+    max_change: pick(edit rng, [0.5, 3.0, F64.infinity()]),
+    patience: pick(edit rng, [2, 8, Int.max_value()]),
+    flip_limit: pick(edit rng, [2, 3, 4, Int.max_value()]),
+    symmetry_tolerance: pick(edit rng, [1e-9, 1e-6, F64.infinity()]),
+    worst_count: pick(edit rng, [0, 1, 10, Int.max_value()]),
+  }
+}
+
+fn pick<T: Copy>(edit rng: random.Rng, choices: [T]) -> T { choices[rng.below(choices.size)] }
+
+fn Trial.run(self, levels: [F64], states: [CellState], options: Options) -> Run {
+  run_audited(
+    levels,
+    states,
+    options,
+    (edit cells) => Ground.update(edit cells),
+    (proposed, edit outflows) => Ground.apply(proposed, edit outflows),
+    @preconditioning,
+    (imbalances, edit changes) => Ground.precondition(imbalances, edit changes),
+  )
+}
+
+// With no sources, the fixed cell floods all the low ground that it can reach, and no hill.
+fn solve_lake(trial: Trial, options: Options) -> Report {
+  terrain = hills(trial.width, trial.height, trial.seed)
+  (levels, states) = trial.start()
+  solved = with Ground = copy terrain { trial.run(levels, states, options) }
+  if solved.report.outcome is :converged {
+    for cell in terrain.network.reach(0, i => terrain.bedrock[i] < 10.0) {
+      expect solved.states[cell] is not :dry and solved.levels[cell].is_near(10.0, 1e-3)
+    }
+
+    for cell, bedrock in terrain.bedrock { expect bedrock < 10.0 or solved.states[cell] is :dry }
+  }
+
+  solved.report
+}
+
+test "a lake fills from any start, however its steps are damped" (trial: Trial) {
+  loose = Options {
+    ..trial.options(),
+    cell_tolerance: 1e-6,
+    budget_floor: 1e-6,
+    max_rounds: Int.max_value(),
+    patience: 200,
+  }
+
+  exact = Options { ..loose, reduction: 1e-12, max_iterations: Int.max_value(), patience: 8 }
+  expect solve_lake(trial, exact).outcome == :converged
+
+  // A loosely solved step can dry a cell that an exact one wouldn't, as the next test shows.
+  for options in [tight, loose] {
+    expect solve_lake(trial, options).outcome is :converged | :failed(:flipping)
+  }
+}
+
+test "a sill that loose steps keep drying is named, and a finer reduction settles it" {
+  trial = Trial { width: 4, height: 5, seed: 11511, preconditioning: :by_model }
+  report = solve_lake(trial, tight)
+  expect report.outcome == :failed(:flipping)
+  expect report.flipping_cells.map(named => named.cell) == [6]
+  expect solve_lake(trial, Options { ..tight, reduction: 1e-3 }).outcome == :converged
+}
+
+test "the default options fill a hundred lakes" {
+  trial = Trial {
+    width: 5,
+    height: 4,
+    seed: u32(each(0..50)),
+    preconditioning: each(Preconditioning.all),
+  }
+
+  expect solve_lake(trial, tight).outcome == :converged
+}
+
+// Farmland may have no steady levels, but the model is sound and mustn't be blamed.
+fn solve_farmland(trial: Trial) -> Report {
+  var terrain = farmland(trial.width, trial.height, trial.seed)
+  (levels, states) = trial.start()
+  options = trial.options()
+  solved = with Ground = edit terrain { trial.run(levels, states, options) }
+  match solved.report.outcome {
+    :converged => {
+      again = with Ground = edit terrain { trial.run(solved.levels, solved.states, options) }
+      expect again.report.outcome == :converged and again.report.history.size == 1
+    }
+    :failed(:cut_off(cell)) => {
+      pocket = terrain.current.reach(cell, _ => true)
+      expect not pocket.has(0) and not terrain.current.rivers.any(river => pocket.has(river.cell))
+    }
+    :failed(:flipping) => { expect not solved.report.flipping_cells.is_empty() }
+    :failed(:out_of_rounds) => { expect solved.report.history.size == options.max_rounds }
+    :failed(problem) => { expect problem == :stalled }
+  }
+
+  solved.report
+}
+
+test "farmland with any options balances, or fails for a true reason" (trial: Trial) {
+  _ = solve_farmland(trial)
+}
+
+test "those trials end in every way, with either preconditioner" {
+  preconditioning = each(Preconditioning.all)
+  reports = List.filled_by(300, seed => solve_farmland(Trial {
+    width: 4,
+    height: 3,
+    seed: u32(seed),
+    preconditioning,
+  }))
+
+  expect reports.count(report => report.outcome is :converged) > 50
+  expect reports.any(
+    report => report.outcome is :converged and not report.flipping_cells.is_empty()
+  )
+  expect reports.any(
+    report => report.outcome is :failed(:flipping) and report.flipping_cells.size > 1
+  )
+  expect reports.any(report => report.outcome is :failed(:cut_off(_)))
+  expect reports.any(report => report.outcome is :failed(:stalled))
+  expect reports.any(report => report.outcome is :failed(:out_of_rounds))
 }

@@ -64,6 +64,20 @@ pub fn tangle(size: Size, seed: Int) -> Network {
   Network { sources: List.filled_by(size, _ => rng.normal()), links, rivers: [river] }
 }
 
+// The cells that water could reach from `start`, by way of those that are open.
+pub fn Network.reach(self, start: Size, is_open: fn(Size) -> Bool) -> List<Size> {
+  var reached: List<Size> = [start]
+  for _ in @sources {
+    for link in @links {
+      for (i, j) in [(link.from, link.to), (link.to, link.from)] {
+        if reached.has(i) and is_open(j) { reached.push_unique(j) }
+      }
+    }
+  }
+
+  reached
+}
+
 // The first cell is fixed, and the others are wet.
 pub fn first_fixed(size: Size) -> List<CellState> {
   List.filled_by(size, i => if i == 0 { CellState.fixed } else { CellState.wet })
