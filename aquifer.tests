@@ -618,3 +618,61 @@ test "those trials end in every way, with either preconditioner" {
   expect reports.any(report => report.outcome is :failed(:stalled))
   expect reports.any(report => report.outcome is :failed(:out_of_rounds))
 }
+
+test "it finds the levels that a terrain's wells and rain were worked out from" (trial: Trial) {
+  size = trial.width * trial.height
+  var terrain = Terrain {
+    ..hills(trial.width, trial.height, trial.seed),
+    bedrock: List.filled(size, 0.0),
+  }
+
+  var rng = random.stream(trial.seed, 4)
+  wanted = List.filled_by(size, _ => 10.0 + rng.float())
+  terrain.hold_at(wanted)
+
+  options = Options { ..tight, reduction: min(trial.options().reduction, tight.reduction) }
+  with Ground = take terrain {
+    solved = trial.run(List.filled(size, wanted[0]), first_fixed(size), options)
+    expect solved.report.outcome == :converged and are_near(solved.levels, wanted, 1e-6)
+  }
+}
+
+type Mishap = update_stops | apply_stops | precondition_stops | bad_source | bad_flow
+
+test "a mishap at any call leaves a report of the rounds that were checked" {
+  (mishap, at_call) = (each(Mishap.all), each(1..=20))
+  trial = Trial { width: 4, height: 5, seed: 11511, preconditioning: :by_model }
+  (levels, states) = trial.start()
+  var updates = 0, applies = 0, preconditions = 0
+  solved = with Ground = hills(trial.width, trial.height, trial.seed) {
+    run_audited(
+      levels,
+      states,
+      Options { ..tight, flip_limit: 2 },
+      (edit cells) => {
+        updates += 1
+        _ = Ground.update(edit cells)
+        if updates == at_call and mishap is :bad_source { cells[5].source = F64.nan() }
+        not (updates == at_call and mishap is :update_stops)
+      },
+      (proposed, edit outflows) => {
+        applies += 1
+        _ = Ground.apply(proposed, edit outflows)
+        if applies == at_call and mishap is :bad_flow { outflows[5] = F64.nan() }
+        not (applies == at_call and mishap is :apply_stops)
+      },
+      :by_model,
+      (imbalances, edit changes) => {
+        preconditions += 1
+        _ = Ground.precondition(imbalances, edit changes)
+        not (preconditions == at_call and mishap is :precondition_stops)
+      },
+    )
+  }
+
+  expect solved.report.outcome == :failed(match mishap {
+    :update_stops | :apply_stops | :precondition_stops => :stopped
+    :bad_source => :bad_cell(5)
+    :bad_flow => :bad_flow(5)
+  })
+}

@@ -126,3 +126,10 @@ fn Terrain.relax(self, cell: Size, imbalance: F64, edit changes: [F64]) {
 
   changes[cell] = inflow / @diagonal[cell]
 }
+
+// Gives each cell the source that would keep it at its level, if all were wet.
+pub fn Terrain.hold_at(edit self, levels: [F64]) {
+  flooded = @network_at(levels.map(level => Cell { level, state: :wet }))
+  @network.sources.fill(0.0)
+  _ = flooded.apply(levels, edit @network.sources)
+}
