@@ -3,7 +3,7 @@
 import ./solver/model { Apply, CellState, Precondition, Update }
 import ./solver/options { Options }
 import ./solver/outer_loop
-import ./solver/promises { keeps_fixed, was_freshly_checked }
+import ./solver/promises { keeps_fixed, was_freshly_checked, was_stopped }
 import ./solver/report { Report }
 
 // A panic would abort the caller's whole program.
@@ -30,6 +30,12 @@ export fn solve(
   claim if result.outcome is :failed(_) { identical(levels, old levels) and states == old states }
   claim if result.outcome is :converged { keeps_fixed(old levels, old states, levels, states) }
   claim if result.outcome is :converged { was_freshly_checked(levels, states, options) }
+
+  // No callback is called after one has returned false.
+  claim before model.call_update { not was_stopped() }
+  claim before model.call_apply { not was_stopped() }
+  claim before model.call_precondition { not was_stopped() }
+  claim (result.outcome is :failed(:stopped)) == was_stopped()
 
   outer_loop.solve(
     edit levels,
@@ -58,6 +64,12 @@ export fn solve_preconditioned(
   claim if result.outcome is :failed(_) { identical(levels, old levels) and states == old states }
   claim if result.outcome is :converged { keeps_fixed(old levels, old states, levels, states) }
   claim if result.outcome is :converged { was_freshly_checked(levels, states, options) }
+
+  // No callback is called after one has returned false.
+  claim before model.call_update { not was_stopped() }
+  claim before model.call_apply { not was_stopped() }
+  claim before model.call_precondition { not was_stopped() }
+  claim (result.outcome is :failed(:stopped)) == was_stopped()
 
   outer_loop.solve(edit levels, edit states, options, update, apply, :by_model, precondition)
 }

@@ -1,8 +1,10 @@
-// A law that can't be stated on the exports, since a callback from C might wait forever.
+// Laws about the callbacks themselves. These can't be stated on the exports, since a claim can't
+// name a callback, and one from C might wait forever.
 
 import ./aquifer
 import ./solver/model { Cell, CellState }
 import ./solver/options { Options }
+import ./solver/report { Report }
 
 // This stands for any model whose callbacks return, whatever they answer.
 pub port AnyModel {
@@ -11,16 +13,27 @@ pub port AnyModel {
   precondition(imbalances: [F64], edit changes: [F64]) -> Bool
 }
 
-pub fn every_solve_ends(
+spec fn has_asked_to_stop() -> Bool {
+  AnyModel.update returned false
+    or AnyModel.apply returned false
+    or AnyModel.precondition returned false
+}
+
+pub fn solve_any_model(
   edit levels: [F64],
   edit states: [CellState],
   options: Options,
   is_preconditioned: Bool,
-) {
+) -> Report {
   claim terminates
 
+  // No update goes around `call_update`, where the claim of a fresh check wouldn't see it.
+  claim if result.outcome is :converged {
+    AnyModel.update.calls.size == model.call_update.calls.size
+  }
+
   if is_preconditioned {
-    _ = aquifer.solve_preconditioned(
+    aquifer.solve_preconditioned(
       edit levels,
       edit states,
       options,
@@ -29,7 +42,7 @@ pub fn every_solve_ends(
       (imbalances, edit changes) => AnyModel.precondition(imbalances, edit changes),
     )
   } else {
-    _ = aquifer.solve(
+    aquifer.solve(
       edit levels,
       edit states,
       options,
@@ -37,4 +50,48 @@ pub fn every_solve_ends(
       (proposed, edit outflows) => AnyModel.apply(proposed, edit outflows),
     )
   }
+}
+
+// The exports' claims take the next three functions' word for what the model said. Each makes one
+// call, passes the question and the answer on untouched, and fails just when that call says false.
+
+pub fn update_is_relayed(edit cells: [Cell]) {
+  claim AnyModel.update.calls.size == 1
+  claim before AnyModel.update(asked) { identical(asked, old cells) }
+  claim last AnyModel.update(answer) returned _ and identical(answer, cells)
+  claim if has_asked_to_stop() { fails :stopped } else { succeeds }
+
+  model.call_update(edit cells, (edit asked) => AnyModel.update(edit asked))
+}
+
+pub fn apply_is_relayed(levels: [F64], edit outflows: [F64]) {
+  claim AnyModel.apply.calls.size == 1
+  claim before AnyModel.apply(asked, blank) {
+    identical(asked, levels) and identical(blank, old outflows)
+  }
+
+  claim last AnyModel.apply(_, answer) returned _ and identical(answer, outflows)
+  claim if has_asked_to_stop() { fails :stopped } else { succeeds }
+
+  model.call_apply(
+    levels,
+    edit outflows,
+    (asked, edit answer) => AnyModel.apply(asked, edit answer),
+  )
+}
+
+pub fn precondition_is_relayed(imbalances: [F64], edit changes: [F64]) {
+  claim AnyModel.precondition.calls.size == 1
+  claim before AnyModel.precondition(asked, blank) {
+    identical(asked, imbalances) and identical(blank, old changes)
+  }
+
+  claim last AnyModel.precondition(_, answer) returned _ and identical(answer, changes)
+  claim if has_asked_to_stop() { fails :stopped } else { succeeds }
+
+  model.call_precondition(
+    imbalances,
+    edit changes,
+    (asked, edit answer) => AnyModel.precondition(asked, edit answer),
+  )
 }

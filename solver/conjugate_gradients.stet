@@ -4,6 +4,7 @@ import math
 import ./equations { Equations }
 import ./model { Apply, Precondition, Preconditioning }
 import ./problem { Problem }
+import ./promises { was_stopped }
 
 pub data Solution {
   changes: List<F64>,
@@ -28,6 +29,7 @@ pub fn solve(
   preconditioning: Preconditioning,
   precondition: Precondition,
 ) -> Solution {
+  claim (fails :stopped) == was_stopped()
   claim if succeeds { result.changes.size == equations.diagonal.size }
 
   size = equations.diagonal.size

@@ -1,7 +1,7 @@
 // What the solver asks of the caller's model, and the checks on its answers.
 
 import ./problem { Problem }
-import ./promises { describes, keeps_fixed }
+import ./promises { describes, keeps_fixed, was_stopped }
 
 pub type CellState =
   | wet    // The solver finds its level.
@@ -50,6 +50,7 @@ pub fn observe(
 ) -> Snapshot {
   require states.size == levels.size
 
+  claim (fails :stopped) == was_stopped()
   claim if succeeds { keeps_fixed(old levels, old states, levels, states) }
   claim if succeeds {
     every i in 0..states.size {
@@ -100,8 +101,9 @@ pub fn check_flows(outflows: [F64]) {
   if outflows.find_where(flow => not flow.is_finite()) is some(i) { fail Problem.bad_flow(i) }
 }
 
-// A claim can't name a callback, so every call of one goes through these.
-fn call_update(edit cells: [Cell], update: Update) {
+// A claim can't name a callback, so every call of one goes through these. Their own claims are in
+// proved.stet, where a port stands in for the callbacks.
+pub fn call_update(edit cells: [Cell], update: Update) {
   if not update(edit cells) { fail Problem.stopped }
 }
 

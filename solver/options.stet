@@ -55,6 +55,8 @@ export fn Options.new(cell_tolerance: F64) -> Options {
 
 // These ranges aren't in the types, since a value that broke one would abort the caller's program.
 pub fn Options.check(self) {
+  claim if fails { fails :bad_option(_) }
+
   check_range("cell_tolerance", 0.0 <= @cell_tolerance < F64.infinity())
   check_range("budget_tolerance", 0.0 <= @budget_tolerance <= 1.0)
   check_range("budget_floor", 0.0 <= @budget_floor < F64.infinity())

@@ -7,7 +7,7 @@ import ./equations { Equations, is_held }
 import ./model { Apply, Cell, CellState, Precondition, Preconditioning, Update }
 import ./options { Options }
 import ./problem { Problem }
-import ./promises { keeps_fixed, was_freshly_checked }
+import ./promises { keeps_fixed, was_freshly_checked, was_stopped }
 import ./report { Journal, Report, Step }
 import ./stall
 import ./symmetry
@@ -54,6 +54,7 @@ fn converge(
 ) {
   claim if succeeds { keeps_fixed(old levels, old states, levels, states) }
   claim if succeeds { was_freshly_checked(levels, states, options) }
+  claim (fails :stopped) == was_stopped()
 
   options.check()
   if states.size != levels.size { fail Problem.wrong_size }
@@ -62,6 +63,7 @@ fn converge(
   var step = Step {}, had_pocket = false
   loop {
     invariant keeps_fixed(old levels, old states, levels, states)
+    invariant not was_stopped()
     decreases max(options.max_rounds - journal.history.size, 0)
 
     snapshot = model.observe(edit levels, edit states, update, apply)
@@ -119,6 +121,8 @@ fn probe_and_solve(
   preconditioning: Preconditioning,
   precondition: Precondition,
 ) -> Solution {
+  claim (fails :stopped) == was_stopped()
+
   symmetry.check_apply(equations, options.symmetry_tolerance, round, apply)
   if preconditioning is :by_model {
     symmetry.check_preconditioner(equations, options.symmetry_tolerance, round, precondition)

@@ -73,3 +73,8 @@ pub spec fn water_from_fixed(cells: [Cell], outflows: [F64], count: Int) -> F64 
   earlier = water_from_fixed(cells, outflows, count - 1)
   if cells[count - 1].state is :fixed { earlier + outflows[count - 1] } else { earlier }
 }
+
+// A callback has returned false.
+pub spec fn was_stopped() -> Bool {
+  model.call_update failed _ or model.call_apply failed _ or model.call_precondition failed _
+}

@@ -8,9 +8,12 @@ import random
 import ./equations { Equations }
 import ./model { Apply, Precondition }
 import ./problem { Asymmetry, Problem }
+import ./promises { was_stopped }
 
 // The probes are scaled so that a fault in clay shows as clearly as one in gravel.
 pub fn check_apply(equations: Equations, tolerance: F64, seed: Int, apply: Apply) {
+  claim (fails :stopped) == was_stopped()
+
   weights = equations.diagonal.map(entry => if entry > 0.0 { 1.0 / entry.sqrt() } else { 0.0 })
   flaw = probe(weights, tolerance, seed, (levels, edit outflows) => {
     model.call_apply(levels, edit outflows, apply)
@@ -30,6 +33,8 @@ pub fn check_preconditioner(
   seed: Int,
   precondition: Precondition,
 ) {
+  claim (fails :stopped) == was_stopped()
+
   weights = equations.diagonal.map(entry => entry.sqrt())
   flaw = probe(weights, tolerance, seed, (imbalances, edit changes) => {
     model.call_precondition(imbalances, edit changes, precondition)
