@@ -5,6 +5,7 @@ import ./solver/options { Options }
 import ./solver/outer_loop
 import ./solver/promises { keeps_fixed, was_freshly_checked, was_stopped }
 import ./solver/report { Report }
+import ./solver/report_promises { checks_made, has_settled, names_flipping_cells }
 
 // A panic would abort the caller's whole program.
 must only panic explicitly
@@ -30,11 +31,8 @@ export fn solve(
   claim if result.outcome is :failed(_) { identical(levels, old levels) and states == old states }
   claim if result.outcome is :converged { keeps_fixed(old levels, old states, levels, states) }
   claim if result.outcome is :converged { was_freshly_checked(levels, states, options) }
-
-  // No callback is called after one has returned false.
-  claim before model.call_update { not was_stopped() }
-  claim before model.call_apply { not was_stopped() }
-  claim before model.call_precondition { not was_stopped() }
+  claim if result.outcome is :converged { has_settled(old states, checks_made()) }
+  claim names_flipping_cells(result.flipping_cells, old states, checks_made(), options)
   claim (result.outcome is :failed(:stopped)) == was_stopped()
 
   outer_loop.solve(
@@ -64,11 +62,8 @@ export fn solve_preconditioned(
   claim if result.outcome is :failed(_) { identical(levels, old levels) and states == old states }
   claim if result.outcome is :converged { keeps_fixed(old levels, old states, levels, states) }
   claim if result.outcome is :converged { was_freshly_checked(levels, states, options) }
-
-  // No callback is called after one has returned false.
-  claim before model.call_update { not was_stopped() }
-  claim before model.call_apply { not was_stopped() }
-  claim before model.call_precondition { not was_stopped() }
+  claim if result.outcome is :converged { has_settled(old states, checks_made()) }
+  claim names_flipping_cells(result.flipping_cells, old states, checks_made(), options)
   claim (result.outcome is :failed(:stopped)) == was_stopped()
 
   outer_loop.solve(edit levels, edit states, options, update, apply, :by_model, precondition)

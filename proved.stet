@@ -4,6 +4,7 @@
 import ./aquifer
 import ./solver/model { Cell, CellState }
 import ./solver/options { Options }
+import ./solver/outer_loop
 import ./solver/report { Report }
 
 // This stands for any model whose callbacks return, whatever they answer.
@@ -26,6 +27,12 @@ pub fn solve_any_model(
   is_preconditioned: Bool,
 ) -> Report {
   claim terminates
+
+  // The model is only called within one run of the outer loop, so its rules cover the whole solve.
+  claim if succeeds { outer_loop.converge.calls.size == 1 }
+  claim never uses model.call_update except [outer_loop.converge]
+  claim never uses model.call_apply except [outer_loop.converge]
+  claim never uses model.call_precondition except [outer_loop.converge]
 
   // No update goes around `call_update`, where the claim of a fresh check wouldn't see it.
   claim if result.outcome is :converged {

@@ -2,7 +2,7 @@
 
 import ./model { Cell, Snapshot }
 import ./options { Options }
-import ./promises { water_added, water_from_fixed, water_removed }
+import ./promises { balances, water_added, water_from_fixed, water_removed }
 
 // The water that enters and leaves the cells that aren't fixed.
 pub data Budget {
@@ -42,6 +42,9 @@ pub fn imbalance(cell: Cell, outflow: F64) -> F64 {
 // catches a model that loses water between two cells.
 pub fn measure(snapshot: Snapshot) -> Balance {
   claim result.covers(snapshot, snapshot.cells.size)
+  claim every options: Options {
+    if result.is_acceptable(options) { balances(snapshot.cells, snapshot.outflows, options) }
+  }
 
   var balance = Balance {}
   for i, cell in snapshot.cells {

@@ -21,6 +21,8 @@ pub fn is_held(cell: Cell) -> Bool {
 }
 
 pub fn Equations.new(snapshot: Snapshot) -> Equations {
+  claim result.diagonal.size == snapshot.cells.size
+
   size = snapshot.cells.size
   var diagonal = List.filled(size, 0.0)
   var leakage = List.filled(size, 0.0)

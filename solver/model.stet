@@ -40,6 +40,16 @@ pub type Snapshot {
   pub readonly flipped: List<Size>,  // The cells that this update dried or rewetted.
 } where outflows.size == cells.size
 
+pub spec fn Snapshot.states(self) -> [CellState] { @cells.map(cell => cell.state) }
+
+// Each cell whose state has changed is in `flipped` once, and no other is.
+pub spec fn Snapshot.lists_flips_since(self, earlier: [CellState]) -> Bool {
+  opaque
+  earlier.size == @cells.size and every i: Size {
+    @flipped.count(cell => cell == i) == Int(@states().get(i) != earlier.get(i))
+  }
+}
+
 // Has the model update itself for these levels, and then asks it for the flows that they cause.
 // The cells that it dries or rewets are changed in `states` and `levels`.
 pub fn observe(
@@ -53,11 +63,10 @@ pub fn observe(
   claim (fails :stopped) == was_stopped()
   claim if succeeds { keeps_fixed(old levels, old states, levels, states) }
   claim if succeeds {
-    every i in 0..states.size {
-      result.flipped.count(cell => cell == i) == Int(states[i] != (old states)[i])
-    }
+    identical(states, result.states()) and result.lists_flips_since(old states)
   }
 
+  claim if succeeds { result.flipped.is_empty() == (states == old states) }
   claim if succeeds { describes(result.cells, levels, states) }
   claim if succeeds {
     last call_update(answer, _) returned _
@@ -72,6 +81,14 @@ pub fn observe(
 
   var flipped = List<Size>()
   for i, cell in cells {
+    invariant every j in 0..states.size {
+      states[j] == if j < i { cells[j].state } else { (old states)[j] }
+    }
+
+    invariant every j: Size {
+      flipped.count(other => other == j) == Int(states.get(j) != (old states).get(j))
+    }
+
     if not cell.is_well_formed() { fail Problem.bad_cell(i) }
     match (states[i], cell.state) {
       (:dry, :wet) => levels[i] = cell.level
@@ -83,6 +100,7 @@ pub fn observe(
     states[i] = cell.state
   }
 
+  prove identical(states, cells.map(cell => cell.state))
   var outflows = List.filled(levels.size, 0.0)
   call_apply(levels, edit outflows, apply)
   check_flows(outflows)

@@ -1,6 +1,7 @@
 // The caller's tolerances and limits.
 
 import ./problem { Problem }
+import ./promises { are_in_range }
 
 // Flows and levels are in the model's own units.
 pub data Options {
@@ -55,7 +56,7 @@ export fn Options.new(cell_tolerance: F64) -> Options {
 
 // These ranges aren't in the types, since a value that broke one would abort the caller's program.
 pub fn Options.check(self) {
-  claim if fails { fails :bad_option(_) }
+  claim if are_in_range(self) { succeeds } else { fails :bad_option(_) }
 
   check_range("cell_tolerance", 0.0 <= @cell_tolerance < F64.infinity())
   check_range("budget_tolerance", 0.0 <= @budget_tolerance <= 1.0)

@@ -9,6 +9,7 @@ import ./options { Options }
 import ./problem { Problem }
 import ./promises { keeps_fixed, was_freshly_checked, was_stopped }
 import ./report { Journal, Report, Step }
+import ./report_promises { checks_made, has_settled, states_after }
 import ./stall
 import ./symmetry
 
@@ -22,7 +23,7 @@ pub fn solve(
   preconditioning: Preconditioning,
   precondition: Precondition,
 ) -> Report {
-  var draft_levels = copy levels, draft_states = copy states, journal = Journal()
+  var draft_levels = copy levels, draft_states = copy states, journal = Journal(states)
   converge(
     edit draft_levels,
     edit draft_states,
@@ -52,9 +53,18 @@ fn converge(
   preconditioning: Preconditioning,
   precondition: Precondition,
 ) {
+  proved require journal.is_of(states, [])
+
   claim if succeeds { keeps_fixed(old levels, old states, levels, states) }
   claim if succeeds { was_freshly_checked(levels, states, options) }
+  claim if succeeds { has_settled(old states, checks_made()) }
+  claim journal.is_of(old states, checks_made())
   claim (fails :stopped) == was_stopped()
+
+  // No callback is called after one has returned false.
+  claim before model.call_update { not was_stopped() }
+  claim before model.call_apply { not was_stopped() }
+  claim before model.call_precondition { not was_stopped() }
 
   options.check()
   if states.size != levels.size { fail Problem.wrong_size }
@@ -64,6 +74,8 @@ fn converge(
   loop {
     invariant keeps_fixed(old levels, old states, levels, states)
     invariant not was_stopped()
+    invariant journal.is_of(old states, checks_made())
+    invariant identical(states, states_after(old states, checks_made()))
     decreases max(options.max_rounds - journal.history.size, 0)
 
     snapshot = model.observe(edit levels, edit states, update, apply)
@@ -122,6 +134,7 @@ fn probe_and_solve(
   precondition: Precondition,
 ) -> Solution {
   claim (fails :stopped) == was_stopped()
+  claim if succeeds { result.changes.size == equations.diagonal.size }
 
   symmetry.check_apply(equations, options.symmetry_tolerance, round, apply)
   if preconditioning is :by_model {

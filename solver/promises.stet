@@ -30,8 +30,7 @@ pub spec fn was_freshly_checked(levels: [F64], states: [CellState], options: Opt
     and last model.call_apply(proposed, outflows, _) returned _
     and describes(cells, levels, states)
     and identical(proposed, levels)
-    and every_cell_balances(cells, outflows, options)
-    and aquifer_balances(cells, outflows, options)
+    and balances(cells, outflows, options)
     and after model.call_update returned _ { model.call_apply returned _ }
 }
 
@@ -39,6 +38,11 @@ pub spec fn describes(cells: [Cell], levels: [F64], states: [CellState]) -> Bool
   cells.size == levels.size
     and cells.size == states.size
     and every i, cell in cells { cell.level == levels[i] and cell.state == states[i] }
+}
+
+pub spec fn balances(cells: [Cell], outflows: [F64], options: Options) -> Bool {
+  opaque
+  every_cell_balances(cells, outflows, options) and aquifer_balances(cells, outflows, options)
 }
 
 pub spec fn every_cell_balances(cells: [Cell], outflows: [F64], options: Options) -> Bool {
@@ -77,4 +81,21 @@ pub spec fn water_from_fixed(cells: [Cell], outflows: [F64], count: Int) -> F64 
 // A callback has returned false.
 pub spec fn was_stopped() -> Bool {
   model.call_update failed _ or model.call_apply failed _ or model.call_precondition failed _
+}
+
+pub spec fn are_in_range(options: Options) -> Bool {
+  options.cell_tolerance.is_finite()
+    and options.cell_tolerance >= 0.0
+    and 0.0 <= options.budget_tolerance <= 1.0
+    and options.budget_floor.is_finite()
+    and options.budget_floor >= 0.0
+    and options.max_rounds >= 1
+    and options.max_iterations >= 1
+    and 0.0 < options.reduction < 1.0
+    and 0.0 < options.max_damping <= 1.0
+    and options.max_change > 0.0
+    and options.patience >= 2
+    and options.flip_limit >= 2
+    and options.symmetry_tolerance > 0.0
+    and options.worst_count >= 0
 }

@@ -1,9 +1,10 @@
 // What a solve tells its caller, and the journal that collects it along the way.
 
 import ./balance { Balance, CellImbalance }
-import ./model { Snapshot }
+import ./model { CellState, Snapshot }
 import ./options { Options }
 import ./problem { Problem }
+import ./report_promises { names_flipping_cells, states_after, times_flipped }
 
 pub type Outcome = converged | failed(Problem)
 
@@ -51,19 +52,47 @@ pub type Journal {
   pub readonly history: List<Round> = [],
   worst_cells: List<CellImbalance> = [],
   flips: Map<Size, Int> = Map(),  // How many times each cell has dried or rewetted.
+
+  // The starting states, and the model's answers in each round. These take no memory.
+  start: ProofOnly<List<CellState>>,
+  checks: ProofOnly<List<Snapshot>> = proof_only([]),
+}
+  claim counts_flips(@flips, @start, @checks)
+
+spec fn counts_flips(flips: Map<Size, Int>, start: [CellState], checks: [Snapshot]) -> Bool {
+  opaque
+  every cell: Size {
+    (flips.get(cell) else 0) == times_flipped(start, checks, cell)
+  }
 }
 
-pub fn Journal.new() -> Journal { Journal {} }
+pub fn Journal.new(start: [CellState]) -> Journal {
+  claim result.is_of(start, [])
 
-pub spec fn Journal.flips_of(self, cell: Size) -> Int { @flips.get(cell) else 0 }
+  Journal { start: proof_only(start) }
+}
+
+pub spec fn Journal.is_of(self, start: [CellState], checks: [Snapshot]) -> Bool {
+  identical(@start, start) and identical(@checks, checks)
+}
+
+spec fn Journal.flips_of(self, cell: Size) -> Int { @flips.get(cell) else 0 }
 
 pub fn Journal.begin_round(edit self, snapshot: Snapshot, measured: Balance, options: Options) {
+  proved require snapshot.lists_flips_since(states_after(@start, @checks))
+
+  claim @is_of(old @start, old @checks + [snapshot])
+  claim @history.size == old @history.size + 1
   claim every i: Size {
     @flips_of(i) == (old self).flips_of(i) + snapshot.flipped.count(flipped => flipped == i)
   }
 
   var repeated_flips = 0
-  for cell in snapshot.flipped {
+  for at, cell in snapshot.flipped {
+    invariant every i: Size {
+      @flips_of(i) == (old self).flips_of(i) + snapshot.flipped[..at].count(flipped => flipped == i)
+    }
+
     edit flips = @flips.get_or_insert(cell, 0)
     flips += 1
     if flips >= options.flip_limit { repeated_flips += 1 }
@@ -78,15 +107,28 @@ pub fn Journal.begin_round(edit self, snapshot: Snapshot, measured: Balance, opt
   })
 
   @worst_cells = balance.worst_cells(snapshot, options.worst_count)
+  @checks = proof_only(@checks + [snapshot])
+  prove every i: Size {
+    @flips_of(i) == (old self).flips_of(i) + snapshot.flipped.count(flipped => flipped == i)
+  }
+
+  prove every i: Size {
+    times_flipped(@start, @checks, i)
+      == times_flipped(@start, old @checks, i) + snapshot.flipped.count(flipped => flipped == i)
+  }
 }
 
 pub fn Journal.end_round(edit self, step: Step) {
   require @history.size > 0
 
+  claim @is_of(old @start, old @checks) and @history.size == old @history.size
+
   @history[@history.size - 1].step = step
 }
 
 pub fn Journal.report(take self, outcome: Outcome, options: Options) -> Report {
+  claim names_flipping_cells(result.flipping_cells, old @start, old @checks, options)
+
   // It names every cell that reached the limit, and no other.
   claim every cell, flips in old @flips {
     if flips >= options.flip_limit { result.flipping_cells.has(FlippingCell { cell, flips }) }

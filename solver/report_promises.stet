@@ -1,0 +1,46 @@
+// The terms that the claims about a report are written in. Like promises.stet, none of this runs,
+// and it shares no logic with the code that it judges.
+
+import ./model { CellState, Snapshot }
+import ./options { Options }
+import ./report { FlippingCell }
+
+// What the model answered in each round so far. A round that a bad answer or a stop cut short is
+// left out.
+pub spec fn checks_made() -> [Snapshot] { model.observe.calls.filter_map(call => call.result) }
+
+// The states that the last of the checks left the cells in.
+pub spec fn states_after(start: [CellState], checks: [Snapshot]) -> [CellState] {
+  if checks.last() is some(check) { check.states() } else { start }
+}
+
+pub spec fn times_flipped(start: [CellState], checks: [Snapshot], cell: Int) -> Int {
+  check = checks.last() else return 0
+  earlier = checks[..checks.size - 1]
+  times_flipped(start, earlier, cell)
+    + Int(check.states().get(cell) != states_after(start, earlier).get(cell))
+}
+
+// The last of the checks neither dried nor rewetted any cell.
+pub spec fn has_settled(start: [CellState], checks: [Snapshot]) -> Bool {
+  checks.last() is some(check) and check.states() == states_after(start, checks[..checks.size - 1])
+}
+
+// Every cell that reached `flip_limit` is named, with its true count, and no other is.
+pub spec fn names_flipping_cells(
+  named: [FlippingCell],
+  start: [CellState],
+  checks: [Snapshot],
+  options: Options,
+) -> Bool {
+  opaque
+  every cell: Size {
+    flips = times_flipped(start, checks, cell)
+    if flips > 0 and flips >= options.flip_limit {
+      any entry in named { entry.cell == cell }
+    }
+  }
+    and every entry in named {
+      entry.flips == times_flipped(start, checks, entry.cell) and entry.flips >= options.flip_limit
+    }
+}
