@@ -5,7 +5,7 @@ import ./solver/options { Options }
 import ./solver/outer_loop
 import ./solver/promises { keeps_fixed, was_freshly_checked, was_stopped }
 import ./solver/report { Report }
-import ./solver/report_promises { checks_made, has_settled, names_flipping_cells }
+import ./solver/report_promises { checks_made, has_settled, names_flipping_cells, start_balances }
 
 // A panic would abort the caller's whole program.
 must only panic explicitly
@@ -34,6 +34,12 @@ export fn solve(
   claim if result.outcome is :converged { has_settled(old states, checks_made()) }
   claim names_flipping_cells(result.flipping_cells, old states, checks_made(), options)
   claim (result.outcome is :failed(:stopped)) == was_stopped()
+  claim if start_balances(old levels, old states, options) {
+    result.outcome is :converged
+      and result.history.size == 1
+      and identical(levels, old levels)
+      and states == old states
+  }
 
   outer_loop.solve(
     edit levels,
@@ -65,6 +71,12 @@ export fn solve_preconditioned(
   claim if result.outcome is :converged { has_settled(old states, checks_made()) }
   claim names_flipping_cells(result.flipping_cells, old states, checks_made(), options)
   claim (result.outcome is :failed(:stopped)) == was_stopped()
+  claim if start_balances(old levels, old states, options) {
+    result.outcome is :converged
+      and result.history.size == 1
+      and identical(levels, old levels)
+      and states == old states
+  }
 
   outer_loop.solve(edit levels, edit states, options, update, apply, :by_model, precondition)
 }

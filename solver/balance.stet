@@ -2,7 +2,7 @@
 
 import ./model { Cell, Snapshot }
 import ./options { Options }
-import ./promises { balances, water_added, water_from_fixed, water_removed }
+import ./promises { are_in_range, balances, water_added, water_from_fixed, water_removed }
 
 // The water that enters and leaves the cells that aren't fixed.
 pub data Budget {
@@ -43,7 +43,9 @@ pub fn imbalance(cell: Cell, outflow: F64) -> F64 {
 pub fn measure(snapshot: Snapshot) -> Balance {
   claim result.covers(snapshot, snapshot.cells.size)
   claim every options: Options {
-    if result.is_acceptable(options) { balances(snapshot.cells, snapshot.outflows, options) }
+    if are_in_range(options) {
+      result.is_acceptable(options) == balances(snapshot.cells, snapshot.outflows, options)
+    }
   }
 
   var balance = Balance {}
@@ -73,10 +75,12 @@ pub spec fn Balance.covers(self, snapshot: Snapshot, count: Int) -> Bool {
     and identical(@budget.added, water_added(cells[..count]))
     and identical(@budget.removed, water_removed(cells[..count]))
     and identical(@budget.from_fixed, water_from_fixed(cells, outflows, count))
+    and @worst_imbalance >= 0.0
+    and (@worst_imbalance == 0.0 or any i in 0..count {
+      cells[i].state is not :fixed and (cells[i].source - outflows[i]).abs() == @worst_imbalance
+    })
     and every i in 0..count {
-      cells[i].state is :fixed
-        or @worst_imbalance.is_nan()
-        or (cells[i].source - outflows[i]).abs() <= @worst_imbalance
+      cells[i].state is :fixed or (cells[i].source - outflows[i]).abs() <= @worst_imbalance
     }
 }
 

@@ -1,7 +1,9 @@
 // What the solver asks of the caller's model, and the checks on its answers.
 
 import ./problem { Problem }
-import ./promises { describes, keeps_fixed, was_stopped }
+import ./promises {
+  answered_badly, are_finite, describes, is_sound_update, keeps_fixed, was_stopped,
+}
 
 pub type CellState =
   | wet    // The solver finds its level.
@@ -39,6 +41,8 @@ pub type Snapshot {
   pub readonly outflows: List<F64>,
   pub readonly flipped: List<Size>,  // The cells that this update dried or rewetted.
 } where outflows.size == cells.size
+  claim are_finite(@outflows)
+  claim every cell in @cells { cell.source.is_finite() }
 
 pub spec fn Snapshot.states(self) -> [CellState] { @cells.map(cell => cell.state) }
 
@@ -61,6 +65,18 @@ pub fn observe(
   require states.size == levels.size
 
   claim (fails :stopped) == was_stopped()
+  claim fails == answered_badly(old levels, old states)
+  claim if succeeds and states == old states { identical(levels, old levels) }
+  claim before call_update(asked, _) {
+    asked.size == old levels.size and every i, cell in asked {
+      identical(cell, Cell { level: (old levels)[i], state: (old states)[i] })
+    }
+  }
+
+  claim before call_apply(_, blank, _) {
+    every flow in blank { flow == 0.0 }
+  }
+
   claim if succeeds { keeps_fixed(old levels, old states, levels, states) }
   claim if succeeds {
     identical(states, result.states()) and result.lists_flips_since(old states)
@@ -78,6 +94,30 @@ pub fn observe(
 
   var cells = List.filled_by(levels.size, i => Cell { level: levels[i], state: states[i] })
   call_update(edit cells, update)
+  flipped = accept_update(edit levels, edit states, cells)
+  prove identical(states, cells.map(cell => cell.state))
+
+  var outflows = List.filled(levels.size, 0.0)
+  call_apply(levels, edit outflows, apply)
+  check_flows(outflows)
+  Snapshot { cells, outflows, flipped }
+}
+
+// Checks `update`'s answer, takes on its changes, and returns the cells that it dried or rewetted.
+fn accept_update(edit levels: [F64], edit states: [CellState], cells: [Cell]) -> List<Size> {
+  require states.size == levels.size, cells.size == levels.size
+
+  claim succeeds == is_sound_update(cells, old levels, old states)
+  claim never fails :stopped
+  claim if succeeds { keeps_fixed(old levels, old states, levels, states) }
+  claim if succeeds { describes(cells, levels, states) }
+  claim if succeeds and states == old states { identical(levels, old levels) }
+  claim if succeeds { result.is_empty() == (states == old states) }
+  claim if succeeds {
+    every i: Size {
+      result.count(cell => cell == i) == Int(states.get(i) != (old states).get(i))
+    }
+  }
 
   var flipped = List<Size>()
   for i, cell in cells {
@@ -100,11 +140,7 @@ pub fn observe(
     states[i] = cell.state
   }
 
-  prove identical(states, cells.map(cell => cell.state))
-  var outflows = List.filled(levels.size, 0.0)
-  call_apply(levels, edit outflows, apply)
-  check_flows(outflows)
-  Snapshot { cells, outflows, flipped }
+  flipped
 }
 
 fn Cell.is_well_formed(self) -> Bool {
@@ -116,6 +152,8 @@ fn Cell.is_well_formed(self) -> Bool {
 }
 
 pub fn check_flows(outflows: [F64]) {
+  claim if are_finite(outflows) { succeeds } else { fails :bad_flow(_) }
+
   if outflows.find_where(flow => not flow.is_finite()) is some(i) { fail Problem.bad_flow(i) }
 }
 

@@ -7,9 +7,11 @@ import ./equations { Equations, is_held }
 import ./model { Apply, Cell, CellState, Precondition, Preconditioning, Update }
 import ./options { Options }
 import ./problem { Problem }
-import ./promises { keeps_fixed, was_freshly_checked, was_stopped }
+import ./promises { balances, keeps_fixed, was_freshly_checked, was_stopped }
 import ./report { Journal, Report, Step }
-import ./report_promises { checks_made, has_settled, states_after }
+import ./report_promises {
+  checks_made, has_settled, names_flipping_cells, start_balances, states_after,
+}
 import ./stall
 import ./symmetry
 
@@ -23,6 +25,19 @@ pub fn solve(
   preconditioning: Preconditioning,
   precondition: Precondition,
 ) -> Report {
+  claim if result.outcome is :failed(_) { identical(levels, old levels) and states == old states }
+  claim if result.outcome is :converged { keeps_fixed(old levels, old states, levels, states) }
+  claim if result.outcome is :converged { was_freshly_checked(levels, states, options) }
+  claim if result.outcome is :converged { has_settled(old states, checks_made()) }
+  claim names_flipping_cells(result.flipping_cells, old states, checks_made(), options)
+  claim (result.outcome is :failed(:stopped)) == was_stopped()
+  claim if start_balances(old levels, old states, options) {
+    result.outcome is :converged
+      and result.history.size == 1
+      and identical(levels, old levels)
+      and states == old states
+  }
+
   var draft_levels = copy levels, draft_states = copy states, journal = Journal(states)
   converge(
     edit draft_levels,
@@ -60,6 +75,17 @@ fn converge(
   claim if succeeds { has_settled(old states, checks_made()) }
   claim journal.is_of(old states, checks_made())
   claim (fails :stopped) == was_stopped()
+  claim if start_balances(old levels, old states, options) {
+    succeeds
+      and journal.history.size == 1
+      and identical(levels, old levels)
+      and states == old states
+  }
+
+  // The first check is of the start itself.
+  claim before model.observe(asked_levels, asked_states, _, _) {
+    model.observe called or (identical(asked_levels, old levels) and asked_states == old states)
+  }
 
   // No callback is called after one has returned false.
   claim before model.call_update { not was_stopped() }
@@ -76,6 +102,13 @@ fn converge(
     invariant not was_stopped()
     invariant journal.is_of(old states, checks_made())
     invariant identical(states, states_after(old states, checks_made()))
+    invariant if checks_made().first() is some(first) {
+      not (first.states() == old states and balances(first.cells, first.outflows, options))
+    } else {
+      identical(levels, old levels)
+    }
+
+    invariant model.observe called or checks_made().is_empty()
     decreases max(options.max_rounds - journal.history.size, 0)
 
     snapshot = model.observe(edit levels, edit states, update, apply)

@@ -99,3 +99,32 @@ pub spec fn are_in_range(options: Options) -> Bool {
     and options.symmetry_tolerance > 0.0
     and options.worst_count >= 0
 }
+
+pub spec fn is_valid_start(levels: [F64], states: [CellState], options: Options) -> Bool {
+  are_in_range(options) and states.size == levels.size and are_finite(levels)
+}
+
+pub spec fn are_finite(numbers: [F64]) -> Bool {
+  every number in numbers { number.is_finite() }
+}
+
+// `update` was given these levels and states, and its answer keeps the rules in README.md.
+pub spec fn is_sound_update(cells: [Cell], levels: [F64], states: [CellState]) -> Bool {
+  opaque
+  cells.size == levels.size and cells.size == states.size and every i, cell in cells {
+    (cell.state is :fixed) == (states[i] is :fixed)
+      and (cell.level == levels[i] or (states[i] is :dry and cell.state is :wet))
+      and cell.level.is_finite()
+      and cell.source.is_finite()
+      and cell.leakage >= 0.0
+      and cell.conductance >= 0.0
+      and (cell.leakage + cell.conductance).is_finite()
+  }
+}
+
+// The model was asked about these levels and states, and it stopped or gave a bad answer.
+pub spec fn answered_badly(levels: [F64], states: [CellState]) -> Bool {
+  was_stopped()
+    or (last model.call_update(cells, _) returned _ and not is_sound_update(cells, levels, states))
+    or (last model.call_apply(_, outflows, _) returned _ and not are_finite(outflows))
+}

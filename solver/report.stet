@@ -57,6 +57,7 @@ pub type Journal {
   start: ProofOnly<List<CellState>>,
   checks: ProofOnly<List<Snapshot>> = proof_only([]),
 }
+  claim @history.size == @checks.size
   claim counts_flips(@flips, @start, @checks)
 
 spec fn counts_flips(flips: Map<Size, Int>, start: [CellState], checks: [Snapshot]) -> Bool {

@@ -3,6 +3,7 @@
 
 import ./model { CellState, Snapshot }
 import ./options { Options }
+import ./promises { answered_badly, balances, is_valid_start }
 import ./report { FlippingCell }
 
 // What the model answered in each round so far. A round that a bad answer or a stop cut short is
@@ -24,6 +25,17 @@ pub spec fn times_flipped(start: [CellState], checks: [Snapshot], cell: Int) -> 
 // The last of the checks neither dried nor rewetted any cell.
 pub spec fn has_settled(start: [CellState], checks: [Snapshot]) -> Bool {
   checks.last() is some(check) and check.states() == states_after(start, checks[..checks.size - 1])
+}
+
+// The arguments are valid, and the model's first answers were sound, flipped no cell and balanced.
+// That's taken to be so of a model that wasn't asked, or a solver could get by without asking.
+pub spec fn start_balances(levels: [F64], states: [CellState], options: Options) -> Bool {
+  is_valid_start(levels, states, options)
+    and if checks_made().first() is some(first) {
+      first.states() == states and balances(first.cells, first.outflows, options)
+    } else {
+      not answered_badly(levels, states)
+    }
 }
 
 // Every cell that reached `flip_limit` is named, with its true count, and no other is.
