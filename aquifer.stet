@@ -5,7 +5,9 @@ import ./solver/options { Options }
 import ./solver/outer_loop
 import ./solver/promises { keeps_fixed, was_freshly_checked, was_stopped }
 import ./solver/report { Report }
-import ./solver/report_promises { checks_made, has_settled, names_flipping_cells, start_balances }
+import ./solver/report_promises {
+  checks_made, has_settled, names_flipping_cells, records_checks, start_balances,
+}
 
 // A panic would abort the caller's whole program.
 must only panic explicitly
@@ -32,6 +34,7 @@ export fn solve(
   claim if result.outcome is :converged { keeps_fixed(old levels, old states, levels, states) }
   claim if result.outcome is :converged { was_freshly_checked(levels, states, options) }
   claim if result.outcome is :converged { has_settled(old states, checks_made()) }
+  claim records_checks(result.history, old states, checks_made())
   claim names_flipping_cells(result.flipping_cells, old states, checks_made(), options)
   claim (result.outcome is :failed(:stopped)) == was_stopped()
   claim if start_balances(old levels, old states, options) {
@@ -69,6 +72,7 @@ export fn solve_preconditioned(
   claim if result.outcome is :converged { keeps_fixed(old levels, old states, levels, states) }
   claim if result.outcome is :converged { was_freshly_checked(levels, states, options) }
   claim if result.outcome is :converged { has_settled(old states, checks_made()) }
+  claim records_checks(result.history, old states, checks_made())
   claim names_flipping_cells(result.flipping_cells, old states, checks_made(), options)
   claim (result.outcome is :failed(:stopped)) == was_stopped()
   claim if start_balances(old levels, old states, options) {

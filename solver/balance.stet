@@ -2,7 +2,9 @@
 
 import ./model { Cell, Snapshot }
 import ./options { Options }
-import ./promises { are_in_range, balances, water_added, water_from_fixed, water_removed }
+import ./promises {
+  are_in_range, balances, water_added, water_astray, water_from_fixed, water_removed,
+}
 
 // The water that enters and leaves the cells that aren't fixed.
 pub data Budget {
@@ -75,6 +77,7 @@ pub spec fn Balance.covers(self, snapshot: Snapshot, count: Int) -> Bool {
     and identical(@budget.added, water_added(cells[..count]))
     and identical(@budget.removed, water_removed(cells[..count]))
     and identical(@budget.from_fixed, water_from_fixed(cells, outflows, count))
+    and identical(@total_imbalance, water_astray(cells, outflows, count))
     and @worst_imbalance >= 0.0
     and (@worst_imbalance == 0.0 or any i in 0..count {
       cells[i].state is not :fixed and (cells[i].source - outflows[i]).abs() == @worst_imbalance

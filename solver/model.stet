@@ -2,7 +2,7 @@
 
 import ./problem { Problem }
 import ./promises {
-  answered_badly, are_finite, describes, is_sound_update, keeps_fixed, was_stopped,
+  answered_badly, are_finite, count_flips, describes, is_sound_update, keeps_fixed, was_stopped,
 }
 
 pub type CellState =
@@ -49,9 +49,11 @@ pub spec fn Snapshot.states(self) -> [CellState] { @cells.map(cell => cell.state
 // Each cell whose state has changed is in `flipped` once, and no other is.
 pub spec fn Snapshot.lists_flips_since(self, earlier: [CellState]) -> Bool {
   opaque
-  earlier.size == @cells.size and every i: Size {
-    @flipped.count(cell => cell == i) == Int(@states().get(i) != earlier.get(i))
-  }
+  earlier.size == @cells.size
+    and @flipped.size == count_flips(earlier, @cells, @cells.size)
+    and every i: Size {
+      @flipped.count(cell => cell == i) == Int(@states().get(i) != earlier.get(i))
+    }
 }
 
 // Has the model update itself for these levels, and then asks it for the flows that they cause.
@@ -112,6 +114,7 @@ fn accept_update(edit levels: [F64], edit states: [CellState], cells: [Cell]) ->
   claim if succeeds { keeps_fixed(old levels, old states, levels, states) }
   claim if succeeds { describes(cells, levels, states) }
   claim if succeeds and states == old states { identical(levels, old levels) }
+  claim if succeeds { result.size == count_flips(old states, cells, cells.size) }
   claim if succeeds { result.is_empty() == (states == old states) }
   claim if succeeds {
     every i: Size {
@@ -121,6 +124,7 @@ fn accept_update(edit levels: [F64], edit states: [CellState], cells: [Cell]) ->
 
   var flipped = List<Size>()
   for i, cell in cells {
+    invariant flipped.size == count_flips(old states, cells, i)
     invariant every j in 0..states.size {
       states[j] == if j < i { cells[j].state } else { (old states)[j] }
     }

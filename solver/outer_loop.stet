@@ -10,7 +10,7 @@ import ./problem { Problem }
 import ./promises { balances, keeps_fixed, was_freshly_checked, was_stopped }
 import ./report { Journal, Report, Step }
 import ./report_promises {
-  checks_made, has_settled, names_flipping_cells, start_balances, states_after,
+  checks_made, has_settled, names_flipping_cells, records_checks, start_balances, states_after,
 }
 import ./stall
 import ./symmetry
@@ -29,6 +29,7 @@ pub fn solve(
   claim if result.outcome is :converged { keeps_fixed(old levels, old states, levels, states) }
   claim if result.outcome is :converged { was_freshly_checked(levels, states, options) }
   claim if result.outcome is :converged { has_settled(old states, checks_made()) }
+  claim records_checks(result.history, old states, checks_made())
   claim names_flipping_cells(result.flipping_cells, old states, checks_made(), options)
   claim (result.outcome is :failed(:stopped)) == was_stopped()
   claim if start_balances(old levels, old states, options) {

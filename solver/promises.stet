@@ -78,6 +78,20 @@ pub spec fn water_from_fixed(cells: [Cell], outflows: [F64], count: Int) -> F64 
   if cells[count - 1].state is :fixed { earlier + outflows[count - 1] } else { earlier }
 }
 
+// All that the first `count` cells gain or lose, without signs.
+pub spec fn water_astray(cells: [Cell], outflows: [F64], count: Int) -> F64 {
+  if not 0 < count <= min(cells.size, outflows.size) { return 0.0 }
+  cell = cells[count - 1]
+  amount = if cell.state is :fixed { 0.0 } else { cell.source - outflows[count - 1] }
+  water_astray(cells, outflows, count - 1) + amount.abs()
+}
+
+// How many of the first `count` cells have changed state.
+pub spec fn count_flips(earlier: [CellState], cells: [Cell], count: Int) -> Int {
+  if not 0 < count <= min(cells.size, earlier.size) { return 0 }
+  count_flips(earlier, cells, count - 1) + Int(cells[count - 1].state != earlier[count - 1])
+}
+
 // A callback has returned false.
 pub spec fn was_stopped() -> Bool {
   model.call_update failed _ or model.call_apply failed _ or model.call_precondition failed _

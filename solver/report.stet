@@ -4,7 +4,9 @@ import ./balance { Balance, CellImbalance }
 import ./model { CellState, Snapshot }
 import ./options { Options }
 import ./problem { Problem }
-import ./report_promises { names_flipping_cells, states_after, times_flipped }
+import ./report_promises {
+  is_balance_of, names_flipping_cells, records_checks, states_after, times_flipped,
+}
 
 pub type Outcome = converged | failed(Problem)
 
@@ -57,7 +59,7 @@ pub type Journal {
   start: ProofOnly<List<CellState>>,
   checks: ProofOnly<List<Snapshot>> = proof_only([]),
 }
-  claim @history.size == @checks.size
+  claim records_checks(@history, @start, @checks)
   claim counts_flips(@flips, @start, @checks)
 
 spec fn counts_flips(flips: Map<Size, Int>, start: [CellState], checks: [Snapshot]) -> Bool {
@@ -80,6 +82,7 @@ pub spec fn Journal.is_of(self, start: [CellState], checks: [Snapshot]) -> Bool 
 spec fn Journal.flips_of(self, cell: Size) -> Int { @flips.get(cell) else 0 }
 
 pub fn Journal.begin_round(edit self, snapshot: Snapshot, measured: Balance, options: Options) {
+  proved require is_balance_of(measured, snapshot)
   proved require snapshot.lists_flips_since(states_after(@start, @checks))
 
   claim @is_of(old @start, old @checks + [snapshot])
@@ -128,6 +131,7 @@ pub fn Journal.end_round(edit self, step: Step) {
 }
 
 pub fn Journal.report(take self, outcome: Outcome, options: Options) -> Report {
+  claim records_checks(result.history, old @start, old @checks)
   claim names_flipping_cells(result.flipping_cells, old @start, old @checks, options)
 
   // It names every cell that reached the limit, and no other.

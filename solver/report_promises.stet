@@ -1,10 +1,11 @@
 // The terms that the claims about a report are written in. Like promises.stet, none of this runs,
 // and it shares no logic with the code that it judges.
 
+import ./balance { Balance }
 import ./model { CellState, Snapshot }
 import ./options { Options }
-import ./promises { answered_badly, balances, is_valid_start }
-import ./report { FlippingCell }
+import ./promises { answered_badly, balances, count_flips, is_valid_start }
+import ./report { FlippingCell, Round }
 
 // What the model answered in each round so far. A round that a bad answer or a stop cut short is
 // left out.
@@ -55,4 +56,21 @@ pub spec fn names_flipping_cells(
     and every entry in named {
       entry.flips == times_flipped(start, checks, entry.cell) and entry.flips >= options.flip_limit
     }
+}
+
+// The history has one round for each check, in order, with that check's own figures. This leaves
+// out a round's `repeated_flips` and its `step`.
+pub spec fn records_checks(history: [Round], start: [CellState], checks: [Snapshot]) -> Bool {
+  opaque
+  history.size == checks.size and every i, check in checks {
+    is_balance_of(history[i].balance, check)
+      and history[i].dry_cells == check.cells.count(cell => cell.state is :dry)
+      and history[i].flips
+        == count_flips(states_after(start, checks[..i]), check.cells, check.cells.size)
+  }
+}
+
+pub spec fn is_balance_of(balance: Balance, check: Snapshot) -> Bool {
+  opaque
+  balance.covers(check, check.cells.size)
 }
