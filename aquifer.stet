@@ -6,7 +6,7 @@ import ./solver/outer_loop
 import ./solver/promises { keeps_fixed, was_freshly_checked, was_stopped }
 import ./solver/report { Report }
 import ./solver/report_promises {
-  checks_made, has_settled, names_flipping_cells, records_checks, start_balances,
+  checks_made, has_settled, names_flipping_cells, ranks_last_check, records_checks, start_balances,
 }
 
 // A panic would abort the caller's whole program.
@@ -33,8 +33,9 @@ export fn solve(
   claim if result.outcome is :failed(_) { identical(levels, old levels) and states == old states }
   claim if result.outcome is :converged { keeps_fixed(old levels, old states, levels, states) }
   claim if result.outcome is :converged { was_freshly_checked(levels, states, options) }
-  claim if result.outcome is :converged { has_settled(old states, checks_made()) }
+  claim if result.outcome is :converged { has_settled(old states, checks_made(), levels, states) }
   claim records_checks(result.history, old states, checks_made())
+  claim ranks_last_check(result.worst_cells, checks_made(), options.worst_count)
   claim names_flipping_cells(result.flipping_cells, old states, checks_made(), options)
   claim (result.outcome is :failed(:stopped)) == was_stopped()
   claim if start_balances(old levels, old states, options) {
@@ -71,8 +72,9 @@ export fn solve_preconditioned(
   claim if result.outcome is :failed(_) { identical(levels, old levels) and states == old states }
   claim if result.outcome is :converged { keeps_fixed(old levels, old states, levels, states) }
   claim if result.outcome is :converged { was_freshly_checked(levels, states, options) }
-  claim if result.outcome is :converged { has_settled(old states, checks_made()) }
+  claim if result.outcome is :converged { has_settled(old states, checks_made(), levels, states) }
   claim records_checks(result.history, old states, checks_made())
+  claim ranks_last_check(result.worst_cells, checks_made(), options.worst_count)
   claim names_flipping_cells(result.flipping_cells, old states, checks_made(), options)
   claim (result.outcome is :failed(:stopped)) == was_stopped()
   claim if start_balances(old levels, old states, options) {

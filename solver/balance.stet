@@ -5,6 +5,7 @@ import ./options { Options }
 import ./promises {
   are_in_range, balances, water_added, water_astray, water_from_fixed, water_removed,
 }
+import ./report_promises { are_worst_among, outranks, ranks_cells, water_gained }
 
 // The water that enters and leaves the cells that aren't fixed.
 pub data Budget {
@@ -99,22 +100,44 @@ pub fn Balance.is_acceptable(self, options: Options) -> Bool {
 // Returns up to `count` cells, worst first, with ties in the cells' order. A cell that balances
 // exactly is left out.
 pub fn worst_cells(snapshot: Snapshot, count: Int) -> List<CellImbalance> {
+  claim ranks_cells(result, snapshot, count)
+
   var worst = Heap<CellImbalance>()
   for i, cell in snapshot.cells {
+    invariant are_worst_among(worst.items(), snapshot, count, i)
+    invariant worst.items().all_distinct(kept => kept.cell)
+    invariant is_heap(worst.items(), is_milder)
+
     entry = CellImbalance { cell: i, imbalance: imbalance(cell, snapshot.outflows[i]) }
     if entry.imbalance == 0.0 { continue }
+    prove identical(entry.imbalance, water_gained(snapshot, i))
+    proof is_ordered(worst.items())
+    proof heap_root_is_minimum(worst.items(), is_milder)
     if worst.size < count {
+      proof is_ordered(worst.items() + [entry])
       worst.push(entry, is_milder)
     } else if worst.peek() is some(mildest) and is_milder(mildest, entry) {
+      proof is_ordered(worst.items().with_item_at(0, entry))
       worst.replace_first(entry, is_milder)
     }
   }
 
   var entries = worst.into_list()
+  proof is_ordered(entries)
   entries.sort_with((a, b) => is_milder(b, a))
+  prove are_worst_among(entries, snapshot, count, snapshot.cells.size)
+  prove entries.all_distinct(kept => kept.cell)
+  prove every i in 1..entries.size { not is_milder(entries[i - 1], entries[i]) }
   entries
 }
 
 fn is_milder(a: CellImbalance, b: CellImbalance) -> Bool {
   (a.imbalance.abs(), b.cell) < (b.imbalance.abs(), a.cell)
+}
+
+proof fn is_ordered(entries: [CellImbalance]) {
+  require every entry in entries { not entry.imbalance.is_nan() }
+
+  claim is_strict_weak_order(entries, is_milder)
+  claim is_strict_weak_order(entries, (a, b) => is_milder(b, a))
 }

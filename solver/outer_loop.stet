@@ -10,7 +10,8 @@ import ./problem { Problem }
 import ./promises { balances, keeps_fixed, was_freshly_checked, was_stopped }
 import ./report { Journal, Report, Step }
 import ./report_promises {
-  checks_made, has_settled, names_flipping_cells, records_checks, start_balances, states_after,
+  checks_made, has_settled, names_flipping_cells, ranks_last_check, records_checks, start_balances,
+  states_after,
 }
 import ./stall
 import ./symmetry
@@ -28,8 +29,9 @@ pub fn solve(
   claim if result.outcome is :failed(_) { identical(levels, old levels) and states == old states }
   claim if result.outcome is :converged { keeps_fixed(old levels, old states, levels, states) }
   claim if result.outcome is :converged { was_freshly_checked(levels, states, options) }
-  claim if result.outcome is :converged { has_settled(old states, checks_made()) }
+  claim if result.outcome is :converged { has_settled(old states, checks_made(), levels, states) }
   claim records_checks(result.history, old states, checks_made())
+  claim ranks_last_check(result.worst_cells, checks_made(), options.worst_count)
   claim names_flipping_cells(result.flipping_cells, old states, checks_made(), options)
   claim (result.outcome is :failed(:stopped)) == was_stopped()
   claim if start_balances(old levels, old states, options) {
@@ -39,7 +41,9 @@ pub fn solve(
       and states == old states
   }
 
-  var draft_levels = copy levels, draft_states = copy states, journal = Journal(states)
+  var draft_levels = copy levels
+  var draft_states = copy states
+  var journal = Journal(states, options.worst_count)
   converge(
     edit draft_levels,
     edit draft_states,
@@ -73,7 +77,7 @@ fn converge(
 
   claim if succeeds { keeps_fixed(old levels, old states, levels, states) }
   claim if succeeds { was_freshly_checked(levels, states, options) }
-  claim if succeeds { has_settled(old states, checks_made()) }
+  claim if succeeds { has_settled(old states, checks_made(), levels, states) }
   claim journal.is_of(old states, checks_made())
   claim (fails :stopped) == was_stopped()
   claim if start_balances(old levels, old states, options) {

@@ -5,7 +5,8 @@ import ./model { CellState, Snapshot }
 import ./options { Options }
 import ./problem { Problem }
 import ./report_promises {
-  is_balance_of, names_flipping_cells, records_checks, states_after, times_flipped,
+  is_balance_of, names_flipping_cells, ranks_last_check, records_checks, states_after,
+  times_flipped,
 }
 
 pub type Outcome = converged | failed(Problem)
@@ -52,6 +53,7 @@ pub data Report {
 
 pub type Journal {
   pub readonly history: List<Round> = [],
+  pub readonly worst_count: Int,
   worst_cells: List<CellImbalance> = [],
   flips: Map<Size, Int> = Map(),  // How many times each cell has dried or rewetted.
 
@@ -60,6 +62,7 @@ pub type Journal {
   checks: ProofOnly<List<Snapshot>> = proof_only([]),
 }
   claim records_checks(@history, @start, @checks)
+  claim ranks_last_check(@worst_cells, @checks, @worst_count)
   claim counts_flips(@flips, @start, @checks)
 
 spec fn counts_flips(flips: Map<Size, Int>, start: [CellState], checks: [Snapshot]) -> Bool {
@@ -69,10 +72,10 @@ spec fn counts_flips(flips: Map<Size, Int>, start: [CellState], checks: [Snapsho
   }
 }
 
-pub fn Journal.new(start: [CellState]) -> Journal {
-  claim result.is_of(start, [])
+pub fn Journal.new(start: [CellState], worst_count: Int) -> Journal {
+  claim result.is_of(start, []) and result.worst_count == worst_count
 
-  Journal { start: proof_only(start) }
+  Journal { worst_count, start: proof_only(start) }
 }
 
 pub spec fn Journal.is_of(self, start: [CellState], checks: [Snapshot]) -> Bool {
@@ -110,7 +113,7 @@ pub fn Journal.begin_round(edit self, snapshot: Snapshot, measured: Balance, opt
     repeated_flips,
   })
 
-  @worst_cells = balance.worst_cells(snapshot, options.worst_count)
+  @worst_cells = balance.worst_cells(snapshot, @worst_count)
   @checks = proof_only(@checks + [snapshot])
   prove every i: Size {
     @flips_of(i) == (old self).flips_of(i) + snapshot.flipped.count(flipped => flipped == i)
@@ -132,6 +135,7 @@ pub fn Journal.end_round(edit self, step: Step) {
 
 pub fn Journal.report(take self, outcome: Outcome, options: Options) -> Report {
   claim records_checks(result.history, old @start, old @checks)
+  claim ranks_last_check(result.worst_cells, old @checks, old @worst_count)
   claim names_flipping_cells(result.flipping_cells, old @start, old @checks, options)
 
   // It names every cell that reached the limit, and no other.

@@ -1,10 +1,10 @@
 // The terms that the claims about a report are written in. Like promises.stet, none of this runs,
 // and it shares no logic with the code that it judges.
 
-import ./balance { Balance }
+import ./balance { Balance, CellImbalance }
 import ./model { CellState, Snapshot }
 import ./options { Options }
-import ./promises { answered_badly, balances, count_flips, is_valid_start }
+import ./promises { answered_badly, balances, count_flips, describes, is_valid_start }
 import ./report { FlippingCell, Round }
 
 // What the model answered in each round so far. A round that a bad answer or a stop cut short is
@@ -23,9 +23,16 @@ pub spec fn times_flipped(start: [CellState], checks: [Snapshot], cell: Int) -> 
     + Int(check.states().get(cell) != states_after(start, earlier).get(cell))
 }
 
-// The last of the checks neither dried nor rewetted any cell.
-pub spec fn has_settled(start: [CellState], checks: [Snapshot]) -> Bool {
-  checks.last() is some(check) and check.states() == states_after(start, checks[..checks.size - 1])
+// The last of the checks is of these levels and states, and neither dried nor rewetted any cell.
+pub spec fn has_settled(
+  start: [CellState],
+  checks: [Snapshot],
+  levels: [F64],
+  states: [CellState],
+) -> Bool {
+  checks.last() is some(check)
+    and describes(check.cells, levels, states)
+    and check.states() == states_after(start, checks[..checks.size - 1])
 }
 
 // The arguments are valid, and the model's first answers were sound, flipped no cell and balanced.
@@ -73,4 +80,50 @@ pub spec fn records_checks(history: [Round], start: [CellState], checks: [Snapsh
 pub spec fn is_balance_of(balance: Balance, check: Snapshot) -> Bool {
   opaque
   balance.covers(check, check.cells.size)
+}
+
+pub spec fn ranks_last_check(worst: [CellImbalance], checks: [Snapshot], count: Int) -> Bool {
+  if checks.last() is some(check) { ranks_cells(worst, check, count) } else { worst.is_empty() }
+}
+
+// These are the check's `count` worst cells, worst first, with their true imbalances. A cell is
+// left out only if it balances exactly, or the list is full of worse ones.
+pub spec fn ranks_cells(worst: [CellImbalance], check: Snapshot, count: Int) -> Bool {
+  opaque
+  are_worst_among(worst, check, count, check.cells.size)
+    and every i in 1..worst.size { outranks(check, worst[i - 1].cell, worst[i].cell) }
+}
+
+// The same, in any order, and among just the first `seen` cells.
+pub spec fn are_worst_among(
+  worst: [CellImbalance],
+  check: Snapshot,
+  count: Int,
+  seen: Int,
+) -> Bool {
+  worst.size <= max(count, 0)
+    and every entry in worst {
+      entry.cell < seen
+        and entry.imbalance != 0.0
+        and identical(entry.imbalance, water_gained(check, entry.cell))
+    }
+    and every cell in 0..seen {
+      water_gained(check, cell) == 0.0
+        or worst.count(entry => entry.cell == cell) > 0
+        or (worst.size >= count and every entry in worst { outranks(check, entry.cell, cell) })
+    }
+}
+
+pub spec fn outranks(check: Snapshot, cell: Int, other: Int) -> Bool {
+  (amount, other_amount) = (water_gained(check, cell).abs(), water_gained(check, other).abs())
+  amount > other_amount or (amount == other_amount and cell < other)
+}
+
+pub spec fn water_gained(check: Snapshot, cell: Int) -> F64 {
+  opaque
+
+  claim not result.is_nan()
+
+  if not 0 <= cell < check.cells.size or check.cells[cell].state is :fixed { return 0.0 }
+  check.cells[cell].source - check.outflows[cell]
 }
