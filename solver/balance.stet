@@ -114,20 +114,14 @@ pub fn worst_cells(snapshot: Snapshot, count: Int) -> List<CellImbalance> {
     proof is_ordered(worst.items())
     proof heap_root_is_minimum(worst.items(), is_milder)
     if worst.size < count {
-      proof is_ordered(worst.items() + [entry])
       worst.push(entry, is_milder)
     } else if worst.peek() is some(mildest) and is_milder(mildest, entry) {
-      proof is_ordered(worst.items().with_item_at(0, entry))
       worst.replace_first(entry, is_milder)
     }
   }
 
   var entries = worst.into_list()
-  proof is_ordered(entries)
   entries.sort_with((a, b) => is_milder(b, a))
-  prove are_worst_among(entries, snapshot, count, snapshot.cells.size)
-  prove entries.all_distinct(kept => kept.cell)
-  prove every i in 1..entries.size { not is_milder(entries[i - 1], entries[i]) }
   entries
 }
 

@@ -114,9 +114,14 @@ fn converge(
     }
 
     invariant model.observe called or checks_made().is_empty()
+    invariant options.patience >= 2
     decreases max(options.max_rounds - journal.history.size, 0)
 
+    prove identical(states, states_after(journal.start, journal.checks))
     snapshot = model.observe(edit levels, edit states, update, apply)
+
+    // The journal has the states that the model was just given.
+    prove snapshot.lists_flips_since(states_after(journal.start, journal.checks))
     measured = balance.measure(snapshot)
     journal.begin_round(snapshot, measured, options)
 

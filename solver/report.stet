@@ -58,8 +58,8 @@ pub type Journal {
   flips: Map<Size, Int> = Map(),  // How many times each cell has dried or rewetted.
 
   // The starting states, and the model's answers in each round. These take no memory.
-  start: ProofOnly<List<CellState>>,
-  checks: ProofOnly<List<Snapshot>> = proof_only([]),
+  pub readonly start: ProofOnly<List<CellState>>,
+  pub readonly checks: ProofOnly<List<Snapshot>> = proof_only([]),
 }
   claim records_checks(@history, @start, @checks)
   claim ranks_last_check(@worst_cells, @checks, @worst_count)
