@@ -7,6 +7,8 @@
 - **How closely must the water balance?** The spec gives no numbers or units. So the caller has to
   give the tolerance for a cell. By default the whole aquifer may be out by that much, or by 0.001%
   of what its sources add or remove if that's more.
+- **Should a flip count if its round is cut short?** It doesn't now. If `update` flips a cell, and the
+  `apply` after it stops or gives a bad flow, the whole report ends at the round before.
 
 ## Rules that must always hold
 1. **Success means that every cell balances.** No cell, apart from a fixed one, gains or loses more
@@ -19,6 +21,9 @@
 5. **A failed solve leaves my starting values alone.**
 6. **Cells that keep flipping between wet and dry are named,** all of them.
 7. **A solve always ends, and if it fails it says why.**
+8. **A start that already balances succeeds,** and comes back unchanged.
+9. **The history and the worst cells are what my model really answered,** up to the last round that
+   was checked.
 
 ## Other rules
 - A cell keeps flipping once it has dried or rewetted `flip_limit` times, which is 4 by default.
@@ -29,7 +34,7 @@
 - A dry cell comes back with the level at which it dried. Every starting level has to be finite,
   even a dry cell's.
 - The starting values are the levels and the states. After a failure, the model's own conductances
-  and the report's worst cells are those of the last levels that were tried.
+  are those of the last levels that were tried.
 - A solve that fails before it has checked one round has no history and no worst cells.
 - Symmetry is probed before each step, among the wet cells. Levels that already balance are accepted
   with no probe.

@@ -129,6 +129,7 @@ fn is_milder(a: CellImbalance, b: CellImbalance) -> Bool {
   (a.imbalance.abs(), b.cell) < (b.imbalance.abs(), a.cell)
 }
 
+// A heap needs a valid order, which `is_milder` is only where there's no NaN.
 proof fn is_ordered(entries: [CellImbalance]) {
   require every entry in entries { not entry.imbalance.is_nan() }
 

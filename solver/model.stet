@@ -69,6 +69,8 @@ pub fn observe(
   claim (fails :stopped) == was_stopped()
   claim fails == answered_badly(old levels, old states)
   claim if succeeds and states == old states { identical(levels, old levels) }
+
+  // The model is asked about these very levels and states, and all that it fills in starts at zero.
   claim before call_update(asked, _) {
     asked.size == old levels.size and every i, cell in asked {
       identical(cell, Cell { level: (old levels)[i], state: (old states)[i] })

@@ -107,6 +107,8 @@ fn converge(
     invariant not was_stopped()
     invariant journal.is_of(old states, checks_made())
     invariant identical(states, states_after(old states, checks_made()))
+
+    // It only goes past the first check if that one didn't pass.
     invariant if checks_made().first() is some(first) {
       not (first.states() == old states and balances(first.cells, first.outflows, options))
     } else {

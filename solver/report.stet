@@ -63,9 +63,9 @@ pub type Journal {
 }
   claim records_checks(@history, @start, @checks)
   claim ranks_last_check(@worst_cells, @checks, @worst_count)
-  claim counts_flips(@flips, @start, @checks)
+  claim is_true_tally(@flips, @start, @checks)
 
-spec fn counts_flips(flips: Map<Size, Int>, start: [CellState], checks: [Snapshot]) -> Bool {
+spec fn is_true_tally(flips: Map<Size, Int>, start: [CellState], checks: [Snapshot]) -> Bool {
   opaque
   every cell: Size {
     (flips.get(cell) else 0) == times_flipped(start, checks, cell)
