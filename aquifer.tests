@@ -637,6 +637,29 @@ test "it finds the levels that a terrain's wells and rain were worked out from" 
   }
 }
 
+// Rain keeps a film of water of `depth` on a shelf, and spills from it to a lake `drop` below.
+fn expect_film(drop: F64, depth: F64, first_depth: F64) {
+  bedrock = 10.0 + drop
+  var terrain = Terrain { bedrock: [0.0, bedrock], network: row([0.0; 2]) }
+  terrain.hold_at([10.0, bedrock + depth])
+  solved = with Ground = take terrain {
+    run_with(
+      [10.0, bedrock + first_depth],
+      first_fixed(2),
+      tight,
+      (edit cells) => Ground.update(edit cells),
+      (proposed, edit outflows) => Ground.apply(proposed, edit outflows),
+    )
+  }
+
+  expect solved.report.outcome == :converged and solved.states == first_fixed(2)
+  expect solved.levels[1].is_near(bedrock + depth, 1e-6)
+}
+
+test "a start that's a centimeter out doesn't swing until the shelf dries" {
+  expect_film(drop: 10.0, depth: 1.0, first_depth: 1.01)
+}
+
 type Mishap = update_stops | apply_stops | precondition_stops | bad_source | bad_flow
 
 test "a mishap at any call leaves a report of the rounds that were checked" {
