@@ -660,6 +660,13 @@ test "a start that's a centimeter out doesn't swing until the shelf dries" {
   expect_film(drop: 10.0, depth: 1.0, first_depth: 1.01)
 }
 
+test "a start near a film's level settles there, however far it spills" (drop: u8, offset: i8) {
+  // The first step is a whole one, and from this near it takes at most half of the film.
+  depth = each(0.05, 1.0)
+  error = F64(offset) / 256.0 * depth / (2.0 + F64(drop) / depth)
+  expect_film(F64(drop), depth, depth + error)
+}
+
 type Mishap = update_stops | apply_stops | precondition_stops | bad_source | bad_flow
 
 test "a mishap at any call leaves a report of the rounds that were checked" {

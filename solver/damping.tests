@@ -18,3 +18,21 @@ test "the caller's limits apply on top" {
   expect choose(each(-8.0, 8.0), Step {}, limited) == 0.25
   expect choose(-8.0, rose_by_2, limited) == 0.125
 }
+
+test "swings die out, by whatever factor a whole step would overshoot" (hundredths: u16) {
+  overshoot = 1.0 + F64(hundredths) / 100.0
+  options = Options {
+    ..defaults,
+    max_damping: each(0.5, 1.0),
+    max_change: each(0.3, F64.infinity()),
+  }
+
+  var error = 1.0, step = Step {}
+  for _ in 0..defaults.max_rounds {
+    change = -overshoot * error
+    step = Step { largest_change: change, damping: choose(change, step, options) }
+    error += step.damping * change
+  }
+
+  expect error.abs() < 1e-6
+}
