@@ -192,7 +192,7 @@ test "rain on an unconfined strip makes Dupuit's mound" {
 }
 
 test "damping settles a level that would swing for thousands of steps" {
-  // Undamped, each step takes the level from h to about 100 / h. Damped, the error falls 2.6 times.
+  // Undamped, each step takes the level from h to about 100 / h.
   solved =
     run_strip(Strip { bedrock: [0.0; 2], sources: [0.0, 50.0] }, [0.001, 1.0], first_fixed(2))
   expect solved.levels[1].is_near(10.0, 1e-6) and solved.report.history.size < 40
@@ -678,7 +678,7 @@ test "a mishap at any call leaves a report of the rounds that were checked" {
     run_audited(
       levels,
       states,
-      Options { ..tight, flip_limit: 2 },
+      Options { ..tight, flip_limit: 2, patience: 10 },  // So it lasts at least 20 rounds.
       (edit cells) => {
         updates += 1
         _ = Ground.update(edit cells)

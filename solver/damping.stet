@@ -13,18 +13,12 @@ pub fn choose(change: F64, previous: Step, options: Options) -> F64 {
   }
 }
 
-// This is Cooley's rule (Water Resources Research, 1983). A step that carries on from the last
-// one is taken whole, and one that turns back is shortened by how far it would swing.
+// This is Aitken's rule. The last step shows how fast the change that's asked for falls as the
+// levels move, and so what fraction would bring it to 0. A step that merely carries on from a
+// damped one is no sign that a whole step is safe.
 fn against_swings(change: F64, previous: Step) -> F64 {
-  moved = previous.damping * previous.largest_change
-  if moved == 0.0 { return 1.0 }
+  if previous.damping * previous.largest_change == 0.0 { return 1.0 }
 
-  swing = -change / moved
-  if swing <= 0.0 {
-    1.0
-  } else if swing <= 1.0 {
-    (3.0 - swing) / (3.0 + swing)
-  } else {
-    0.5 / swing
-  }
+  fall = 1.0 - change / previous.largest_change
+  if fall > previous.damping { previous.damping / fall } else { 1.0 }
 }

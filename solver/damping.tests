@@ -1,22 +1,27 @@
 const defaults = Options.new(1e-6)
 const rose_by_2 = Step { largest_change: 4.0, damping: 0.5 }
 
-test "a first step, and one that carries on, are taken whole" {
+test "a first step is taken whole, as is one after a step that gained no more than its share" {
   expect choose(each(-50.0, 0.0, 50.0), Step {}, defaults) == 1.0
-  expect choose(each(0.0, 0.1, 50.0), rose_by_2, defaults) == 1.0
+  expect choose(each(2.0, 4.0, 50.0), rose_by_2, defaults) == 1.0
 }
 
-test "a step that turns back undoes at most half of the last one" {
-  expect choose(-1.0, rose_by_2, defaults) == 2.5 / 3.5
-  expect choose(-2.0, rose_by_2, defaults) == 0.5
-  expect choose(-8.0, rose_by_2, defaults) == 0.125
+test "a step that carries on is still damped if a whole one would have overshot" {
+  expect choose(0.0, rose_by_2, defaults) == 0.5
+  expect choose(0.1, rose_by_2, defaults) == 0.5 / 0.975
+}
+
+test "a step that turns back undoes just the overshoot" {
+  expect choose(-1.0, rose_by_2, defaults) == 0.4
+  expect choose(-2.0, rose_by_2, defaults) == 1.0 / 3.0
+  expect choose(-8.0, rose_by_2, defaults) == 1.0 / 6.0
 }
 
 test "the caller's limits apply on top" {
   limited = Options { ..defaults, max_damping: 0.5, max_change: 2.0 }
   expect choose(1.0, Step {}, limited) == 0.5
   expect choose(each(-8.0, 8.0), Step {}, limited) == 0.25
-  expect choose(-8.0, rose_by_2, limited) == 0.125
+  expect choose(-8.0, rose_by_2, limited) == 1.0 / 6.0
 }
 
 test "swings die out, by whatever factor a whole step would overshoot" (hundredths: u16) {
