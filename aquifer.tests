@@ -245,6 +245,12 @@ test "a well that dries its cell each time it's rewetted is named" {
   expect report.flipping_cells.map(entry => (entry.cell, entry.flips)) == [(2, flips)]
 }
 
+test "a well that dries its cell at the pace of max_change is still a stall" {
+  strip = Strip { bedrock: [0.0, 0.0, 8.0], sources: [0.0, 0.0, -100.0] }
+  options = Options { ..tight, max_change: 0.0625, max_rounds: 1000 }
+  expect run_strip(strip, [10.0; 3], first_fixed(3), options).report.outcome == :failed(:flipping)
+}
+
 test "a cell is named from its flip_limit on, even if it settles" {
   flips = each(0..7)
   var updates = 0
