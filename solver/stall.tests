@@ -44,3 +44,23 @@ test "steps that max_change cuts short are progress only while they go one way" 
   history[4].step.largest_change = -change
   expect has_stalled(history, limited)
 }
+
+data Beat { imbalance: u8, change: i8 }
+type Beats = List<Beat> where 1 <= it.size <= 60
+
+fn Beat.round(self) -> Round {
+  Round {
+    balance: Balance { worst_imbalance: F64(@imbalance % 16), total_imbalance: F64(@imbalance) },
+    step: Step { largest_change: F64(@change) },
+  }
+}
+
+test "flips that repeat are a stall, whatever their cycle" (lead_in: Beats, beats: Beats) {
+  var history = lead_in.map(beat => beat.round()), cycle = beats.map(beat => beat.round())
+  cycle[0] = Round { ..cycle[0], flips: 1, repeated_flips: 1 }
+  while history.size < 3 * max(impatient.patience, max(lead_in.size, cycle.size)) {
+    history.extend(cycle)
+  }
+
+  expect has_stalled(history, Options { ..impatient, max_change: each(0.5, F64.infinity()) })
+}
