@@ -36,6 +36,8 @@ pub data Options {
   max_change: F64 = F64.infinity(),
 
   // The solve has stalled when this many rounds are no better than as many before them. 2 or more.
+  // To find a slower cycle, the last third of a longer solve is also compared with the middle
+  // third.
   patience: Int = 8,
 
   // A cell keeps flipping once it has dried or rewetted this many times in all. 2 or more.

@@ -26,16 +26,30 @@ pub fn reason_to_give_up(
   if history.size >= options.max_rounds { Problem.out_of_rounds } else { none }
 }
 
-// Compares the last `patience` rounds with as many before them.
 fn has_stalled(history: [Round], options: Options) -> Bool {
   require options.patience >= 2
 
-  if history.size / 2 < options.patience { return false }
-  recent = history.last_items(options.patience)
-  earlier = history[..history.size - options.patience].last_items(options.patience)
+  is_stuck(history, options.patience, options.max_change)
+    or is_stuck(history, long_span(history, options), options.max_change)
+}
+
+// Each part of a slow cycle can look like progress. This span grows until it holds a whole cycle,
+// and leaves out the first third of the solve, which any later round might improve on.
+fn long_span(history: [Round], options: Options) -> Int { max(options.patience, history.size / 3) }
+
+// Compares the last `span` rounds with as many before them.
+fn is_stuck(history: [Round], span: Int, max_change: F64) -> Bool {
+  require span >= 2
+
+  if history.size / 2 < span { return false }
+  recent = history.last_items(span)
+  earlier = history[..history.size - span].last_items(span)
+
+  // A cell that's put back each time it rewets can head one way forever.
+  is_going_round = keeps_flipping(earlier) and keeps_flipping(recent)
   not (has_improved(earlier, recent)
     or is_shoreline_moving(recent)
-    or is_held_back(recent, options.max_change))
+    or (is_held_back(recent, max_change) and not is_going_round))
 }
 
 // Either the best round or the worst may show the progress. The best alone would miss a recovery
@@ -61,6 +75,8 @@ fn is_shoreline_moving(rounds: [Round]) -> Bool {
   rounds.any(round => round.flips > 2 * round.repeated_flips)
 }
 
+fn keeps_flipping(rounds: [Round]) -> Bool { rounds.any(round => round.repeated_flips > 0) }
+
 // Says whether the levels are heading one way as fast as `max_change` lets them. The last round
 // hasn't taken its step yet.
 fn is_held_back(rounds: [Round], max_change: F64) -> Bool {
@@ -75,9 +91,7 @@ fn is_held_back(rounds: [Round], max_change: F64) -> Bool {
 fn diagnose(history: [Round], snapshot: Snapshot, measured: Balance, options: Options) -> Problem {
   require options.patience >= 2
 
-  if history.last_items(options.patience).any(round => round.repeated_flips > 0) {
-    return :flipping
-  }
+  if keeps_flipping(history.last_items(long_span(history, options))) { return :flipping }
 
   allowance = measured.budget.allowance(options)
   if find_stranded(snapshot, options.cell_tolerance, allowance) is some(cell) {
