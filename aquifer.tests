@@ -235,6 +235,12 @@ test "a mound that max_change builds slowly isn't taken for a stall" {
   expect solved.report.outcome == :converged
 }
 
+test "a well's cone that spreads a few cells in each round isn't taken for a stall" {
+  network = row(List.filled(99, 0.0) + [-10.0])
+  options = Options { ..Options.new(1e-3), max_iterations: 10, max_rounds: 2000 }
+  expect run(network, options).report.outcome == :converged
+}
+
 test "a well that dries its cell each time it's rewetted is named" {
   strip = Strip { bedrock: [0.0, 0.0, 8.0, 20.0], sources: [0.0, 0.0, -15.0, 0.0] }
   report = run_strip(strip, [10.0; 4], first_fixed(4)).report
