@@ -64,3 +64,18 @@ test "flips that repeat are a stall, whatever their cycle" (lead_in: Beats, beat
 
   expect has_stalled(history, Options { ..impatient, max_change: each(0.5, F64.infinity()) })
 }
+
+test "it's no stall while the worst cell's imbalance falls, or the total does" (beats: Beats) {
+  is_worst_falling = each(true, false)
+  var history = beats.map(beat => beat.round())
+  for i, edit round in history {
+    falling = 0.99.powi(i)
+    if is_worst_falling {
+      round.balance.worst_imbalance = falling
+    } else {
+      round.balance.total_imbalance = falling
+    }
+  }
+
+  expect not has_stalled(history, impatient)
+}
