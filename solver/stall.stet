@@ -52,19 +52,26 @@ fn is_stuck(history: [Round], span: Int, max_change: F64) -> Bool {
     or (is_held_back(recent, max_change) and not is_going_round))
 }
 
+// Until a well's cone of depression reaches a boundary, its imbalance only spreads out. So the
+// worst cell's can fall for a long time before the total does.
+fn has_improved(earlier: [Round], recent: [Round]) -> Bool {
+  has_fallen(earlier, recent, measured => measured.total_imbalance)
+    or has_fallen(earlier, recent, measured => measured.worst_imbalance)
+}
+
 // Either the best round or the worst may show the progress. The best alone would miss a recovery
 // from a first step that made things worse, and the worst alone would give up at one bad round.
-fn has_improved(earlier: [Round], recent: [Round]) -> Bool {
-  (earlier_best, earlier_worst) = imbalance_range(earlier)
-  (recent_best, recent_worst) = imbalance_range(recent)
+fn has_fallen(earlier: [Round], recent: [Round], figure: fn(Balance) -> F64) -> Bool {
+  (earlier_best, earlier_worst) = range_of(earlier, figure)
+  (recent_best, recent_worst) = range_of(recent, figure)
   recent_best < improvement * earlier_best or recent_worst < improvement * earlier_worst
 }
 
-fn imbalance_range(rounds: [Round]) -> (F64, F64) {
+fn range_of(rounds: [Round], figure: fn(Balance) -> F64) -> (F64, F64) {
   var best = F64.infinity(), worst = 0.0
   for round in rounds {
-    best = min(best, round.balance.total_imbalance)
-    worst = max(worst, round.balance.total_imbalance)
+    best = min(best, figure(round.balance))
+    worst = max(worst, figure(round.balance))
   }
 
   (best, worst)
