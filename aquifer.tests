@@ -467,6 +467,12 @@ test "with max_change, a well that's cut off by a dry ridge empties its pocket" 
   expect solved.states == [:fixed, :dry, :dry, :dry]
 }
 
+test "with max_change, a well empties a pocket of just its own cell" {
+  strip = Strip { bedrock: [0.0, 20.0, 0.0], sources: [0.0, 0.0, -1.0] }
+  solved = run_strip(strip, [10.0; 3], first_fixed(3), Options { ..tight, max_change: 3.0 })
+  expect solved.report.outcome == :converged and solved.states == [:fixed, :dry, :dry]
+}
+
 test "a pocket isn't blamed if its spring has begun to run by the last round" {
   options = Options { ..tight, max_change: 3.0 }
   expect run_basin(10.0, Options { ..options, max_rounds: 4 }).report.outcome
