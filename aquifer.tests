@@ -431,11 +431,11 @@ test "a model that forgets to give its conductances is told so" {
 }
 
 // Rain falls on a closed basin, whose only outlet is a spring in its first cell.
-fn run_basin(spring_level: F64, options: Options) -> Run {
-  network = row([1.0; 5])
+fn run_basin(spring_level: F64, options: Options, size: Size = 5) -> Run {
+  network = row(List.filled(size, 1.0))
   run_with(
-    [0.0; 5],
-    [CellState.wet; 5],
+    List.filled(size, 0.0),
+    List.filled(size, CellState.wet),
     options,
     (edit cells) => {
       var rivers = List<River>()
@@ -471,6 +471,30 @@ test "with max_change, a well empties a pocket of just its own cell" {
   strip = Strip { bedrock: [0.0, 20.0, 0.0], sources: [0.0, 0.0, -1.0] }
   solved = run_strip(strip, [10.0; 3], first_fixed(3), Options { ..tight, max_change: 3.0 })
   expect solved.report.outcome == :converged and solved.states == [:fixed, :dry, :dry]
+}
+
+type PocketSizes = List<Side> where 1 <= it.size <= 4
+
+test "with max_change, pockets of any size fill and drain" (sizes: PocketSizes) {
+  options = Options { ..tight, max_change: 3.0 }
+  expect run_basin(10.0, options, sizes[0]).levels[0].is_near(10.0 + F64(sizes[0]), 1e-7)
+
+  // Each pocket lies behind a ridge, and has a well in every cell.
+  var strip = Strip { bedrock: [0.0], sources: [0.0] }
+  for size in sizes {
+    strip.bedrock += [20.0] + List.filled(size, 0.0)
+    strip.sources += [0.0] + List.filled(size, -1.0)
+  }
+
+  count = strip.bedrock.size
+  drained = run_strip(strip, List.filled(count, 10.0), first_fixed(count), options)
+  expect drained.states[1..].all(state => state is :dry)
+  expect drained.levels.all(level => level >= -options.max_change)
+}
+
+test "a lone cell that's within the tolerances stays where it is" {
+  network = Network { ..row([0.0; 2]), sources: [0.0, 9.0, 1e-10] }
+  expect run(network, Options { ..tight, max_change: 3.0 }).levels == [0.0, 9.0, 0.0]
 }
 
 test "a pocket isn't blamed if its spring has begun to run by the last round" {
