@@ -15,7 +15,7 @@ pub type Equations {
   pub readonly imbalances: List<F64>,
 } where leakage.size == diagonal.size, imbalances.size == diagonal.size
 
-// Says whether a cell's level stays where it is for this round.
+// Says whether this round's equations leave the cell's level where it is.
 pub fn is_held(cell: Cell) -> Bool {
   cell.state is not :wet or cell.conductance + cell.leakage == 0.0
 }

@@ -4,7 +4,7 @@ import ./balance { Budget }
 import ./conjugate_gradients { Solution }
 import ./damping
 import ./equations { Equations, is_held }
-import ./model { Apply, Cell, CellState, Precondition, Preconditioning, Update }
+import ./model { Apply, Cell, CellState, Precondition, Preconditioning, Snapshot, Update }
 import ./options { Options }
 import ./problem { Problem }
 import ./promises { balances, keeps_fixed, was_freshly_checked, was_stopped }
@@ -164,6 +164,11 @@ fn converge(
     }
 
     move_levels(edit levels, snapshot.cells, solution.changes, step.damping)
+    if options.max_change.is_finite()
+        and stall.find_stranded(snapshot, measured, options) is not none {
+      drift_lone_cells(edit levels, snapshot, options.max_damping * options.max_change)
+    }
+
     journal.end_round(step)
   }
 }
@@ -221,6 +226,24 @@ fn move_levels(edit levels: [F64], cells: [Cell], changes: [F64], fraction: F64)
     // A held cell's change is 0, but even adding that would turn a level of -0 into 0.
     if is_held(cell) { continue }
     levels[i] += fraction * changes[i]
+    if not levels[i].is_finite() { fail Problem.overflow }
+  }
+}
+
+// A wet cell with no conductance and no leakage is a pocket by itself. It has no equation, so
+// conjugate gradients never find it.
+fn drift_lone_cells(edit levels: [F64], snapshot: Snapshot, distance: F64) {
+  require snapshot.cells.size == levels.size
+
+  claim never fails :stopped
+  claim every i in 0..levels.size {
+    if snapshot.cells[i].state is :fixed { identical(levels[i], (old levels)[i]) }
+  }
+
+  for i, cell in snapshot.cells {
+    is_alone = cell.state is :wet and is_held(cell) and snapshot.outflows[i] == 0.0
+    if not is_alone or cell.source == 0.0 { continue }
+    levels[i] += if cell.source > 0.0 { distance } else { -distance }
     if not levels[i].is_finite() { fail Problem.overflow }
   }
 }

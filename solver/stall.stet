@@ -100,8 +100,7 @@ fn diagnose(history: [Round], snapshot: Snapshot, measured: Balance, options: Op
 
   if keeps_flipping(history.last_items(long_span(history, options))) { return :flipping }
 
-  allowance = measured.budget.allowance(options)
-  if find_stranded(snapshot, options.cell_tolerance, allowance) is some(cell) {
+  if find_stranded(snapshot, measured, options) is some(cell) {
     if snapshot.cells[cell].state is :dry { return :flow_in_dry_cell(cell) }
     return if snapshot.outflows[cell] == 0.0 { :cut_off(cell) } else { :missing_conductance(cell) }
   }
@@ -109,16 +108,16 @@ fn diagnose(history: [Round], snapshot: Snapshot, measured: Balance, options: Op
   // What leaves one cell enters another, so the outflows should add up to 0.
   lost = math.exact_sum(snapshot.outflows)
   rounding = 16.0 * F64.epsilon() * math.sum_of(snapshot.outflows, flow => flow.abs())
-  if lost.abs() > max(allowance, measured.total_imbalance + rounding) {
+  if lost.abs() > max(measured.budget.allowance(options), measured.total_imbalance + rounding) {
     :leaking(lost)
   } else {
     :stalled
   }
 }
 
-// No step can mend the imbalance of a cell that's held. If those alone break a tolerance, this
-// returns the worst of them.
-fn find_stranded(snapshot: Snapshot, cell_tolerance: F64, allowance: F64) -> Size? {
+// The equations leave out the imbalance of a cell that's held. If those alone break a tolerance,
+// this returns the worst of them.
+pub fn find_stranded(snapshot: Snapshot, measured: Balance, options: Options) -> Size? {
   claim if result is some(cell) { cell < snapshot.cells.size }
 
   var worst_cell: Size? = none, worst = 0.0, total = 0.0
@@ -129,5 +128,6 @@ fn find_stranded(snapshot: Snapshot, cell_tolerance: F64, allowance: F64) -> Siz
     if imbalance.abs() > worst { (worst_cell, worst) = (i, imbalance.abs()) }
   }
 
-  if worst > cell_tolerance or total.abs() > allowance { worst_cell } else { none }
+  allowance = measured.budget.allowance(options)
+  if worst > options.cell_tolerance or total.abs() > allowance { worst_cell } else { none }
 }
