@@ -298,6 +298,31 @@ test "a pond with no sources just levels out" {
   expect are_near(run_from(row([0.0; 2]), [1.0, 3.0], [:wet, :wet]).levels, [2.0, 2.0], 1e-9)
 }
 
+// The first `size` cells are a closed pond that isn't level yet, whose well takes just its rain.
+// One more cell is dry, and has a source of `stray`.
+fn run_pond(size: Size, seed: Int, rain: F64, stray: F64, options: Options) -> Run {
+  var network = Network {
+    ..tangle(size, seed),
+    sources: List.filled(size, 0.0) + [stray],
+    rivers: [],
+  }
+
+  network.sources[0] += rain
+  network.sources[size - 1] -= rain
+  run_with(
+    List.filled_by(size + 1, i => 500.0 + F64(i)),
+    List.filled(size, CellState.wet) + [CellState.dry],
+    options,
+    (edit cells) => network.update(edit cells),
+    (proposed, edit outflows) => network.apply_by_rows(proposed, edit outflows),
+  )
+}
+
+test "a still pond isn't blamed for a well that's left running in a dry cell" {
+  expect run_pond(5, 1, rain: 0.0, stray: -5.0, options: Options.new(1e-3)).report.outcome
+    == :failed(:flow_in_dry_cell(5))
+}
+
 test "a reduction that's finer than rounding still solves" {
   options = Options { ..tight, reduction: 1e-300 }
   network = tangle(12, each(0..10))

@@ -41,6 +41,18 @@ pub fn Network.apply(self, levels: [F64], edit outflows: [F64]) -> Bool {
   true
 }
 
+// The same flows, as a matrix's rows would give them. Their rounding doesn't add up to 0.
+pub fn Network.apply_by_rows(self, levels: [F64], edit outflows: [F64]) -> Bool {
+  for link in @links {
+    for (i, j) in [(link.from, link.to), (link.to, link.from)] {
+      outflows[i] += link.conductance * levels[i]
+      outflows[i] -= link.conductance * levels[j]
+    }
+  }
+
+  true
+}
+
 pub fn Network.snapshot(self, take levels: List<F64>, take states: List<CellState>) -> Snapshot {
   model.observe(
     edit levels,
