@@ -323,6 +323,29 @@ test "a still pond isn't blamed for a well that's left running in a dry cell" {
     == :failed(:flow_in_dry_cell(5))
 }
 
+test "a pond that needs no outlet never changes why a solve fails" (trial: Trial, rain: u8) {
+  size = trial.width * trial.height
+  options = Options { ..Options.new(1e-3), reduction: trial.options().reduction }
+  expect run_pond(size, trial.seed, F64(rain), 0.0, options).report.outcome == :converged
+  expect run_pond(size, trial.seed, F64(rain), -5.0, options).report.outcome
+    == :failed(:flow_in_dry_cell(size))
+
+  exact = Options { ..options, cell_tolerance: 0.0 }
+  expect run_pond(size, trial.seed, F64(rain), -5.0, exact).report.outcome
+    == :failed(:flow_in_dry_cell(size))
+
+  // The rounding may happen to be 0.
+  expect run_pond(size, trial.seed, F64(rain), 0.0, exact).report.outcome is :failed(:stalled)
+    | :converged
+}
+
+test "a pond that gains a trickle is still cut off, high above the datum" (trial: Trial) {
+  size = trial.width * trial.height
+  pond = Network { ..tangle(size, trial.seed), sources: List.filled(size, 1e-8), rivers: [] }
+  expect run_from(pond, List.filled(size, 500.0), List.filled(size, CellState.wet)).report.outcome
+    is :failed(:cut_off(_))
+}
+
 test "a reduction that's finer than rounding still solves" {
   options = Options { ..tight, reduction: 1e-300 }
   network = tangle(12, each(0..10))
