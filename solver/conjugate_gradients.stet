@@ -32,6 +32,39 @@ pub fn solve(
   claim (fails :stopped) == was_stopped()
   claim if succeeds { result.changes.size == equations.diagonal.size }
 
+  var limit = max_iterations
+  loop {
+    invariant not was_stopped()
+    decreases max(limit, 0)
+
+    match iterate(equations, target, limit, apply, preconditioning, precondition) {
+      :solved(solution) => return solution
+      :strayed(best_count) => limit = best_count
+    }
+  }
+}
+
+// A pocket that neither gains nor loses needs no outlet, but the iterations can go astray chasing
+// its rounding. `strayed` has how many of them left the shortest residual. Running those again is
+// cheaper than saving the changes at each one.
+type Attempt = solved(Solution) | strayed(Int)
+
+fn iterate(
+  equations: Equations,
+  target: F64,
+  max_iterations: Int,
+  apply: Apply,
+  preconditioning: Preconditioning,
+  precondition: Precondition,
+) -> Attempt {
+  claim (fails :stopped) == was_stopped()
+  claim if succeeds {
+    match result {
+      :solved(solution) => solution.changes.size == equations.diagonal.size
+      :strayed(best_count) => 0 <= best_count < max_iterations
+    }
+  }
+
   size = equations.diagonal.size
   var changes = List.filled(size, 0.0), direction = List.filled(size, 0.0)
   var residual = copy equations.imbalances
@@ -42,11 +75,12 @@ pub fn solve(
   first = lower_residual(equations, 0.0, edit residual, edit scratch)
   if not first.squared_length.is_finite() { fail Problem.overflow }
   if size == 0 or first.squared_length == 0.0 {
-    return Solution { changes, iterations: 0, reduction: 0.0 }
+    return :solved(Solution { changes, iterations: 0, reduction: 0.0 })
   }
 
   // Each step is taken in the next iteration, in the same pass that turns the direction.
   var sums = first, iterations = 0, step = 0.0, last_alignment = F64.infinity()
+  var shortest = first.squared_length, best_count = 0
   while iterations < max_iterations
       and sums.squared_length > target * target * first.squared_length {
     alignment = match preconditioning {
@@ -58,18 +92,22 @@ pub fn solve(
     model.call_apply(direction, edit scratch, apply)
     curvature = complete_flows(equations, direction, edit scratch)
     if find_pocket(curvature, direction, scratch) is some(cell) {
+      // The alignment is also the direction's product with the residual, so it's the pocket's gain.
+      if alignment <= equations.rounding_along(direction) { return :strayed(best_count) }
       drift = direction.map(x => x / direction[cell].abs())
-      return Solution { changes: drift, iterations, reduction: 1.0, pocket: cell }
+      return :solved(Solution { changes: drift, iterations, reduction: 1.0, pocket: cell })
     }
 
     step = alignment / curvature.actual
     sums = lower_residual(equations, step, edit residual, edit scratch)
     last_alignment = alignment
     iterations += 1
+    if sums.squared_length < shortest { (shortest, best_count) = (sums.squared_length, iterations) }
   }
 
   advance(step, 0.0, edit changes, edit direction, edit scratch)
-  Solution { changes, iterations, reduction: (sums.squared_length / first.squared_length).sqrt() }
+  reduction = (sums.squared_length / first.squared_length).sqrt()
+  :solved(Solution { changes, iterations, reduction })
 }
 
 // Puts the model's estimate in place of the diagonal's, and returns its product with the residual.

@@ -8,12 +8,16 @@ import ./balance { Budget }
 import ./model { Cell, Snapshot }
 import ./options { Options }
 
-// A cell that's held has no equation, and is 0 in all three lists.
+// A cell that's held has no equation, and is 0 in all four lists.
 pub type Equations {
   pub readonly diagonal: List<F64>,
   pub readonly leakage: List<F64>,
   pub readonly imbalances: List<F64>,
-} where leakage.size == diagonal.size, imbalances.size == diagonal.size
+  rounding: List<F64>,  // How far the model's rounding may have put each imbalance out.
+}
+  where leakage.size == diagonal.size,
+    imbalances.size == diagonal.size,
+    rounding.size == diagonal.size
 
 // Says whether this round's equations leave the cell's level where it is.
 pub fn is_held(cell: Cell) -> Bool {
@@ -27,14 +31,23 @@ pub fn Equations.new(snapshot: Snapshot) -> Equations {
   var diagonal = List.filled(size, 0.0)
   var leakage = List.filled(size, 0.0)
   var imbalances = List.filled(size, 0.0)
+  var rounding = List.filled(size, 0.0)
   for i, cell in snapshot.cells {
     if is_held(cell) { continue }
     diagonal[i] = cell.conductance + cell.leakage
     leakage[i] = cell.leakage
     imbalances[i] = balance.imbalance(cell, snapshot.outflows[i])
+    rounding[i] = 2.0 * F64.epsilon() * (diagonal[i] * cell.level.abs() + cell.source.abs())
   }
 
-  Equations { diagonal, leakage, imbalances }
+  Equations { diagonal, leakage, imbalances, rounding }
+}
+
+// Returns how much water rounding alone could seem to add to the cells that `direction` moves.
+pub fn Equations.rounding_along(self, direction: [F64]) -> F64 {
+  require direction.size == @diagonal.size
+
+  math.sum_of_pairs(direction, @rounding, (x, error) => x.abs() * error)
 }
 
 // Returns the fraction to cut the residual to. That's the caller's `reduction`, unless it's finer
