@@ -34,10 +34,10 @@ pub fn solve_any_model(
   claim never uses model.call_apply except [outer_loop.converge]
   claim never uses model.call_precondition except [outer_loop.converge]
 
-  // No update goes around `call_update`, where the claim of a fresh check wouldn't see it.
-  claim if result.outcome is :converged {
-    AnyModel.update.calls.size == model.call_update.calls.size
-  }
+  // No call goes around those three functions, where the exports' claims wouldn't see it.
+  claim AnyModel.update.calls.size == model.call_update.calls.size
+  tested claim AnyModel.apply.calls.size == model.call_apply.calls.size
+  tested claim AnyModel.precondition.calls.size == model.call_precondition.calls.size
 
   if is_preconditioned {
     aquifer.solve_preconditioned(
