@@ -43,8 +43,8 @@ pub data Options {
   // A cell keeps flipping once it has dried or rewetted this many times in all. 2 or more.
   flip_limit: Int = 4,
 
-  // The largest relative difference that the probe for symmetry lets pass. Above 0. With infinity,
-  // it lets anything pass.
+  // The largest difference that the probe for symmetry lets pass, relative to the whole grid's
+  // flows and not to one link's. Above 0. With infinity, it lets anything pass.
   symmetry_tolerance: F64 = 1e-6,
 
   // How many of the worst cells to report. 0 or more.
