@@ -1,26 +1,10 @@
 # Notes
 
 ## Open questions for the owner
-- **If the model can balance with a cell either wet or dry, must the solver find the wet answer?** It
-  returns the first that it reaches. A shelf that should hold 1 m of water, 10 m above a lake, comes
-  back dry from a start of 1.2 m, and wet with a `max_change` of 0.5. Always finding the wet one
-  would need the model to give each cell's bedrock.
-- **Should success also need the levels to have stopped moving?** It depends on flows alone. So a cell
-  in very tight clay can be hundreds of meters from its true level, and still be within its tolerance.
-- **What happens to a well in a cell that has dried out?** The spec doesn't say. The solver never
-  drops water silently, so the model has to switch such a well off itself. If it leaves more than
-  the tolerance in a dry cell, the solve fails and names that cell.
-- **How closely must the water balance?** The spec gives no numbers or units. So the caller has to
-  give the tolerance for a cell. By default the whole aquifer may be out by that much, or by 0.001%
-  of what its sources add or remove if that's more.
-- **Should a flip count if its round is cut short?** It doesn't now. If `update` flips a cell, and the
-  `apply` after it stops or gives a bad flow, the whole report ends at the round before.
 - **How long may a pocket fill or drain?** Moving one isn't counted as progress, so the solve fails as
   `cut_off` after about twice `patience` rounds of it. It could go on until `max_rounds` instead.
 - **Is a pocket cut off if it gains less than the tolerances?** It has no steady level, yet it passes
   the check. Today the solve may succeed or fail as `cut_off`, by whether a step comes upon the pocket.
-- **Should the default `reduction` be finer?** At 0.1, about one drawn lake in 15,000 fails as
-  `flipping`, where 0.01 solves it. But finer steps end more overpumped grids as `cut_off`.
 
 ## Rules that must always hold
 1. **Success means that every cell balances.** No cell, apart from a fixed one, gains or loses more
@@ -38,8 +22,12 @@
    was checked.
 
 ## Other rules
+- The caller gives the tolerance for a cell. By default the whole aquifer may be out by that much, or
+  by 0.001% of what its sources add or remove if that's more.
+- The default `reduction` is 0.1.
 - A cell keeps flipping once it has dried or rewetted `flip_limit` times, which is 4 by default.
   It's named even if it then settles and the solve succeeds.
+- A flip in a round that's cut short doesn't count.
 - A round in which any cell flipped is never a success, however well it balances.
 - A fall in either the worst cell's imbalance or the total counts as progress.
 - A cycle of any length ends as a stall, if `max_rounds` allows a few turns of it.
