@@ -796,3 +796,50 @@ test "a mishap at any call leaves a report of the rounds that were checked" {
     :bad_flow => :bad_flow(5)
   })
 }
+
+// Joins each of the cells from `first` to `last` to the next, by a conductance of 100.
+fn chain(first: Size, last: Size) -> List<Link> {
+  List.filled_by(last - first, i => Link { from: first + i, to: first + i + 1, conductance: 100.0 })
+}
+
+// A well draws on a fixed cell. Apart from them lies a pond of two cells, which gains `gain`.
+fn run_well_and_pond(gain: F64, options: Options) -> Run {
+  network = Network {
+    sources: [0.0, 0.0, 0.0, -250.0, gain, 0.0],
+    links: chain(0, 3) + chain(4, 5),
+  }
+
+  run_from(network, [500.0, 500.0, 500.0, 500.0, 510.0, 510.0], first_fixed(6), options)
+}
+
+test "a pond that's within the tolerances stays where it is, and the rest is solved" {
+  options = Options {
+    ..Options.new(1e-3),
+    reduction: each(0.1, 1e-8),
+    max_change: each(F64.infinity(), 0.5),
+  }
+
+  solved = run_well_and_pond(each(5e-4, 1e-3, -1e-3), options)
+  expect solved.report.outcome == :converged
+  expect are_near(solved.levels, [500.0, 497.5, 495.0, 492.5, 510.0, 510.0], 0.005)
+}
+
+test "a pond that gains more than the tolerances is cut off" {
+  options = Options { ..Options.new(1e-3), reduction: each(0.1, 1e-8) }
+  expect run_well_and_pond(0.02, options).report.outcome is :failed(:cut_off(4 | 5))
+}
+
+test "a lone cell that's within the tolerances isn't blamed or moved for a dry cell's fault" {
+  network = Network { sources: [7e-4, each(6e-4, -5.0)], links: [] }
+  report = run_with(
+    [500.0, 500.0],
+    [:wet, :dry],
+    Options { ..Options.new(1e-3), max_change: each(F64.infinity(), 0.5) },
+    (edit cells) => {
+      expect cells[0].level == 500.0
+      network.update(edit cells)
+    },
+    (proposed, edit outflows) => network.apply(proposed, edit outflows),
+  ).report
+  expect report.outcome == :failed(:flow_in_dry_cell(1))
+}
