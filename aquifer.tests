@@ -1,4 +1,5 @@
 import random
+import ./solver/balance { Budget }
 import ./solver/model { Preconditioning }
 import ./solver/networks { Link, Network, River, are_near, first_fixed, row, tangle }
 import ./solver/strips { Grid, Strip }
@@ -673,8 +674,14 @@ fn solve_farmland(trial: Trial) -> Report {
       expect again.report.outcome == :converged and again.report.history.size == 1
     }
     :failed(:cut_off(cell)) => {
-      pocket = terrain.current.reach(cell, _ => true)
-      expect not pocket.has(0) and not terrain.current.rivers.any(river => pocket.has(river.cell))
+      pockets = terrain.current.pockets()
+      expect pockets.any(pocket => pocket.has(cell))
+
+      Budget { added, removed, .. } =
+        solved.report.history[solved.report.history.size - 1].balance.budget
+      allowance = max(options.budget_floor, options.budget_tolerance * max(added, removed))
+      gains = pockets.map(pocket => pocket.sum(i => terrain.current.sources[i]))
+      expect gains.sum(gain => gain.abs()) > min(options.cell_tolerance, allowance)
     }
     :failed(:flipping) => { expect not solved.report.flipping_cells.is_empty() }
     :failed(:out_of_rounds) => { expect solved.report.history.size == options.max_rounds }
@@ -842,4 +849,73 @@ test "a lone cell that's within the tolerances isn't blamed or moved for a dry c
     (proposed, edit outflows) => network.apply(proposed, edit outflows),
   ).report
   expect report.outcome == :failed(:flow_in_dry_cell(1))
+}
+
+// A pond's part in what all the ponds gain or lose is in proportion to its `share`.
+data Pond { size: Side, share: i8 }
+type Ponds = List<Pond> where 1 <= it.size <= 5
+
+// Solves a sound terrain and some ponds beside it, whose gains add up to `total` without their
+// signs. Each pond starts between 12 and 13, and has a well that takes back its rain. Returns the
+// terrain's true levels too.
+fn run_beside_ponds(trial: Trial, ponds: [Pond], total: F64, options: Options) -> (Run, List<F64>) {
+  size = trial.width * trial.height
+  var terrain = Terrain {
+    ..hills(trial.width, trial.height, trial.seed),
+    bedrock: List.filled(size, 0.0),
+  }
+
+  var rng = random.stream(trial.seed, 4)
+  wanted = List.filled_by(size, _ => 10.0 + rng.float())
+  terrain.hold_at(wanted)
+
+  var levels = List.filled(size, wanted[0])
+  shares = ponds.sum(pond => F64(pond.share).abs())
+  for pond in ponds {
+    first = levels.size
+    for link in tangle(pond.size, rng.below(1000)).links {
+      terrain.network.links.push(Link { ..link, from: first + link.from, to: first + link.to })
+    }
+
+    levels += List.filled_by(pond.size, _ => 12.0 + rng.float())
+    terrain.bedrock += List.filled(pond.size, 0.0)
+    terrain.network.sources += List.filled(pond.size, 0.0)
+    terrain.network.sources[first] += 0.01
+    terrain.network.sources[levels.size - 1] -= 0.01
+    if pond.share != 0 {
+      terrain.network.sources[first] += total * F64(pond.share) / shares
+    }
+  }
+
+  with Ground = take terrain {
+    (trial.run(levels, first_fixed(levels.size), options), wanted)
+  }
+}
+
+// Either the cell's tolerance or the budget's may be the tighter, which is 1e-6.
+fn pond_options(reduction: F64) -> Options {
+  (cell_tolerance, budget_floor) = each((1e-6, 1e-6), (1e-6, 1e-4), (1e-4, 1e-6))
+  Options { cell_tolerance, budget_floor, budget_tolerance: 0.0, reduction }
+}
+
+test "ponds that together are within the tolerances never fail a solve" (
+  trial: Trial,
+  ponds: Ponds,
+) {
+  drawn = trial.options()
+  options = Options { ..pond_options(min(drawn.reduction, 0.1)), max_change: drawn.max_change }
+  (solved, wanted) = run_beside_ponds(trial, ponds, 0.999e-6, options)
+  expect solved.report.outcome == :converged
+  expect are_near(solved.levels[..wanted.size], wanted, 0.01)
+  expect solved.levels[wanted.size..].all(level => 11.9 < level < 13.1)
+}
+
+test "ponds that together break a tolerance are cut off, whatever their signs" (
+  trial: Trial,
+  ponds: Ponds,
+) {
+  // This one makes sure that the first step comes upon a pocket.
+  largest = Pond { size: 2, share: 127 }
+  (solved, wanted) = run_beside_ponds(trial, ponds + [largest], 1.001e-6, pond_options(1e-300))
+  expect solved.report.outcome is :failed(:cut_off(cell)) and cell >= wanted.size
 }

@@ -90,6 +90,19 @@ pub fn Network.reach(self, start: Size, is_open: fn(Size) -> Bool) -> List<Size>
   reached
 }
 
+// The groups of cells that can reach neither a river nor the first cell, which is taken to be fixed.
+pub fn Network.pockets(self) -> List<List<Size>> {
+  var pockets = List<List<Size>>(), seen = List<Size>()
+  for cell in 0..@sources.size {
+    if seen.has(cell) { continue }
+    group = @reach(cell, _ => true)
+    seen.extend(group)
+    if not group.has(0) and not @rivers.any(river => group.has(river.cell)) { pockets.push(group) }
+  }
+
+  pockets
+}
+
 // The first cell is fixed, and the others are wet.
 pub fn first_fixed(size: Size) -> List<CellState> {
   List.filled_by(size, i => if i == 0 { CellState.fixed } else { CellState.wet })
