@@ -3,8 +3,6 @@
 ## Open questions for the owner
 - **How long may a pocket fill or drain?** Moving one isn't counted as progress, so the solve fails as
   `cut_off` after about twice `patience` rounds of it. It could go on until `max_rounds` instead.
-- **Is a pocket cut off if it gains less than the tolerances?** It has no steady level, yet it passes
-  the check. Today the solve may succeed or fail as `cut_off`, by whether a step comes upon the pocket.
 
 ## Rules that must always hold
 1. **Success means that every cell balances.** No cell, apart from a fixed one, gains or loses more
@@ -20,6 +18,7 @@
 8. **A start that already balances succeeds,** and comes back unchanged.
 9. **The history and the worst cells are what my model really answered,** up to the last round that
    was checked.
+10. **Pockets that together are within my tolerances are never called cut off.**
 
 ## Other rules
 - The caller gives the tolerance for a cell. By default the whole aquifer may be out by that much, or
@@ -41,7 +40,10 @@
   with no probe.
 - A very fine `reduction` isn't followed past a tenth of the tolerances, or past rounding.
 - A solve that gives up blames a pocket only if the last round's equations still have it.
+- The pockets' gains are judged by what the budget allows in the round that comes upon them.
+- A link or a leakage that's lost in the rounding of a cell's conductance is no outlet.
 - A pocket whose gain is mere rounding isn't cut off.
 - With `max_change`, a wet cell with no conductance and no leakage fills or drains like any pocket,
-  but only while such cells or dry ones break a tolerance. A round's `step` leaves that move out.
+  but only while such cells add up to more than the tolerances, and they or dry ones break one. A
+  round's `step` leaves that move out.
 - The probes are seeded by the round, so the same model and start always give the same answer.

@@ -919,3 +919,13 @@ test "ponds that together break a tolerance are cut off, whatever their signs" (
   (solved, wanted) = run_beside_ponds(trial, ponds + [largest], 1.001e-6, pond_options(1e-300))
   expect solved.report.outcome is :failed(:cut_off(cell)) and cell >= wanted.size
 }
+
+test "a pond within the tolerances does no harm if the iterations run out before it's found" {
+  var network = Network { sources: List.filled(42, 0.0), links: chain(0, 39) + chain(40, 41) }
+  network.sources[39] = -250.0
+  network.sources[40] = 9e-4
+  options = Options { ..Options.new(1e-3), reduction: 1e-8, max_iterations: each(35..50) }
+  solved = run_from(network, [500.0; 42], first_fixed(42), options)
+  expect solved.report.outcome == :converged
+  expect are_near(solved.levels[39..], [402.5, 500.0, 500.0], 0.05)
+}

@@ -11,6 +11,9 @@ pub data Solution {
   iterations: Int,
   reduction: F64,  // The length of the residual, as a fraction of what it was at the start.
 
+  // If the residual has since grown to twice its shortest length or more, this is that length.
+  rebounded_from: F64 = F64.infinity(),
+
   // A cell in a pocket that has no outlet. The equations then have no solution, and `changes` is
   // just the way that the pocket would drift, scaled so that this cell moves by 1.
   pocket: Size? = none,
@@ -93,7 +96,10 @@ fn iterate(
     curvature = complete_flows(equations, direction, edit scratch)
     if find_pocket(curvature, direction, scratch) is some(cell) {
       // The alignment is also the direction's product with the residual, so it's the pocket's gain.
-      if alignment <= equations.rounding_along(direction) { return :strayed(best_count) }
+      if equations.are_gains_set_aside or alignment <= equations.rounding_along(direction) {
+        return :strayed(best_count)
+      }
+
       drift = direction.map(x => x / direction[cell].abs())
       return :solved(Solution { changes: drift, iterations, reduction: 1.0, pocket: cell })
     }
@@ -107,7 +113,13 @@ fn iterate(
 
   advance(step, 0.0, edit changes, edit direction, edit scratch)
   reduction = (sums.squared_length / first.squared_length).sqrt()
-  :solved(Solution { changes, iterations, reduction })
+  rebounded_from = if sums.squared_length >= 4.0 * shortest {
+    shortest.sqrt()
+  } else {
+    F64.infinity()
+  }
+
+  :solved(Solution { changes, iterations, reduction, rebounded_from })
 }
 
 // Puts the model's estimate in place of the diagonal's, and returns its product with the residual.
@@ -131,7 +143,7 @@ fn ask_preconditioner(
 data Curvature { actual: F64 = 0.0, of_diagonal: F64 = 0.0 }
 
 // A curvature that's less than this fraction of the diagonal's can't be told from rounding.
-const flat = 16.0 * F64.epsilon()
+pub const flat = 16.0 * F64.epsilon()
 
 // If moving the levels in some direction causes no flow, that direction lifts a pocket of cells
 // that has no outlet. If it causes flow the wrong way, a conductance is negative. In either case

@@ -14,6 +14,7 @@ pub type Equations {
   pub readonly leakage: List<F64>,
   pub readonly imbalances: List<F64>,
   rounding: List<F64>,  // How far the model's rounding may have put each imbalance out.
+  pub readonly are_gains_set_aside: Bool = false,  // If so, no pocket needs an outlet.
 }
   where leakage.size == diagonal.size,
     imbalances.size == diagonal.size,
@@ -41,6 +42,20 @@ pub fn Equations.new(snapshot: Snapshot) -> Equations {
   }
 
   Equations { diagonal, leakage, imbalances, rounding }
+}
+
+// Leaves each cell with its share of its pocket's gain, and asks only for the rest to be carried
+// away.
+pub fn Equations.set_gains_aside(edit self, shares: [F64]) {
+  require shares.size == @diagonal.size
+
+  claim @diagonal.size == old @diagonal.size
+
+  for i, share in shares {
+    if @diagonal[i] > 0.0 { @imbalances[i] -= share }
+  }
+
+  @are_gains_set_aside = true
 }
 
 // Returns how much water rounding alone could seem to add to the cells that `direction` moves.

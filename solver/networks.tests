@@ -90,7 +90,8 @@ pub fn Network.reach(self, start: Size, is_open: fn(Size) -> Bool) -> List<Size>
   reached
 }
 
-// The groups of cells that can reach neither a river nor the first cell, which is taken to be fixed.
+// The groups of cells that can reach neither a river nor the first cell, which is taken to be
+// fixed.
 pub fn Network.pockets(self) -> List<List<Size>> {
   var pockets = List<List<Size>>(), seen = List<Size>()
   for cell in 0..@sources.size {

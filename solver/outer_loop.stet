@@ -6,6 +6,7 @@ import ./damping
 import ./equations { Equations, is_held }
 import ./model { Apply, Cell, CellState, Precondition, Preconditioning, Snapshot, Update }
 import ./options { Options }
+import ./pockets
 import ./problem { Problem }
 import ./promises { balances, keeps_fixed, was_freshly_checked, was_stopped }
 import ./report { Journal, Report, Step }
@@ -101,7 +102,7 @@ fn converge(
   if states.size != levels.size { fail Problem.wrong_size }
   if levels.find_where(level => not level.is_finite()) is some(i) { fail Problem.bad_level(i) }
 
-  var step = Step {}, had_pocket = false
+  var step = Step {}, had_pocket = false, may_hide_pond = true
   loop {
     invariant keeps_fixed(old levels, old states, levels, states)
     invariant not was_stopped()
@@ -142,7 +143,8 @@ fn converge(
     }
 
     solution = probe_and_solve(
-      Equations(snapshot),
+      snapshot,
+      edit may_hide_pond,
       measured.budget,
       journal.history.size,
       options,
@@ -165,7 +167,8 @@ fn converge(
 
     move_levels(edit levels, snapshot.cells, solution.changes, step.damping)
     if options.max_change.is_finite()
-        and stall.find_stranded(snapshot, measured, options) is not none {
+        and stall.find_stranded(snapshot, measured, options) is not none
+        and pockets.lone_total(snapshot) > pockets.tolerance(measured.budget, options) {
       drift_lone_cells(edit levels, snapshot, options.max_damping * options.max_change)
     }
 
@@ -175,7 +178,8 @@ fn converge(
 
 // The equations change with each update, so each round probes them again, with new vectors.
 fn probe_and_solve(
-  equations: Equations,
+  snapshot: Snapshot,
+  edit may_hide_pond: Bool,
   budget: Budget,
   round: Int,
   options: Options,
@@ -184,8 +188,9 @@ fn probe_and_solve(
   precondition: Precondition,
 ) -> Solution {
   claim (fails :stopped) == was_stopped()
-  claim if succeeds { result.changes.size == equations.diagonal.size }
+  claim if succeeds { result.changes.size == snapshot.cells.size }
 
+  var equations = Equations(snapshot)
   symmetry.check_apply(equations, options.symmetry_tolerance, round, apply)
   if preconditioning is :by_model {
     symmetry.check_preconditioner(equations, options.symmetry_tolerance, round, precondition)
@@ -195,6 +200,16 @@ fn probe_and_solve(
   var solution = conjugate_gradients.solve(
     equations, target, options.max_iterations, apply, preconditioning, precondition,
   )
+
+  tolerance = pockets.tolerance(budget, options)
+  if pockets.find_tolerable(snapshot, solution, tolerance, edit may_hide_pond, apply)
+      is some(gains) {
+    equations.set_gains_aside(gains.shares)
+    new_target = equations.useful_reduction(budget, options)
+    solution = conjugate_gradients.solve(
+      equations, new_target, options.max_iterations, apply, preconditioning, precondition,
+    )
+  }
 
   // A pocket may yet fill up to a spring, or dry out. Only `max_change` says how far to let it go.
   if solution.pocket is some(cell) {
@@ -230,8 +245,6 @@ fn move_levels(edit levels: [F64], cells: [Cell], changes: [F64], fraction: F64)
   }
 }
 
-// A wet cell with no conductance and no leakage is a pocket by itself. It has no equation, so
-// conjugate gradients never find it.
 fn drift_lone_cells(edit levels: [F64], snapshot: Snapshot, distance: F64) {
   require snapshot.cells.size == levels.size
 
@@ -241,8 +254,7 @@ fn drift_lone_cells(edit levels: [F64], snapshot: Snapshot, distance: F64) {
   }
 
   for i, cell in snapshot.cells {
-    is_alone = cell.state is :wet and is_held(cell) and snapshot.outflows[i] == 0.0
-    if not is_alone or cell.source == 0.0 { continue }
+    if not pockets.is_alone(cell, snapshot.outflows[i]) or cell.source == 0.0 { continue }
     levels[i] += if cell.source > 0.0 { distance } else { -distance }
     if not levels[i].is_finite() { fail Problem.overflow }
   }

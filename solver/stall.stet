@@ -5,6 +5,7 @@ import ./balance { Balance }
 import ./equations { is_held }
 import ./model { Snapshot }
 import ./options { Options }
+import ./pockets
 import ./problem { Problem }
 import ./report { Round }
 
@@ -116,15 +117,17 @@ fn diagnose(history: [Round], snapshot: Snapshot, measured: Balance, options: Op
 }
 
 // The equations leave out the imbalance of a cell that's held. If those alone break a tolerance,
-// this returns the worst of them.
+// this returns the worst of them, but never a lone cell if those are within the tolerances.
 pub fn find_stranded(snapshot: Snapshot, measured: Balance, options: Options) -> Size? {
   claim if result is some(cell) { cell < snapshot.cells.size }
 
+  are_lone_excused = pockets.lone_total(snapshot) <= pockets.tolerance(measured.budget, options)
   var worst_cell: Size? = none, worst = 0.0, total = 0.0
   for i, cell in snapshot.cells {
     if not is_held(cell) { continue }
     imbalance = balance.imbalance(cell, snapshot.outflows[i])
     total += imbalance
+    if are_lone_excused and pockets.is_alone(cell, snapshot.outflows[i]) { continue }
     if imbalance.abs() > worst { (worst_cell, worst) = (i, imbalance.abs()) }
   }
 

@@ -1,0 +1,171 @@
+// Works out what the pockets gain or lose. A pocket is a group of wet cells that has no leakage,
+// and no link to a fixed cell.
+
+import math
+import ./balance { Budget }
+import ./conjugate_gradients { Solution, flat }
+import ./equations { is_held }
+import ./model { Apply, Cell, Snapshot }
+import ./options { Options }
+import ./promises { was_stopped }
+
+// Returns the most that the pockets may gain or lose together, without signs, and be left alone.
+pub fn tolerance(budget: Budget, options: Options) -> F64 {
+  min(options.cell_tolerance, budget.allowance(options))
+}
+
+// A wet cell with no conductance and no leakage is a pocket by itself. It has no equation, so
+// conjugate gradients never find it.
+pub fn is_alone(cell: Cell, outflow: F64) -> Bool {
+  cell.state is :wet and is_held(cell) and outflow == 0.0
+}
+
+// Adds up what such cells gain or lose, without signs.
+pub fn lone_total(snapshot: Snapshot) -> F64 {
+  var total = 0.0
+  for i, cell in snapshot.cells {
+    if is_alone(cell, snapshot.outflows[i]) { total += cell.source.abs() }
+  }
+
+  total
+}
+
+// If the solution ran into pockets that together are within the tolerance, this returns their
+// gains.
+//
+// The iterations may run out before they come upon such a pond. The sign of one is a residual that
+// gets near the tolerance and grows again. A sound grid's can too, so `may_hide_pond` is cleared
+// after a search that finds none.
+pub fn find_tolerable(
+  snapshot: Snapshot,
+  solution: Solution,
+  tolerance: F64,
+  edit may_hide_pond: Bool,
+  apply: Apply,
+) -> Gains? {
+  require solution.changes.size == snapshot.cells.size
+
+  claim (fails :stopped) == was_stopped()
+  claim if succeeds and result is some(gains) { gains.shares.size == snapshot.cells.size }
+
+  if solution.pocket is not none {
+    if least_total(snapshot.cells, solution.changes, apply) > tolerance { return none }
+    gains = measure(snapshot, apply)
+    return if gains.total <= tolerance { gains } else { none }
+  }
+
+  if not (may_hide_pond and solution.rebounded_from < 10.0 * tolerance) { return none }
+  gains = measure(snapshot, apply)
+  may_hide_pond = 0.0 < gains.total <= tolerance
+  if may_hide_pond { gains } else { none }
+}
+
+// Returns a lower limit on what the pockets gain or lose together, from just those that a drift
+// moves fastest. That takes a call or two of `apply`, where `measure` may take thousands.
+fn least_total(cells: [Cell], drift: [F64], apply: Apply) -> F64 {
+  require drift.size == cells.size
+
+  claim (fails :stopped) == was_stopped()
+
+  var fastest = drift.map(change => if change.abs() > 0.5 { 1.0 } else { 0.0 })
+  flood(edit fastest, cells, apply)
+  math.dot(fastest, cells.map(cell => cell.source)).abs()
+}
+
+pub data Gains {
+  total: F64,         // The sum of the pockets' net gains, without their signs.
+  shares: List<F64>,  // Each pocket's gain, divided among its cells. It's 0 for any other cell.
+}
+
+data Pocket { gain: F64 = 0.0, conductance: F64 = 0.0 }
+
+pub fn measure(snapshot: Snapshot, apply: Apply) -> Gains {
+  claim (fails :stopped) == was_stopped()
+  claim if succeeds { result.shares.size == snapshot.cells.size }
+
+  cells = snapshot.cells[..]
+  var drained = cells.map(cell => if is_outlet(cell) { 1.0 } else { 0.0 })
+  flood(edit drained, cells, apply)
+  groups = find_groups(drained, cells, apply)
+
+  var pockets = Map<Int, Pocket>()
+  for i, cell in cells {
+    if drained[i] != 0.0 { continue }
+    edit pocket = pockets.get_or_insert(groups[i], Pocket {})
+    pocket.gain += cell.source
+    pocket.conductance += cell.conductance
+  }
+
+  // A cell in clay gets next to none, since its level would have to move far to collect more.
+  shares = List.filled_by(cells.size, i => if is_alone(cells[i], snapshot.outflows[i]) {
+    cells[i].source
+  } else if drained[i] == 0.0 and pockets.get(groups[i]) is some(pocket) {
+    pocket.gain * (cells[i].conductance / pocket.conductance)
+  } else {
+    0.0
+  })
+
+  var total = lone_total(snapshot)
+  for _, pocket in pockets { total += pocket.gain.abs() }
+  Gains { total, shares }
+}
+
+// To the equations, any cell that's held is as good as fixed.
+fn is_outlet(cell: Cell) -> Bool { is_held(cell) or cell.leakage > flat * cell.conductance }
+
+// Gives the cells that aren't drained a number each, which they share just if they're in the same
+// pocket. It's the index of one of the pocket's cells.
+//
+// Flooding each pocket in turn would be slow if there were thousands. So all the numbers are chosen
+// at once, a bit at a time. A bit is 0 if the pocket has a cell whose index ends in those bits.
+fn find_groups(drained: [F64], cells: [Cell], apply: Apply) -> List<Int> {
+  require drained.size == cells.size
+
+  claim (fails :stopped) == was_stopped()
+  claim if succeeds { result.size == cells.size }
+
+  var groups = List.filled(cells.size, 0), bit = 1
+  while bit < cells.size {
+    invariant not was_stopped()
+    invariant bit >= 1 and groups.size == cells.size and every group in groups { 0 <= group < bit }
+    decreases max(cells.size - bit, 0)
+
+    var flooded = List.filled_by(cells.size, i => {
+      if drained[i] == 0.0 and i % (2 * bit) == groups[i] { 1.0 } else { 0.0 }
+    })
+
+    flood(edit flooded, cells, apply)
+    groups =
+      List.filled_by(cells.size, i => if flooded[i] == 0.0 { groups[i] + bit } else { groups[i] })
+    bit *= 2
+  }
+
+  groups
+}
+
+// Each level is 0 or 1. This raises to 1 every cell that's linked to one at 1, however indirectly.
+// A link that's lost in the rounding of a cell's others doesn't count.
+fn flood(edit levels: [F64], cells: [Cell], apply: Apply) {
+  require levels.size == cells.size
+
+  claim (fails :stopped) == was_stopped()
+
+  var outflows = List.filled(cells.size, 0.0)
+  for _ in cells {
+    model.call_apply(levels, edit outflows, apply)
+    model.check_flows(outflows)
+
+    var has_spread = false
+    for i in 0..cells.size {
+      if levels[i] == 0.0
+          and outflows[i] != 0.0
+          and outflows[i].abs() > flat * cells[i].conductance {
+        (levels[i], has_spread) = (1.0, true)
+      }
+
+      outflows[i] = 0.0
+    }
+
+    if not has_spread { return }
+  }
+}
