@@ -929,3 +929,23 @@ test "a pond within the tolerances does no harm if the iterations run out before
   expect solved.report.outcome == :converged
   expect are_near(solved.levels[39..], [402.5, 500.0, 500.0], 0.05)
 }
+
+// A square of cells with no sources, each joined to its neighbors by a conductance of 100.
+fn square(side: Size) -> Network {
+  size = side * side
+  var links = List<Link>()
+  for to in 1..size {
+    if to % side > 0 { links.push(Link { from: to - 1, to, conductance: 100.0 }) }
+    if to >= side { links.push(Link { from: to - side, to, conductance: 100.0 }) }
+  }
+
+  Network { sources: List.filled(size, 0.0), links }
+}
+
+test "a closed basin with a well is cut off, though the iterations run out before they find it" {
+  var basin = square(10)
+  basin.sources[0] = -100.0
+  options = Options { ..Options.new(1e-3), max_iterations: 10 }
+  report = run_from(basin, [500.0; 100], [CellState.wet; 100], options).report
+  expect report.outcome == :failed(:cut_off(report.worst_cells[0].cell))
+}
