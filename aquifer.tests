@@ -949,3 +949,20 @@ test "a closed basin with a well is cut off, though the iterations run out befor
   report = run_from(basin, [500.0; 100], [CellState.wet; 100], options).report
   expect report.outcome == :failed(:cut_off(report.worst_cells[0].cell))
 }
+
+test "a closed basin that can't balance is cut off, whatever the options" (trial: Trial) {
+  size = trial.width * trial.height
+  var basin = Network { ..tangle(size, trial.seed), rivers: [] }
+  basin.sources[0] += each(-100.0, 100.0)
+  options = Options {
+    ..trial.options(),
+    budget_tolerance: 1e-5,
+    max_rounds: 500,
+    max_change: F64.infinity(),
+    patience: 3,
+  }
+
+  report =
+    run_from(basin, List.filled(size, 500.0), List.filled(size, CellState.wet), options).report
+  expect report.outcome is :failed(:cut_off(_))
+}

@@ -1,3 +1,4 @@
+import ./model { Cell }
 import ./report { Step }
 
 const impatient = Options { ..Options.new(1e-6), patience: 3 }
@@ -78,4 +79,38 @@ test "it's no stall while the worst cell's imbalance falls, or the total does" (
   }
 
   expect not has_stalled(history, impatient)
+}
+
+// Returns the reason for a stall whose last check had these cells, with no flow between them.
+fn reason_for(cells: [Cell]) -> Problem? {
+  var levels = cells.map(cell => cell.level), states = cells.map(cell => cell.state)
+  snapshot = model.observe(
+    edit levels,
+    edit states,
+    (edit asked) => {
+      asked.copy_from(cells)
+      true
+    },
+    (_, edit _outflows) => true,
+  )
+  reason_to_give_up(rounds([5.0; 6]), snapshot, balance.measure(snapshot), impatient)
+}
+
+fn wet(source: F64) -> Cell { Cell { level: 0.0, state: :wet, source, conductance: 1.0 } }
+
+test "a closed basin's stall names its worst wet cell, the first of any that tie" {
+  expect reason_for([wet(1.0), wet(-3.0), wet(3.0)]) == :cut_off(1)
+
+  dry = Cell { level: 0.0, state: :dry, source: 9e-7, leakage: 1.0 }
+  expect reason_for([dry, wet(7e-7), wet(8e-7)]) == :cut_off(2)
+}
+
+test "it's still a stall with a fixed cell, with leakage, or with a budget that's allowed" {
+  other = each(Cell { ..wet(0.0), state: :fixed }, Cell { ..wet(0.0), leakage: 1e-9 }, wet(-3.0))
+  expect reason_for([wet(3.0), other]) == :stalled
+}
+
+test "a closed basin within the tolerances isn't blamed if a dry cell tips the budget" {
+  dry = Cell { level: 0.0, state: :dry, source: 6e-7 }
+  expect reason_for([dry, wet(6e-7)]) == :stalled
 }
