@@ -42,7 +42,9 @@
 - A solve that gives up blames a pocket only if the last round's equations still have it.
 - The pockets' gains are judged by what the budget allows in the round that comes upon them.
 - A link or a leakage that's lost in the rounding of a cell's conductance is no outlet.
-- A pocket whose gain is mere rounding isn't cut off.
+- A pocket whose gain is mere rounding isn't cut off, unless it's a closed basin whose budget is out.
+- A closed basin that stalls names the first of its worst wet cells, if some tie. It stays `stalled` if
+  its wet cells' net gain is within the tolerances, and only a dry cell's source puts the budget out.
 - With `max_change`, a wet cell with no conductance and no leakage fills or drains like any pocket,
   but only while such cells add up to more than the tolerances, and they or dry ones break one. A
   round's `step` leaves that move out.

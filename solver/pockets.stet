@@ -30,6 +30,18 @@ pub fn lone_total(snapshot: Snapshot) -> F64 {
   total
 }
 
+// Says whether the whole aquifer has no outlet, and its budget shows that it needs one.
+pub fn is_closed_basin(cells: [Cell], budget: Budget, options: Options) -> Bool {
+  has_outlet =
+    cells.any(cell => cell.state is :fixed or (cell.state is :wet and cell.leakage > 0.0))
+
+  // If it's a source in a dry cell that tips the budget, the pockets may be within the tolerances.
+  in_dry_cells = math.sum_of(cells, cell => if cell.state is :dry { cell.source } else { 0.0 })
+  not has_outlet
+    and budget.discrepancy().abs() > budget.allowance(options)
+    and (budget.discrepancy() - in_dry_cells).abs() > tolerance(budget, options)
+}
+
 // If the solution ran into pockets that together are within the tolerance, this returns their
 // gains.
 //

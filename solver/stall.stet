@@ -110,10 +110,27 @@ fn diagnose(history: [Round], snapshot: Snapshot, measured: Balance, options: Op
   lost = math.exact_sum(snapshot.outflows)
   rounding = 16.0 * F64.epsilon() * math.sum_of(snapshot.outflows, flow => flow.abs())
   if lost.abs() > max(measured.budget.allowance(options), measured.total_imbalance + rounding) {
-    :leaking(lost)
-  } else {
-    :stalled
+    return :leaking(lost)
   }
+
+  // With a low `max_iterations`, no step may have come upon the pocket.
+  if pockets.is_closed_basin(snapshot.cells, measured.budget, options)
+      and worst_wet_cell(snapshot) is some(cell) {
+    return :cut_off(cell)
+  }
+
+  :stalled
+}
+
+// Returns the first of any that tie.
+fn worst_wet_cell(snapshot: Snapshot) -> Size? {
+  var worst_cell: Size? = none, worst = -1.0
+  for i, cell in snapshot.cells {
+    amount = balance.imbalance(cell, snapshot.outflows[i]).abs()
+    if cell.state is :wet and amount > worst { (worst_cell, worst) = (i, amount) }
+  }
+
+  worst_cell
 }
 
 // The equations leave out the imbalance of a cell that's held. If those alone break a tolerance,
