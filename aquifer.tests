@@ -966,3 +966,56 @@ test "a closed basin that can't balance is cut off, whatever the options" (trial
     run_from(basin, List.filled(size, 500.0), List.filled(size, CellState.wet), options).report
   expect report.outcome is :failed(:cut_off(_))
 }
+
+// One or two joined cells start at 500, and each gets rain of 5. For a level of the first,
+// `outlet` gives what it loses, and its leakage.
+fn run_rainy_pocket(size: Size, options: Options, outlet: fn(F64) -> (F64, F64)) -> Run {
+  network = Network { sources: List.filled(size, 5.0), links: chain(0, size - 1) }
+  run_with(
+    List.filled(size, 500.0),
+    List.filled(size, CellState.wet),
+    options,
+    (edit cells) => {
+      _ = network.update(edit cells)
+      (lost, leakage) = outlet(cells[0].level)
+      cells[0].source -= lost
+      cells[0].leakage = leakage
+      true
+    },
+    (proposed, edit outflows) => network.apply(proposed, edit outflows),
+  )
+}
+
+const paced = Options { ..Options.new(1e-3), max_change: 0.5 }
+
+test "a pocket fills to a spring that's many rounds away" {
+  wanted: List<F64> = each([510.10, 510.15], [510.05])
+  solved = run_rainy_pocket(wanted.size, paced, level => {
+    if level > 510.0 { (100.0 * (level - 510.0), 100.0) } else { (0.0, 0.0) }
+  })
+
+  expect solved.report.outcome == :converged and are_near(solved.levels, wanted, 0.005)
+}
+
+test "a pocket drains until its evaporation falls off" {
+  solved = run_rainy_pocket(2, paced, level => {
+    (10.0 * (level - 478.0).clamp(0.0, 2.0), if 478.0 < level < 480.0 { 10.0 } else { 0.0 })
+  })
+
+  expect solved.report.outcome == :converged and are_near(solved.levels, [479.0, 479.05], 0.005)
+}
+
+test "a pocket that's still filling at max_rounds is cut off" {
+  size = each(1, 2)
+  solved = run_rainy_pocket(size, Options { ..paced, max_rounds: 50 }, _ => (0.0, 0.0))
+  expect solved.report.outcome is :failed(:cut_off(_)) and solved.report.history.size == 50
+  expect solved.levels == List.filled(size, 500.0)
+}
+
+test "a pocket that swings around its pump's level is given up on early" {
+  report = run_rainy_pocket(each(1, 2), Options { ..paced, max_rounds: 100_000 }, level => {
+    (if level > 495.2 { 20.0 } else { 0.0 }, 0.0)
+  }).report
+
+  expect report.outcome is :failed(:cut_off(_)) and report.history.size <= 100
+}
