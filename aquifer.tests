@@ -1,6 +1,6 @@
 import random
 import ./solver/balance { Budget }
-import ./solver/model { Preconditioning }
+import ./solver/model { Cell, Preconditioning }
 import ./solver/networks { Link, Network, River, are_near, first_fixed, row, tangle }
 import ./solver/strips { Grid, Strip }
 import ./solver/terrains { Ground, Terrain, farmland, hills }
@@ -506,7 +506,7 @@ test "with max_change, a closed basin fills until its spring runs" {
     expect are_near(solved.levels, [15.0, 19.0, 22.0, 24.0, 25.0], 1e-7)
   } else {
     expect solved.report.outcome is :failed(:cut_off(_))
-    expect solved.report.history.size == if max_change == 2.0 { 16 } else { 1 }
+    expect solved.report.history.size == if max_change == 2.0 { tight.max_rounds } else { 1 }
   }
 }
 
@@ -1018,4 +1018,162 @@ test "a pocket that swings around its pump's level is given up on early" {
   }).report
 
   expect report.outcome is :failed(:cut_off(_)) and report.history.size <= 100
+}
+
+type Distance = Int where 1 <= it <= 40
+type Rate = Int where 1 <= it <= 16
+
+// A row of cells that starts at 500. Its last cell gains or loses `rate`, which carries its first
+// toward a sill that's `distance` whole steps away.
+data Basin { size: Side, is_filling: Bool, rate: Rate, distance: Distance }
+type Basins = List<Basin> where 1 <= it.size <= 3
+
+// What happens while a basin is past its sill. A pump takes twice the rate, and so turns it back.
+type Sill = spring | pump | nothing
+
+data Pace { is_damped: Bool, is_impatient: Bool, has_fine_steps: Bool }
+
+fn Pace.options(self, max_rounds: Int) -> Options {
+  Options {
+    ..Options.new(1e-3),
+    max_rounds,
+    max_change: 0.3,
+    max_damping: if @is_damped { 0.4 } else { 1.0 },
+    patience: if @is_impatient { 3 } else { 8 },
+    reduction: if @has_fine_steps { 1e-8 } else { 0.1 },
+  }
+}
+
+// The first basin's sill is `first_sill`, and the others' are `other_sills`.
+fn run_basins(basins: [Basin], first_sill: Sill, other_sills: Sill, options: Options) -> Report {
+  var network = Network { sources: [], links: [] }, firsts = List<Size>()
+  for basin in basins {
+    first = network.sources.size
+    firsts.push(first)
+    network.links += chain(first, first + basin.size - 1)
+    network.sources += List.filled(basin.size - 1, 0.0) + [basin.sign() * F64(basin.rate)]
+  }
+
+  run_with(
+    List.filled(network.sources.size, 500.0),
+    List.filled(network.sources.size, CellState.wet),
+    options,
+    (edit cells) => {
+      _ = network.update(edit cells)
+      for i, basin in basins {
+        edit cell = cells[firsts[i]]
+        sill = 500.0 + basin.sign() * F64(basin.distance) * options.max_damping * options.max_change
+        if basin.sign() * (cell.level - sill) <= 0.0 { continue }
+        match if i == 0 { first_sill } else { other_sills } {
+          :spring => {
+            (cell.source, cell.leakage) = (cell.source - 100.0 * (cell.level - sill), 100.0)
+          }
+          :pump => cell.source -= 2.0 * basin.sign() * F64(basin.rate)
+          :nothing => {}
+        }
+      }
+
+      true
+    },
+    (proposed, edit outflows) => network.apply(proposed, edit outflows),
+  ).report
+}
+
+fn Basin.sign(self) -> F64 {
+  if @is_filling { 1.0 } else { -1.0 }
+}
+
+test "basins reach their springs, however far and whichever way" (basins: Basins, pace: Pace) {
+  expect run_basins(basins, :spring, :spring, pace.options(400)).outcome == :converged
+}
+
+test "a basin with no outlet goes on until max_rounds, whatever the others do" (
+  basins: Basins,
+  pace: Pace,
+  rounds: Distance,
+) {
+  options = pace.options(20 + rounds)
+  report = run_basins(basins, :nothing, each(Sill.all), options)
+  expect report.outcome is :failed(:cut_off(_)) and report.history.size == options.max_rounds
+}
+
+test "a basin that swings is given up on soon after it turns back" (basin: Basin, pace: Pace) {
+  report = run_basins([basin], :pump, :pump, pace.options(1000))
+  expect report.outcome is :failed(:cut_off(_))
+  expect basin.distance < report.history.size <= 2 * basin.distance + 20
+}
+
+test "a basin that keeps drying and rewetting is given up on" (basin: Basin, pace: Pace) {
+  options = pace.options(1000)
+  is_put_back = each(true, false)
+  bedrock = 500.0 - F64(basin.distance) * options.max_damping * options.max_change
+
+  // Each cell loses in proportion to its conductance, so the basin stays level.
+  inner = -2.0 * F64(basin.rate)
+  sources =
+    List.filled_by(basin.size, i => if 0 < i < basin.size - 1 { inner } else { inner / 2.0 })
+  network = Network { sources, links: chain(0, basin.size - 1) }
+  report = run_with(
+    List.filled(basin.size, 500.0),
+    List.filled(basin.size, CellState.wet),
+    options,
+    (edit cells) => {
+      if cells[0].state is :dry {
+        cells.fill(Cell { level: if is_put_back { 500.0 } else { cells[0].level }, state: :wet })
+      } else if cells[0].level <= bedrock {
+        for edit cell in cells { cell.state = :dry }
+        return true
+      }
+
+      network.update(edit cells)
+    },
+    (proposed, edit outflows) => network.apply(proposed, edit outflows),
+  ).report
+  expect report.outcome is :failed(:cut_off(_) | :flipping)
+  expect report.history.size <= 6 * basin.distance + 30
+}
+
+test "a pocket goes on filling while a cell elsewhere keeps flipping" {
+  strip = Strip { bedrock: [0.0, 0.0, 8.0, 1e6, 0.0], sources: [0.0, 0.0, -100.0, 0.0, 1.0] }
+  report = run_strip(strip, [10.0; 5], first_fixed(5), paced).report
+  expect report.outcome == :failed(:cut_off(4)) and report.history.size == paced.max_rounds
+  expect report.flipping_cells.map(named => named.cell) == [2]
+}
+
+test "a closed basin fills even if the iterations always run out before they find it" {
+  var basin = square(6)
+  basin.sources[35] = 20.0
+  spring_level = each(510.0, F64.infinity())
+  solved = run_with(
+    [500.0; 36],
+    [CellState.wet; 36],
+    Options { ..paced, max_iterations: 4, max_rounds: 1000 },
+    (edit cells) => {
+      spring = River { cell: 0, stage: spring_level, conductance: 100.0 }
+      Network { ..basin, rivers: [spring].filter(_ => cells[0].level > spring_level) }.update(
+        edit cells
+      )
+    },
+    (proposed, edit outflows) => basin.apply(proposed, edit outflows),
+  )
+  if spring_level.is_finite() {
+    expect solved.report.outcome == :converged and solved.levels[0].is_near(510.2, 0.005)
+  } else {
+    expect solved.report.outcome is :failed(:cut_off(_)) and solved.report.history.size == 1000
+  }
+}
+
+test "a pocket that no step has found is cut off, if it's draining at full pace at max_rounds" {
+  var network = Network { sources: List.filled(22, 0.0), links: chain(0, 1) + chain(2, 21) }
+  network.sources[21] = -500.0
+  options = Options { ..paced, max_iterations: 5, max_rounds: 50 }
+  report = run_from(network, [500.0; 22], first_fixed(22), options).report
+  expect report.outcome is :failed(:cut_off(2..=21)) and report.history.size == 50
+}
+
+test "a pond whose gain is mere rounding isn't blamed when max_change uses up the rounds" {
+  network = Network { sources: [0.0, 1e6, 0.1, 0.2, -0.3], links: chain(0, 1) + chain(2, 4) }
+  options = Options { ..paced, cell_tolerance: 0.0, max_rounds: 5 }
+  expect run_from(network, [500.0; 5], first_fixed(5), options).report.outcome
+    == :failed(:out_of_rounds)
 }
