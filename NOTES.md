@@ -1,8 +1,7 @@
 # Notes
 
 ## Open questions for the owner
-- **How long may a pocket fill or drain?** Moving one isn't counted as progress, so the solve fails as
-  `cut_off` after about twice `patience` rounds of it. It could go on until `max_rounds` instead.
+None.
 
 ## Rules that must always hold
 1. **Success means that every cell balances.** No cell, apart from a fixed one, gains or loses more
@@ -19,6 +18,7 @@
 9. **The history and the worst cells are what my model really answered,** up to the last round that
    was checked.
 10. **Pockets that together are within my tolerances are never called cut off.**
+11. **A pocket that keeps heading one way under `max_change` isn't given up on before `max_rounds`.**
 
 ## Other rules
 - The caller gives the tolerance for a cell. By default the whole aquifer may be out by that much, or
@@ -45,6 +45,12 @@
 - A pocket whose gain is mere rounding isn't cut off, unless it's a closed basin whose budget is out.
 - A closed basin that stalls names the first of its worst wet cells, if some tie. It stays `stalled` if
   its wet cells' net gain is within the tolerances, and only a dry cell's source puts the budget out.
+- A pocket is heading one way while it fills above the highest level that it has been filled to, or
+  drains below the lowest. A step in which one of the pockets' cells has just flipped doesn't count.
+  One such pocket keeps the whole solve going, even if others swing or cells elsewhere keep flipping.
+- Pockets of several cells move together. The one that gains most for its conductance moves by
+  `max_change`, and the others in proportion. One below a thousandth of that pace isn't progress.
+- Without `max_change`, a pocket of one cell fails as `cut_off` only once the solve has stalled.
 - With `max_change`, a wet cell with no conductance and no leakage fills or drains like any pocket,
   but only while such cells add up to more than the tolerances, and they or dry ones break one. A
   round's `step` leaves that move out.

@@ -32,7 +32,7 @@ pub data Options {
 
   // The furthest that one step may move a level. Above 0. A limit can keep an early step from
   // drying cells that should stay wet. It also lets a pocket with no outlet fill or drain by this
-  // much in each step, where otherwise the solve would fail at once.
+  // much in each step, until `max_rounds`, where otherwise the solve would fail at once.
   max_change: F64 = F64.infinity(),
 
   // The solve has stalled when this many rounds are no better than as many before them. 2 or more.

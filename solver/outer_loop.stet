@@ -4,6 +4,7 @@ import ./balance { Budget }
 import ./conjugate_gradients { Solution }
 import ./damping
 import ./equations { Equations, is_held }
+import ./headway { Headway }
 import ./model { Apply, Cell, CellState, Precondition, Preconditioning, Snapshot, Update }
 import ./options { Options }
 import ./pockets
@@ -102,7 +103,7 @@ fn converge(
   if states.size != levels.size { fail Problem.wrong_size }
   if levels.find_where(level => not level.is_finite()) is some(i) { fail Problem.bad_level(i) }
 
-  var step = Step {}, had_pocket = false, may_hide_pond = true
+  var step = Step {}, had_pocket = false, may_hide_pond = true, headway = Headway()
   loop {
     invariant keeps_fixed(old levels, old states, levels, states)
     invariant not was_stopped()
@@ -133,7 +134,13 @@ fn converge(
     if is_balanced and snapshot.flipped.is_empty() { return }
 
     // A pocket is a better reason to give up, but only if this round's equations still have one.
-    reason = stall.reason_to_give_up(journal.history, snapshot, measured, options)
+    reason =
+      stall.reason_to_give_up(journal.history, headway.last_round, snapshot, measured, options)
+    may_be_drifting = headway.last_round > 0 or step.largest_change.abs() > options.max_change
+    if reason is some(:out_of_rounds) and may_be_drifting and not is_balanced {
+      pockets.check_outlets(snapshot, pockets.tolerance(measured.budget, options), apply)
+    }
+
     if reason is some(problem) and (is_balanced or not had_pocket) { fail problem }
 
     // What's left may be mere rounding, and chasing that would make a still pond look cut off.
@@ -166,10 +173,13 @@ fn converge(
     }
 
     move_levels(edit levels, snapshot.cells, solution.changes, step.damping)
-    if options.max_change.is_finite()
-        and stall.find_stranded(snapshot, measured, options) is not none
-        and pockets.lone_total(snapshot) > pockets.tolerance(measured.budget, options) {
-      drift_lone_cells(edit levels, snapshot, options.max_damping * options.max_change)
+    if options.max_change.is_finite() {
+      if stall.find_stranded(snapshot, measured, options) is not none
+          and pockets.lone_total(snapshot) > pockets.tolerance(measured.budget, options) {
+        drift_lone_cells(edit levels, snapshot, options.max_damping * options.max_change)
+      }
+
+      headway.note_step(snapshot, measured.budget, solution, levels, journal.history.size, options)
     }
 
     journal.end_round(step)

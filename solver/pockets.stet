@@ -7,6 +7,7 @@ import ./conjugate_gradients { Solution, flat }
 import ./equations { is_held }
 import ./model { Apply, Cell, Snapshot }
 import ./options { Options }
+import ./problem { Problem }
 import ./promises { was_stopped }
 
 // Returns the most that the pockets may gain or lose together, without signs, and be left alone.
@@ -40,6 +41,16 @@ pub fn is_closed_basin(cells: [Cell], budget: Budget, options: Options) -> Bool 
   not has_outlet
     and budget.discrepancy().abs() > budget.allowance(options)
     and (budget.discrepancy() - in_dry_cells).abs() > tolerance(budget, options)
+}
+
+// Fails if the pockets together break the tolerance.
+pub fn check_outlets(snapshot: Snapshot, tolerance: F64, apply: Apply) {
+  claim (fails :stopped) == was_stopped()
+
+  gains = measure(snapshot, apply)
+  if gains.total > tolerance and gains.shares.find_max_by(share => share.abs()) is some(cell) {
+    fail Problem.cut_off(cell)
+  }
 }
 
 // If the solution ran into pockets that together are within the tolerance, this returns their
@@ -89,7 +100,7 @@ pub data Gains {
   shares: List<F64>,  // Each pocket's gain, divided among its cells. It's 0 for any other cell.
 }
 
-data Pocket { gain: F64 = 0.0, conductance: F64 = 0.0 }
+data Pocket { gain: F64 = 0.0, rounding: F64 = 0.0, conductance: F64 = 0.0 }
 
 pub fn measure(snapshot: Snapshot, apply: Apply) -> Gains {
   claim (fails :stopped) == was_stopped()
@@ -105,8 +116,11 @@ pub fn measure(snapshot: Snapshot, apply: Apply) -> Gains {
     if drained[i] != 0.0 { continue }
     edit pocket = pockets.get_or_insert(groups[i], Pocket {})
     pocket.gain += cell.source
+    pocket.rounding += flat * cell.source.abs()
     pocket.conductance += cell.conductance
   }
+
+  pockets.retain((_, pocket) => pocket.gain.abs() >= pocket.rounding)
 
   // A cell in clay gets next to none, since its level would have to move far to collect more.
   shares = List.filled_by(cells.size, i => if is_alone(cells[i], snapshot.outflows[i]) {

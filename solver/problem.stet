@@ -52,7 +52,9 @@ pub Problem is Shown {
       :asymmetric(pair) => "apply isn't symmetric: {pair}"
       :not_linear(cell) =>
         "apply isn't linear at cell {cell}: sources and thresholds belong in update"
-      :cut_off(cell) => "cell {cell} can't balance, as it's cut off from any fixed level or leakage"
+      :cut_off(cell) =>
+        "cell {cell} can't balance, as it's cut off from any fixed level or leakage: "
+          + "max_change, with enough rounds, lets a pocket fill or drain to an outlet"
       :not_positive(cell) => "apply sends water uphill near cell {cell}: check its signs"
       :asymmetric_preconditioner(pair) => "the preconditioner isn't symmetric: {pair}"
       :bad_preconditioner => "the preconditioner isn't linear, positive and finite"

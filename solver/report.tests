@@ -21,3 +21,7 @@ test "an explanation names the cell that its problem holds" {
 expect Outcome.failed(:asymmetric(Asymmetry { cell: 1, other: 2, forward: -3.0, backward: -4.5 }))
     .explain()
   == "apply isn't symmetric: cell 1 acts on cell 2 by -3, but is acted on by -4.5"
+
+expect Outcome.failed(:cut_off(1))
+  .explain()
+  .contains("max_change, with enough rounds, lets a pocket")

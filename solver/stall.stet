@@ -12,9 +12,11 @@ import ./report { Round }
 // An imbalance has improved if it's down to less than this fraction.
 const improvement = 0.99
 
-// Returns none if the solve should take another step.
+// Returns none if the solve should take another step. `last_headway` is the index of the last round
+// in which a pocket had filled or drained further, or 0.
 pub fn reason_to_give_up(
   history: [Round],
+  last_headway: Size,
   snapshot: Snapshot,
   measured: Balance,
   options: Options,
@@ -23,15 +25,21 @@ pub fn reason_to_give_up(
 
   claim if result is none { history.size < options.max_rounds }
 
-  if has_stalled(history, options) { return diagnose(history, snapshot, measured, options) }
+  // A pocket that's still on its way is never given up on early.
+  claim if last_headway == history.size - 1 and history.size < options.max_rounds { result is none }
+
+  if has_stalled(history, options, last_headway) {
+    return diagnose(history, snapshot, measured, options)
+  }
+
   if history.size >= options.max_rounds { Problem.out_of_rounds } else { none }
 }
 
-fn has_stalled(history: [Round], options: Options) -> Bool {
+fn has_stalled(history: [Round], options: Options, last_headway: Size = 0) -> Bool {
   require options.patience >= 2
 
-  is_stuck(history, options.patience, options.max_change)
-    or is_stuck(history, long_span(history, options), options.max_change)
+  is_stuck(history, options.patience, last_headway, options.max_change)
+    or is_stuck(history, long_span(history, options), last_headway, options.max_change)
 }
 
 // Each part of a slow cycle can look like progress. This span grows until it holds a whole cycle,
@@ -39,10 +47,10 @@ fn has_stalled(history: [Round], options: Options) -> Bool {
 fn long_span(history: [Round], options: Options) -> Int { max(options.patience, history.size / 3) }
 
 // Compares the last `span` rounds with as many before them.
-fn is_stuck(history: [Round], span: Int, max_change: F64) -> Bool {
+fn is_stuck(history: [Round], span: Int, last_headway: Size, max_change: F64) -> Bool {
   require span >= 2
 
-  if history.size / 2 < span { return false }
+  if history.size / 2 < span or last_headway >= history.size - span { return false }
   recent = history.last_items(span)
   earlier = history[..history.size - span].last_items(span)
 

@@ -93,7 +93,7 @@ fn reason_for(cells: [Cell]) -> Problem? {
     },
     (_, edit _outflows) => true,
   )
-  reason_to_give_up(rounds([5.0; 6]), snapshot, balance.measure(snapshot), impatient)
+  reason_to_give_up(rounds([5.0; 6]), 0, snapshot, balance.measure(snapshot), impatient)
 }
 
 fn wet(source: F64) -> Cell { Cell { level: 0.0, state: :wet, source, conductance: 1.0 } }
