@@ -146,10 +146,51 @@ static void a_million_cells_balance(void) {
   basin_free(&basin);
 }
 
+enum { MILLION = 1000000 };
+
+// Each even cell is joined to the next, and gains what `context` points to. The first pair has a
+// fixed cell and a well, and the other pairs are ponds.
+static bool ponds_update(void *context, aquifer_MutableCellSlice cells) {
+  for (size_t i = 0; i < MILLION; i++) {
+    cells.data[i].conductance = 100;
+    if (i % 2 == 0) cells.data[i].source = *(double *)context;
+  }
+  cells.data[1].source = -250;
+  return true;
+}
+
+static bool ponds_apply(void *context, aquifer_F64Slice proposed, aquifer_MutableF64Slice out) {
+  for (size_t i = 0; i < MILLION; i++) out.data[i] = 100 * (proposed.data[i] - proposed.data[i ^ 1]);
+  return true;
+}
+
+static void half_a_million_ponds_are_added_up(void) {
+  double *levels = calloc(MILLION, sizeof *levels);
+  aquifer_CellState *states = calloc(MILLION, sizeof *states);
+  EXPECT(levels && states);
+  states[0] = aquifer_CellState_fixed;
+  aquifer_Options options = aquifer_Options_new(TOLERANCE);
+  options.reduction = 1e-12;
+
+  for (int is_too_much = 1; is_too_much >= 0; is_too_much--) {
+    double gain = (is_too_much ? 1.01 : 0.99) * TOLERANCE / (MILLION / 2);
+    aquifer_Report report = aquifer_solve((aquifer_MutableF64Slice){levels, MILLION},
+                                          (aquifer_MutableCellStateSlice){states, MILLION},
+                                          &options, ponds_update, &gain, ponds_apply, NULL);
+    EXPECT(is_too_much ? failed_with(&report, aquifer_Problem_cut_off)
+                       : report.outcome.kind == aquifer_Outcome_converged);
+    aquifer_drop_Report(&report);
+  }
+  EXPECT(fabs(levels[1] + 2.5) < 0.005 && fabs(levels[MILLION - 1]) < 0.005);
+  free(levels);
+  free(states);
+}
+
 int main(void) {
   threads_get_the_same_answer_as_one_caller();
   overpumping_names_the_wells_and_keeps_the_start();
   running_out_of_memory_keeps_the_start();
   one_lopsided_link_is_found_among_a_million_cells();
   a_million_cells_balance();
+  half_a_million_ponds_are_added_up();
 }
