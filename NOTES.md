@@ -40,6 +40,8 @@ None.
   with no probe.
 - A very fine `reduction` isn't followed past a tenth of the tolerances, or past rounding.
 - A solve that gives up blames a pocket only if the last round's equations still have it.
+- A solve that reaches `max_rounds` after a pocket has moved, or just after a step that asked for more
+  than `max_change`, is `cut_off` if its pockets are above the tolerances, even ones that no step found.
 - The pockets' gains are judged by what the budget allows in the round that comes upon them.
 - A link or a leakage that's lost in the rounding of a cell's conductance is no outlet.
 - A pocket whose gain is mere rounding isn't cut off, unless it's a closed basin whose budget is out.
