@@ -19,6 +19,11 @@ None.
    was checked.
 10. **Pockets that together are within my tolerances are never called cut off.**
 11. **A pocket that keeps heading one way under `max_change` isn't given up on before `max_rounds`.**
+12. **On success, no well pumps from below its lowest level,** and none is cut back while its cell is
+    wet and above it.
+13. **Every rule above holds with wells,** counting exactly the yields that are reported.
+14. **A program that gives no wells builds unchanged,** and gets exactly the answers that it did before
+    there were wells, as quickly.
 
 ## Other rules
 - The caller gives the tolerance for a cell. By default the whole aquifer may be out by that much, or
@@ -57,3 +62,10 @@ None.
   but only while such cells add up to more than the tolerances, and they or dry ones break one. A
   round's `step` leaves that move out.
 - The probes are seeded by the round, so the same model and start always give the same answer.
+- A well yields its whole rate if its cell is wet and above its lowest level, and nothing if the cell
+  is dry or below it. Exactly at that level, it yields what the cell has to spare, up to its rate.
+- Among a cell's wells the deepest lowest level is served first, and ties share by their rates.
+- A yield is taken off its cell's source before the budget sorts that into added or removed.
+- A pocket that gains from nothing up to its wells' combined rate settles where they take that gain.
+  The rules for pockets apply to what its wells can't make up.
+- A bad well fails the solve before the model is called. Bad options, sizes and levels are named first.
