@@ -20,7 +20,7 @@ fn run_audited(
   preconditioning: Preconditioning,
   precondition: Precondition,
 ) -> Run {
-  var transcript = Transcript(levels, states)
+  var transcript = Transcript(levels, states, [])
   report = with Recorder = edit transcript {
     match preconditioning {
       :by_diagonal => solve(

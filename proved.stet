@@ -6,6 +6,7 @@ import ./solver/model { Cell, CellState }
 import ./solver/options { Options }
 import ./solver/outer_loop
 import ./solver/report { Report }
+import ./solver/wells { Well }
 
 // This stands for any model whose callbacks return, whatever they answer.
 pub port AnyModel {
@@ -23,6 +24,7 @@ spec fn has_asked_to_stop() -> Bool {
 pub fn solve_any_model(
   edit levels: [F64],
   edit states: [CellState],
+  wells: List<Well>?,
   options: Options,
   is_preconditioned: Bool,
 ) -> Report {
@@ -39,7 +41,26 @@ pub fn solve_any_model(
   tested claim AnyModel.apply.calls.size == model.call_apply.calls.size
   tested claim AnyModel.precondition.calls.size == model.call_precondition.calls.size
 
-  if is_preconditioned {
+  if wells is some(given) and is_preconditioned {
+    aquifer.solve_preconditioned_with_wells(
+      edit levels,
+      edit states,
+      given,
+      options,
+      (edit cells) => AnyModel.update(edit cells),
+      (proposed, edit outflows) => AnyModel.apply(proposed, edit outflows),
+      (imbalances, edit changes) => AnyModel.precondition(imbalances, edit changes),
+    )
+  } else if wells is some(given) {
+    aquifer.solve_with_wells(
+      edit levels,
+      edit states,
+      given,
+      options,
+      (edit cells) => AnyModel.update(edit cells),
+      (proposed, edit outflows) => AnyModel.apply(proposed, edit outflows),
+    )
+  } else if is_preconditioned {
     aquifer.solve_preconditioned(
       edit levels,
       edit states,

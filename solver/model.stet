@@ -4,6 +4,8 @@ import ./problem { Problem }
 import ./promises {
   answered_badly, are_finite, count_flips, describes, is_sound_update, keeps_fixed, was_stopped,
 }
+import ./well_promises { keeps_well_rules, less_yields, tallies_yields }
+import ./wells { Pumping, WellField }
 
 pub type CellState =
   | wet    // The solver finds its level.
@@ -35,14 +37,17 @@ pub type Precondition = fn([F64], edit [F64]) -> Bool
 // optional, so this is passed beside it.
 pub type Preconditioning = by_diagonal | by_model
 
-// All that the model said about one set of levels.
+// All that the model said about one set of levels, and what the wells yield there.
 pub type Snapshot {
-  pub readonly cells: List<Cell>,
+  pub readonly cells: List<Cell>,  // Each source has had its cell's yields taken off.
   pub readonly outflows: List<F64>,
   pub readonly flipped: List<Size>,  // The cells that this update dried or rewetted.
+  pub readonly pumping: Pumping,
 } where outflows.size == cells.size
   claim are_finite(@outflows)
-  claim every cell in @cells { cell.source.is_finite() }
+
+  // Wells that each ask for a finite rate may together take an infinite one.
+  claim every cell in @cells { cell.source < F64.infinity() }
 
 pub spec fn Snapshot.states(self) -> [CellState] { @cells.map(cell => cell.state) }
 
@@ -61,10 +66,11 @@ pub spec fn Snapshot.lists_flips_since(self, earlier: [CellState]) -> Bool {
 pub fn observe(
   edit levels: [F64],
   edit states: [CellState],
+  field: WellField,
   update: Update,
   apply: Apply,
 ) -> Snapshot {
-  require states.size == levels.size
+  require states.size == levels.size, field.cell_count == levels.size
 
   claim (fails :stopped) == was_stopped()
   claim fails == answered_badly(old levels, old states)
@@ -89,8 +95,16 @@ pub fn observe(
   claim if succeeds { result.flipped.is_empty() == (states == old states) }
   claim if succeeds { describes(result.cells, levels, states) }
   claim if succeeds {
+    keeps_well_rules(field.wells, result.pumping.yields, result.cells)
+  }
+
+  claim if succeeds { tallies_yields(result.pumping, field.wells) }
+  claim if succeeds {
     last call_update(answer, _) returned _
-      and identical(answer, result.cells)
+      and identical(
+        less_yields(answer, field.wells, result.pumping.yields, field.wells.size),
+        result.cells,
+      )
       and last call_apply(proposed, flows, _) returned _
       and identical(proposed, levels)
       and identical(flows, result.outflows)
@@ -104,7 +118,10 @@ pub fn observe(
   var outflows = List.filled(levels.size, 0.0)
   call_apply(levels, edit outflows, apply)
   check_flows(outflows)
-  Snapshot { cells, outflows, flipped }
+
+  pumping = field.pump(cells, outflows)
+  for i, well in field.wells { cells[well.cell].source -= pumping.yields[i] }
+  Snapshot { cells, outflows, flipped, pumping }
 }
 
 // Checks `update`'s answer, takes on its changes, and returns the cells that it dried or rewetted.

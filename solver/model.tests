@@ -3,9 +3,11 @@ import ./networks
 // Observes one cell at level 5, in a model whose outflow is the level.
 fn observe_one(state: CellState, change: fn(edit Cell)) -> (F64, CellState, Snapshot) {
   var levels = [5.0], states = [state]
+  field = WellField([], states)
   snapshot = observe(
     edit levels,
     edit states,
+    field,
     (edit cells) => {
       change(edit cells[0])
       true

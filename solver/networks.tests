@@ -2,6 +2,7 @@
 
 import random
 import ./model { Cell, CellState, Snapshot }
+import ./wells { Well, WellField }
 
 pub data Link { from: Size, to: Size, conductance: F64 }
 pub data River { cell: Size, stage: F64, conductance: F64 }
@@ -53,10 +54,17 @@ pub fn Network.apply_by_rows(self, levels: [F64], edit outflows: [F64]) -> Bool 
   true
 }
 
-pub fn Network.snapshot(self, take levels: List<F64>, take states: List<CellState>) -> Snapshot {
+pub fn Network.snapshot(
+  self,
+  take levels: List<F64>,
+  take states: List<CellState>,
+  wells: [Well] = [],
+) -> Snapshot {
+  field = WellField(wells, states)
   model.observe(
     edit levels,
     edit states,
+    field,
     (edit cells) => @update(edit cells),
     (proposed, edit outflows) => @apply(proposed, edit outflows),
   )

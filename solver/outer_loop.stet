@@ -12,16 +12,19 @@ import ./problem { Problem }
 import ./promises { balances, keeps_fixed, was_freshly_checked, was_stopped }
 import ./report { Journal, Report, Step }
 import ./report_promises {
-  checks_made, has_settled, names_flipping_cells, ranks_last_check, records_checks, start_balances,
-  states_after,
+  checks_made, has_settled, last_yields, names_flipping_cells, ranks_last_check, records_checks,
+  start_balances, states_after,
 }
 import ./stall
 import ./symmetry
+import ./well_promises { are_fair_yields }
+import ./wells { Well, WellField }
 
 // Works on copies of the levels and the states, and hands them over only if they balance.
 pub fn solve(
   edit levels: [F64],
   edit states: [CellState],
+  wells: [Well],
   options: Options,
   update: Update,
   apply: Apply,
@@ -30,13 +33,18 @@ pub fn solve(
 ) -> Report {
   claim if result.outcome is :failed(_) { identical(levels, old levels) and states == old states }
   claim if result.outcome is :converged { keeps_fixed(old levels, old states, levels, states) }
-  claim if result.outcome is :converged { was_freshly_checked(levels, states, options) }
+  claim if result.outcome is :converged {
+    was_freshly_checked(levels, states, wells, result.yields, options)
+  }
+
   claim if result.outcome is :converged { has_settled(old states, checks_made(), levels, states) }
+  claim if result.outcome is :converged { are_fair_yields(wells, result.yields, levels, states) }
+  claim identical(result.yields, last_yields(checks_made()))
   claim records_checks(result.history, old states, checks_made())
   claim ranks_last_check(result.worst_cells, checks_made(), options.worst_count)
   claim names_flipping_cells(result.flipping_cells, old states, checks_made(), options)
   claim (result.outcome is :failed(:stopped)) == was_stopped()
-  claim if start_balances(old levels, old states, options) {
+  claim if start_balances(old levels, old states, wells, options) {
     result.outcome is :converged
       and result.history.size == 1
       and identical(levels, old levels)
@@ -50,6 +58,7 @@ pub fn solve(
     edit draft_levels,
     edit draft_states,
     edit journal,
+    wells,
     options,
     update,
     apply,
@@ -69,6 +78,7 @@ fn converge(
   edit levels: [F64],
   edit states: [CellState],
   edit journal: Journal,
+  wells: [Well],
   options: Options,
   update: Update,
   apply: Apply,
@@ -78,11 +88,18 @@ fn converge(
   proved require journal.is_of(states, [])
 
   claim if succeeds { keeps_fixed(old levels, old states, levels, states) }
-  claim if succeeds { was_freshly_checked(levels, states, options) }
+  claim if succeeds {
+    was_freshly_checked(levels, states, wells, last_yields(checks_made()), options)
+  }
+
+  claim if succeeds {
+    are_fair_yields(wells, last_yields(checks_made()), levels, states)
+  }
+
   claim if succeeds { has_settled(old states, checks_made(), levels, states) }
   claim journal.is_of(old states, checks_made())
   claim (fails :stopped) == was_stopped()
-  claim if start_balances(old levels, old states, options) {
+  claim if start_balances(old levels, old states, wells, options) {
     succeeds
       and journal.history.size == 1
       and identical(levels, old levels)
@@ -90,7 +107,7 @@ fn converge(
   }
 
   // The first check is of the start itself.
-  claim before model.observe(asked_levels, asked_states, _, _) {
+  claim before model.observe(asked_levels, asked_states, _, _, _) {
     model.observe called or (identical(asked_levels, old levels) and asked_states == old states)
   }
 
@@ -102,6 +119,7 @@ fn converge(
   options.check()
   if states.size != levels.size { fail Problem.wrong_size }
   if levels.find_where(level => not level.is_finite()) is some(i) { fail Problem.bad_level(i) }
+  field = WellField(wells, states)
 
   var step = Step {}, had_pocket = false, may_hide_pond = true, headway = Headway()
   loop {
@@ -122,7 +140,7 @@ fn converge(
     decreases max(options.max_rounds - journal.history.size, 0)
 
     prove identical(states, states_after(journal.start, journal.checks))
-    snapshot = model.observe(edit levels, edit states, update, apply)
+    snapshot = model.observe(edit levels, edit states, field, update, apply)
 
     // The journal has the states that the model was just given.
     prove snapshot.lists_flips_since(states_after(journal.start, journal.checks))

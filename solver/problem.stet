@@ -14,7 +14,8 @@ pub Asymmetry is Shown {
   }
 }
 
-// Why a solve failed. Where a case holds an integer, it's the index of the cell to look at.
+// Why a solve failed. Where a case holds an integer, it's the index of the cell to look at,
+// unless its comment says otherwise.
 pub type Problem =
   | bad_option(Text)  // The option of this name is out of its range.
   | wrong_size  // There isn't one state for each level.
@@ -36,6 +37,7 @@ pub type Problem =
   | missing_conductance(Size)  // `apply` gives the cell a flow, but `update` no conductance.
   | leaking(F64)  // The outflows that `apply` gives add up to this, and not to 0.
   | stalled  // The imbalance stopped falling, for none of the reasons above.
+  | bad_well(Size)  // The well at this place in the list is the first to break Well's ranges.
 
 pub Problem is Shown {
   fn text(self) -> Text {
@@ -67,6 +69,8 @@ pub Problem is Shown {
       :leaking(lost) =>
         "the outflows from apply add up to {lost} and not 0: are the fixed cells' missing?"
       :stalled => "the imbalance stopped falling: a tolerance may be too tight, or a flow may jump"
+      :bad_well(place) => "well {place} is outside the grid or in a fixed cell, "
+        + "or has a negative rate or a number that isn't finite"
     }
   }
 }

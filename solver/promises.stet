@@ -3,6 +3,8 @@
 
 import ./model { Cell, CellState }
 import ./options { Options }
+import ./well_promises { are_sound_wells, less_yields }
+import ./wells { Well }
 
 // The same cells are fixed as before, at exactly the same levels.
 pub spec fn keeps_fixed(
@@ -24,13 +26,19 @@ pub spec fn keeps_fixed(
 }
 
 // The model's last update was of these levels and states. It was then asked for the flows of these
-// very levels, and its answers balance.
-pub spec fn was_freshly_checked(levels: [F64], states: [CellState], options: Options) -> Bool {
+// very levels, and its answers balance once these yields are taken off its sources.
+pub spec fn was_freshly_checked(
+  levels: [F64],
+  states: [CellState],
+  wells: [Well],
+  yields: [F64],
+  options: Options,
+) -> Bool {
   last model.call_update(cells, _) returned _
     and last model.call_apply(proposed, outflows, _) returned _
     and describes(cells, levels, states)
     and identical(proposed, levels)
-    and balances(cells, outflows, options)
+    and balances(less_yields(cells, wells, yields, wells.size), outflows, options)
     and after model.call_update returned _ { model.call_apply returned _ }
 }
 
@@ -114,8 +122,16 @@ pub spec fn are_in_range(options: Options) -> Bool {
     and options.worst_count >= 0
 }
 
-pub spec fn is_valid_start(levels: [F64], states: [CellState], options: Options) -> Bool {
-  are_in_range(options) and states.size == levels.size and are_finite(levels)
+pub spec fn is_valid_start(
+  levels: [F64],
+  states: [CellState],
+  wells: [Well],
+  options: Options,
+) -> Bool {
+  are_in_range(options)
+    and states.size == levels.size
+    and are_finite(levels)
+    and are_sound_wells(wells, states)
 }
 
 pub spec fn are_finite(numbers: [F64]) -> Bool {

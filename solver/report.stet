@@ -5,7 +5,7 @@ import ./model { CellState, Snapshot }
 import ./options { Options }
 import ./problem { Problem }
 import ./report_promises {
-  is_balance_of, names_flipping_cells, ranks_last_check, records_checks, states_after,
+  is_balance_of, last_yields, names_flipping_cells, ranks_last_check, records_checks, states_after,
   times_flipped,
 }
 
@@ -38,6 +38,8 @@ pub data Round {
   flips: Size = 0,           // How many cells the update dried or rewetted.
   repeated_flips: Size = 0,  // How many of those cells keep flipping.
   step: Step = Step {},      // It's all zero if the round took no step.
+  total_yield: F64 = 0.0,    // What the wells yielded together.
+  short_wells: Size = 0,     // How many of them yielded less than their rates.
 }
 
 // A cell, and how many times it dried or rewetted.
@@ -49,12 +51,14 @@ pub data Report {
   history: List<Round>,                // The first round is of the starting levels.
   worst_cells: List<CellImbalance>,    // Those of the last round, worst first.
   flipping_cells: List<FlippingCell>,  // All that reached `flip_limit`, most flips first.
+  yields: List<F64>,                   // Each well's in the last round, in the caller's order.
 }
 
 pub type Journal {
   pub readonly history: List<Round> = [],
   pub readonly worst_count: Int,
   worst_cells: List<CellImbalance> = [],
+  yields: List<F64> = [],
   flips: Map<Size, Int> = Map(),  // How many times each cell has dried or rewetted.
 
   // The starting states, and the model's answers in each round. These take no memory.
@@ -63,6 +67,7 @@ pub type Journal {
 }
   claim records_checks(@history, @start, @checks)
   claim ranks_last_check(@worst_cells, @checks, @worst_count)
+  claim identical(@yields, last_yields(@checks))
   claim is_true_tally(@flips, @start, @checks)
 
 spec fn is_true_tally(flips: Map<Size, Int>, start: [CellState], checks: [Snapshot]) -> Bool {
@@ -111,9 +116,12 @@ pub fn Journal.begin_round(edit self, snapshot: Snapshot, measured: Balance, opt
     dry_cells,
     flips: snapshot.flipped.size,
     repeated_flips,
+    total_yield: snapshot.pumping.total,
+    short_wells: snapshot.pumping.short_wells,
   })
 
   @worst_cells = balance.worst_cells(snapshot, @worst_count)
+  @yields = snapshot.pumping.yields
   @checks = proof_only(@checks + [snapshot])
   prove every i: Size {
     @flips_of(i) == (old self).flips_of(i) + snapshot.flipped.count(flipped => flipped == i)
@@ -137,6 +145,7 @@ pub fn Journal.report(take self, outcome: Outcome, options: Options) -> Report {
   claim records_checks(result.history, old @start, old @checks)
   claim ranks_last_check(result.worst_cells, old @checks, old @worst_count)
   claim names_flipping_cells(result.flipping_cells, old @start, old @checks, options)
+  claim identical(result.yields, last_yields(old @checks))
 
   // It names every cell that reached the limit, and no other.
   claim every cell, flips in old @flips {
@@ -153,5 +162,5 @@ pub fn Journal.report(take self, outcome: Outcome, options: Options) -> Report {
   }
 
   flipping_cells.sort_with((a, b) => a.flips > b.flips)
-  Report { outcome, history: @history, worst_cells: @worst_cells, flipping_cells }
+  Report { outcome, history: @history, worst_cells: @worst_cells, flipping_cells, yields: @yields }
 }

@@ -22,6 +22,8 @@ expect Outcome.failed(:asymmetric(Asymmetry { cell: 1, other: 2, forward: -3.0, 
     .explain()
   == "apply isn't symmetric: cell 1 acts on cell 2 by -3, but is acted on by -4.5"
 
+expect Outcome.failed(:bad_well(42)).explain().starts_with("well 42 ")
+
 expect Outcome.failed(:cut_off(1))
   .explain()
   .contains("max_change, with enough rounds, lets a pocket")

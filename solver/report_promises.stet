@@ -6,6 +6,7 @@ import ./model { CellState, Snapshot }
 import ./options { Options }
 import ./promises { answered_badly, balances, count_flips, describes, is_valid_start }
 import ./report { FlippingCell, Round }
+import ./wells { Well }
 
 // What the model answered in each round so far. A round that a bad answer or a stop cut short is
 // left out.
@@ -37,8 +38,13 @@ pub spec fn has_settled(
 
 // The arguments are valid, and the model's first answers were sound, flipped no cell and balanced.
 // That's taken to be so of a model that wasn't asked, or a solver could get by without asking.
-pub spec fn start_balances(levels: [F64], states: [CellState], options: Options) -> Bool {
-  is_valid_start(levels, states, options)
+pub spec fn start_balances(
+  levels: [F64],
+  states: [CellState],
+  wells: [Well],
+  options: Options,
+) -> Bool {
+  is_valid_start(levels, states, wells, options)
     and if checks_made().first() is some(first) {
       first.states() == states and balances(first.cells, first.outflows, options)
     } else {
@@ -74,7 +80,13 @@ pub spec fn records_checks(history: [Round], start: [CellState], checks: [Snapsh
       and history[i].dry_cells == check.cells.count(cell => cell.state is :dry)
       and history[i].flips
         == count_flips(states_after(start, checks[..i]), check.cells, check.cells.size)
+      and identical(history[i].total_yield, check.pumping.total)
+      and history[i].short_wells == check.pumping.short_wells
   }
+}
+
+pub spec fn last_yields(checks: [Snapshot]) -> [F64] {
+  if checks.last() is some(check) { check.pumping.yields } else { [] }
 }
 
 pub spec fn is_balance_of(balance: Balance, check: Snapshot) -> Bool {

@@ -1,5 +1,6 @@
 import ./model { Cell }
 import ./report { Step }
+import ./wells { WellField }
 
 const impatient = Options { ..Options.new(1e-6), patience: 3 }
 
@@ -84,9 +85,11 @@ test "it's no stall while the worst cell's imbalance falls, or the total does" (
 // Returns the reason for a stall whose last check had these cells, with no flow between them.
 fn reason_for(cells: [Cell]) -> Problem? {
   var levels = cells.map(cell => cell.level), states = cells.map(cell => cell.state)
+  field = WellField([], states)
   snapshot = model.observe(
     edit levels,
     edit states,
+    field,
     (edit asked) => {
       asked.copy_from(cells)
       true

@@ -5,23 +5,31 @@ import ./balance { Balance, Budget, CellImbalance }
 import ./model { Apply, Cell, CellState, Precondition, Update }
 import ./options { Options }
 import ./report { FlippingCell, Report }
+import ./wells { Well }
 
 // A solve's report, and the levels and states that it left.
 pub data Run { report: Report, levels: List<F64>, states: List<CellState> }
 
-// The cells that `update` was given, its answer, and the answer of the next `apply`.
-data Check { asked: List<Cell>, cells: List<Cell>, outflows: List<F64> = [] }
+// The cells that `update` was given, its answer, and the answer of the next `apply`. Once it has
+// those, the wells' yields are taken off the cells' sources.
+data Check {
+  asked: List<Cell>,
+  cells: List<Cell>,
+  outflows: List<F64> = [],
+  yields: List<F64> = [],
+}
 
 pub type Transcript {
   start_levels: List<F64>,
   start_states: List<CellState>,
+  wells: List<Well>,
   checks: List<Check> = [],
   unfinished: Check? = none,  // An update that no `apply` has followed yet.
   is_stopped: Bool = false,
 }
 
-pub fn Transcript.new(start_levels: [F64], start_states: [CellState]) -> Transcript {
-  Transcript { start_levels, start_states }
+pub fn Transcript.new(start_levels: [F64], start_states: [CellState], wells: [Well]) -> Transcript {
+  Transcript { start_levels, start_states, wells }
 }
 
 // The three callbacks share one transcript through this port.
@@ -79,11 +87,38 @@ pub Transcript is Recorder {
     begun = @unfinished.take() else return
     expect proposed == levels_of(begun.cells)
     if goes_on and outflows.all(flow => flow.is_finite()) {
-      @checks.push(Check { ..begun, outflows })
+      yields = @wells.map(well => plain_yield(well, @wells, begun.cells, outflows))
+      var cells = copy begun.cells
+      for i, well in @wells { cells[well.cell].source -= yields[i] }
+      @checks.push(Check { ..begun, cells, outflows, yields })
     }
   }
 
   fn note_precondition(edit self, goes_on: Bool) { @note_call(goes_on) }
+}
+
+// The rule for a well, from the whole list each time. Its sums go in the solver's order, so that
+// the audit can be exact.
+fn plain_yield(well: Well, wells: [Well], cells: [Cell], outflows: [F64]) -> F64 {
+  cell = cells[well.cell]
+  if cell.state is :dry or cell.level < well.lowest_level or well.rate == 0.0 { return 0.0 }
+  if cell.level > well.lowest_level { return well.rate }
+
+  others = wells.filter(other => other.cell == well.cell).sorted_by(other => -other.rate)
+  var deeper_levels =
+    others.map(other => other.lowest_level).filter(level => level < cell.level).sorted()
+  deeper_levels.dedup()
+  left = cell.source
+    - outflows[well.cell]
+    - total(deeper_levels.map(level => total(rates_at(others, level))))
+
+  tied = rates_at(others, cell.level)
+  if left >= total(tied) { return well.rate }
+  (left / total(tied.map(rate => rate / tied[0])) * (well.rate / tied[0])).clamp(0.0, well.rate)
+}
+
+fn rates_at(wells: [Well], lowest_level: F64) -> List<F64> {
+  wells.filter(well => well.lowest_level == lowest_level).map(well => well.rate)
 }
 
 fn Transcript.note_call(edit self, goes_on: Bool) {
@@ -114,6 +149,7 @@ pub fn Transcript.audit(self, run: Run, options: Options) {
   @audit_history(run.report, options)
   ranked = @checks.last().map(check => check.ranked_cells()) else []
   expect run.report.worst_cells == ranked.first_items(options.worst_count)
+  expect run.report.yields == (@checks.last().map(check => check.yields) else [])
 }
 
 fn Transcript.audit_history(self, report: Report, options: Options) {
@@ -127,6 +163,11 @@ fn Transcript.audit_history(self, report: Report, options: Options) {
     expect round.balance == @checks[i].balance()
     expect round.dry_cells == @checks[i].cells.count(cell => cell.state is :dry)
     expect round.flips == flipped.size
+    expect round.total_yield == total(@checks[i].yields)
+    expect round.short_wells
+      == List
+        .filled_by(@wells.size, k => @checks[i].yields[k] < @wells[k].rate)
+        .count(is_short => is_short)
     expect round.repeated_flips == flipped.count(cell => counts[cell].flips >= options.flip_limit)
   }
 
