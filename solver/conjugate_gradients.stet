@@ -17,6 +17,9 @@ pub data Solution {
   // A cell in a pocket that has no outlet. The equations then have no solution, and `changes` is
   // just the way that the pocket would drift, scaled so that this cell moves by 1.
   pocket: Size? = none,
+
+  // With wells, the cells that are to come to rest on a lowest level, each with that exact level.
+  landings: Map<Size, F64> = Map(),
 }
 
 // Iterates until the residual is down to `target` of its first length. If the iterations run out

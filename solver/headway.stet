@@ -50,7 +50,8 @@ pub fn Headway.note_step(
   if snapshot.flipped.any(cell => in_pocket.get(cell) == true) { return }
 
   for i, cell in snapshot.cells {
-    if not in_pocket[i] { continue }
+    // A cell that's on its way to a well's lowest level also keeps its imbalance until it's there.
+    if not in_pocket[i] and not solution.landings.has(i) { continue }
 
     // A move has to start at the mark or beyond, or else rounding could make a swing creep forever.
     @marks.grow_to(levels.size, Marks {})

@@ -49,6 +49,27 @@ pub type Snapshot {
   // Wells that each ask for a finite rate may together take an infinite one.
   claim every cell in @cells { cell.source < F64.infinity() }
 
+// Makes one from the solver's own forecast of the model's answers.
+pub fn Snapshot.forecast(take cells: List<Cell>, take outflows: List<F64>) -> Snapshot {
+  require outflows.size == cells.size
+
+  claim never fails :stopped
+  claim if succeeds { result.cells.size == old cells.size }
+
+  if not (outflows.all(flow => flow.is_finite()) and cells.all(cell => cell.source.is_finite())) {
+    fail Problem.overflow
+  }
+
+  Snapshot { cells, outflows, flipped: [], pumping: Pumping {} }
+}
+
+// Returns a cell's source as the model gave it. Adding a huge yield back wouldn't recover that.
+pub fn Snapshot.own_source(self, cell: Size) -> F64 {
+  require cell < @cells.size
+
+  @pumping.own_sources.get(cell) else @cells[cell].source
+}
+
 pub spec fn Snapshot.states(self) -> [CellState] { @cells.map(cell => cell.state) }
 
 // Each cell whose state has changed is in `flipped` once, and no other is.

@@ -152,6 +152,50 @@ pub fn Network.exact_levels(self, start: [F64], states: [CellState]) -> List<F64
   List.filled_by(size, i => rows[i][size] / rows[i][i])
 }
 
+// The plain version of a solve with wells, which balances one cell at a time until none moves. It
+// finds each level by bisection.
+pub fn Network.levels_with_wells(
+  self,
+  start: [F64],
+  states: [CellState],
+  wells: [Well],
+) -> List<F64> {
+  var levels = copy start
+  loop {
+    before = copy levels
+    for i, state in states {
+      if state is :wet {
+        levels[i] = @balance_cell(i, levels, wells.filter(well => well.cell == i))
+      }
+    }
+
+    if are_near(levels, before, 1e-9) { return levels }
+  }
+}
+
+fn Network.balance_cell(self, cell: Size, levels: [F64], wells: [Well]) -> F64 {
+  var inflow = @sources[cell], conductance = 0.0
+  for link in @links {
+    if link.from != cell and link.to != cell { continue }
+    inflow += link.conductance * levels[link.from + link.to - cell]
+    conductance += link.conductance
+  }
+
+  for river in @rivers.filter(river => river.cell == cell) {
+    inflow += river.conductance * river.stage
+    conductance += river.conductance
+  }
+
+  var low = -1e4, high = 1e4
+  for _ in 0..50 {
+    level = (low + high) / 2.0
+    pumped = wells.sum(well => if level > well.lowest_level { well.rate } else { 0.0 })
+    if inflow - conductance * level > pumped { low = level } else { high = level }
+  }
+
+  low
+}
+
 pub fn are_near(a: [F64], b: [F64], tolerance: F64) -> Bool {
   a.size == b.size and List.filled_by(a.size, i => a[i] - b[i]).all(gap => gap.abs() <= tolerance)
 }

@@ -18,6 +18,7 @@ import ./report_promises {
 import ./stall
 import ./symmetry
 import ./well_promises { are_fair_yields }
+import ./well_step
 import ./wells { Well, WellField }
 
 // Works on copies of the levels and the states, and hands them over only if they balance.
@@ -169,6 +170,7 @@ fn converge(
 
     solution = probe_and_solve(
       snapshot,
+      field,
       edit may_hide_pond,
       measured.budget,
       journal.history.size,
@@ -191,6 +193,7 @@ fn converge(
     }
 
     move_levels(edit levels, snapshot.cells, solution.changes, step.damping)
+    land(edit levels, snapshot.cells, solution.landings, options.max_change)
     if options.max_change.is_finite() {
       if stall.find_stranded(snapshot, measured, options) is not none
           and pockets.lone_total(snapshot) > pockets.tolerance(measured.budget, options) {
@@ -207,6 +210,7 @@ fn converge(
 // The equations change with each update, so each round probes them again, with new vectors.
 fn probe_and_solve(
   snapshot: Snapshot,
+  field: WellField,
   edit may_hide_pond: Bool,
   budget: Budget,
   round: Int,
@@ -215,27 +219,38 @@ fn probe_and_solve(
   preconditioning: Preconditioning,
   precondition: Precondition,
 ) -> Solution {
+  require field.cell_count == snapshot.cells.size
+
   claim (fails :stopped) == was_stopped()
   claim if succeeds { result.changes.size == snapshot.cells.size }
 
-  var equations = Equations(snapshot)
+  equations = Equations(snapshot)
   symmetry.check_apply(equations, options.symmetry_tolerance, round, apply)
   if preconditioning is :by_model {
     symmetry.check_preconditioner(equations, options.symmetry_tolerance, round, precondition)
   }
 
-  target = equations.useful_reduction(budget, options)
-  var solution = conjugate_gradients.solve(
-    equations, target, options.max_iterations, apply, preconditioning, precondition,
-  )
-
-  tolerance = pockets.tolerance(budget, options)
-  if pockets.find_tolerable(snapshot, solution, tolerance, edit may_hide_pond, apply)
-      is some(gains) {
-    equations.set_gains_aside(gains.shares)
-    new_target = equations.useful_reduction(budget, options)
-    solution = conjugate_gradients.solve(
-      equations, new_target, options.max_iterations, apply, preconditioning, precondition,
+  var solution = if field.tiers.is_empty() {
+    pockets.solve_around(
+      snapshot,
+      equations,
+      edit may_hide_pond,
+      budget,
+      options,
+      apply,
+      preconditioning,
+      precondition,
+    )
+  } else {
+    well_step.solve(
+      snapshot,
+      field,
+      edit may_hide_pond,
+      budget,
+      options,
+      apply,
+      preconditioning,
+      precondition,
     )
   }
 
@@ -270,6 +285,23 @@ fn move_levels(edit levels: [F64], cells: [Cell], changes: [F64], fraction: F64)
     if is_held(cell) { continue }
     levels[i] += fraction * changes[i]
     if not levels[i].is_finite() { fail Problem.overflow }
+  }
+}
+
+// A well is only cut back exactly at its lowest level, which damped steps would never reach. So a
+// cell that's bound there goes as far as `max_change` lets it.
+fn land(edit levels: [F64], cells: [Cell], landings: Map<Size, F64>, max_change: F64) {
+  require cells.size == levels.size
+
+  claim every i in 0..levels.size {
+    if cells[i].state is :fixed { identical(levels[i], (old levels)[i]) }
+  }
+
+  if landings.is_empty() { return }
+  for i, cell in cells {
+    if cell.state is :wet and landings.get(i) is some(level) {
+      levels[i] = level.clamp(cell.level - max_change, cell.level + max_change)
+    }
   }
 }
 

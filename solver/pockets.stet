@@ -4,8 +4,8 @@
 import math
 import ./balance { Budget }
 import ./conjugate_gradients { Solution, flat }
-import ./equations { is_held }
-import ./model { Apply, Cell, Snapshot }
+import ./equations { Equations, is_held }
+import ./model { Apply, Cell, Precondition, Preconditioning, Snapshot }
 import ./options { Options }
 import ./problem { Problem }
 import ./promises { was_stopped }
@@ -53,13 +53,44 @@ pub fn check_outlets(snapshot: Snapshot, tolerance: F64, apply: Apply) {
   }
 }
 
+// Solves the snapshot's equations, leaving alone any pockets that together are within the
+// tolerances.
+pub fn solve_around(
+  snapshot: Snapshot,
+  take equations: Equations,
+  edit may_hide_pond: Bool,
+  budget: Budget,
+  options: Options,
+  apply: Apply,
+  preconditioning: Preconditioning,
+  precondition: Precondition,
+) -> Solution {
+  require equations.diagonal.size == snapshot.cells.size
+
+  claim (fails :stopped) == was_stopped()
+  claim if succeeds { result.changes.size == snapshot.cells.size }
+
+  target = equations.useful_reduction(budget, options)
+  solution = conjugate_gradients.solve(
+    equations, target, options.max_iterations, apply, preconditioning, precondition,
+  )
+
+  gains = find_tolerable(snapshot, solution, tolerance(budget, options), edit may_hide_pond, apply)
+    else return solution
+  equations.set_gains_aside(gains.shares)
+  new_target = equations.useful_reduction(budget, options)
+  conjugate_gradients.solve(
+    equations, new_target, options.max_iterations, apply, preconditioning, precondition,
+  )
+}
+
 // If the solution ran into pockets that together are within the tolerance, this returns their
 // gains.
 //
 // The iterations may run out before they come upon such a pond. The sign of one is a residual that
 // gets near the tolerance and grows again. A sound grid's can too, so `may_hide_pond` is cleared
 // after a search that finds none.
-pub fn find_tolerable(
+fn find_tolerable(
   snapshot: Snapshot,
   solution: Solution,
   tolerance: F64,

@@ -147,6 +147,7 @@ pub fn Transcript.audit(self, run: Run, options: Options) {
   }
 
   @audit_history(run.report, options)
+  @audit_steps(run.report, options)
   ranked = @checks.last().map(check => check.ranked_cells()) else []
   expect run.report.worst_cells == ranked.first_items(options.worst_count)
   expect run.report.yields == (@checks.last().map(check => check.yields) else [])
@@ -174,6 +175,16 @@ fn Transcript.audit_history(self, report: Report, options: Options) {
   expect report.flipping_cells.sorted_by(named => named.cell)
     == counts.filter(count => count.flips >= options.flip_limit)
   expect report.flipping_cells.map(named => -named.flips).is_sorted()
+}
+
+fn Transcript.audit_steps(self, report: Report, options: Options) {
+  expect report.history.all(round => round.step.iterations <= options.max_iterations)
+  for i in 1..@checks.size {
+    for cell, moved in @checks[i].asked {
+      rounding = 2.0 * F64.epsilon() * (moved.level.abs() + options.max_change)
+      expect (moved.level - @checks[i - 1].cells[cell].level).abs() <= options.max_change + rounding
+    }
+  }
 }
 
 fn Check.passes(self, options: Options) -> Bool {

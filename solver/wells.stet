@@ -81,11 +81,25 @@ fn add_well(edit tiers: List<Tier>, well: Well) {
   tier.parts += well.rate / tier.largest_rate
 }
 
+pub fn rests_on(level: F64, tiers: [Tier]) -> Bool { tiers.any(tier => tier.level == level) }
+
+// Returns the combined rate of the wells whose lowest levels `level` is above.
+pub fn rate_above(level: F64, tiers: [Tier]) -> F64 {
+  tiers.last_where(tier => tier.level < level).map(tier => tier.deeper + tier.rate) else 0.0
+}
+
+// Returns the first lowest level that lies between the two ends of a move.
+pub fn first_crossed(from: F64, to: F64, tiers: [Tier]) -> F64? {
+  (tiers.first_where(tier => from < tier.level < to)
+    else tiers.last_where(tier => to < tier.level < from))?.level
+}
+
 // What the wells yield at one set of levels.
 pub data Pumping {
   yields: List<F64> = [],  // One for each well, in the caller's order.
   total: F64 = 0.0,
-  short_wells: Size = 0,  // How many yield less than their rates.
+  short_wells: Size = 0,                // How many yield less than their rates.
+  own_sources: Map<Size, F64> = Map(),  // What the model gave each cell that has a tier.
 }
 
 // `cells` and `outflows` are the model's own answers.
@@ -102,7 +116,9 @@ pub fn WellField.pump(self, cells: [Cell], outflows: [F64]) -> Pumping {
     if amount < @wells[i].rate { short_wells += 1 }
   }
 
-  Pumping { yields, total, short_wells }
+  var own_sources = Map<Size, F64>()
+  for i, _ in @tiers { own_sources[i] = cells[i].source }
+  Pumping { yields, total, short_wells, own_sources }
 }
 
 fn WellField.yield_of(self, well: Well, cell: Cell, outflow: F64) -> F64 {

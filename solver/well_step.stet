@@ -1,0 +1,124 @@
+// Solves one round's equations together with the wells' yields.
+//
+// Each pass holds the cells that rest on a lowest level, and solves for the others by conjugate
+// gradients. It then follows that answer for as far as it helps, and looks again at which cells
+// rest. Every move lowers the forecast's energy, so the passes can't go round in circles, and they
+// leave a sound step wherever they end.
+
+import math
+import ./balance { Budget }
+import ./conjugate_gradients { Solution }
+import ./equations { Equations }
+import ./forecast { Forecast }
+import ./model { Apply, Cell, Precondition, Preconditioning, Snapshot }
+import ./options { Options }
+import ./pockets
+import ./promises { was_stopped }
+import ./wells { WellField, first_crossed }
+
+// The next round carries on from where these leave off, with fresher equations.
+const max_passes = 30
+
+// The passes share the step's `max_iterations`.
+pub fn solve(
+  snapshot: Snapshot,
+  field: WellField,
+  edit may_hide_pond: Bool,
+  budget: Budget,
+  options: Options,
+  apply: Apply,
+  preconditioning: Preconditioning,
+  precondition: Precondition,
+) -> Solution {
+  require field.cell_count == snapshot.cells.size
+
+  claim (fails :stopped) == was_stopped()
+  claim if succeeds { result.changes.size == snapshot.cells.size }
+
+  cells = snapshot.cells[..]
+  var forecast = Forecast(snapshot)
+  forecast.relax(cells, field, apply)
+
+  var plain = forecast.without_wells(cells, field)
+  first_length = residual_length(plain)
+  var iterations = 0, reduction = 1.0
+  for _ in 0..max_passes {
+    pass_options = Options { ..options, max_iterations: options.max_iterations - iterations }
+    solution = pockets.solve_around(
+      plain,
+      Equations(plain),
+      edit may_hide_pond,
+      budget,
+      pass_options,
+      apply,
+      preconditioning,
+      precondition,
+    )
+
+    iterations += solution.iterations
+    if solution.pocket is not none { return Solution { ..solution, iterations } }
+
+    held = forecast.landings(cells, field)
+    is_clear = follow(edit forecast, solution.changes, cells, field, apply)
+    forecast.relax(cells, field, apply)
+    plain = forecast.without_wells(cells, field)
+    reduction = if first_length > 0.0 { residual_length(plain) / first_length } else { 0.0 }
+
+    if iterations >= options.max_iterations { break }
+    if is_clear and (reduction <= options.reduction or forecast.landings(cells, field) == held) {
+      break
+    }
+  }
+
+  changes = List.filled_by(cells.size, i => forecast.levels[i] - cells[i].level)
+  Solution { changes, iterations, reduction, landings: forecast.landings(cells, field) }
+}
+
+fn residual_length(snapshot: Snapshot) -> F64 {
+  imbalances = Equations(snapshot).imbalances
+  math.dot(imbalances, imbalances).sqrt()
+}
+
+const max_halvings = 30
+
+// Makes the changes and returns true, if they take no cell past a lowest level. Otherwise they're
+// wrong from there on, and this halves them until they save energy. It tries both letting such
+// cells go through, which suits many small wells, and stopping them there, which suits large ones.
+fn follow(
+  edit forecast: Forecast,
+  changes: [F64],
+  cells: [Cell],
+  field: WellField,
+  apply: Apply,
+) -> Bool {
+  require forecast.levels.size == cells.size,
+    changes.size == cells.size,
+    field.cell_count == cells.size
+
+  claim (fails :stopped) == was_stopped()
+  claim forecast.levels.size == cells.size
+
+  var fraction = 1.0
+  for _ in 0..max_halvings {
+    var levels = List.filled_by(cells.size, i => forecast.levels[i] + fraction * changes[i])
+    through = forecast.moved_to(levels, cells, field, apply)
+    for i, tiers in field.tiers {
+      if first_crossed(forecast.levels[i], levels[i], tiers) is some(level) { levels[i] = level }
+    }
+
+    if levels == through.levels {
+      forecast = through
+      return fraction == 1.0
+    }
+
+    stopped = forecast.moved_to(levels, cells, field, apply)
+    if through.saving > 0.0 or stopped.saving > 0.0 {
+      forecast = if through.saving > stopped.saving { through } else { stopped }
+      return false
+    }
+
+    fraction /= 2.0
+  }
+
+  false
+}
