@@ -18,7 +18,7 @@ pub data Solution {
   // just the way that the pocket would drift, scaled so that this cell moves by 1.
   pocket: Size? = none,
 
-  // With wells, the cells that are to come to rest on a lowest level, each with that exact level.
+  // With wells, the cells that reach or pass a lowest level, each with the last that it reaches.
   landings: Map<Size, F64> = Map(),
 }
 

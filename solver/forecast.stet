@@ -7,7 +7,7 @@ import ./equations { is_held }
 import ./model { Apply, Cell, Snapshot }
 import ./problem { Problem }
 import ./promises { was_stopped }
-import ./wells { Tier, WellField, rate_above, rests_on }
+import ./wells { Tier, WellField, first_crossed, rests_on, taken_at }
 
 pub type Forecast {
   pub readonly levels: List<F64>,
@@ -96,14 +96,22 @@ fn balance_alone(level: F64, spare: F64, stiffness: F64, tiers: [Tier]) -> F64 {
   level + (spare - taken) / stiffness
 }
 
-// Returns the wet cells that rest on a lowest level, each with that level.
+// Returns the wet cells that rest on a lowest level, or have passed one since they were as in
+// `cells`. Each comes with the last one that it reached.
 pub fn Forecast.landings(self, cells: [Cell], field: WellField) -> Map<Size, F64> {
   require cells.size == @levels.size, field.cell_count == @levels.size
 
   var landings = Map<Size, F64>()
   for cell, tiers in field.tiers {
+    if cells[cell].state is not :wet { continue }
     level = @levels[cell]
-    if cells[cell].state is :wet and rests_on(level, tiers) { landings[cell] = level }
+    reached = if rests_on(level, tiers) {
+      level
+    } else {
+      first_crossed(level, cells[cell].level, tiers)
+    }
+
+    if reached is some(lowest) { landings[cell] = lowest }
   }
 
   landings
@@ -122,10 +130,10 @@ pub fn Forecast.without_wells(self, cells: [Cell], field: WellField) -> Snapshot
   for i, tiers in field.tiers {
     edit cell = plain[i]
     if cell.state is not :wet { continue }
-    if rests_on(cell.level, tiers) {
+    if rests_on(cell.level, tiers) and not is_held(cell) {
       cell.state = :fixed
     } else {
-      cell.source -= rate_above(cell.level, tiers)
+      cell.source -= taken_at(cell.level, cell.source - @outflows[i], tiers)
     }
   }
 

@@ -50,16 +50,35 @@ pub fn Headway.note_step(
   if snapshot.flipped.any(cell => in_pocket.get(cell) == true) { return }
 
   for i, cell in snapshot.cells {
-    // A cell that's on its way to a well's lowest level also keeps its imbalance until it's there.
-    if not in_pocket[i] and not solution.landings.has(i) { continue }
+    if in_pocket[i] { @note_move(i, cell.level, levels, round) }
+  }
+}
 
-    // A move has to start at the mark or beyond, or else rounding could make a swing creep forever.
-    @marks.grow_to(levels.size, Marks {})
-    edit marks = @marks[i]
-    if levels[i] > cell.level >= marks.high {
-      (marks.high, @last_round) = (levels[i], round)
-    } else if levels[i] < cell.level <= marks.low {
-      (marks.low, @last_round) = (levels[i], round)
-    }
+// A cell that's on its way to a well's lowest level also keeps its imbalance until it's there.
+pub fn Headway.note_landings(
+  edit self,
+  snapshot: Snapshot,
+  solution: Solution,
+  levels: [F64],
+  round: Size,
+) {
+  require levels.size == snapshot.cells.size
+
+  if solution.landings.is_empty() { return }
+  for i, cell in snapshot.cells {
+    if solution.landings.has(i) { @note_move(i, cell.level, levels, round) }
+  }
+}
+
+fn Headway.note_move(edit self, cell: Size, from: F64, levels: [F64], round: Size) {
+  require cell < levels.size
+
+  // A move has to start at the mark or beyond, or else rounding could make a swing creep forever.
+  @marks.grow_to(levels.size, Marks {})
+  edit marks = @marks[cell]
+  if levels[cell] > from >= marks.high {
+    (marks.high, @last_round) = (levels[cell], round)
+  } else if levels[cell] < from <= marks.low {
+    (marks.low, @last_round) = (levels[cell], round)
   }
 }

@@ -67,8 +67,11 @@ pub fn Snapshot.forecast(take cells: List<Cell>, take outflows: List<F64>) -> Sn
 pub fn Snapshot.own_source(self, cell: Size) -> F64 {
   require cell < @cells.size
 
-  @pumping.own_sources.get(cell) else @cells[cell].source
+  @pumping.cells.get(cell)?.own_source else @cells[cell].source
 }
+
+// Returns all that a cell's wells ask for.
+pub fn Snapshot.well_rate(self, cell: Size) -> F64 { @pumping.cells.get(cell)?.rate else 0.0 }
 
 pub spec fn Snapshot.states(self) -> [CellState] { @cells.map(cell => cell.state) }
 

@@ -17,6 +17,7 @@ import ./report_promises {
 }
 import ./stall
 import ./symmetry
+import ./well_pockets { Lookout }
 import ./well_promises { are_fair_yields }
 import ./well_step
 import ./wells { Well, WellField }
@@ -123,6 +124,7 @@ fn converge(
   field = WellField(wells, states)
 
   var step = Step {}, had_pocket = false, may_hide_pond = true, headway = Headway()
+  var lookout = Lookout()
   loop {
     invariant keeps_fixed(old levels, old states, levels, states)
     invariant not was_stopped()
@@ -171,6 +173,7 @@ fn converge(
     solution = probe_and_solve(
       snapshot,
       field,
+      edit lookout,
       edit may_hide_pond,
       measured.budget,
       journal.history.size,
@@ -193,7 +196,7 @@ fn converge(
     }
 
     move_levels(edit levels, snapshot.cells, solution.changes, step.damping)
-    land(edit levels, snapshot.cells, solution.landings, options.max_change)
+    land(edit levels, snapshot, solution, step.damping, options.max_change)
     if options.max_change.is_finite() {
       if stall.find_stranded(snapshot, measured, options) is not none
           and pockets.lone_total(snapshot) > pockets.tolerance(measured.budget, options) {
@@ -203,6 +206,7 @@ fn converge(
       headway.note_step(snapshot, measured.budget, solution, levels, journal.history.size, options)
     }
 
+    headway.note_landings(snapshot, solution, levels, journal.history.size)
     journal.end_round(step)
   }
 }
@@ -211,6 +215,7 @@ fn converge(
 fn probe_and_solve(
   snapshot: Snapshot,
   field: WellField,
+  edit lookout: Lookout,
   edit may_hide_pond: Bool,
   budget: Budget,
   round: Int,
@@ -245,6 +250,7 @@ fn probe_and_solve(
     well_step.solve(
       snapshot,
       field,
+      edit lookout,
       edit may_hide_pond,
       budget,
       options,
@@ -288,18 +294,29 @@ fn move_levels(edit levels: [F64], cells: [Cell], changes: [F64], fraction: F64)
   }
 }
 
-// A well is only cut back exactly at its lowest level, which damped steps would never reach. So a
-// cell that's bound there goes as far as `max_change` lets it.
-fn land(edit levels: [F64], cells: [Cell], landings: Map<Size, F64>, max_change: F64) {
-  require cells.size == levels.size
+// A well's yield only changes at its lowest level, which damped steps might never reach. So a cell
+// that they leave short of it goes on, as far as `max_change` lets it. It waits until that would
+// upset its flows by no more than it's out of balance, since it leaves its neighbors behind.
+fn land(
+  edit levels: [F64],
+  snapshot: Snapshot,
+  solution: Solution,
+  fraction: F64,
+  max_change: F64,
+) {
+  require snapshot.cells.size == levels.size, solution.changes.size == levels.size
 
   claim every i in 0..levels.size {
-    if cells[i].state is :fixed { identical(levels[i], (old levels)[i]) }
+    if snapshot.cells[i].state is :fixed { identical(levels[i], (old levels)[i]) }
   }
 
-  if landings.is_empty() { return }
-  for i, cell in cells {
-    if cell.state is :wet and landings.get(i) is some(level) {
+  if solution.landings.is_empty() { return }
+  for i, cell in snapshot.cells {
+    if cell.state is not :wet { continue }
+    level = solution.landings.get(i) else continue
+    short = (level - cell.level).abs() - (fraction * solution.changes[i]).abs()
+    imbalance = balance.imbalance(cell, snapshot.outflows[i])
+    if short >= 0.0 and short * (cell.conductance + cell.leakage) <= imbalance.abs() {
       levels[i] = level.clamp(cell.level - max_change, cell.level + max_change)
     }
   }
@@ -314,8 +331,10 @@ fn drift_lone_cells(edit levels: [F64], snapshot: Snapshot, distance: F64) {
   }
 
   for i, cell in snapshot.cells {
-    if not pockets.is_alone(cell, snapshot.outflows[i]) or cell.source == 0.0 { continue }
-    levels[i] += if cell.source > 0.0 { distance } else { -distance }
+    if not pockets.is_alone(cell, snapshot.outflows[i]) { continue }
+    gain = pockets.lone_gain(snapshot, i)
+    if gain == 0.0 { continue }
+    levels[i] = cell.level + if gain > 0.0 { distance } else { -distance }
     if not levels[i].is_finite() { fail Problem.overflow }
   }
 }

@@ -12,8 +12,12 @@ import ./promises { was_stopped }
 
 // Returns the most that the pockets may gain or lose together, without signs, and be left alone.
 pub fn tolerance(budget: Budget, options: Options) -> F64 {
-  min(options.cell_tolerance, budget.allowance(options))
+  // The allowance is NaN if wells ask for more than can be added up, and `budget_tolerance` is 0.
+  options.cell_tolerance.min_ignoring_nan(budget.allowance(options))
 }
+
+// Returns what a pocket would still gain or lose if its wells took all that they could of its gain.
+fn left_over(own_gain: F64, well_rate: F64) -> F64 { own_gain - own_gain.clamp(0.0, well_rate) }
 
 // A wet cell with no conductance and no leakage is a pocket by itself. It has no equation, so
 // conjugate gradients never find it.
@@ -21,11 +25,18 @@ pub fn is_alone(cell: Cell, outflow: F64) -> Bool {
   cell.state is :wet and is_held(cell) and outflow == 0.0
 }
 
+// Returns what such a cell gains, beyond what its wells can make up.
+pub fn lone_gain(snapshot: Snapshot, cell: Size) -> F64 {
+  require cell < snapshot.cells.size
+
+  left_over(snapshot.own_source(cell), snapshot.well_rate(cell))
+}
+
 // Adds up what such cells gain or lose, without signs.
 pub fn lone_total(snapshot: Snapshot) -> F64 {
   var total = 0.0
   for i, cell in snapshot.cells {
-    if is_alone(cell, snapshot.outflows[i]) { total += cell.source.abs() }
+    if is_alone(cell, snapshot.outflows[i]) { total += lone_gain(snapshot, i).abs() }
   }
 
   total
@@ -41,6 +52,18 @@ pub fn is_closed_basin(cells: [Cell], budget: Budget, options: Options) -> Bool 
   not has_outlet
     and budget.discrepancy().abs() > budget.allowance(options)
     and (budget.discrepancy() - in_dry_cells).abs() > tolerance(budget, options)
+}
+
+// Says whether the wells could balance the wet cells, if those were all one pocket.
+pub fn can_wells_balance(snapshot: Snapshot, tolerance: F64) -> Bool {
+  var gain = 0.0, well_rate = 0.0
+  for i, cell in snapshot.cells {
+    if cell.state is not :wet { continue }
+    gain += snapshot.own_source(i)
+    well_rate += snapshot.well_rate(i)
+  }
+
+  well_rate > 0.0 and left_over(gain, well_rate).abs() <= tolerance
 }
 
 // Fails if the pockets together break the tolerance.
@@ -127,36 +150,37 @@ fn least_total(cells: [Cell], drift: [F64], apply: Apply) -> F64 {
 }
 
 pub data Gains {
-  total: F64,         // The sum of the pockets' net gains, without their signs.
+  total: F64,  // The sum of the pockets' net gains that no well can make up, without their signs.
   shares: List<F64>,  // Each pocket's gain, divided among its cells. It's 0 for any other cell.
 }
 
-data Pocket { gain: F64 = 0.0, rounding: F64 = 0.0, conductance: F64 = 0.0 }
+data Pocket { gain: F64 = 0.0, rounding: F64 = 0.0, conductance: F64 = 0.0, well_rate: F64 = 0.0 }
 
 pub fn measure(snapshot: Snapshot, apply: Apply) -> Gains {
   claim (fails :stopped) == was_stopped()
   claim if succeeds { result.shares.size == snapshot.cells.size }
 
   cells = snapshot.cells[..]
-  var drained = cells.map(cell => if is_outlet(cell) { 1.0 } else { 0.0 })
-  flood(edit drained, cells, apply)
-  groups = find_groups(drained, cells, apply)
+  numbers = number_pockets(cells, apply)
 
   var pockets = Map<Int, Pocket>()
   for i, cell in cells {
-    if drained[i] != 0.0 { continue }
-    edit pocket = pockets.get_or_insert(groups[i], Pocket {})
-    pocket.gain += cell.source
-    pocket.rounding += flat * cell.source.abs()
+    number = numbers[i] else continue
+    edit pocket = pockets.get_or_insert(number, Pocket {})
+    source = snapshot.own_source(i)
+    pocket.gain += source
+    pocket.rounding += flat * source.abs()
     pocket.conductance += cell.conductance
+    pocket.well_rate += snapshot.well_rate(i)
   }
 
+  for _, edit pocket in pockets { pocket.gain = left_over(pocket.gain, pocket.well_rate) }
   pockets.retain((_, pocket) => pocket.gain.abs() >= pocket.rounding)
 
   // A cell in clay gets next to none, since its level would have to move far to collect more.
   shares = List.filled_by(cells.size, i => if is_alone(cells[i], snapshot.outflows[i]) {
-    cells[i].source
-  } else if drained[i] == 0.0 and pockets.get(groups[i]) is some(pocket) {
+    lone_gain(snapshot, i)
+  } else if numbers[i] is some(number) and pockets.get(number) is some(pocket) {
     pocket.gain * (cells[i].conductance / pocket.conductance)
   } else {
     0.0
@@ -165,6 +189,17 @@ pub fn measure(snapshot: Snapshot, apply: Apply) -> Gains {
   var total = lone_total(snapshot)
   for _, pocket in pockets { total += pocket.gain.abs() }
   Gains { total, shares }
+}
+
+// Gives each cell of a pocket that pocket's number. This leaves out the lone cells.
+pub fn number_pockets(cells: [Cell], apply: Apply) -> List<Int?> {
+  claim (fails :stopped) == was_stopped()
+  claim if succeeds { result.size == cells.size }
+
+  var drained = cells.map(cell => if is_outlet(cell) { 1.0 } else { 0.0 })
+  flood(edit drained, cells, apply)
+  groups = find_groups(drained, cells, apply)
+  List.filled_by(cells.size, i => if drained[i] == 0.0 { groups[i] } else { none })
 }
 
 // To the equations, any cell that's held is as good as fixed.

@@ -123,6 +123,7 @@ fn diagnose(history: [Round], snapshot: Snapshot, measured: Balance, options: Op
 
   // With a low `max_iterations`, no step may have come upon the pocket.
   if pockets.is_closed_basin(snapshot.cells, measured.budget, options)
+      and not pockets.can_wells_balance(snapshot, pockets.tolerance(measured.budget, options))
       and worst_wet_cell(snapshot) is some(cell) {
     return :cut_off(cell)
   }
@@ -150,9 +151,15 @@ pub fn find_stranded(snapshot: Snapshot, measured: Balance, options: Options) ->
   var worst_cell: Size? = none, worst = 0.0, total = 0.0
   for i, cell in snapshot.cells {
     if not is_held(cell) { continue }
-    imbalance = balance.imbalance(cell, snapshot.outflows[i])
+    is_alone = pockets.is_alone(cell, snapshot.outflows[i])
+    imbalance = if is_alone {
+      pockets.lone_gain(snapshot, i)
+    } else {
+      balance.imbalance(cell, snapshot.outflows[i])
+    }
+
     total += imbalance
-    if are_lone_excused and pockets.is_alone(cell, snapshot.outflows[i]) { continue }
+    if are_lone_excused and is_alone { continue }
     if imbalance.abs() > worst { (worst_cell, worst) = (i, imbalance.abs()) }
   }
 

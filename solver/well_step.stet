@@ -2,18 +2,18 @@
 //
 // Each pass holds the cells that rest on a lowest level, and solves for the others by conjugate
 // gradients. It then follows that answer for as far as it helps, and looks again at which cells
-// rest. Every move lowers the forecast's energy, so the passes can't go round in circles, and they
-// leave a sound step wherever they end.
+// rest. The moves lower the forecast's energy, so the passes leave a sound step wherever they end.
 
 import math
 import ./balance { Budget }
 import ./conjugate_gradients { Solution }
-import ./equations { Equations }
+import ./equations { Equations, is_held }
 import ./forecast { Forecast }
 import ./model { Apply, Cell, Precondition, Preconditioning, Snapshot }
 import ./options { Options }
 import ./pockets
 import ./promises { was_stopped }
+import ./well_pockets { Lookout, WellPockets }
 import ./wells { WellField, first_crossed }
 
 // The next round carries on from where these leave off, with fresher equations.
@@ -23,6 +23,7 @@ const max_passes = 30
 pub fn solve(
   snapshot: Snapshot,
   field: WellField,
+  edit lookout: Lookout,
   edit may_hide_pond: Bool,
   budget: Budget,
   options: Options,
@@ -36,12 +37,15 @@ pub fn solve(
   claim if succeeds { result.changes.size == snapshot.cells.size }
 
   cells = snapshot.cells[..]
-  var forecast = Forecast(snapshot)
+  tolerance = pockets.tolerance(budget, options)
+  var forecast = Forecast(snapshot), found = WellPockets(snapshot, field)
+  if lookout.is_due(snapshot) { found.search(snapshot, field, apply) }
+  _ = found.settle(edit forecast, snapshot, field, tolerance, apply)
   forecast.relax(cells, field, apply)
+  _ = found.settle(edit forecast, snapshot, field, tolerance, apply)
 
-  var plain = forecast.without_wells(cells, field)
+  var plain = forecast.without_wells(cells, field), iterations = 0
   first_length = residual_length(plain)
-  var iterations = 0, reduction = 1.0
   for _ in 0..max_passes {
     pass_options = Options { ..options, max_iterations: options.max_iterations - iterations }
     solution = pockets.solve_around(
@@ -55,22 +59,39 @@ pub fn solve(
       precondition,
     )
 
-    iterations += solution.iterations
-    if solution.pocket is not none { return Solution { ..solution, iterations } }
+    // This pocket is above the tolerances. If it can go to its wells, the iterations start again.
+    // Otherwise it's cut off, or it drifts.
+    if solution.pocket is not none {
+      found.search(snapshot, field, apply)
+      if not found.settle(edit forecast, snapshot, field, 0.0, apply) {
+        return Solution { ..solution, iterations: iterations + solution.iterations }
+      }
 
-    held = forecast.landings(cells, field)
+      plain = forecast.without_wells(cells, field)
+      continue
+    }
+
+    iterations += solution.iterations
     is_clear = follow(edit forecast, solution.changes, cells, field, apply)
     forecast.relax(cells, field, apply)
-    plain = forecast.without_wells(cells, field)
-    reduction = if first_length > 0.0 { residual_length(plain) / first_length } else { 0.0 }
+    _ = found.settle(edit forecast, snapshot, field, tolerance, apply)
 
+    held = plain.cells.map(cell => cell.state)
+    plain = forecast.without_wells(cells, field)
     if iterations >= options.max_iterations { break }
-    if is_clear and (reduction <= options.reduction or forecast.landings(cells, field) == held) {
-      break
-    }
+    if is_clear and plain.cells.map(cell => cell.state) == held { break }
   }
 
-  changes = List.filled_by(cells.size, i => forecast.levels[i] - cells[i].level)
+  lookout.note_step(snapshot, found, has_run_out: iterations >= options.max_iterations)
+
+  // As without wells, a lone cell's move is left out of the changes, so it holds no other back.
+  changes = List.filled_by(cells.size, i => if is_held(cells[i]) {
+    0.0
+  } else {
+    forecast.levels[i] - cells[i].level
+  })
+
+  reduction = if first_length > 0.0 { residual_length(plain) / first_length } else { 0.0 }
   Solution { changes, iterations, reduction, landings: forecast.landings(cells, field) }
 }
 

@@ -84,8 +84,14 @@ fn add_well(edit tiers: List<Tier>, well: Well) {
 pub fn rests_on(level: F64, tiers: [Tier]) -> Bool { tiers.any(tier => tier.level == level) }
 
 // Returns the combined rate of the wells whose lowest levels `level` is above.
-pub fn rate_above(level: F64, tiers: [Tier]) -> F64 {
+fn rate_above(level: F64, tiers: [Tier]) -> F64 {
   tiers.last_where(tier => tier.level < level).map(tier => tier.deeper + tier.rate) else 0.0
+}
+
+// Returns what a wet cell's wells take together, if it has `spare` to spare.
+pub fn taken_at(level: F64, spare: F64, tiers: [Tier]) -> F64 {
+  least = rate_above(level, tiers)
+  spare.clamp(least, least + (tiers.first_where(tier => tier.level == level)?.rate else 0.0))
 }
 
 // Returns the first lowest level that lies between the two ends of a move.
@@ -98,9 +104,12 @@ pub fn first_crossed(from: F64, to: F64, tiers: [Tier]) -> F64? {
 pub data Pumping {
   yields: List<F64> = [],  // One for each well, in the caller's order.
   total: F64 = 0.0,
-  short_wells: Size = 0,                // How many yield less than their rates.
-  own_sources: Map<Size, F64> = Map(),  // What the model gave each cell that has a tier.
+  short_wells: Size = 0,                 // How many yield less than their rates.
+  cells: Map<Size, PumpedCell> = Map(),  // Those that have a tier.
 }
+
+// The source that the model gave a cell, and all that its wells ask for.
+pub data PumpedCell { own_source: F64, rate: F64 }
 
 // `cells` and `outflows` are the model's own answers.
 pub fn WellField.pump(self, cells: [Cell], outflows: [F64]) -> Pumping {
@@ -116,9 +125,12 @@ pub fn WellField.pump(self, cells: [Cell], outflows: [F64]) -> Pumping {
     if amount < @wells[i].rate { short_wells += 1 }
   }
 
-  var own_sources = Map<Size, F64>()
-  for i, _ in @tiers { own_sources[i] = cells[i].source }
-  Pumping { yields, total, short_wells, own_sources }
+  var pumped = Map<Size, PumpedCell>()
+  for i, tiers in @tiers {
+    pumped[i] = PumpedCell { own_source: cells[i].source, rate: rate_above(F64.infinity(), tiers) }
+  }
+
+  Pumping { yields, total, short_wells, cells: pumped }
 }
 
 fn WellField.yield_of(self, well: Well, cell: Cell, outflow: F64) -> F64 {
