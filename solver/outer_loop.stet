@@ -17,7 +17,7 @@ import ./report_promises {
 }
 import ./stall
 import ./symmetry
-import ./well_pockets { Lookout }
+import ./well_pockets { WellPockets }
 import ./well_promises { are_fair_yields }
 import ./well_step
 import ./wells { Well, WellField }
@@ -124,7 +124,7 @@ fn converge(
   field = WellField(wells, states)
 
   var step = Step {}, had_pocket = false, may_hide_pond = true, headway = Headway()
-  var lookout = Lookout()
+  var well_pockets = WellPockets(levels.size)
   loop {
     invariant keeps_fixed(old levels, old states, levels, states)
     invariant not was_stopped()
@@ -173,7 +173,7 @@ fn converge(
     solution = probe_and_solve(
       snapshot,
       field,
-      edit lookout,
+      edit well_pockets,
       edit may_hide_pond,
       measured.budget,
       journal.history.size,
@@ -196,7 +196,7 @@ fn converge(
     }
 
     move_levels(edit levels, snapshot.cells, solution.changes, step.damping)
-    land(edit levels, snapshot, solution, step.damping, options.max_change)
+    land(edit levels, snapshot, solution, step, options)
     if options.max_change.is_finite() {
       if stall.find_stranded(snapshot, measured, options) is not none
           and pockets.lone_total(snapshot) > pockets.tolerance(measured.budget, options) {
@@ -215,7 +215,7 @@ fn converge(
 fn probe_and_solve(
   snapshot: Snapshot,
   field: WellField,
-  edit lookout: Lookout,
+  edit well_pockets: WellPockets,
   edit may_hide_pond: Bool,
   budget: Budget,
   round: Int,
@@ -224,9 +224,10 @@ fn probe_and_solve(
   preconditioning: Preconditioning,
   precondition: Precondition,
 ) -> Solution {
-  require field.cell_count == snapshot.cells.size
+  require field.cell_count == snapshot.cells.size, well_pockets.cell_count == field.cell_count
 
   claim (fails :stopped) == was_stopped()
+  claim well_pockets.cell_count == field.cell_count
   claim if succeeds { result.changes.size == snapshot.cells.size }
 
   equations = Equations(snapshot)
@@ -250,7 +251,7 @@ fn probe_and_solve(
     well_step.solve(
       snapshot,
       field,
-      edit lookout,
+      edit well_pockets,
       edit may_hide_pond,
       budget,
       options,
@@ -295,15 +296,9 @@ fn move_levels(edit levels: [F64], cells: [Cell], changes: [F64], fraction: F64)
 }
 
 // A well's yield only changes at its lowest level, which damped steps might never reach. So a cell
-// that they leave short of it goes on, as far as `max_change` lets it. It waits until that would
-// upset its flows by no more than it's out of balance, since it leaves its neighbors behind.
-fn land(
-  edit levels: [F64],
-  snapshot: Snapshot,
-  solution: Solution,
-  fraction: F64,
-  max_change: F64,
-) {
+// that they leave short of it goes on. It leaves its neighbors behind, and so it waits until that
+// would upset its flows by no more than it's out of balance.
+fn land(edit levels: [F64], snapshot: Snapshot, solution: Solution, step: Step, options: Options) {
   require snapshot.cells.size == levels.size, solution.changes.size == levels.size
 
   claim every i in 0..levels.size {
@@ -311,13 +306,24 @@ fn land(
   }
 
   if solution.landings.is_empty() { return }
+
+  // Only `max_damping` is waived. A cell that ignored the damping of a swing could keep it going.
+  undamped = step.largest_change.abs() * (step.damping / options.max_damping)
   for i, cell in snapshot.cells {
     if cell.state is not :wet { continue }
     level = solution.landings.get(i) else continue
-    short = (level - cell.level).abs() - (fraction * solution.changes[i]).abs()
+    distance = (level - cell.level).abs()
+    short = distance - (step.damping * solution.changes[i]).abs()
     imbalance = balance.imbalance(cell, snapshot.outflows[i])
-    if short >= 0.0 and short * (cell.conductance + cell.leakage) <= imbalance.abs() {
-      levels[i] = level.clamp(cell.level - max_change, cell.level + max_change)
+    if short < 0.0 or short * (cell.conductance + cell.leakage) > imbalance.abs() { continue }
+
+    reach = if is_held(cell) { options.max_change } else { min(undamped, options.max_change) }
+    levels[i] = if distance <= reach {
+      level
+    } else if level > cell.level {
+      cell.level + reach
+    } else {
+      cell.level - reach
     }
   }
 }

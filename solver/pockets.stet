@@ -203,7 +203,7 @@ pub fn number_pockets(cells: [Cell], apply: Apply) -> List<Int?> {
 }
 
 // To the equations, any cell that's held is as good as fixed.
-fn is_outlet(cell: Cell) -> Bool { is_held(cell) or cell.leakage > flat * cell.conductance }
+pub fn is_outlet(cell: Cell) -> Bool { is_held(cell) or cell.leakage > flat * cell.conductance }
 
 // Gives the cells that aren't drained a number each, which they share just if they're in the same
 // pocket. It's the index of one of the pocket's cells.

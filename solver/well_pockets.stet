@@ -3,37 +3,69 @@
 
 import ./conjugate_gradients { flat }
 import ./forecast { Forecast }
-import ./model { Apply, Snapshot }
+import ./model { Apply, Cell, Snapshot }
 import ./pockets
 import ./promises { was_stopped }
 import ./wells { WellField }
 
-// The pockets with wells that one step knows of.
+// The pockets with wells that the solve knows of. The iterations may overshoot such a pocket's
+// wells, or run out before they come upon it, so it's best known beforehand. But a search takes
+// many calls of `apply`, so what it finds is kept for as long as that stays true.
 pub type WellPockets {
   pub readonly cell_count: Size,
-  groups: List<List<Size>>,  // Each one's cells.
-  has_searched: Bool = false,
-  has_moved: Bool = false,
+  groups: List<List<Size>> = [],  // The cells of each one that has several.
+  is_due: Bool = true,            // There may be others.
+  has_searched: Bool = false,     // In this round.
 }
   claim every group in @groups {
     every cell in group { cell < @cell_count }
   }
 
-// It starts with just the pockets of one cell, which take no search.
-pub fn WellPockets.new(snapshot: Snapshot, field: WellField) -> WellPockets {
-  require field.cell_count == snapshot.cells.size
+pub fn WellPockets.new(cell_count: Size) -> WellPockets { WellPockets { cell_count } }
 
-  claim result.cell_count == snapshot.cells.size
+// While cells are flipping, a search would soon be out of date, so it waits.
+pub fn WellPockets.begin_round(edit self, snapshot: Snapshot, field: WellField, apply: Apply) {
+  require snapshot.cells.size == @cell_count
 
-  var groups = List<List<Size>>()
-  for i, _ in field.tiers {
-    if pockets.is_alone(snapshot.cells[i], snapshot.outflows[i]) { groups.push([i]) }
+  claim (fails :stopped) == was_stopped()
+  claim @cell_count == old @cell_count
+
+  @has_searched = false
+  if not @groups.is_empty() and not @are_still_pockets(snapshot.cells, apply) {
+    (@groups, @is_due) = ([], true)
   }
 
-  WellPockets { cell_count: snapshot.cells.size, groups }
+  if not snapshot.flipped.is_empty() {
+    @is_due = true
+  } else if @is_due {
+    @search(snapshot, field, apply)
+  }
 }
 
-// Adds the others, unless it already has.
+// No water leaves a pocket that's level, even if each one stands at a different height.
+fn WellPockets.are_still_pockets(self, cells: [Cell], apply: Apply) -> Bool {
+  require cells.size == @cell_count
+
+  claim (fails :stopped) == was_stopped()
+
+  var heights = List.filled(cells.size, 0.0), outflows = List.filled(cells.size, 0.0)
+  for i, group in @groups {
+    for cell in group { heights[cell] = F64(i + 1) }
+  }
+
+  model.call_apply(heights, edit outflows, apply)
+  model.check_flows(outflows)
+  for i, cell in cells {
+    if heights[i] == 0.0 { continue }
+    if pockets.is_outlet(cell) or outflows[i].abs() > flat * cell.conductance * heights[i] {
+      return false
+    }
+  }
+
+  true
+}
+
+// Does nothing if this round has already searched.
 pub fn WellPockets.search(edit self, snapshot: Snapshot, field: WellField, apply: Apply) {
   require snapshot.cells.size == @cell_count
 
@@ -46,32 +78,8 @@ pub fn WellPockets.search(edit self, snapshot: Snapshot, field: WellField, apply
     if number is some(pocket) { members.get_or_insert(pocket, []).push(i) }
   }
 
-  for _, group in members {
-    if group.any(cell => field.tiers.has(cell)) { @groups.push(group) }
-  }
-
-  @has_searched = true
-}
-
-// Decides whether a step should search before its iterations, which may overshoot a pocket's wells
-// or run out before they come upon it. A search is slow, so it waits for a round with no flips.
-pub type Lookout { may_find_any: Bool = true, are_still: Bool = false }
-
-pub fn Lookout.new() -> Lookout { Lookout {} }
-
-pub fn Lookout.is_due(self, snapshot: Snapshot) -> Bool {
-  @may_find_any and not @are_still and snapshot.flipped.is_empty()
-}
-
-pub fn Lookout.note_step(edit self, snapshot: Snapshot, found: WellPockets, has_run_out: Bool) {
-  has_flipped = not snapshot.flipped.is_empty()
-  @may_find_any = if found.has_searched {
-    found.groups.any(group => group.size > 1)
-  } else {
-    @may_find_any or has_flipped
-  }
-
-  @are_still = not (found.has_moved or has_run_out or has_flipped)
+  @groups = members.values().filter(group => group.any(cell => field.tiers.has(cell)))
+  (@is_due, @has_searched) = (false, true)
 }
 
 // A tier of wells, and how far its cell would have to rise to rest on it. It's overshot if the cell
@@ -80,24 +88,28 @@ data Stop { cell: Size, level: F64, rate: F64, rise: F64, is_overshot: Bool }
 
 // Moves each pocket to where its wells take its gain, or as near to that as they can, and says
 // whether any moved. None does if together they're within `tolerance`, unless one has overshot.
+//
+// The iterations can solve a pocket in which a cell rests on a lowest level, and even a tiny move
+// would lose that. So `spares_resting` leaves such a pocket where it is.
 pub fn WellPockets.settle(
-  edit self,
+  self,
   edit forecast: Forecast,
   snapshot: Snapshot,
   field: WellField,
   tolerance: F64,
   apply: Apply,
+  spares_resting: Bool = true,
 ) -> Bool {
   require forecast.levels.size == @cell_count,
     snapshot.cells.size == @cell_count,
     field.cell_count == @cell_count
 
   claim (fails :stopped) == was_stopped()
-  claim @cell_count == old @cell_count and forecast.levels.size == @cell_count
+  claim forecast.levels.size == @cell_count
 
-  levels = @settled_levels(forecast.levels, snapshot, field, tolerance) else return false
+  levels =
+    @settled_levels(forecast.levels, snapshot, field, tolerance, spares_resting) else return false
   forecast = forecast.moved_to(levels, snapshot.cells, field, apply)
-  @has_moved = true
   true
 }
 
@@ -107,14 +119,22 @@ fn WellPockets.settled_levels(
   snapshot: Snapshot,
   field: WellField,
   tolerance: F64,
+  spares_resting: Bool,
 ) -> List<F64>? {
-  require levels.size == @cell_count, snapshot.cells.size == @cell_count
+  require levels.size == @cell_count,
+    snapshot.cells.size == @cell_count,
+    field.cell_count == @cell_count
 
   claim if result is some(settled) { settled.size == levels.size }
 
-  if @groups.is_empty() { return none }
+  var groups = copy @groups
+  for i, _ in field.tiers {
+    if pockets.is_alone(snapshot.cells[i], snapshot.outflows[i]) { groups.push([i]) }
+  }
+
+  if groups.is_empty() { return none }
   var settled = copy levels, total = 0.0, has_stop = false, has_overshot = false
-  for group in @groups {
+  for group in groups {
     var stops = List<Stop>(), gain = 0.0, rounding = 0.0
     for cell in group {
       gain += snapshot.own_source(cell)
@@ -128,6 +148,7 @@ fn WellPockets.settled_levels(
     }
 
     total += excess(gain, stops).abs()
+    if spares_resting and stops.any(stop => stop.rise == 0.0) { continue }
     stops.sort_by(stop => stop.rise)
     stop = find_stop(gain, rounding, tolerance, stops) else continue
     for cell in group {

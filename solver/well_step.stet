@@ -13,7 +13,7 @@ import ./model { Apply, Cell, Precondition, Preconditioning, Snapshot }
 import ./options { Options }
 import ./pockets
 import ./promises { was_stopped }
-import ./well_pockets { Lookout, WellPockets }
+import ./well_pockets { WellPockets }
 import ./wells { WellField, first_crossed }
 
 // The next round carries on from where these leave off, with fresher equations.
@@ -23,7 +23,7 @@ const max_passes = 30
 pub fn solve(
   snapshot: Snapshot,
   field: WellField,
-  edit lookout: Lookout,
+  edit well_pockets: WellPockets,
   edit may_hide_pond: Bool,
   budget: Budget,
   options: Options,
@@ -31,18 +31,19 @@ pub fn solve(
   preconditioning: Preconditioning,
   precondition: Precondition,
 ) -> Solution {
-  require field.cell_count == snapshot.cells.size
+  require field.cell_count == snapshot.cells.size, well_pockets.cell_count == field.cell_count
 
   claim (fails :stopped) == was_stopped()
+  claim well_pockets.cell_count == field.cell_count
   claim if succeeds { result.changes.size == snapshot.cells.size }
 
   cells = snapshot.cells[..]
   tolerance = pockets.tolerance(budget, options)
-  var forecast = Forecast(snapshot), found = WellPockets(snapshot, field)
-  if lookout.is_due(snapshot) { found.search(snapshot, field, apply) }
-  _ = found.settle(edit forecast, snapshot, field, tolerance, apply)
+  var forecast = Forecast(snapshot)
+  well_pockets.begin_round(snapshot, field, apply)
+  _ = well_pockets.settle(edit forecast, snapshot, field, tolerance, apply, spares_resting: false)
   forecast.relax(cells, field, apply)
-  _ = found.settle(edit forecast, snapshot, field, tolerance, apply)
+  _ = well_pockets.settle(edit forecast, snapshot, field, tolerance, apply)
 
   var plain = forecast.without_wells(cells, field), iterations = 0
   first_length = residual_length(plain)
@@ -62,8 +63,8 @@ pub fn solve(
     // This pocket is above the tolerances. If it can go to its wells, the iterations start again.
     // Otherwise it's cut off, or it drifts.
     if solution.pocket is not none {
-      found.search(snapshot, field, apply)
-      if not found.settle(edit forecast, snapshot, field, 0.0, apply) {
+      well_pockets.search(snapshot, field, apply)
+      if not well_pockets.settle(edit forecast, snapshot, field, 0.0, apply) {
         return Solution { ..solution, iterations: iterations + solution.iterations }
       }
 
@@ -74,15 +75,13 @@ pub fn solve(
     iterations += solution.iterations
     is_clear = follow(edit forecast, solution.changes, cells, field, apply)
     forecast.relax(cells, field, apply)
-    _ = found.settle(edit forecast, snapshot, field, tolerance, apply)
+    _ = well_pockets.settle(edit forecast, snapshot, field, tolerance, apply)
 
     held = plain.cells.map(cell => cell.state)
     plain = forecast.without_wells(cells, field)
     if iterations >= options.max_iterations { break }
     if is_clear and plain.cells.map(cell => cell.state) == held { break }
   }
-
-  lookout.note_step(snapshot, found, has_run_out: iterations >= options.max_iterations)
 
   // As without wells, a lone cell's move is left out of the changes, so it holds no other back.
   changes = List.filled_by(cells.size, i => if is_held(cells[i]) {

@@ -437,7 +437,7 @@ fn draw_ponds(edit rng: random.Rng, ponds: [Pond]) -> (Network, List<Well>) {
   (network, wells)
 }
 
-test "pockets of any shape settle where their wells take their gains" (ponds: Ponds, seed: u32) {
+fn expect_ponds_settle(ponds: [Pond], seed: u32) {
   var rng = random.new(seed)
   (network, wells) = draw_ponds(edit rng, ponds)
   size = network.sources.size
@@ -446,7 +446,36 @@ test "pockets of any shape settle where their wells take their gains" (ponds: Po
   expect solved.report.outcome == :converged
 }
 
-test "a pocket that gains nothing ends at its deepest well, and no lower" (size: Side, seed: u32) {
+test "pockets of any shape settle where their wells take their gains" (ponds: Ponds, seed: u32) {
+  expect_ponds_settle(ponds, seed)
+}
+
+test "a pocket isn't moved off the wells that it has just come to rest on" {
+  expect_ponds_settle(
+    [Pond { size: 5, share: 1 }, Pond { size: 4, share: 0 }, Pond { size: 3, share: 0 }],
+    4105,
+  )
+}
+
+test "a cell that hops on and off a lowest level doesn't damp the steps to nothing" {
+  expect_ponds_settle([Pond { size: 5, share: 0 }, Pond { size: 3, share: 0 }], 4020)
+  expect_ponds_settle(
+    [Pond { size: 3, share: 5 }, Pond { size: 2, share: 0 }, Pond { size: 2, share: 0 }],
+    94187856,
+  )
+}
+
+test "a closed basin that only rounding keeps from balancing isn't cut off" {
+  basin = Network { ..tangle(12, each(0..10)), sources: List.filled(12, 0.1), rivers: [] }
+  exact = Options { ..Options.new(0.0), budget_tolerance: 0.0 }
+  solved = run(basin, [500.0; 12], [CellState.wet; 12], [well(3, 25.0, 480.0)], exact)
+  expect solved.report.outcome == :failed(:stalled)
+}
+
+test "a pocket that gains nothing ends at its deepest well, if its steps are exact" (
+  size: Side,
+  seed: u32,
+) {
   var rng = random.new(seed)
   pond = Network { ..hills(size, 3, seed).network, sources: List.filled(3 * size, 0.0) }
   wells =
@@ -456,7 +485,7 @@ test "a pocket that gains nothing ends at its deepest well, and no lower" (size:
     List.filled(3 * size, 14.0),
     List.filled(3 * size, CellState.wet),
     wells,
-    draw_options(edit rng),
+    Options { ..draw_options(edit rng), reduction: 1e-8, max_damping: 1.0 },
   )
   deepest = wells.map(one => one.lowest_level).min() else never
   expect_solved(solved, wells.map(_ => 0.0), List.filled(3 * size, deepest))
