@@ -77,6 +77,18 @@ void basin_free(Basin *basin) {
   free(basin->east);
   free(basin->south);
   free(basin->inverse_pivot);
+  free(basin->wells);
+}
+
+void basin_make_wells(Basin *basin, double height) {
+  basin->wells = zeroed(basin->size, sizeof *basin->wells);
+  for (size_t i = 0; i < basin->size; i++) {
+    // On the coarsest grid, the well field reaches the oasis.
+    if (basin->pumping[i] == 0 || basin->states[i] == aquifer_CellState_fixed) continue;
+    basin->wells[basin->well_count++] = (aquifer_Well){
+        .cell = i, .rate = basin->pumping[i], .lowest_level = basin->bedrock[i] + height};
+    basin->pumping[i] = 0;
+  }
 }
 
 // Returns the mean level of a cell's wet neighbors, or minus infinity if it has none.
@@ -199,8 +211,13 @@ bool basin_precondition(void *context, aquifer_F64Slice imbalances, aquifer_Muta
 }
 
 aquifer_Report basin_solve(Basin *basin, const aquifer_Options *options) {
-  return aquifer_solve_preconditioned((aquifer_MutableF64Slice){basin->levels, basin->size},
-                                      (aquifer_MutableCellStateSlice){basin->states, basin->size},
-                                      options, basin_update, basin, basin_apply, basin,
-                                      basin_precondition, basin);
+  aquifer_MutableF64Slice levels = {basin->levels, basin->size};
+  aquifer_MutableCellStateSlice states = {basin->states, basin->size};
+  if (!basin->wells) {
+    return aquifer_solve_preconditioned(levels, states, options, basin_update, basin, basin_apply,
+                                        basin, basin_precondition, basin);
+  }
+  aquifer_WellSlice wells = {basin->wells, basin->well_count};
+  return aquifer_solve_preconditioned_with_wells(levels, states, wells, options, basin_update, basin,
+                                                 basin_apply, basin, basin_precondition, basin);
 }

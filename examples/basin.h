@@ -18,11 +18,17 @@ typedef struct {
   double *beside;          // The mean level of the wet neighbors.
   double *east, *south;    // The conductances to those neighbors, as of the last update.
   double *inverse_pivot;   // The preconditioner's, as of the last update.
+  aquifer_Well *wells;     // The pumps, if they've been handed over to the solver.
+  size_t well_count;
 } Basin;
 
 // `pumping` is the whole well field's rate.
 Basin basin_new(size_t side, double pumping);
 void basin_free(Basin *basin);
+
+// Takes the pumps out of the model's sources, and makes each pumped cell a well that may draw the
+// water down to `height` above its bedrock.
+void basin_make_wells(Basin *basin, double height);
 
 // The solver's callbacks. Their context is a Basin.
 bool basin_update(void *context, aquifer_MutableCellSlice cells);

@@ -1,6 +1,8 @@
 // Solves the basin, and prints the solver's report and a map of the levels.
 //
-//     demo [CELLS_PER_SIDE [CUBIC_METERS_PUMPED_A_DAY]]
+//     demo [CELLS_PER_SIDE [CUBIC_METERS_PUMPED_A_DAY [METERS_ABOVE_BEDROCK]]]
+//
+// The third figure makes each pumped cell a well, which may draw the water down that far.
 #include <inttypes.h>
 #include <math.h>
 #include <stdio.h>
@@ -22,6 +24,15 @@ static void print_history(aquifer_RoundList history) {
   aquifer_Budget budget = history.data[history.size - 1].balance.budget;
   printf("\nBudget in m3/day: %.1f added, %.1f removed, %.1f from the oasis\n", budget.added,
          budget.removed, budget.from_fixed);
+}
+
+static void print_wells(const Basin *basin, aquifer_RoundList history) {
+  if (!basin->wells || history.size == 0) return;
+  double asked = 0;
+  for (size_t i = 0; i < basin->well_count; i++) asked += basin->wells[i].rate;
+  const aquifer_Round *last = &history.data[history.size - 1];
+  printf("Wells in m3/day: %zu ask for %.0f and yield %.0f, with %" PRId64 " cut back\n",
+         basin->well_count, asked, last->total_yield, last->short_wells);
 }
 
 static void print_cell(const Basin *basin, size_t cell) {
@@ -79,18 +90,23 @@ static double number(const char *text) {
 int main(int argc, char **argv) {
   double side = argc > 1 ? number(argv[1]) : 100;
   double pumping = argc > 2 ? number(argv[2]) : 60000;
-  if (argc > 3 || !(side >= 2 && side <= UINT32_MAX && side == floor(side)) || isnan(pumping)) {
-    fputs("usage: demo [CELLS_PER_SIDE [CUBIC_METERS_PUMPED_A_DAY]]\n", stderr);
+  double height = argc > 3 ? number(argv[3]) : 0;
+  if (argc > 4 || !(side >= 2 && side <= UINT32_MAX && side == floor(side)) || isnan(pumping) ||
+      isnan(height)) {
+    fputs("usage: demo [CELLS_PER_SIDE [CUBIC_METERS_PUMPED_A_DAY [METERS_ABOVE_BEDROCK]]]\n",
+          stderr);
     return 2;
   }
 
   Basin basin = basin_new(side, pumping);
+  if (argc > 3) basin_make_wells(&basin, height);
   aquifer_Options options = aquifer_Options_new(0.001);  // A liter a day.
   options.worst_count = 3;
   aquifer_Report report = basin_solve(&basin, &options);
   bool converged = report.outcome.kind == aquifer_Outcome_converged;
 
   print_history(report.history);
+  print_wells(&basin, report.history);
   print_cells(&basin, &report);
   if (converged) print_map(&basin);
 

@@ -35,7 +35,7 @@ static bool have_same_values(const Basin *a, const Basin *b) {
 }
 
 // Checks the basin's levels again, without the library.
-static void expect_balanced(Basin *basin) {
+static void expect_balanced(Basin *basin, aquifer_F64List yields) {
   size_t size = basin->size;
   aquifer_Cell *cells = calloc(size, sizeof *cells);
   double *outflows = calloc(size, sizeof *outflows);
@@ -46,6 +46,17 @@ static void expect_balanced(Basin *basin) {
   basin_update(basin, (aquifer_MutableCellSlice){cells, size});
   basin_apply(basin, (aquifer_F64Slice){basin->levels, size},
               (aquifer_MutableF64Slice){outflows, size});
+
+  // No cell of the basin has two wells.
+  EXPECT(yields.size == basin->well_count);
+  for (size_t i = 0; i < yields.size; i++) {
+    aquifer_Well well = basin->wells[i];
+    aquifer_Cell *cell = &cells[well.cell];
+    bool is_wet = cell->state == aquifer_CellState_wet;
+    EXPECT(yields.data[i] >= (is_wet && cell->level > well.lowest_level ? well.rate : 0));
+    EXPECT(yields.data[i] <= (is_wet && cell->level >= well.lowest_level ? well.rate : 0));
+    cell->source -= yields.data[i];
+  }
 
   double in = 0, out = 0;
   for (size_t i = 0; i < size; i++) {
@@ -66,7 +77,7 @@ static void *expect_solved(void *basin) {
   EXPECT(report.outcome.kind == aquifer_Outcome_converged);
   EXPECT(report.history.data[report.history.size - 1].dry_cells > 0);
   EXPECT(report.worst_cells.size == 10);
-  expect_balanced(basin);
+  expect_balanced(basin, report.yields);
   aquifer_drop_Report(&report);
   return NULL;
 }
@@ -105,6 +116,42 @@ static void overpumping_names_the_wells_and_keeps_the_start(void) {
   basin_free(&start);
 }
 
+static void expect_yield(size_t side, double pumping, bool is_preconditioned, double wanted) {
+  Basin basin = basin_new(side, pumping);
+  basin_make_wells(&basin, 5);
+  aquifer_Options options = aquifer_Options_new(TOLERANCE);
+  aquifer_Report report =
+      is_preconditioned
+          ? basin_solve(&basin, &options)
+          : aquifer_solve_with_wells((aquifer_MutableF64Slice){basin.levels, basin.size},
+                                     (aquifer_MutableCellStateSlice){basin.states, basin.size},
+                                     (aquifer_WellSlice){basin.wells, basin.well_count}, &options,
+                                     basin_update, &basin, basin_apply, &basin);
+  EXPECT(report.outcome.kind == aquifer_Outcome_converged);
+  EXPECT(fabs(report.history.data[report.history.size - 1].total_yield / wanted - 1) <= 0.005);
+  expect_balanced(&basin, report.yields);
+  aquifer_drop_Report(&report);
+  basin_free(&basin);
+}
+
+static void overpumped_wells_are_cut_back(void) {
+  expect_yield(60, OVERPUMPING, false, 124500);
+  expect_yield(60, OVERPUMPING, true, 124500);
+  expect_yield(300, 200000, true, 133170);
+}
+
+static void a_well_in_a_negative_cell_is_refused_without_aborting(void) {
+  Basin basin = basin_new(60, SAFE_PUMPING);
+  basin_make_wells(&basin, 5);
+  basin.wells[7].cell = -1;
+  aquifer_Options options = aquifer_Options_new(TOLERANCE);
+  aquifer_Report report = basin_solve(&basin, &options);
+  EXPECT(failed_with(&report, aquifer_Problem_bad_well) && report.outcome.failed.bad_well == 7);
+  EXPECT(report.yields.size == 0);
+  aquifer_drop_Report(&report);
+  basin_free(&basin);
+}
+
 static void running_out_of_memory_keeps_the_start(void) {
   Basin basin = basin_new(300, SAFE_PUMPING), start = basin_new(300, SAFE_PUMPING);
   aquifer_Heap heap = {.limit = 100 * basin.size};
@@ -141,7 +188,7 @@ static void a_million_cells_balance(void) {
   aquifer_Options options = aquifer_Options_new(TOLERANCE);
   aquifer_Report report = basin_solve(&basin, &options);
   EXPECT(report.outcome.kind == aquifer_Outcome_converged);
-  expect_balanced(&basin);
+  expect_balanced(&basin, report.yields);
   aquifer_drop_Report(&report);
   basin_free(&basin);
 }
@@ -189,6 +236,8 @@ static void half_a_million_ponds_are_added_up(void) {
 int main(void) {
   threads_get_the_same_answer_as_one_caller();
   overpumping_names_the_wells_and_keeps_the_start();
+  overpumped_wells_are_cut_back();
+  a_well_in_a_negative_cell_is_refused_without_aborting();
   running_out_of_memory_keeps_the_start();
   one_lopsided_link_is_found_among_a_million_cells();
   a_million_cells_balance();

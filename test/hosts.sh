@@ -24,7 +24,11 @@ expect_demo() {
 compile examples/demo.c dist/demo
 expect_demo 0 '^Solved'
 expect_demo 1 '^Failed: some cells keep flipping' 60 130000
+expect_demo 1 '^Failed: some cells keep flipping' 300 200000
+expect_demo 0 ': 376 ask for 129987 and yield 124[0-9][0-9][0-9], with 4 cut back$' 60 130000 5
+expect_demo 0 ': 9176 ask for [0-9]* and yield 133[0-9][0-9][0-9], with 44[0-9] cut back$' 300 200000 5
 expect_demo 2 '^usage' 1
+expect_demo 2 '^usage' 60 130000 deep
 
 awk '/^```/ { is_c = $0 == "```c"; next } is_c' README.md > dist/readme.c
 compile dist/readme.c dist/readme
