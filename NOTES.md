@@ -1,7 +1,10 @@
 # Notes
 
 ## Open questions for the owner
-None.
+- **May a well's cell outrun `max_damping`?** A fraction of a step never lands exactly on a lowest
+  level, so today a cell that's nearly there goes the rest of the way. `max_change` always holds.
+- **Is a pocket that's still on its way to its wells at `max_rounds` cut off?** Today it's
+  `out_of_rounds`, since it has an outlet.
 
 ## Rules that must always hold
 1. **Success means that every cell balances.** No cell, apart from a fixed one, gains or loses more
@@ -68,4 +71,14 @@ None.
 - A yield is taken off its cell's source before the budget sorts that into added or removed.
 - A pocket that gains from nothing up to its wells' combined rate settles where they take that gain.
   The rules for pockets apply to what its wells can't make up.
+- A pocket within the tolerances, counting what its wells yield as it stands, isn't moved to them.
+- A pocket that gains nothing balances anywhere below its wells. One that they drain stops at the
+  deepest lowest level, though loose or damped steps can leave it a little lower.
+- A closed basin that stalls stays `stalled` if its wells could take its net gain.
+- A cell that's heading for a lowest level counts as heading one way, as a pocket does. If it's a
+  pocket by itself it goes at the whole `max_change`, and a round's `step` leaves that move out.
+- While a pocket that its wells can't balance fills or drains, the other wells' cells wait for it.
+- A step with wells solves several times, and those share its `max_iterations`. Iterations that are
+  started again, because they came upon a pocket, aren't counted.
+- A well that asks for nothing is never short. One in a dry cell is, and the demo calls it cut back.
 - A bad well fails the solve before the model is called. Bad options, sizes and levels are named first.

@@ -30,9 +30,18 @@ expect_demo 0 ': 9176 ask for [0-9]* and yield 133[0-9][0-9][0-9], with 44[0-9] 
 expect_demo 2 '^usage' 1
 expect_demo 2 '^usage' 60 130000 deep
 
-awk '/^```/ { is_c = $0 == "```c"; next } is_c' README.md > dist/readme.c
+# Prints the README's block of C with this number.
+readme_block() {
+  awk -v wanted="$1" '/^```/ { is_wanted = $0 == "```c" && ++count == wanted; next } is_wanted' README.md
+}
+
+readme_block 1 > dist/readme.c
 compile dist/readme.c dist/readme
 [ "$(dist/readme)" = "The well stands at 492.50 m" ]
+
+{ readme_block 1 | sed '/^int main/,$d'; readme_block 2; } > dist/readme.c
+compile dist/readme.c dist/readme
+[ "$(dist/readme)" = "It yields 250 at 495.00 m" ]
 
 compile test/caller.c dist/caller
 dist/caller
