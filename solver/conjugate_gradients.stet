@@ -37,10 +37,12 @@ pub fn solve(
 ) -> Solution {
   claim (fails :stopped) == was_stopped()
   claim if succeeds { result.changes.size == equations.diagonal.size }
+  claim if succeeds { 0 <= result.iterations <= max(max_iterations, 0) }
 
   var limit = max_iterations
   loop {
     invariant not was_stopped()
+    invariant limit <= max_iterations
     decreases max(limit, 0)
 
     match iterate(equations, target, limit, apply, preconditioning, precondition) {
@@ -67,6 +69,7 @@ fn iterate(
   claim if succeeds {
     match result {
       :solved(solution) => solution.changes.size == equations.diagonal.size
+        and 0 <= solution.iterations <= max(max_iterations, 0)
       :strayed(best_count) => 0 <= best_count < max_iterations
     }
   }

@@ -144,7 +144,9 @@ pub fn observe(
   check_flows(outflows)
 
   pumping = field.pump(cells, outflows)
-  for i, well in field.wells { cells[well.cell].source -= pumping.yields[i] }
+  spec answer = cells
+  field.deduct(pumping.yields, edit cells)
+  prove identical(cells.map(cell => cell.state), answer.map(cell => cell.state))
   Snapshot { cells, outflows, flipped, pumping }
 }
 

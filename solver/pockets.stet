@@ -92,6 +92,7 @@ pub fn solve_around(
 
   claim (fails :stopped) == was_stopped()
   claim if succeeds { result.changes.size == snapshot.cells.size }
+  claim if succeeds { 0 <= result.iterations <= max(options.max_iterations, 0) }
 
   target = equations.useful_reduction(budget, options)
   solution = conjugate_gradients.solve(

@@ -73,13 +73,35 @@ pub fn WellPockets.search(edit self, snapshot: Snapshot, field: WellField, apply
   claim @cell_count == old @cell_count
 
   if @has_searched { return }
+  @groups = group_cells(pockets.number_pockets(snapshot.cells, apply), field)
+  (@is_due, @has_searched) = (false, true)
+}
+
+// Returns the cells of each numbered pocket that has a well.
+fn group_cells(numbers: [Int?], field: WellField) -> List<List<Size>> {
+  claim every group in result {
+    every cell in group { cell < numbers.size }
+  }
+
   var members = Map<Int, List<Size>>()
-  for i, number in pockets.number_pockets(snapshot.cells, apply) {
+  for i, number in numbers {
+    invariant every _, group in members {
+      every cell in group { cell < numbers.size }
+    }
+
     if number is some(pocket) { members.get_or_insert(pocket, []).push(i) }
   }
 
-  @groups = members.values().filter(group => group.any(cell => field.tiers.has(cell)))
-  (@is_due, @has_searched) = (false, true)
+  var groups = List<List<Size>>()
+  for _, group in members {
+    invariant every kept in groups {
+      every cell in kept { cell < numbers.size }
+    }
+
+    if group.any(cell => field.tiers.has(cell)) { groups.push(group) }
+  }
+
+  groups
 }
 
 // A tier of wells, and how far its cell would have to rise to rest on it. It's overshot if the cell

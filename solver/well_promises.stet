@@ -54,6 +54,15 @@ pub spec fn less_yields(cells: [Cell], wells: [Well], yields: [F64], count: Int)
   earlier[..at] + [pumped] + earlier[at + 1..]
 }
 
+// The levels and the states are the same. A source may have fallen, even to minus infinity.
+pub spec fn keeps_levels(cells: [Cell], own: [Cell]) -> Bool {
+  cells.size == own.size and every i, cell in cells {
+    identical(cell.level, own[i].level)
+      and cell.state == own[i].state
+      and (cell.source < F64.infinity() or not own[i].source < F64.infinity())
+  }
+}
+
 pub spec fn tallies_yields(pumping: Pumping, wells: [Well]) -> Bool {
   identical(pumping.total, total_yield(pumping.yields, wells.size))
     and pumping.short_wells == count_short(wells, pumping.yields, wells.size)

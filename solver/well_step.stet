@@ -36,6 +36,8 @@ pub fn solve(
   claim (fails :stopped) == was_stopped()
   claim well_pockets.cell_count == field.cell_count
   claim if succeeds { result.changes.size == snapshot.cells.size }
+  claim before model.call_apply { not was_stopped() }
+  claim before model.call_precondition { not was_stopped() }
 
   cells = snapshot.cells[..]
   tolerance = pockets.tolerance(budget, options)
@@ -48,6 +50,11 @@ pub fn solve(
   var plain = forecast.without_wells(cells, field), iterations = 0
   first_length = residual_length(plain)
   for _ in 0..max_passes {
+    invariant not was_stopped()
+    invariant forecast.levels.size == cells.size and plain.cells.size == cells.size
+    invariant well_pockets.cell_count == field.cell_count
+    invariant 0 <= iterations <= max(options.max_iterations, 0)
+
     pass_options = Options { ..options, max_iterations: options.max_iterations - iterations }
     solution = pockets.solve_around(
       plain,
@@ -120,6 +127,8 @@ fn follow(
 
   var fraction = 1.0
   for _ in 0..max_halvings {
+    invariant not was_stopped()
+
     var levels = List.filled_by(cells.size, i => forecast.levels[i] + fraction * changes[i])
     through = forecast.moved_to(levels, cells, field, apply)
     for i, tiers in field.tiers {

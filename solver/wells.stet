@@ -2,7 +2,9 @@
 
 import ./model { Cell, CellState }
 import ./problem { Problem }
-import ./well_promises { are_sound_wells, is_sound_well, keeps_well_rules, tallies_yields }
+import ./well_promises {
+  are_sound_wells, is_sound_well, keeps_levels, keeps_well_rules, less_yields, tallies_yields,
+}
 
 // The model leaves these wells out of its sources.
 pub data Well {
@@ -30,7 +32,9 @@ pub type WellField {
   pub readonly tiers: Map<Size, List<Tier>>,
 }
   claim every well in @wells {
-    0 <= well.cell < @cell_count and 0.0 <= well.rate < F64.infinity()
+    0 <= well.cell < @cell_count
+      and 0.0 <= well.rate < F64.infinity()
+      and well.lowest_level.is_finite()
   }
   claim every cell, _ in @tiers { cell < @cell_count }
 
@@ -114,9 +118,11 @@ pub data PumpedCell { own_source: F64, rate: F64 }
 // `cells` and `outflows` are the model's own answers.
 pub fn WellField.pump(self, cells: [Cell], outflows: [F64]) -> Pumping {
   require cells.size == @cell_count, outflows.size == @cell_count
+  proved require every cell in cells { not cell.level.is_nan() }
 
   claim keeps_well_rules(@wells, result.yields, cells)
   claim tallies_yields(result, @wells)
+  claim every amount in result.yields { amount >= 0.0 }
 
   yields = @wells.map(well => @yield_of(well, cells[well.cell], outflows[well.cell]))
   var total = 0.0, short_wells = 0
@@ -131,6 +137,22 @@ pub fn WellField.pump(self, cells: [Cell], outflows: [F64]) -> Pumping {
   }
 
   Pumping { yields, total, short_wells, cells: pumped }
+}
+
+// Takes each well's yield off its cell's source.
+pub fn WellField.deduct(self, yields: [F64], edit cells: [Cell]) {
+  require cells.size == @cell_count, yields.size == @wells.size
+  proved require every amount in yields { amount >= 0.0 }
+
+  claim identical(cells, less_yields(old cells, @wells, yields, @wells.size))
+  claim keeps_levels(cells, old cells)
+
+  for i, well in @wells {
+    invariant identical(cells, less_yields(old cells, @wells, yields, i))
+    invariant keeps_levels(cells, old cells)
+
+    cells[well.cell].source -= yields[i]
+  }
 }
 
 fn WellField.yield_of(self, well: Well, cell: Cell, outflow: F64) -> F64 {
