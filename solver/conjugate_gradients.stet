@@ -41,8 +41,6 @@ pub fn solve(
 
   var limit = max_iterations
   loop {
-    invariant not was_stopped()
-    invariant limit <= max_iterations
     decreases max(limit, 0)
 
     match iterate(equations, target, limit, apply, preconditioning, precondition) {

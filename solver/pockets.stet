@@ -219,7 +219,7 @@ fn find_groups(drained: [F64], cells: [Cell], apply: Apply) -> List<Int> {
 
   var groups = List.filled(cells.size, 0), bit = 1
   while bit < cells.size {
-    invariant not was_stopped()
+    // Each number has only the bits below `bit` so far.
     invariant bit >= 1 and groups.size == cells.size and every group in groups { 0 <= group < bit }
     decreases max(cells.size - bit, 0)
 

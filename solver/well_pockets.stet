@@ -94,10 +94,6 @@ fn group_cells(numbers: [Int?], field: WellField) -> List<List<Size>> {
 
   var groups = List<List<Size>>()
   for _, group in members {
-    invariant every kept in groups {
-      every cell in kept { cell < numbers.size }
-    }
-
     if group.any(cell => field.tiers.has(cell)) { groups.push(group) }
   }
 

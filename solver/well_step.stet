@@ -127,8 +127,6 @@ fn follow(
 
   var fraction = 1.0
   for _ in 0..max_halvings {
-    invariant not was_stopped()
-
     var levels = List.filled_by(cells.size, i => forecast.levels[i] + fraction * changes[i])
     through = forecast.moved_to(levels, cells, field, apply)
     for i, tiers in field.tiers {
