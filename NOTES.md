@@ -1,10 +1,9 @@
 # Notes
 
 ## Open questions for the owner
-- **May a well's cell outrun `max_damping`?** A fraction of a step never lands exactly on a lowest
-  level, so today a cell that's nearly there goes the rest of the way. `max_change` always holds.
-- **Is a pocket that's still on its way to its wells at `max_rounds` cut off?** Today it's
-  `out_of_rounds`, since it has an outlet.
+- **Should `level_tolerance` test a start that already balances?** Rule 8 says that such a start comes
+  back unchanged, so today it succeeds with no step, even if its clay is far out. That includes an
+  answer that was found with the option off.
 
 ## Rules that must always hold
 1. **Success means that every cell balances.** No cell, apart from a fixed one, gains or loses more
@@ -27,6 +26,9 @@
 13. **Every rule above holds with wells,** counting exactly the yields that are reported.
 14. **A program that gives no wells builds unchanged,** and gets exactly the answers that it did before
     there were wells, as quickly.
+15. **With `level_tolerance` on, no success follows a step that asked to move a level further** than
+    that.
+16. **With it off, every answer is exactly what it was before there was such an option,** as quickly.
 
 ## Other rules
 - The caller gives the tolerance for a cell. By default the whole aquifer may be out by that much, or
@@ -44,9 +46,10 @@
 - The starting values are the levels and the states. After a failure, the model's own conductances
   are those of the last levels that were tried.
 - A solve that fails before it has checked one round has no history and no worst cells.
-- Symmetry is probed before each step, among the wet cells. Levels that already balance are accepted
+- Symmetry is probed before each step, among the wet cells. A start that already balances is accepted
   with no probe.
-- A very fine `reduction` isn't followed past a tenth of the tolerances, or past rounding.
+- A very fine `reduction` isn't followed past rounding. Nor is it followed past a tenth of the
+  tolerances, unless `level_tolerance` is on.
 - A solve that gives up blames a pocket only if the last round's equations still have it.
 - A solve that reaches `max_rounds` after a pocket has moved, or just after a step that asked for more
   than `max_change`, is `cut_off` if its pockets are above the tolerances, even ones that no step found.
@@ -82,3 +85,9 @@
   started again, because they came upon a pocket, aren't counted.
 - A well that asks for nothing is never short. One in a dry cell is, and the demo calls it cut back.
 - A bad well fails the solve before the model is called. Bad options, sizes and levels are named first.
+- With `level_tolerance` on, a round that balances but flips a cell takes a step too.
+- For `level_tolerance`, a pocket that fills or drains asks to move without limit, however small
+  `max_change` is. A lone cell that's heading for a lowest level asks for the whole way there.
+- `level_tolerance` doesn't fill or drain a pocket that the tolerances leave alone.
+- With `level_tolerance` on, the steps are shrinking if the last was smaller than the one before, or if
+  they've fallen over `patience` rounds as an imbalance has to. They're measured by `largest_change`.
