@@ -2,96 +2,20 @@
 
 import random
 import ../aquifer
-import ../solver/model { Apply, CellState, Precondition, Preconditioning, Update }
+import ../solver/model { CellState, Preconditioning }
 import ../solver/networks { Link, Network, River, are_near, first_fixed, tangle }
 import ../solver/options { Options }
 import ../solver/report { Report }
 import ../solver/terrains { Ground, Terrain, farmland, hills }
-import ../solver/transcripts {
-  Recorder, Run, Transcript, record_apply, record_precondition, record_update,
-}
+import ../solver/transcripts { Run }
 import ../solver/wells { Well }
-
-const usual = Options.new(1e-3)
-
-fn run_audited(
-  take levels: List<F64>,
-  take states: List<CellState>,
-  wells: [Well],
-  options: Options,
-  update: Update,
-  apply: Apply,
-  preconditioning: Preconditioning,
-  precondition: Precondition,
-) -> Run {
-  var transcript = Transcript(levels, states, wells)
-  report = with Recorder = edit transcript {
-    match preconditioning {
-      :by_diagonal => aquifer.solve_with_wells(
-        edit levels,
-        edit states,
-        wells,
-        options,
-        (edit cells) => record_update(edit cells, update),
-        (proposed, edit outflows) => record_apply(proposed, edit outflows, apply),
-      )
-      :by_model => aquifer.solve_preconditioned_with_wells(
-        edit levels,
-        edit states,
-        wells,
-        options,
-        (edit cells) => record_update(edit cells, update),
-        (proposed, edit outflows) => record_apply(proposed, edit outflows, apply),
-        (imbalances, edit changes) => record_precondition(imbalances, edit changes, precondition),
-      )
-    }
-  }
-
-  finished = Run { report, levels, states }
-  transcript.audit(finished, options)
-  finished
-}
-
-// Tries both preconditioners. The model's own leaves the imbalances as they are.
-fn run(
-  network: Network,
-  levels: [F64],
-  states: [CellState],
-  wells: [Well],
-  options: Options = usual,
-) -> Run {
-  run_audited(
-    levels,
-    states,
-    wells,
-    options,
-    (edit cells) => network.update(edit cells),
-    (proposed, edit outflows) => network.apply(proposed, edit outflows),
-    each(Preconditioning.all),
-    (imbalances, edit changes) => {
-      changes.copy_from(imbalances)
-      true
-    },
-  )
-}
-
-// Cells in a line, each joined to the next by a conductance of 100.
-fn line(sources: [F64]) -> Network {
-  links = List.filled_by(sources.size - 1, i => Link { from: i, to: i + 1, conductance: 100.0 })
-  Network { sources, links }
+import ./runs {
+  Side, Trial, draw_wells, expect_solved, line, pick, run, run_audited, run_ground, usual, well,
 }
 
 // Four such cells start at 500, and the first is fixed.
 fn run_row(wells: [Well], options: Options = usual) -> Run {
   run(line([0.0; 4]), [500.0; 4], first_fixed(4), wells, options)
-}
-
-fn well(cell: Int, rate: F64, lowest_level: F64) -> Well { Well { cell, rate, lowest_level } }
-
-fn expect_solved(solved: Run, yields: [F64], levels: [F64]) {
-  expect solved.report.outcome == :converged
-  expect are_near(solved.report.yields, yields, 0.01)
-  expect are_near(solved.levels, levels, 0.005)
 }
 
 test "a well that stays above its lowest level yields its whole rate" {
@@ -215,47 +139,11 @@ fn run_shallows(wells: [Well], source: F64) -> Run {
   }
 }
 
-fn run_ground(
-  levels: [F64],
-  states: [CellState],
-  wells: [Well],
-  options: Options,
-  preconditioning: Preconditioning,
-) -> Run {
-  run_audited(
-    levels,
-    states,
-    wells,
-    options,
-    (edit cells) => Ground.update(edit cells),
-    (proposed, edit outflows) => Ground.apply(proposed, edit outflows),
-    preconditioning,
-    (imbalances, edit changes) => Ground.precondition(imbalances, edit changes),
-  )
-}
-
 test "a well that would dry its cell is cut back, and no cell dries on the way" {
   solved = run_shallows([well(2, each(1e3, 1e6), 492.0), well(3, 50.0, 505.0)], 0.0)
   expect_solved(solved, [322.97, 0.0], [500.0, 496.77, 492.0, 520.0])
   expect solved.levels[2] == 492.0 and solved.report.history.all(round => round.flips == 0)
   expect run_shallows([], -1e3).report.outcome == :failed(:flipping)
-}
-
-type Side = Int where 1 <= it <= 5
-
-// All that's drawn for one solve.
-data Trial { width: Side, height: Side, seed: u32 }
-
-fn pick<T: Copy>(edit rng: random.Rng, choices: [T]) -> T { choices[rng.below(choices.size)] }
-
-// Up to two wells for each of the cells from `first` on. They range from a trickle to far too much,
-// and their lowest levels, from `low` to 10 above it, often tie.
-fn draw_wells(edit rng: random.Rng, first: Size, size: Size, low: F64) -> List<Well> {
-  List.filled_by(rng.below(2 * (size - first) + 1), _ => Well {
-    cell: first + rng.below(size - first),
-    rate: pick(edit rng, [0.0, 0.1, 3.0, 3.0, 30.0, 1e9]) * rng.float(),
-    lowest_level: low + if rng.chance(0.5) { F64(rng.below(11)) } else { 10.0 * rng.float() },
-  })
 }
 
 // Any of these options lets a confined aquifer be solved in the end.
