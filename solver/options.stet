@@ -49,6 +49,11 @@ pub data Options {
 
   // How many of the worst cells to report. 0 or more.
   worst_count: Int = 10,
+
+  // A round isn't a success if the step before it asked to move any level further than this, before
+  // damping or `max_change` cut it down. It isn't a bound on the true error, and a start that
+  // already balances takes no step. Finite, and 0 or more. 0 turns it off.
+  level_tolerance: F64 = 0.0,
 }
 
 // Returns the default options. No tolerance suits every unit of flow, so that has no default.
@@ -72,7 +77,10 @@ pub fn Options.check(self) {
   check_range("flip_limit", @flip_limit >= 2)
   check_range("symmetry_tolerance", @symmetry_tolerance > 0.0)
   check_range("worst_count", @worst_count >= 0)
+  check_range("level_tolerance", 0.0 <= @level_tolerance < F64.infinity())
 }
+
+pub fn Options.watches_levels(self) -> Bool { @level_tolerance > 0.0 }
 
 fn check_range(name: Str, is_in_range: Bool) {
   if not is_in_range { fail Problem.bad_option(name) }

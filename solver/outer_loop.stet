@@ -6,6 +6,7 @@ import ./damping
 import ./equations { Equations, is_held }
 import ./headway { Headway }
 import ./model { Apply, Cell, CellState, Precondition, Preconditioning, Snapshot, Update }
+import ./motion
 import ./options { Options }
 import ./pockets
 import ./problem { Problem }
@@ -124,7 +125,7 @@ fn converge(
   field = WellField(wells, states)
 
   var step = Step {}, had_pocket = false, may_hide_pond = true, headway = Headway()
-  var well_pockets = WellPockets(levels.size)
+  var well_pockets = WellPockets(levels.size), moving_cell: Size? = none
   loop {
     invariant keeps_fixed(old levels, old states, levels, states)
     invariant not was_stopped()
@@ -152,11 +153,16 @@ fn converge(
 
     // A cell that has just flipped may flip back, so that round can't be the last.
     is_balanced = measured.is_acceptable(options)
-    if is_balanced and snapshot.flipped.is_empty() { return }
+    has_passed = is_balanced and snapshot.flipped.is_empty()
+    if has_passed and moving_cell is none { return }
 
-    // A pocket is a better reason to give up, but only if this round's equations still have one.
     reason =
       stall.reason_to_give_up(journal.history, headway.last_round, snapshot, measured, options)
+    if reason is not none and has_passed and moving_cell is some(cell) {
+      fail Problem.still_moving(cell)
+    }
+
+    // A pocket is a better reason to give up, but only if this round's equations still have one.
     may_be_drifting = headway.last_round > 0 or step.largest_change.abs() > options.max_change
     if reason is some(:out_of_rounds) and may_be_drifting and not is_balanced {
       pockets.check_outlets(snapshot, pockets.tolerance(measured.budget, options), apply)
@@ -164,8 +170,8 @@ fn converge(
 
     if reason is some(problem) and (is_balanced or not had_pocket) { fail problem }
 
-    // What's left may be mere rounding, and chasing that would make a still pond look cut off.
-    if is_balanced {
+    // What's left may be mere rounding, which is only worth chasing to see if the levels move.
+    if is_balanced and not options.watches_levels() {
       had_pocket = false
       continue
     }
@@ -204,6 +210,10 @@ fn converge(
       }
 
       headway.note_step(snapshot, measured.budget, solution, levels, journal.history.size, options)
+    }
+
+    if options.watches_levels() {
+      moving_cell = motion.find_moving(solution, options.level_tolerance)
     }
 
     headway.note_landings(snapshot, solution, levels, journal.history.size)

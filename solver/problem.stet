@@ -38,6 +38,7 @@ pub type Problem =
   | leaking(F64)  // The outflows that `apply` gives add up to this, and not to 0.
   | stalled  // The imbalance stopped falling, for none of the reasons above.
   | bad_well(Size)  // The well at this place in the list is the first to break Well's ranges.
+  | still_moving(Size)  // The flows balance, but the last step broke `level_tolerance`, most here.
 
 pub Problem is Shown {
   fn text(self) -> Text {
@@ -71,6 +72,7 @@ pub Problem is Shown {
       :stalled => "the imbalance stopped falling: a tolerance may be too tight, or a flow may jump"
       :bad_well(place) => "well {place} is outside the grid or in a fixed cell, "
         + "or has a negative rate or a number that isn't finite"
+      :still_moving(cell) => "the flows balance, but the last step asked to move cell {cell} by more than level_tolerance"
     }
   }
 }

@@ -120,6 +120,8 @@ pub spec fn are_in_range(options: Options) -> Bool {
     and options.flip_limit >= 2
     and options.symmetry_tolerance > 0.0
     and options.worst_count >= 0
+    and options.level_tolerance.is_finite()
+    and options.level_tolerance >= 0.0
 }
 
 pub spec fn is_valid_start(

@@ -130,8 +130,14 @@ fn Transcript.note_call(edit self, goes_on: Bool) {
 pub fn Transcript.audit(self, run: Run, options: Options) {
   expect (run.report.outcome == :failed(:stopped)) == @is_stopped
 
-  // The solve succeeds at the first check that passes, and at no other.
-  passed = @checks.find_where(check => check.passes(options))
+  // The solve succeeds at the first check that passes with its levels still, and at no other.
+  expect run.report.history.size == @checks.size
+  passed = List
+    .filled_by(
+      @checks.size,
+      i => @checks[i].passes(options) and not @is_moving(i, run.report, options),
+    )
+    .find(true)
   if run.report.outcome is :converged {
     expect passed == @checks.size - 1
     cells = @checks[@checks.size - 1].cells
@@ -146,6 +152,14 @@ pub fn Transcript.audit(self, run: Run, options: Options) {
     expect bits(run.levels) == bits(@start_levels) and run.states == @start_states
   }
 
+  // Giving up in a round whose flows pass has a reason of its own.
+  has_passed = @checks.last() is some(check) and check.passes(options)
+  match run.report.outcome {
+    :failed(:still_moving(cell)) => { expect has_passed and run.states[cell] is not :fixed }
+    :failed(:stalled | :out_of_rounds | :flipping) => { expect not has_passed }
+    else => {}
+  }
+
   @audit_history(run.report, options)
   @audit_steps(run.report, options)
   ranked = @checks.last().map(check => check.ranked_cells()) else []
@@ -153,8 +167,22 @@ pub fn Transcript.audit(self, run: Run, options: Options) {
   expect run.report.yields == (@checks.last().map(check => check.yields) else [])
 }
 
+// Says whether the step before this round broke `level_tolerance`, by the report's word or by what
+// the model saw.
+fn Transcript.is_moving(self, round: Size, report: Report, options: Options) -> Bool {
+  if options.level_tolerance == 0.0 or round == 0 { return false }
+  (before, after) = (@checks[round - 1].cells, @checks[round].asked)
+  moved = @checks[round].cells_where(i => {
+    rounding = 2.0 * F64.epsilon() * after[i].level.abs()
+    (after[i].level - before[i].level).abs() > options.level_tolerance + rounding
+  })
+
+  report.history[round - 1].step.largest_change.abs() > options.level_tolerance
+    or not moved.is_empty()
+}
+
 fn Transcript.audit_history(self, report: Report, options: Options) {
-  expect report.history.size == @checks.size and @checks.size <= options.max_rounds
+  expect @checks.size <= options.max_rounds
 
   var counts = List.filled_by(@start_states.size, cell => FlippingCell { cell, flips: 0 })
   for i, round in report.history {

@@ -1,0 +1,125 @@
+// Whole solves with `level_tolerance`. Each is audited against what the model really answered.
+
+import ../solver/model { CellState, Preconditioning }
+import ../solver/networks { Link, Network, are_near, first_fixed }
+import ../solver/options { Options }
+import ../solver/transcripts { Run }
+import ../solver/wells { Well }
+import ./runs { expect_solved, line, run, run_audited, well }
+
+const watchful = Options { ..Options.new(0.01), level_tolerance: 0.001 }
+const clay = 0.0001
+
+// Cells in a line, each joined to the next by one of the conductances.
+fn layers(conductances: [F64], sources: [F64]) -> Network {
+  links = List.filled_by(conductances.size, i => Link {
+    from: i,
+    to: i + 1,
+    conductance: conductances[i],
+  })
+
+  Network { sources, links }
+}
+
+// All the cells start at 500, and the first is fixed.
+fn run_level(network: Network, wells: [Well], options: Options = watchful) -> Run {
+  size = network.sources.size
+  run(network, List.filled(size, 500.0), first_fixed(size), wells, options)
+}
+
+// Ten cells of sand, and then ten of clay. Cell 5 has the source.
+fn clay_line(source: F64) -> Network {
+  layers(List.filled(9, 500.0) + List.filled(10, clay), List.filled_by(20, i => if i == 5 {
+    source
+  } else {
+    0.0
+  }))
+}
+
+const clay_line_levels: List<F64> = [500.0, 496.0, 492.0, 488.0, 484.0] + List.filled(15, 480.0)
+
+test "the far end of a line of clay comes down, but only with the option on" {
+  expect_solved(run_level(clay_line(-2000.0), []), [], clay_line_levels)
+
+  unwatched = run_level(clay_line(-2000.0), [], Options.new(0.01))
+  expect unwatched.report.outcome == :converged and unwatched.report.history.size == 2
+  expect unwatched.levels[19] == 500.0
+}
+
+test "it does so with damped or limited steps, and with a well" {
+  options = each(
+    watchful,
+    Options { ..watchful, max_damping: 0.25 },
+    Options { ..watchful, max_change: 0.5 },
+  )
+  expect_solved(run_level(clay_line(-2000.0), [], options), [], clay_line_levels)
+  expect_solved(
+    run_level(clay_line(0.0), [well(5, 2000.0, 470.0)], options),
+    [2000.0],
+    clay_line_levels,
+  )
+}
+
+test "rain on clay beside a well that's cut back finds its level" {
+  network = layers([100.0, 100.0, 100.0, clay], [0.0, 0.0, 0.0, 0.0, 0.002])
+  solved = run_level(network, [well(3, 250.0, 494.0)])
+  expect_solved(solved, [200.0], [500.0, 498.0, 496.0, 494.0, 514.0])
+  expect solved.levels[3] == 494.0
+}
+
+test "it takes one more round to see that the levels have stopped" {
+  network = line([0.0, -250.0])
+  solved = run_level(network, [])
+  expect_solved(solved, [], [500.0, 497.5])
+  expect solved.report.history.size == 3
+
+  hurried = run_level(network, [], Options { ..watchful, max_rounds: 2 })
+  expect hurried.report.outcome == :failed(:still_moving(1)) and hurried.levels[1] == 500.0
+  expect run_level(network, [], Options { ..watchful, max_rounds: 1 }).report.outcome
+    == :failed(:out_of_rounds)
+}
+
+test "a step of exactly the tolerance is small enough" {
+  expect run_level(line([0.0, -250.0]), [], Options {
+    ..watchful,
+    level_tolerance: 2.5,
+  }).report.history.size == 2
+}
+
+test "a step counts for what it asked, and not for what max_change left of it" {
+  network = layers([clay], [0.0, -0.012])
+  options = Options { ..watchful, level_tolerance: 1.0, max_change: 0.5 }
+  expect run_level(network, [], Options { ..options, max_rounds: 100 }).report.outcome
+    == :failed(:still_moving(1))
+
+  solved = run_level(network, [], Options { ..options, max_rounds: 300 })
+  expect solved.report.outcome == :converged and solved.levels[1].is_near(380.0, 1.0)
+}
+
+test "the cell that was asked to move furthest is named, the first of any that tie" {
+  links = List.filled_by(4, i => Link { from: 0, to: i + 1, conductance: 100.0 })
+  sign = each(1.0, -1.0)
+  star = Network { sources: [0.0, 100.0, 200.0 * sign, -200.0 * sign, 150.0], links }
+  expect run_level(star, [], Options { ..watchful, max_rounds: 2 }).report.outcome
+    == :failed(:still_moving(2))
+}
+
+test "a start that already balances comes back unchanged, however far out its clay is" {
+  solved = run_level(layers([clay], [0.0, -0.002]), [])
+  expect solved.report.outcome == :converged and solved.report.history.size == 1
+  expect solved.levels == [500.0, 500.0]
+}
+
+test "a bad level_tolerance is named before the model is called" {
+  report = run_audited(
+    [500.0; 2],
+    first_fixed(2),
+    [],
+    Options { ..watchful, level_tolerance: each(-1.0, F64.infinity(), F64.nan()) },
+    (edit _cells) => panic("update was called"),
+    (_, edit _outflows) => panic("apply was called"),
+    each(Preconditioning.all),
+    (_, edit _changes) => panic("precondition was called"),
+  ).report
+  expect report.outcome == :failed(:bad_option("level_tolerance"))
+}
