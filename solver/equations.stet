@@ -69,6 +69,9 @@ pub fn Equations.rounding_along(self, direction: [F64]) -> F64 {
 // than the tolerances need or than doubles can show. Iterating on from there would chase rounding,
 // which can look like a pocket with no outlet or a bad preconditioner.
 pub fn Equations.useful_reduction(self, budget: Budget, options: Options) -> F64 {
+  // Flows that are within the tolerances say nothing of how far the levels have to go.
+  if options.watches_levels() { return max(options.reduction, F64.epsilon()) }
+
   length = math.dot(@imbalances, @imbalances).sqrt()
 
   // A residual of this length meets both tolerances, however it's spread among the cells.

@@ -123,3 +123,31 @@ test "a bad level_tolerance is named before the model is called" {
   ).report
   expect report.outcome == :failed(:bad_option("level_tolerance"))
 }
+
+test "a fine reduction is followed even once the flows are within the tolerances" {
+  wells = each([well(5, 2000.0, 470.0)], List<Well>())
+  network = clay_line(if wells.is_empty() { -2000.0 } else { 0.0 })
+  var start = copy clay_line_levels
+  (start[1], start[10], start[19]) = (496.001, 481.0, 500.0)
+  solved = run(network, start, first_fixed(20), wells, Options { ..watchful, reduction: 1e-9 })
+  expect solved.report.history[0].step.reduction <= 1e-9
+  expect solved.report.history.size == 3 and are_near(solved.levels, clay_line_levels, 1e-4)
+}
+
+test "a round that balances as a cell flips still takes its step" {
+  network = layers([clay], [0.0, -0.002])
+  solved = run_audited(
+    [500.0; 2],
+    [:fixed, :dry],
+    [],
+    watchful,
+    (edit cells) => {
+      cells[1].state = :wet
+      network.update(edit cells)
+    },
+    (proposed, edit outflows) => network.apply(proposed, edit outflows),
+    :by_diagonal,
+    (_, edit _changes) => false,
+  )
+  expect_solved(solved, [], [500.0, 480.0])
+}
