@@ -1,14 +1,38 @@
 // Judges whether the levels have stopped moving, by what a step asked for.
 
 import ./conjugate_gradients { Solution }
+import ./model { Snapshot }
+import ./pockets
 
 // Returns the cell that the step asked to move furthest, if that's further than `tolerance`. It's
 // the first of any that tie.
-pub fn find_moving(solution: Solution, tolerance: F64) -> Size? {
+pub fn find_moving(
+  snapshot: Snapshot,
+  solution: Solution,
+  drifts_lone: Bool,
+  tolerance: F64,
+) -> Size? {
+  require solution.changes.size == snapshot.cells.size
+
   var moving_cell: Size? = none, furthest = tolerance
-  for i, change in solution.changes {
-    if change.abs() > furthest { (moving_cell, furthest) = (i, change.abs()) }
+  for i in 0..snapshot.cells.size {
+    distance = distance_asked(snapshot, solution, drifts_lone, i)
+    if distance > furthest { (moving_cell, furthest) = (i, distance) }
   }
 
   moving_cell
+}
+
+fn distance_asked(snapshot: Snapshot, solution: Solution, drifts_lone: Bool, i: Size) -> F64 {
+  require solution.changes.size == snapshot.cells.size, i < snapshot.cells.size
+
+  // Only `max_change` limits how far a pocket fills or drains.
+  if solution.pocket == i or (drifts_lone and pockets.would_drift_alone(snapshot, i)) {
+    return F64.infinity()
+  }
+
+  // A lone cell's move to its well isn't among the changes.
+  to_well = solution.landings.get(i).map(level => (level - snapshot.cells[i].level).abs()) else 0.0
+  change = solution.changes[i].abs()
+  if to_well > change { to_well } else { change }
 }

@@ -203,20 +203,22 @@ fn converge(
 
     move_levels(edit levels, snapshot.cells, solution.changes, step.damping)
     land(edit levels, snapshot, solution, step, options)
-    if options.max_change.is_finite() {
-      if stall.find_stranded(snapshot, measured, options) is not none
-          and pockets.lone_total(snapshot) > pockets.tolerance(measured.budget, options) {
-        drift_lone_cells(edit levels, snapshot, options.max_damping * options.max_change)
-      }
+    drifts_lone = options.max_change.is_finite()
+      and stall.find_stranded(snapshot, measured, options) is not none
+      and pockets.lone_total(snapshot) > pockets.tolerance(measured.budget, options)
+    if drifts_lone {
+      drift_lone_cells(edit levels, snapshot, options.max_damping * options.max_change)
+    }
 
+    if options.max_change.is_finite() {
       headway.note_step(snapshot, measured.budget, solution, levels, journal.history.size, options)
     }
 
+    headway.note_landings(snapshot, solution, levels, journal.history.size)
     if options.watches_levels() {
-      moving_cell = motion.find_moving(solution, options.level_tolerance)
+      moving_cell = motion.find_moving(snapshot, solution, drifts_lone, options.level_tolerance)
     }
 
-    headway.note_landings(snapshot, solution, levels, journal.history.size)
     journal.end_round(step)
   }
 }
@@ -347,9 +349,8 @@ fn drift_lone_cells(edit levels: [F64], snapshot: Snapshot, distance: F64) {
   }
 
   for i, cell in snapshot.cells {
-    if not pockets.is_alone(cell, snapshot.outflows[i]) { continue }
+    if not pockets.would_drift_alone(snapshot, i) { continue }
     gain = pockets.lone_gain(snapshot, i)
-    if gain == 0.0 { continue }
     levels[i] = cell.level + if gain > 0.0 { distance } else { -distance }
     if not levels[i].is_finite() { fail Problem.overflow }
   }

@@ -32,6 +32,13 @@ pub fn lone_gain(snapshot: Snapshot, cell: Size) -> F64 {
   left_over(snapshot.own_source(cell), snapshot.well_rate(cell))
 }
 
+// Says whether this is such a cell, and has any water to fill or drain with.
+pub fn would_drift_alone(snapshot: Snapshot, cell: Size) -> Bool {
+  require cell < snapshot.cells.size
+
+  is_alone(snapshot.cells[cell], snapshot.outflows[cell]) and lone_gain(snapshot, cell) != 0.0
+}
+
 // Adds up what such cells gain or lose, without signs.
 pub fn lone_total(snapshot: Snapshot) -> F64 {
   var total = 0.0

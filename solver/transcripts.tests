@@ -172,13 +172,18 @@ pub fn Transcript.audit(self, run: Run, options: Options) {
 fn Transcript.is_moving(self, round: Size, report: Report, options: Options) -> Bool {
   if options.level_tolerance == 0.0 or round == 0 { return false }
   (before, after) = (@checks[round - 1].cells, @checks[round].asked)
-  moved = @checks[round].cells_where(i => {
-    rounding = 2.0 * F64.epsilon() * after[i].level.abs()
-    (after[i].level - before[i].level).abs() > options.level_tolerance + rounding
+  moved_far = @checks[round].cells_where(i => {
+    distance = (after[i].level - before[i].level).abs()
+    is_lone = before[i].conductance + before[i].leakage == 0.0
+    has_landed = @wells.any(well => well.cell == i and well.lowest_level == after[i].level)
+    distance > options.level_tolerance + 2.0 * F64.epsilon() * after[i].level.abs()
+      or (is_lone and distance > 0.0 and not has_landed)
   })
 
-  report.history[round - 1].step.largest_change.abs() > options.level_tolerance
-    or not moved.is_empty()
+  // A pocket that fills or drains asks for more than any tolerance, and is given `max_change`.
+  step = report.history[round - 1].step
+  is_drift = step.reduction == 1.0 and step.largest_change.abs() == options.max_change
+  step.largest_change.abs() > options.level_tolerance or is_drift or not moved_far.is_empty()
 }
 
 fn Transcript.audit_history(self, report: Report, options: Options) {

@@ -151,3 +151,60 @@ test "a round that balances as a cell flips still takes its step" {
   )
   expect_solved(solved, [], [500.0, 480.0])
 }
+
+test "a pocket's move to its well counts, even if it's just one cell" {
+  size = each(1, 2)
+  pond = line(List.filled(size, 10.0 / F64(size)))
+  (levels, states) = (List.filled(size, 500.0), List.filled(size, CellState.wet))
+  wells = [well(size - 1, 25.0, each(480.0, 520.0))]
+  solved = run(pond, levels, states, wells, watchful)
+  expect solved.report.outcome == :converged and solved.levels[size - 1] == wells[0].lowest_level
+
+  hurried = run(pond, levels, states, wells, Options { ..watchful, max_rounds: 2 })
+  expect hurried.report.outcome is :failed(:still_moving(_))
+}
+
+// One or two joined cells start at 500, and get rain until they're above 501.2.
+fn run_filling(size: Size, options: Options) -> Run {
+  pond = line(List.filled(size, 0.0))
+  run_audited(
+    List.filled(size, 500.0),
+    List.filled(size, CellState.wet),
+    [],
+    options,
+    (edit cells) => {
+      _ = pond.update(edit cells)
+      for edit cell in cells {
+        if cell.level <= 501.2 { cell.source = 5.0 }
+      }
+
+      true
+    },
+    (proposed, edit outflows) => pond.apply(proposed, edit outflows),
+    :by_diagonal,
+    (_, edit _changes) => false,
+  )
+}
+
+test "a pocket that fills is still moving, however small max_change is" {
+  size = each(1, 2)
+  options = Options { ..watchful, level_tolerance: each(0.001, 1e9), max_change: 0.5 }
+  expect run_filling(size, Options { ..options, max_rounds: 4 }).report.outcome
+    == :failed(:still_moving(0))
+
+  solved = run_filling(size, options)
+  expect_solved(solved, [], List.filled(size, 501.5))
+  expect solved.report.history.size == 5
+}
+
+test "a pocket that's on its way to its well at max_rounds still only needs more rounds" {
+  size = each(1, 2)
+  report = run(
+    line(List.filled(size, 5.0)),
+    List.filled(size, 500.0),
+    List.filled(size, CellState.wet),
+    [well(0, 25.0, each(100.0, 900.0))],
+    Options { ..watchful, max_change: 0.5 },
+  ).report
+  expect report.outcome == :failed(:out_of_rounds) and report.history.size == watchful.max_rounds
+}
