@@ -89,5 +89,5 @@
 - For `level_tolerance`, a pocket that fills or drains asks to move without limit, however small
   `max_change` is. A lone cell that's heading for a lowest level asks for the whole way there.
 - `level_tolerance` doesn't fill or drain a pocket that the tolerances leave alone.
-- With `level_tolerance` on, the steps are shrinking if the last was smaller than the one before, or if
-  they've fallen over `patience` rounds as an imbalance has to. They're measured by `largest_change`.
+- With `level_tolerance` on, the steps are shrinking if the last one's `largest_change` was smaller than
+  the one before. Unless cells keep flipping, it's also enough that they fall as an imbalance has to.

@@ -9,7 +9,7 @@ import ./pockets
 import ./problem { Problem }
 import ./report { Round }
 
-// An imbalance has improved if it's down to less than this fraction.
+// An imbalance or a step has improved if it's down to less than this fraction.
 const improvement = 0.99
 
 // Returns none if the solve should take another step. `last_headway` is the index of the last round
@@ -38,8 +38,8 @@ pub fn reason_to_give_up(
 fn has_stalled(history: [Round], options: Options, last_headway: Size = 0) -> Bool {
   require options.patience >= 2
 
-  is_stuck(history, options.patience, last_headway, options.max_change)
-    or is_stuck(history, long_span(history, options), last_headway, options.max_change)
+  is_stuck(history, options.patience, last_headway, options)
+    or is_stuck(history, long_span(history, options), last_headway, options)
 }
 
 // Each part of a slow cycle can look like progress. This span grows until it holds a whole cycle,
@@ -47,7 +47,7 @@ fn has_stalled(history: [Round], options: Options, last_headway: Size = 0) -> Bo
 fn long_span(history: [Round], options: Options) -> Int { max(options.patience, history.size / 3) }
 
 // Compares the last `span` rounds with as many before them.
-fn is_stuck(history: [Round], span: Int, last_headway: Size, max_change: F64) -> Bool {
+fn is_stuck(history: [Round], span: Int, last_headway: Size, options: Options) -> Bool {
   require span >= 2
 
   if history.size / 2 < span or last_headway >= history.size - span { return false }
@@ -58,29 +58,45 @@ fn is_stuck(history: [Round], span: Int, last_headway: Size, max_change: F64) ->
   is_going_round = keeps_flipping(earlier) and keeps_flipping(recent)
   not (has_improved(earlier, recent)
     or is_shoreline_moving(recent)
-    or (is_held_back(recent, max_change) and not is_going_round))
+    or (is_held_back(recent, options.max_change) and not is_going_round)
+    or (options.watches_levels() and are_steps_shrinking(history, span, is_going_round)))
 }
 
 // Until a well's cone of depression reaches a boundary, its imbalance only spreads out. So the
 // worst cell's can fall for a long time before the total does.
 fn has_improved(earlier: [Round], recent: [Round]) -> Bool {
-  has_fallen(earlier, recent, measured => measured.total_imbalance)
-    or has_fallen(earlier, recent, measured => measured.worst_imbalance)
+  has_fallen(earlier, recent, round => round.balance.total_imbalance)
+    or has_fallen(earlier, recent, round => round.balance.worst_imbalance)
 }
+
+// The levels in clay can have far to go after the imbalance is down to the sand's rounding. The
+// last round hasn't taken its step yet.
+fn are_steps_shrinking(history: [Round], span: Int, is_going_round: Bool) -> Bool {
+  require 2 <= span <= history.size / 2
+
+  stepped = history[..history.size - 1]
+  if step_size(stepped[stepped.size - 1]) < step_size(stepped[stepped.size - 2]) { return true }
+
+  // Loose steps shrink unevenly. Among cells that keep flipping, such a fall is mostly chance.
+  earlier = stepped[..stepped.size - span].last_items(span)
+  not is_going_round and has_fallen(earlier, stepped.last_items(span), step_size)
+}
+
+fn step_size(round: Round) -> F64 { round.step.largest_change.abs() }
 
 // Either the best round or the worst may show the progress. The best alone would miss a recovery
 // from a first step that made things worse, and the worst alone would give up at one bad round.
-fn has_fallen(earlier: [Round], recent: [Round], figure: fn(Balance) -> F64) -> Bool {
+fn has_fallen(earlier: [Round], recent: [Round], figure: fn(Round) -> F64) -> Bool {
   (earlier_best, earlier_worst) = range_of(earlier, figure)
   (recent_best, recent_worst) = range_of(recent, figure)
   recent_best < improvement * earlier_best or recent_worst < improvement * earlier_worst
 }
 
-fn range_of(rounds: [Round], figure: fn(Balance) -> F64) -> (F64, F64) {
+fn range_of(rounds: [Round], figure: fn(Round) -> F64) -> (F64, F64) {
   var best = F64.infinity(), worst = 0.0
   for round in rounds {
-    best = min(best, figure(round.balance))
-    worst = max(worst, figure(round.balance))
+    best = min(best, figure(round))
+    worst = max(worst, figure(round))
   }
 
   (best, worst)

@@ -208,3 +208,30 @@ test "a pocket that's on its way to its well at max_rounds still only needs more
   ).report
   expect report.outcome == :failed(:out_of_rounds) and report.history.size == watchful.max_rounds
 }
+
+test "it's no stall while damped steps in clay shrink, though the imbalance stands still" {
+  // A trickle in the last cell, which is dry, is within the tolerances and dwarfs the clay's flow.
+  network = layers([100.0, 1e-9], [0.0, -0.02, -2e-8, 0.005])
+  options = Options { ..watchful, max_damping: 0.25, reduction: 1e-12 }
+  solved = run(network, [500.0; 4], [:fixed, :wet, :wet, :dry], [], options)
+  expect_solved(solved, [], [500.0, 500.0, 480.0, 500.0])
+}
+
+test "a level that swings for ever within the flows' tolerances is given up on early" {
+  network = layers([100.0, clay], [0.0, -250.0, 0.0])
+  swung = run_audited(
+    [500.0; 3],
+    first_fixed(3),
+    [],
+    watchful,
+    (edit cells) => {
+      _ = network.update(edit cells)
+      cells[2].source = if cells[2].level > 497.0 { -0.002 } else { 0.002 }
+      true
+    },
+    (proposed, edit outflows) => network.apply(proposed, edit outflows),
+    :by_diagonal,
+    (_, edit _changes) => false,
+  )
+  expect swung.report.outcome == :failed(:still_moving(2)) and swung.report.history.size < 100
+}
