@@ -5,6 +5,7 @@
 
 import ./equations { is_held }
 import ./model { Apply, Cell, Snapshot }
+import ./options { Options }
 import ./problem { Problem }
 import ./promises { was_stopped }
 import ./wells { Tier, WellField, first_crossed, rests_on, taken_at }
@@ -64,7 +65,7 @@ pub fn Forecast.moved_to(
 // Moves each well's cell toward its own balance, as if its neighbors stood still. That's how a
 // level comes to rest on a lowest level that's near, and how it leaves one. A well that asks for
 // far too much doesn't pump its whole rate after this, so that rate is in no later sum.
-pub fn Forecast.relax(edit self, cells: [Cell], field: WellField, apply: Apply) {
+pub fn Forecast.relax(edit self, cells: [Cell], field: WellField, options: Options, apply: Apply) {
   require cells.size == @levels.size, field.cell_count == @levels.size
 
   claim (fails :stopped) == was_stopped()
@@ -76,7 +77,13 @@ pub fn Forecast.relax(edit self, cells: [Cell], field: WellField, apply: Apply) 
 
     // Neighbors move at once, and counting the links twice keeps them from overshooting together.
     stiffness = 2.0 * cells[i].conductance + cells[i].leakage
-    levels[i] = balance_alone(@levels[i], @sources[i] - @outflows[i], stiffness, tiers)
+    (from, spare) = (@levels[i], @sources[i] - @outflows[i])
+    to = balance_alone(from, spare, stiffness, tiers)
+
+    // A move that meets no lowest level can be left to the iterations. In a pond that's within the
+    // tolerances, they'd undo it by shifting the whole pond, and its levels would never stop.
+    meets_tier = tiers.any(tier => min(from, to) <= tier.level <= max(from, to))
+    if meets_tier or not options.watches_levels() { levels[i] = to }
   }
 
   self = @moved_to(levels, cells, field, apply)

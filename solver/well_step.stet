@@ -44,7 +44,7 @@ pub fn solve(
   var forecast = Forecast(snapshot)
   well_pockets.begin_round(snapshot, field, apply)
   _ = well_pockets.settle(edit forecast, snapshot, field, tolerance, apply, spares_resting: false)
-  forecast.relax(cells, field, apply)
+  forecast.relax(cells, field, options, apply)
   _ = well_pockets.settle(edit forecast, snapshot, field, tolerance, apply)
 
   var plain = forecast.without_wells(cells, field), iterations = 0
@@ -81,7 +81,7 @@ pub fn solve(
 
     iterations += solution.iterations
     is_clear = follow(edit forecast, solution.changes, cells, field, apply)
-    forecast.relax(cells, field, apply)
+    forecast.relax(cells, field, options, apply)
     _ = well_pockets.settle(edit forecast, snapshot, field, tolerance, apply)
 
     held = plain.cells.map(cell => cell.state)

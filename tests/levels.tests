@@ -235,3 +235,29 @@ test "a level that swings for ever within the flows' tolerances is given up on e
   )
   expect swung.report.outcome == :failed(:still_moving(2)) and swung.report.history.size < 100
 }
+
+// A pump draws on a fixed cell. Apart from them lies a pond of two cells, joined by `conductance`.
+fn run_beside_pond(conductance: F64, gain: F64, wells: [Well], options: Options) -> Run {
+  links: List<Link> = [
+    Link { from: 0, to: 1, conductance: 100.0 },
+    Link { from: 2, to: 3, conductance },
+  ]
+  run_level(Network { sources: [0.0, -250.0, gain, 0.0], links }, wells, options)
+}
+
+test "a pond within the tolerances comes to rest, even in clay and with a well" {
+  options = Options {
+    ..watchful,
+    reduction: each(0.1, 1e-8),
+    max_change: each(0.5, F64.infinity()),
+  }
+
+  wells: List<Well> = each([], [well(3, 25.0, 9000.0)], [well(3, 0.001, 0.0)])
+  (conductance, gain) = (each(100.0, clay), each(0.0, 0.002, -0.002))
+  solved = run_beside_pond(conductance, gain, wells, options)
+  expect solved.report.outcome == :converged and solved.levels[1].is_near(497.5, 0.005)
+
+  // It has no one true level, but its cells end up with equal shares of its gain.
+  flow = (gain + solved.report.yields.sum()) / 2.0
+  expect (solved.levels[2] - solved.levels[3]).is_near(flow / conductance, 0.005)
+}
