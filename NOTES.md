@@ -85,6 +85,8 @@
   started again, because they came upon a pocket, aren't counted.
 - A well that asks for nothing is never short. One in a dry cell is, and the demo calls it cut back.
 - A bad well fails the solve before the model is called. Bad options, sizes and levels are named first.
+- With `level_tolerance` on, a step's `reduction` is at most 1e-6 once the worst imbalance times the
+  caller's `reduction` is within `cell_tolerance`. A loose step can end before it reaches the clay.
 - With `level_tolerance` on, a round that balances but flips a cell takes a step too.
 - For `level_tolerance`, a pocket that fills or drains asks to move without limit, however small
   `max_change` is. A lone cell that's heading for a lowest level asks for the whole way there.

@@ -340,6 +340,23 @@ test "a pond that needs no outlet never changes why a solve fails" (trial: Trial
     | :converged
 }
 
+test "a still pond isn't blamed when level_tolerance chases its rounding" (trial: Trial, rain: u8) {
+  size = trial.width * trial.height
+  options = Options {
+    ..Options.new(1e-3),
+    reduction: trial.options().reduction,
+    level_tolerance: 1e-6,
+  }
+
+  expect run_pond(size, trial.seed, F64(rain), 0.0, options).report.outcome == :converged
+
+  // The rounding may happen to be 0.
+  exact = Options { ..options, level_tolerance: 1e-300 }
+  expect run_pond(size, trial.seed, F64(rain), 0.0, exact).report.outcome is :failed(
+    :still_moving(_)
+  ) | :converged
+}
+
 test "a pond that gains a trickle is still cut off, high above the datum" (trial: Trial) {
   size = trial.width * trial.height
   pond = Network { ..tangle(size, trial.seed), sources: List.filled(size, 1e-8), rivers: [] }
@@ -663,10 +680,10 @@ test "the default options fill a hundred lakes" {
 }
 
 // Farmland may have no steady levels, but the model is sound and mustn't be blamed.
-fn solve_farmland(trial: Trial) -> Report {
+fn solve_farmland(trial: Trial, level_tolerance: F64 = 0.0) -> Report {
   var terrain = farmland(trial.width, trial.height, trial.seed)
   (levels, states) = trial.start()
-  options = trial.options()
+  options = Options { ..trial.options(), level_tolerance }
   solved = with Ground = edit terrain { trial.run(levels, states, options) }
   match solved.report.outcome {
     :converged => {
@@ -685,6 +702,7 @@ fn solve_farmland(trial: Trial) -> Report {
     }
     :failed(:flipping) => { expect not solved.report.flipping_cells.is_empty() }
     :failed(:out_of_rounds) => { expect solved.report.history.size == options.max_rounds }
+    :failed(:still_moving(_)) => { expect level_tolerance > 0.0 }
     :failed(problem) => { expect problem == :stalled }
   }
 
@@ -693,6 +711,10 @@ fn solve_farmland(trial: Trial) -> Report {
 
 test "farmland with any options balances, or fails for a true reason" (trial: Trial) {
   _ = solve_farmland(trial)
+}
+
+test "so does farmland with level_tolerance" (trial: Trial) {
+  _ = solve_farmland(trial, each(1e-300, 1e-3, 1.0))
 }
 
 test "those trials end in every way, with either preconditioner" {
@@ -903,7 +925,12 @@ test "ponds that together are within the tolerances never fail a solve" (
   ponds: Ponds,
 ) {
   drawn = trial.options()
-  options = Options { ..pond_options(min(drawn.reduction, 0.1)), max_change: drawn.max_change }
+  options = Options {
+    ..pond_options(min(drawn.reduction, 0.1)),
+    max_change: drawn.max_change,
+    level_tolerance: each(0.0, 1e-9),
+  }
+
   (solved, wanted) = run_beside_ponds(trial, ponds, 0.999e-6, options)
   expect solved.report.outcome == :converged
   expect are_near(solved.levels[..wanted.size], wanted, 0.01)

@@ -5,7 +5,6 @@
 
 import ./equations { is_held }
 import ./model { Apply, Cell, Snapshot }
-import ./options { Options }
 import ./problem { Problem }
 import ./promises { was_stopped }
 import ./wells { Tier, WellField, first_crossed, rests_on, taken_at }
@@ -65,7 +64,9 @@ pub fn Forecast.moved_to(
 // Moves each well's cell toward its own balance, as if its neighbors stood still. That's how a
 // level comes to rest on a lowest level that's near, and how it leaves one. A well that asks for
 // far too much doesn't pump its whole rate after this, so that rate is in no later sum.
-pub fn Forecast.relax(edit self, cells: [Cell], field: WellField, options: Options, apply: Apply) {
+//
+// A cell whose imbalance is below `negligible` only moves if it would meet a lowest level.
+pub fn Forecast.relax(edit self, cells: [Cell], field: WellField, negligible: F64, apply: Apply) {
   require cells.size == @levels.size, field.cell_count == @levels.size
 
   claim (fails :stopped) == was_stopped()
@@ -80,10 +81,9 @@ pub fn Forecast.relax(edit self, cells: [Cell], field: WellField, options: Optio
     (from, spare) = (@levels[i], @sources[i] - @outflows[i])
     to = balance_alone(from, spare, stiffness, tiers)
 
-    // A move that meets no lowest level can be left to the iterations. In a pond that's within the
-    // tolerances, they'd undo it by shifting the whole pond, and its levels would never stop.
     meets_tier = tiers.any(tier => min(from, to) <= tier.level <= max(from, to))
-    if meets_tier or not options.watches_levels() { levels[i] = to }
+    is_negligible = (to - from).abs() * stiffness < negligible
+    if meets_tier or not is_negligible { levels[i] = to }
   }
 
   self = @moved_to(levels, cells, field, apply)

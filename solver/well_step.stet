@@ -41,10 +41,15 @@ pub fn solve(
 
   cells = snapshot.cells[..]
   tolerance = pockets.tolerance(budget, options)
+
+  // A pond within the tolerances leaves each cell a share of its gain. Relaxing that away would
+  // shift the pond in every step, and its levels would never stop.
+  negligible = if options.watches_levels() { tolerance } else { 0.0 }
+
   var forecast = Forecast(snapshot)
   well_pockets.begin_round(snapshot, field, apply)
   _ = well_pockets.settle(edit forecast, snapshot, field, tolerance, apply, spares_resting: false)
-  forecast.relax(cells, field, options, apply)
+  forecast.relax(cells, field, negligible, apply)
   _ = well_pockets.settle(edit forecast, snapshot, field, tolerance, apply)
 
   var plain = forecast.without_wells(cells, field), iterations = 0
@@ -81,7 +86,7 @@ pub fn solve(
 
     iterations += solution.iterations
     is_clear = follow(edit forecast, solution.changes, cells, field, apply)
-    forecast.relax(cells, field, options, apply)
+    forecast.relax(cells, field, negligible, apply)
     _ = well_pockets.settle(edit forecast, snapshot, field, tolerance, apply)
 
     held = plain.cells.map(cell => cell.state)

@@ -1,11 +1,13 @@
 // Whole solves with `level_tolerance`. Each is audited against what the model really answered.
 
+import random
 import ../solver/model { CellState, Preconditioning }
 import ../solver/networks { Link, Network, are_near, first_fixed }
 import ../solver/options { Options }
+import ../solver/terrains { hills }
 import ../solver/transcripts { Run }
 import ../solver/wells { Well }
-import ./runs { expect_solved, line, run, run_audited, well }
+import ./runs { Trial, draw_wells, expect_solved, line, pick, run, run_audited, well }
 
 const watchful = Options { ..Options.new(0.01), level_tolerance: 0.001 }
 const clay = 0.0001
@@ -260,4 +262,50 @@ test "a pond within the tolerances comes to rest, even in clay and with a well" 
   // It has no one true level, but its cells end up with equal shares of its gain.
   flow = (gain + solved.report.yields.sum()) / 2.0
   expect (solved.levels[2] - solved.levels[3]).is_near(flow / conductance, 0.005)
+}
+
+// The first cell is fixed, and a pump beside it keeps the start from balancing.
+fn draw_grid(trial: Trial) -> Network {
+  var network = hills(trial.width, trial.height + 1, trial.seed).network
+  network.sources[1] = -1.0
+  network
+}
+
+fn draw_pace(edit rng: random.Rng) -> Options {
+  Options {
+    ..watchful,
+    max_rounds: 2000,
+    reduction: pick(edit rng, [0.1, 1e-10]),
+    max_damping: pick(edit rng, [0.25, 1.0]),
+    max_change: pick(edit rng, [3.0, F64.infinity()]),
+  }
+}
+
+test "sand among clay ends within the tolerance of elimination" (trial: Trial) {
+  var rng = random.stream(trial.seed, 6), network = draw_grid(trial)
+  for edit link in network.links {
+    if link.from > 0 and rng.chance(0.5) { link.conductance *= clay }
+  }
+
+  for edit source in network.sources[2..] { source = clay * rng.normal() }
+  size = network.sources.size
+  exact = network.exact_levels(List.filled(size, 500.0), first_fixed(size))
+  solved = run_level(network, [], draw_pace(edit rng))
+  expect solved.report.outcome == :converged
+  expect are_near(solved.levels, exact, watchful.level_tolerance)
+}
+
+test "wells in clay end at the levels that balancing one cell at a time does" (trial: Trial) {
+  var rng = random.stream(trial.seed, 6), network = draw_grid(trial)
+  size = network.sources.size
+  for edit link in network.links { link.conductance *= clay }
+  for edit source in network.sources[2..] { source = clay * rng.normal() }
+
+  // Only the pump's own link is in sand.
+  network.links[0].conductance = 1.0
+  wells =
+    draw_wells(edit rng, 2, size, 490.0).map(drawn => Well { ..drawn, rate: clay * drawn.rate })
+  exact = network.levels_with_wells(List.filled(size, 500.0), first_fixed(size), wells)
+  solved = run_level(network, wells, draw_pace(edit rng))
+  expect solved.report.outcome == :converged and are_near(solved.levels, exact, 0.005)
 }

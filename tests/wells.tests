@@ -330,8 +330,8 @@ fn expect_ponds_settle(ponds: [Pond], seed: u32) {
   (network, wells) = draw_ponds(edit rng, ponds)
   size = network.sources.size
   levels = List.filled_by(size, _ => F64(rng.below(15)))
-  solved = run(network, levels, first_fixed(size), wells, draw_options(edit rng))
-  expect solved.report.outcome == :converged
+  options = Options { ..draw_options(edit rng), level_tolerance: each(0.0, 1e-6) }
+  expect run(network, levels, first_fixed(size), wells, options).report.outcome == :converged
 }
 
 test "pockets of any shape settle where their wells take their gains" (ponds: Ponds, seed: u32) {
@@ -350,6 +350,18 @@ test "a cell that hops on and off a lowest level doesn't damp the steps to nothi
   expect_ponds_settle(
     [Pond { size: 3, share: 5 }, Pond { size: 2, share: 0 }, Pond { size: 2, share: 0 }],
     94187856,
+  )
+}
+
+test "level_tolerance doesn't keep a well's cell from relaxing while it's far from balance" {
+  expect_ponds_settle(
+    [
+      Pond { size: 5, share: 1 },
+      Pond { size: 2, share: 0 },
+      Pond { size: 3, share: 5 },
+      Pond { size: 2, share: 1 },
+    ],
+    4,
   )
 }
 
@@ -404,7 +416,7 @@ test "among drawn pockets, the one whose wells can't balance it is named" (
 }
 
 // Farmland may have no steady levels, but the model is sound and mustn't be blamed.
-fn solve_farmland(trial: Trial) -> Report {
+fn solve_farmland(trial: Trial, level_tolerance: F64 = 0.0) -> Report {
   size = trial.width * trial.height
   var rng = random.stream(trial.seed, 5), terrain = farmland(trial.width, trial.height, trial.seed)
   wells = draw_wells(edit rng, 1, size, 2.0)
@@ -415,6 +427,7 @@ fn solve_farmland(trial: Trial) -> Report {
     max_rounds: pick(edit rng, [1, 5, 40, 200]),
     max_iterations: pick(edit rng, [1, 5, Int.max_value()]),
     patience: pick(edit rng, [2, 8]),
+    level_tolerance,
   }
 
   preconditioning = pick(edit rng, Preconditioning.all)
@@ -444,6 +457,7 @@ fn solve_farmland(trial: Trial) -> Report {
     }
     :failed(:flipping) => { expect not solved.report.flipping_cells.is_empty() }
     :failed(:out_of_rounds) => { expect solved.report.history.size == options.max_rounds }
+    :failed(:still_moving(_)) => { expect level_tolerance > 0.0 }
     :failed(problem) => { expect problem == :stalled }
   }
 
@@ -452,4 +466,8 @@ fn solve_farmland(trial: Trial) -> Report {
 
 test "farmland with wells and any options balances, or fails for a true reason" (trial: Trial) {
   _ = solve_farmland(trial)
+}
+
+test "so does farmland with wells and level_tolerance" (trial: Trial) {
+  _ = solve_farmland(trial, each(1e-300, 1e-3, 1.0))
 }
