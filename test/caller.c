@@ -193,6 +193,35 @@ static void a_million_cells_balance(void) {
   basin_free(&basin);
 }
 
+static void the_basin_goes_on_until_its_levels_stop(void) {
+  for (int has_wells = 0; has_wells <= 1; has_wells++) {
+    Basin basin = basin_new(300, has_wells ? OVERPUMPING : SAFE_PUMPING);
+    if (has_wells) basin_make_wells(&basin, 5);
+    aquifer_Options options = aquifer_Options_new(1);
+    options.level_tolerance = 1e-6;
+    aquifer_Report report = basin_solve(&basin, &options);
+    EXPECT(report.outcome.kind == aquifer_Outcome_converged);
+    EXPECT(fabs(report.history.data[report.history.size - 2].step.largest_change) <= 1e-6);
+    expect_balanced(&basin, report.yields);
+    aquifer_drop_Report(&report);
+    basin_free(&basin);
+  }
+}
+
+static void a_basin_that_is_still_moving_keeps_the_start(void) {
+  Basin basin = basin_new(60, SAFE_PUMPING), start = basin_new(60, SAFE_PUMPING);
+  aquifer_Options options = aquifer_Options_new(TOLERANCE);
+  options.level_tolerance = 1e-12;
+  options.max_rounds = 25;
+  aquifer_Report report = basin_solve(&basin, &options);
+  EXPECT(failed_with(&report, aquifer_Problem_still_moving));
+  EXPECT(basin.states[report.outcome.failed.still_moving] == aquifer_CellState_wet);
+  EXPECT(have_same_values(&basin, &start));
+  aquifer_drop_Report(&report);
+  basin_free(&basin);
+  basin_free(&start);
+}
+
 enum { MILLION = 1000000 };
 
 // Each even cell is joined to the next, and gains what `context` points to. The first pair has a
@@ -241,5 +270,7 @@ int main(void) {
   running_out_of_memory_keeps_the_start();
   one_lopsided_link_is_found_among_a_million_cells();
   a_million_cells_balance();
+  the_basin_goes_on_until_its_levels_stop();
+  a_basin_that_is_still_moving_keeps_the_start();
   half_a_million_ponds_are_added_up();
 }
