@@ -1,6 +1,7 @@
 // Solves a groundwater model's water levels without a matrix.
 
 import ./solver/model { Apply, CellState, Precondition, Update }
+import ./solver/motion_promises { has_stopped_moving }
 import ./solver/options { Options }
 import ./solver/outer_loop
 import ./solver/promises { keeps_fixed, was_freshly_checked, was_stopped }
@@ -37,6 +38,10 @@ export fn solve(
   claim if result.outcome is :converged { keeps_fixed(old levels, old states, levels, states) }
   claim if result.outcome is :converged { was_freshly_checked(levels, states, [], [], options) }
   claim if result.outcome is :converged { has_settled(old states, checks_made(), levels, states) }
+  claim if result.outcome is :converged and options.level_tolerance > 0.0 {
+    has_stopped_moving(options.level_tolerance)
+  }
+
   claim records_checks(result.history, old states, checks_made())
   claim ranks_last_check(result.worst_cells, checks_made(), options.worst_count)
   claim names_flipping_cells(result.flipping_cells, old states, checks_made(), options)
@@ -77,6 +82,10 @@ export fn solve_preconditioned(
   claim if result.outcome is :converged { keeps_fixed(old levels, old states, levels, states) }
   claim if result.outcome is :converged { was_freshly_checked(levels, states, [], [], options) }
   claim if result.outcome is :converged { has_settled(old states, checks_made(), levels, states) }
+  claim if result.outcome is :converged and options.level_tolerance > 0.0 {
+    has_stopped_moving(options.level_tolerance)
+  }
+
   claim records_checks(result.history, old states, checks_made())
   claim ranks_last_check(result.worst_cells, checks_made(), options.worst_count)
   claim names_flipping_cells(result.flipping_cells, old states, checks_made(), options)
@@ -112,6 +121,10 @@ export fn solve_with_wells(
   }
 
   claim if result.outcome is :converged { has_settled(old states, checks_made(), levels, states) }
+  claim if result.outcome is :converged and options.level_tolerance > 0.0 {
+    has_stopped_moving(options.level_tolerance)
+  }
+
   claim if result.outcome is :converged { are_fair_yields(wells, result.yields, levels, states) }
   claim identical(result.yields, last_yields(checks_made()))
   claim records_checks(result.history, old states, checks_made())
@@ -155,6 +168,10 @@ export fn solve_preconditioned_with_wells(
   }
 
   claim if result.outcome is :converged { has_settled(old states, checks_made(), levels, states) }
+  claim if result.outcome is :converged and options.level_tolerance > 0.0 {
+    has_stopped_moving(options.level_tolerance)
+  }
+
   claim if result.outcome is :converged { are_fair_yields(wells, result.yields, levels, states) }
   claim identical(result.yields, last_yields(checks_made()))
   claim records_checks(result.history, old states, checks_made())

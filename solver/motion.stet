@@ -2,6 +2,7 @@
 
 import ./conjugate_gradients { Solution }
 import ./model { Snapshot }
+import ./motion_promises { asks_within, is_within }
 import ./pockets
 
 // Returns the cell that the step asked to move furthest, if that's further than `tolerance`. It's
@@ -14,8 +15,22 @@ pub fn find_moving(
 ) -> Size? {
   require solution.changes.size == snapshot.cells.size
 
-  var moving_cell: Size? = none, furthest = tolerance
+  claim if result is none and tolerance.is_finite() {
+    asks_within(solution, snapshot.cells, tolerance) and every i in 0..snapshot.cells.size {
+      not (drifts_lone and pockets.would_drift_alone(snapshot, i))
+    }
+  }
+
+  // A drifting pocket is always moving. Only a lone cell before it can tie.
+  var moving_cell = solution.pocket, furthest = tolerance
   for i in 0..snapshot.cells.size {
+    invariant if moving_cell is none and tolerance.is_finite() {
+      identical(furthest, tolerance) and solution.pocket is none and every j in 0..i {
+        is_within(solution, snapshot.cells, j, tolerance)
+          and not (drifts_lone and pockets.would_drift_alone(snapshot, j))
+      }
+    }
+
     distance = distance_asked(snapshot, solution, drifts_lone, i)
     if distance > furthest { (moving_cell, furthest) = (i, distance) }
   }
@@ -33,6 +48,5 @@ fn distance_asked(snapshot: Snapshot, solution: Solution, drifts_lone: Bool, i: 
 
   // A lone cell's move to its well isn't among the changes.
   to_well = solution.landings.get(i).map(level => (level - snapshot.cells[i].level).abs()) else 0.0
-  change = solution.changes[i].abs()
-  if to_well > change { to_well } else { change }
+  solution.changes[i].abs().max_ignoring_nan(to_well)
 }

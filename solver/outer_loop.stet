@@ -1,12 +1,13 @@
 // Updates the model and solves its equations in turn, until the water balances.
 
-import ./balance { Budget }
+import ./balance { Balance, Budget }
 import ./conjugate_gradients { Solution }
 import ./damping
 import ./equations { Equations, is_held }
 import ./headway { Headway }
 import ./model { Apply, Cell, CellState, Precondition, Preconditioning, Snapshot, Update }
 import ./motion
+import ./motion_promises { asks_within, has_stopped_moving, is_last_step_within }
 import ./options { Options }
 import ./pockets
 import ./problem { Problem }
@@ -41,6 +42,10 @@ pub fn solve(
   }
 
   claim if result.outcome is :converged { has_settled(old states, checks_made(), levels, states) }
+  claim if result.outcome is :converged and options.level_tolerance > 0.0 {
+    has_stopped_moving(options.level_tolerance)
+  }
+
   claim if result.outcome is :converged { are_fair_yields(wells, result.yields, levels, states) }
   claim identical(result.yields, last_yields(checks_made()))
   claim records_checks(result.history, old states, checks_made())
@@ -100,6 +105,10 @@ fn converge(
   }
 
   claim if succeeds { has_settled(old states, checks_made(), levels, states) }
+  claim if succeeds and options.level_tolerance > 0.0 {
+    has_stopped_moving(options.level_tolerance)
+  }
+
   claim journal.is_of(old states, checks_made())
   claim (fails :stopped) == was_stopped()
   claim if start_balances(old levels, old states, wells, options) {
@@ -139,6 +148,12 @@ fn converge(
       identical(levels, old levels)
     }
 
+    invariant if options.watches_levels() { checks_made().size == take_step.calls.size }
+    invariant if options.watches_levels() and moving_cell is none {
+      is_last_step_within(options.level_tolerance)
+    }
+
+    invariant if checks_made().is_empty() { moving_cell is none }
     invariant model.observe called or checks_made().is_empty()
     invariant options.patience >= 2
     decreases max(options.max_rounds - journal.history.size, 0)
@@ -201,24 +216,16 @@ fn converge(
       damping: damping.choose(largest_change, step, options),
     }
 
-    move_levels(edit levels, snapshot.cells, solution.changes, step.damping)
-    land(edit levels, snapshot, solution, step, options)
-    drifts_lone = options.max_change.is_finite()
-      and stall.find_stranded(snapshot, measured, options) is not none
-      and pockets.lone_total(snapshot) > pockets.tolerance(measured.budget, options)
-    if drifts_lone {
-      drift_lone_cells(edit levels, snapshot, options.max_damping * options.max_change)
-    }
-
-    if options.max_change.is_finite() {
-      headway.note_step(snapshot, measured.budget, solution, levels, journal.history.size, options)
-    }
-
-    headway.note_landings(snapshot, solution, levels, journal.history.size)
-    if options.watches_levels() {
-      moving_cell = motion.find_moving(snapshot, solution, drifts_lone, options.level_tolerance)
-    }
-
+    moving_cell = take_step(
+      edit levels,
+      edit headway,
+      snapshot,
+      measured,
+      solution,
+      step,
+      journal.history.size,
+      options,
+    )
     journal.end_round(step)
   }
 }
@@ -292,11 +299,61 @@ fn largest(changes: [F64]) -> F64 {
   furthest
 }
 
+// Moves the levels for the round of index `round` to check. If the step breaks `level_tolerance`,
+// this returns the cell that it asked to move furthest.
+fn take_step(
+  edit levels: [F64],
+  edit headway: Headway,
+  snapshot: Snapshot,
+  measured: Balance,
+  solution: Solution,
+  step: Step,
+  round: Size,
+  options: Options,
+) -> Size? {
+  require snapshot.cells.size == levels.size, solution.changes.size == levels.size
+
+  claim never fails :stopped
+  claim every i in 0..levels.size {
+    if snapshot.cells[i].state is :fixed { identical(levels[i], (old levels)[i]) }
+  }
+
+  claim if succeeds and result is none and 0.0 < options.level_tolerance < F64.infinity() {
+    asks_within(solution, snapshot.cells, options.level_tolerance)
+  }
+
+  // Nor has a lone cell been filled or drained, which a solution doesn't show.
+  claim if succeeds and result is none and 0.0 < options.level_tolerance < F64.infinity() {
+    every i, cell in snapshot.cells {
+      if is_held(cell) and solution.landings.get(i) is none {
+        identical(levels[i], (old levels)[i])
+      }
+    }
+  }
+
+  move_levels(edit levels, snapshot.cells, solution.changes, step.damping)
+  land(edit levels, snapshot, solution, step, options)
+  drifts_lone = options.max_change.is_finite()
+    and stall.find_stranded(snapshot, measured, options) is not none
+    and pockets.lone_total(snapshot) > pockets.tolerance(measured.budget, options)
+  if drifts_lone {
+    drift_lone_cells(edit levels, snapshot, options.max_damping * options.max_change)
+  }
+
+  if options.max_change.is_finite() {
+    headway.note_step(snapshot, measured.budget, solution, levels, round, options)
+  }
+
+  headway.note_landings(snapshot, solution, levels, round)
+  if not options.watches_levels() { return none }
+  motion.find_moving(snapshot, solution, drifts_lone, options.level_tolerance)
+}
+
 fn move_levels(edit levels: [F64], cells: [Cell], changes: [F64], fraction: F64) {
   require cells.size == levels.size, changes.size == levels.size
 
   claim every i in 0..levels.size {
-    if cells[i].state is :fixed { identical(levels[i], (old levels)[i]) }
+    if is_held(cells[i]) { identical(levels[i], (old levels)[i]) }
   }
 
   for i, cell in cells {
@@ -314,7 +371,9 @@ fn land(edit levels: [F64], snapshot: Snapshot, solution: Solution, step: Step, 
   require snapshot.cells.size == levels.size, solution.changes.size == levels.size
 
   claim every i in 0..levels.size {
-    if snapshot.cells[i].state is :fixed { identical(levels[i], (old levels)[i]) }
+    if snapshot.cells[i].state is :fixed or solution.landings.get(i) is none {
+      identical(levels[i], (old levels)[i])
+    }
   }
 
   if solution.landings.is_empty() { return }
@@ -345,7 +404,7 @@ fn drift_lone_cells(edit levels: [F64], snapshot: Snapshot, distance: F64) {
 
   claim never fails :stopped
   claim every i in 0..levels.size {
-    if snapshot.cells[i].state is :fixed { identical(levels[i], (old levels)[i]) }
+    if not pockets.would_drift_alone(snapshot, i) { identical(levels[i], (old levels)[i]) }
   }
 
   for i, cell in snapshot.cells {

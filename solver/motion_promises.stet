@@ -1,0 +1,33 @@
+// The terms that the claims about `level_tolerance` are written in. Like promises.stet, none of
+// this runs, and it shares no logic with the code that it judges.
+
+import ./conjugate_gradients { Solution }
+import ./model { Cell }
+import ./outer_loop
+import ./report_promises { checks_made }
+
+// A step was taken between each check and the next, and the last asked to move no level further
+// than `tolerance`.
+pub spec fn has_stopped_moving(tolerance: F64) -> Bool {
+  checks_made().size == outer_loop.take_step.calls.size + 1 and is_last_step_within(tolerance)
+}
+
+pub spec fn is_last_step_within(tolerance: F64) -> Bool {
+  not outer_loop.take_step called
+    or (last outer_loop.take_step(_, _, snapshot, _, solution) returned none
+      and asks_within(solution, snapshot.cells, tolerance))
+}
+
+// No pocket is to fill or drain, and no cell is to go further than `tolerance`, even to a well's
+// lowest level.
+pub spec fn asks_within(solution: Solution, cells: [Cell], tolerance: F64) -> Bool {
+  opaque
+  solution.pocket is none and every i in 0..cells.size { is_within(solution, cells, i, tolerance) }
+}
+
+pub spec fn is_within(solution: Solution, cells: [Cell], i: Size, tolerance: F64) -> Bool {
+  solution.changes.get(i) is some(change)
+    and cells.get(i) is some(cell)
+    and not change.abs() > tolerance
+    and not (solution.landings.get(i) is some(level) and (level - cell.level).abs() > tolerance)
+}
