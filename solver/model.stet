@@ -169,6 +169,7 @@ fn accept_update(edit levels: [F64], edit states: [CellState], cells: [Cell]) ->
 
   var flipped = List<Size>()
   for i, cell in cells {
+    // The cells before this one have their new states, and each that changed is listed once.
     invariant flipped.size == count_flips(old states, cells, i)
     invariant every j in 0..states.size {
       states[j] == if j < i { cells[j].state } else { (old states)[j] }

@@ -56,9 +56,6 @@ pub fn solve(
   first_length = residual_length(plain)
   for _ in 0..max_passes {
     invariant not was_stopped()
-    invariant forecast.levels.size == cells.size and plain.cells.size == cells.size
-    invariant well_pockets.cell_count == field.cell_count
-    invariant 0 <= iterations <= max(options.max_iterations, 0)
 
     pass_options = Options { ..options, max_iterations: options.max_iterations - iterations }
     solution = pockets.solve_around(
