@@ -72,7 +72,8 @@ pub Problem is Shown {
       :stalled => "the imbalance stopped falling: a tolerance may be too tight, or a flow may jump"
       :bad_well(place) => "well {place} is outside the grid or in a fixed cell, "
         + "or has a negative rate or a number that isn't finite"
-      :still_moving(cell) => "the flows balance, but the last step asked to move cell {cell} by more than level_tolerance"
+      :still_moving(cell) => "the flows balance, but the last step asked to move cell {cell} "
+        + "by more than level_tolerance"
     }
   }
 }
