@@ -84,3 +84,82 @@ README.md or NOTES.md names each of these. The first three give wrong levels wit
   -2,000 and `max_iterations` 1, succeeds with cells 3 and 4 at 500 m, where 536 is right.
 - **How far may the steps shift a pond that's within the tolerances?** Without `max_change`, bug 4's pond
   succeeds 73 m above where it started, with `level_tolerance` on or off.
+
+## 2027-01-08, a second look, at 8267a65
+
+I called the released library from C, on what the review above left out: cells that dry and rewet,
+evaporation, rivers with a bed, and large grids. I drew about three million lines and grids, with and
+without wells, solved by the diagonal, Gauss-Seidel or incomplete Cholesky. Some failures were solved again
+with small, fine steps, and others had their reasons checked against a separate search for pockets. I also
+timed grids of 200 by 200 with storage, drains, ponds and a dry start, and ran the demo at every side from
+2 to 110 with twelve kinds of pumping. Nothing crashed, and I saw nothing that breaks a proved rule.
+
+The cases are written as above, and none has clay. Where a case gives bedrock, the model is that of
+solver/terrains.tests. A link's conductance is its figure times the depth of the higher cell's water over
+the higher bedrock. A cell dries at its bedrock, which stops its source, and rewets at its highest
+neighbor's level once that's 0.5 m above its bedrock.
+
+### Bugs, worst first
+
+**7. Wells can pull the water far below their own lowest levels, and so dry cells that should stay wet.**
+- Input: links 50, 1, 50, with all the bedrock at 480 m. Cell 1 has rain of 5. A well in cell 2 asks for 10
+  down to 490 m, and one in cell 3 for 5,000 down to 481 m.
+- Right: 500, 499.679, 483.103, 481, with yields of nothing and 326.20. Only the wells take water, so
+  nothing can draw a cell below 481 m. The wells' ticket is for just this, a well that asks for too much.
+- Got: `flipping` in 16 rounds, and still so after 2,000. The first step takes cells 2 and 3 to under 470 m.
+- **If the model doesn't rewet, it's a success, with both cells dry and both wells yielding nothing.** That's
+  so with `level_tolerance` too. README.md warns that an early step can dry a cell, but here it's the wells
+  that do it, 11 m below where they have to stop.
+- It also happens with one well, and to a cell that has none. With links 10, 10, 1, no rewetting, and rain
+  of 5 and a well of 5,000 down to 482 m in cell 1, cell 3 comes back dry at 475.03, where 482 is right.
+- I drew 3,000 such grids of up to 15 by 14, with flat bedrock and every lowest level above it. Without
+  rewetting, 32 succeeded with dry cells, and 334 did when the links ran from 0.1 to 100 and not from 1 to
+  50. With rewetting, none and 47 failed.
+- The first case is solved with a `reduction` of 1e-6, a `max_damping` of 0.25 or a `max_change` of 5.
+
+**8. With `max_change`, a hollow that's draining steadily is given up on as `cut_off`.**
+- Input: links 1, 10, 10, on bedrock at 480, 495, 470 and 470 m, with no rewetting and `max_change` 0.5.
+  Cells 1 and 3 each have a source of -20.
+- Right: success, with cells 1 and 3 dry and cell 2 at about 470.05. It gets there in 63 rounds with a
+  `patience` of 40. Rule 11 in NOTES.md says that a pocket that keeps heading one way isn't given up on
+  before `max_rounds`.
+- Got: `cut_off` in 35 rounds of the 200, naming cell 3. That cell had fallen by 0.5 m in every step but
+  the last, whose damping was 4e-14. A `reduction` of 1e-6 makes no difference.
+
+**9. One cell with evaporation is never solved at the default options.**
+- Input: one link of 10. Cell 1 evaporates 100 at 496 m and above, falling in a straight line to nothing at
+  495 m, and has a leakage of 100 between those levels.
+- Right: 495.4545. It's the only answer, and the flow has no jump. aquifer.h says that the solver takes
+  less of a step by itself when the levels swing back and forth.
+- Got: `stalled` in 16 rounds, 100 out of balance, with the level going round between 490 and 500 m. The
+  message blames a tight tolerance or a flow that jumps. README.md suggests more `patience` or
+  `max_iterations`, but it's still unsolved after 2,000 rounds. Nor does a finer `reduction` help.
+- A `max_damping` of 0.5 or a `max_change` of 1 solves it. About 1 in 400 drawn lines with evaporation,
+  rivers and springs stalled, and each of those had an answer.
+
+**10. While a small pond fills, a large grid takes minutes where seconds would do.**
+- Input: a grid of 300 by 300, with links of 100, its first column fixed, a source of -250 in the middle, and
+  `max_change` 0.5. Beside it are two cells that are joined only to each other, by 100. The first has rain
+  of 5, and a spring at 540 m that takes 100 for each meter.
+- Right: success in seconds. The grid takes 3 seconds if there's no rain. If the pond is only its first
+  cell, the whole solve takes 6.5 seconds and 6,847 calls of `apply`, and fills it just as far.
+- Got: success after 96 seconds and 115,484 calls. With no spring, it takes 205 seconds to say `cut_off`.
+
+### Known gaps, for the owner to decide
+
+README.md or NOTES.md names each of these, or comes close. Only the first gives wrong levels with no warning.
+- **How far below its wells may damped steps leave a pocket?** NOTES.md says "a little lower". Take links
+  10, 500, 500, 500 with no fixed cell, all starting at 510 m, and `max_damping` 0.5. Wells in cells 0 and 3
+  ask for 1,000 down to 481 m, and one in cell 2 for 5,000 down to 482 m. It succeeds at 478.82, which is
+  2.18 m below every well, with `level_tolerance` on or off. Undamped, it ends at 481.
+- **Should a cell be called cut off when a step has dried its way out?** Take links 10, 10 on bedrock at
+  480, 502 and 499 m. Cells 1 and 2 start at 503 m, and cell 2 has rain of 5. The answer is 502.22 and 502.83,
+  but the first step dries the sill, and the solve fails as `cut_off`. A `max_change` of 1 solves it, and a
+  finer `reduction` doesn't. At the default options, 5,256 of 30,000 drawn hilly lines failed as `cut_off`
+  though small steps solve them, so this is much commoner than the miss that README.md calls rare.
+- **Should slow pockets wait for fast ones?** Three ponds of two cells, joined by 100, get rain of 5, 0.5
+  and 0.05. Each has a spring at 540 m that takes 100 for each meter, and `max_change` is 0.5. The solve is
+  `cut_off` at 200 rounds, and needs 234. With equal rain it takes 84.
+- **Should a pocket of one cell be damped when it swings?** A lone cell starts at 501 m with rain of 5. It
+  evaporates 20 at 480 m and above, falling to nothing at 478 m. With a `max_change` of 5 it fails as
+  `cut_off` in 16 rounds. Joined to a second cell, it settles at 478.5 in 7.
