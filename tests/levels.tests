@@ -7,21 +7,10 @@ import ../solver/options { Options }
 import ../solver/terrains { hills }
 import ../solver/transcripts { Run }
 import ../solver/wells { Well }
-import ./runs { Trial, draw_wells, expect_solved, line, pick, run, run_audited, well }
+import ./runs { Trial, draw_wells, expect_solved, layers, line, pick, run, run_audited, well }
 
 const watchful = Options { ..Options.new(0.01), level_tolerance: 0.001 }
 const clay = 0.0001
-
-// Cells in a line, each joined to the next by one of the conductances.
-fn layers(conductances: [F64], sources: [F64]) -> Network {
-  links = List.filled_by(conductances.size, i => Link {
-    from: i,
-    to: i + 1,
-    conductance: conductances[i],
-  })
-
-  Network { sources, links }
-}
 
 // All the cells start at 500, and the first is fixed.
 fn run_level(network: Network, wells: [Well], options: Options = watchful) -> Run {

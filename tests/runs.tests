@@ -81,6 +81,17 @@ pub fn line(sources: [F64]) -> Network {
   Network { sources, links }
 }
 
+// Cells in a line, each joined to the next by one of the conductances.
+pub fn layers(conductances: [F64], sources: [F64]) -> Network {
+  links = List.filled_by(conductances.size, i => Link {
+    from: i,
+    to: i + 1,
+    conductance: conductances[i],
+  })
+
+  Network { sources, links }
+}
+
 pub fn well(cell: Int, rate: F64, lowest_level: F64) -> Well { Well { cell, rate, lowest_level } }
 
 pub fn expect_solved(solved: Run, yields: [F64], levels: [F64]) {
