@@ -17,6 +17,7 @@ data Check {
   cells: List<Cell>,
   outflows: List<F64> = [],
   yields: List<F64> = [],
+  has_sink: Bool = false,  // The model itself takes water out of a wet cell.
 }
 
 pub type Transcript {
@@ -79,7 +80,8 @@ pub Transcript is Recorder {
       expect bits(levels_of(asked)) == bits(@start_levels) and states_of(asked) == @start_states
     }
 
-    @unfinished = Check { asked, cells }
+    has_sink = cells.any(cell => cell.state is :wet and cell.source < 0.0)
+    @unfinished = Check { asked, cells, has_sink }
   }
 
   fn note_apply(edit self, proposed: [F64], outflows: [F64], goes_on: Bool) {
@@ -162,6 +164,7 @@ pub fn Transcript.audit(self, run: Run, options: Options) {
 
   @audit_history(run.report, options)
   @audit_steps(run.report, options)
+  @audit_depths()
   ranked = @checks.last().map(check => check.ranked_cells()) else []
   expect run.report.worst_cells == ranked.first_items(options.worst_count)
   expect run.report.yields == (@checks.last().map(check => check.yields) else [])
@@ -217,6 +220,18 @@ fn Transcript.audit_steps(self, report: Report, options: Options) {
       rounding = 2.0 * F64.epsilon() * (moved.level.abs() + options.max_change)
       expect (moved.level - @checks[i - 1].cells[cell].level).abs() <= options.max_change + rounding
     }
+  }
+}
+
+// With no other way out, water can't fall below the wells' lowest levels and all the other water.
+fn Transcript.audit_depths(self) {
+  deepest_well =
+    @wells.filter(well => well.rate > 0.0).map(well => well.lowest_level).min() else return
+  for i in 1..@checks.size {
+    if @checks[i - 1].has_sink { continue }
+    water = levels_of(@checks[i - 1].cells.filter(cell => cell.state is not :dry))
+    deepest = min(deepest_well, water.min() else deepest_well)
+    expect @checks[i].asked.all(cell => cell.state is :dry or cell.level >= deepest)
   }
 }
 
