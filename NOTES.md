@@ -29,6 +29,8 @@
 15. **With `level_tolerance` on, no success follows a step that asked to move a level further** than
     that.
 16. **With it off, every answer is exactly what it was before there was such an option,** as quickly.
+17. **If only the solver's wells and the fixed cells take water out, no well dries a cell** whose bedrock
+    is a centimeter or more below every lowest level, fixed level and starting level.
 
 ## Other rules
 - The caller gives the tolerance for a cell. By default the whole aquifer may be out by that much, or
@@ -76,7 +78,11 @@
   The rules for pockets apply to what its wells can't make up.
 - A pocket within the tolerances, counting what its wells yield as it stands, isn't moved to them.
 - A pocket that gains nothing balances anywhere below its wells. One that they drain stops at the
-  deepest lowest level, though loose or damped steps can leave it a little lower.
+  deepest lowest level. If a well elsewhere is deeper, loose or damped steps can leave it lower.
+- A loose step with wells is solved again to a `reduction` of 1e-6 if it takes a cell below all the water
+  there is, and below anywhere that a well could be pumping. Only the second try's iterations count.
+- With wells, no step leaves a cell below every lowest level, all the water that there was, and every
+  cell that the model takes water from. It's raised to the lowest of those.
 - A closed basin that stalls stays `stalled` if its wells could take its net gain.
 - A cell that's heading for a lowest level counts as heading one way, as a pocket does. If it's a
   pocket by itself it goes at the whole `max_change`, and a round's `step` leaves that move out.

@@ -6,7 +6,7 @@
 import math
 import ./balance { Budget }
 import ./model { Cell, Snapshot }
-import ./options { Options }
+import ./options { Options, fine_reduction }
 
 // A cell that's held has no equation, and is 0 in all four lists.
 pub type Equations {
@@ -88,8 +88,6 @@ fn Equations.reduction_for_levels(self, options: Options) -> F64 {
     @imbalances.all(amount => amount.abs() * options.reduction <= options.cell_tolerance)
   if may_be_last { min(options.reduction, fine_reduction) } else { options.reduction }
 }
-
-const fine_reduction = 1e-6
 
 // A step aims at this fraction of the tolerances, since the next update changes the equations.
 const margin = 0.1

@@ -83,6 +83,15 @@ pub fn Options.check(self) {
 
 pub fn Options.watches_levels(self) -> Bool { @level_tolerance > 0.0 }
 
+// A step that's solved to this `reduction` or less is fine, and any other is loose.
+pub const fine_reduction = 1e-6
+
+pub fn Options.is_fine(self) -> Bool { @reduction <= fine_reduction }
+
+pub fn Options.made_fine(self) -> Options {
+  if @is_fine() { self } else { Options { ..self, reduction: fine_reduction } }
+}
+
 fn check_range(name: Str, is_in_range: Bool) {
   if not is_in_range { fail Problem.bad_option(name) }
 }

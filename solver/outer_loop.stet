@@ -3,6 +3,7 @@
 import ./balance { Balance, Budget }
 import ./conjugate_gradients { Solution }
 import ./damping
+import ./depths
 import ./equations { Equations, is_held }
 import ./headway { Headway }
 import ./model { Apply, Cell, CellState, Precondition, Preconditioning, Snapshot, Update }
@@ -20,7 +21,7 @@ import ./report_promises {
 import ./stall
 import ./symmetry
 import ./well_pockets { WellPockets }
-import ./well_promises { are_fair_yields }
+import ./well_promises { are_fair_yields, is_bed_below }
 import ./well_step
 import ./wells { Well, WellField }
 
@@ -225,6 +226,7 @@ fn converge(
       step,
       journal.history.size,
       options,
+      field,
     )
     journal.end_round(step)
   }
@@ -255,7 +257,67 @@ fn probe_and_solve(
     symmetry.check_preconditioner(equations, options.symmetry_tolerance, round, precondition)
   }
 
-  var solution = if field.tiers.is_empty() {
+  var solution = solve_step(
+    snapshot,
+    equations,
+    field,
+    edit well_pockets,
+    edit may_hide_pond,
+    budget,
+    options,
+    apply,
+    preconditioning,
+    precondition,
+  )
+
+  // A loose step is good enough, unless it may do harm that the next can't undo.
+  if not options.is_fine()
+      and solution.pocket is none
+      and depths.is_suspect(solution, snapshot, field) {
+    solution = solve_step(
+      snapshot,
+      Equations(snapshot),
+      field,
+      edit well_pockets,
+      edit may_hide_pond,
+      budget,
+      options.made_fine(),
+      apply,
+      preconditioning,
+      precondition,
+    )
+  }
+
+  // A pocket may yet fill up to a spring, or dry out. Only `max_change` says how far to let it go.
+  if solution.pocket is some(cell) {
+    if not options.max_change.is_finite() { fail Problem.cut_off(cell) }
+    for edit change in solution.changes { change *= options.max_change }
+  }
+
+  solution
+}
+
+fn solve_step(
+  snapshot: Snapshot,
+  take equations: Equations,
+  field: WellField,
+  edit well_pockets: WellPockets,
+  edit may_hide_pond: Bool,
+  budget: Budget,
+  options: Options,
+  apply: Apply,
+  preconditioning: Preconditioning,
+  precondition: Precondition,
+) -> Solution {
+  require field.cell_count == snapshot.cells.size,
+    well_pockets.cell_count == field.cell_count,
+    equations.diagonal.size == field.cell_count
+
+  claim (fails :stopped) == was_stopped()
+  claim well_pockets.cell_count == field.cell_count
+  claim if succeeds { result.changes.size == snapshot.cells.size }
+
+  if field.tiers.is_empty() {
     pockets.solve_around(
       snapshot,
       equations,
@@ -279,14 +341,6 @@ fn probe_and_solve(
       precondition,
     )
   }
-
-  // A pocket may yet fill up to a spring, or dry out. Only `max_change` says how far to let it go.
-  if solution.pocket is some(cell) {
-    if not options.max_change.is_finite() { fail Problem.cut_off(cell) }
-    for edit change in solution.changes { change *= options.max_change }
-  }
-
-  solution
 }
 
 // Returns the change that's furthest from 0.
@@ -310,12 +364,20 @@ fn take_step(
   step: Step,
   round: Size,
   options: Options,
+  field: WellField,
 ) -> Size? {
   require snapshot.cells.size == levels.size, solution.changes.size == levels.size
 
   claim never fails :stopped
   claim every i in 0..levels.size {
     if snapshot.cells[i].state is :fixed { identical(levels[i], (old levels)[i]) }
+  }
+
+  // No well dries a cell that it can't reach.
+  claim every bed: F64 {
+    if succeeds and not field.tiers.is_empty() and is_bed_below(bed, snapshot, field.wells) {
+      every i, cell in snapshot.cells { cell.state is not :wet or not levels[i] <= bed }
+    }
   }
 
   claim if succeeds and result is none and 0.0 < options.level_tolerance < F64.infinity() {
@@ -340,6 +402,7 @@ fn take_step(
     drift_lone_cells(edit levels, snapshot, options.max_damping * options.max_change)
   }
 
+  depths.hold_up(edit levels, snapshot, field)
   if options.max_change.is_finite() {
     headway.note_step(snapshot, measured.budget, solution, levels, round, options)
   }

@@ -1,7 +1,7 @@
 // The terms that the claims about wells are written in. Like promises.stet, none of this runs, and
 // it shares no logic with the code that it judges.
 
-import ./model { Cell, CellState }
+import ./model { Cell, CellState, Snapshot }
 import ./wells { Pumping, Well }
 
 pub spec fn is_sound_well(well: Well, states: [CellState]) -> Bool {
@@ -78,4 +78,12 @@ pub spec fn total_yield(yields: [F64], count: Int) -> F64 {
 pub spec fn count_short(wells: [Well], yields: [F64], count: Int) -> Int {
   if not 0 < count <= min(wells.size, yields.size) { return 0 }
   count_short(wells, yields, count - 1) + Int(yields[count - 1] < wells[count - 1].rate)
+}
+
+// The model takes no water out of a wet cell, and `bed` is below all the water and all the wells.
+pub spec fn is_bed_below(bed: F64, check: Snapshot, wells: [Well]) -> Bool {
+  every well in wells { bed < well.lowest_level } and every i, cell in check.cells {
+    (cell.state is :dry or bed < cell.level)
+      and (cell.state is not :wet or check.own_source(i) >= 0.0)
+  }
 }

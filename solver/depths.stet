@@ -1,0 +1,73 @@
+// Keeps wells from drawing the water lower than they can reach. A cell that a step dries by mistake
+// may never rewet, so it isn't enough for the next step to put that right.
+
+import ./conjugate_gradients { Solution }
+import ./model { Snapshot }
+import ./well_promises { is_bed_below }
+import ./wells { WellField }
+
+// Says whether a step takes a cell below all the water there is, and below anywhere that a well
+// could still be pumping. The model's own sinks can do that, but so can a loosely solved step.
+pub fn is_suspect(solution: Solution, snapshot: Snapshot, field: WellField) -> Bool {
+  require solution.changes.size == snapshot.cells.size, field.cell_count == snapshot.cells.size
+
+  if field.tiers.is_empty() { return false }
+  levels = List.filled_by(field.cell_count, i => snapshot.cells[i].level + solution.changes[i])
+  var floor = lowest_water(snapshot)
+  for well in field.wells {
+    if well.rate == 0.0 { continue }
+
+    // Until some well is cut back, they're all just sinks, and may overshoot as any other does.
+    reach = if solution.landings.is_empty() { well.lowest_level } else { levels[well.cell] }
+    floor = min(floor, max(reach, well.lowest_level))
+  }
+
+  for i, cell in snapshot.cells {
+    if cell.state is :wet and levels[i] < floor { return true }
+  }
+
+  false
+}
+
+// Water runs downhill, so it's lowest where it leaves. This raises any wet cell that a step has
+// left below every well's lowest level, the model's own sinks, and all the water that there was.
+pub fn hold_up(edit levels: [F64], snapshot: Snapshot, field: WellField) {
+  require levels.size == snapshot.cells.size
+
+  claim every i, cell in snapshot.cells {
+    if cell.state is not :wet or (old levels)[i] >= cell.level {
+      identical(levels[i], (old levels)[i])
+    }
+  }
+
+  claim every bed: F64 {
+    if not field.tiers.is_empty() and is_bed_below(bed, snapshot, field.wells) {
+      every i, cell in snapshot.cells { cell.state is not :wet or not levels[i] <= bed }
+    }
+  }
+
+  if field.tiers.is_empty() { return }
+  var floor = lowest_water(snapshot)
+  for well in field.wells {
+    if well.rate > 0.0 and well.lowest_level < floor { floor = well.lowest_level }
+  }
+
+  for i, cell in snapshot.cells {
+    if cell.state is :wet and snapshot.own_source(i) < 0.0 and levels[i] < floor {
+      floor = levels[i]
+    }
+  }
+
+  for i, cell in snapshot.cells {
+    if cell.state is :wet and levels[i] < floor { levels[i] = floor }
+  }
+}
+
+fn lowest_water(snapshot: Snapshot) -> F64 {
+  var lowest = F64.infinity()
+  for cell in snapshot.cells {
+    if cell.state is not :dry and cell.level < lowest { lowest = cell.level }
+  }
+
+  lowest
+}
