@@ -95,10 +95,43 @@ test "the cell that was asked to move furthest is named, the first of any that t
     == :failed(:still_moving(2))
 }
 
-test "a start that already balances comes back unchanged, however far out its clay is" {
-  solved = run_level(layers([clay], [0.0, -0.002]), [])
-  expect solved.report.outcome == :converged and solved.report.history.size == 1
-  expect solved.levels == [500.0, 500.0]
+// Rain in the sand at the far end has to cross two links of clay. Cell 1 has the source.
+fn clay_band(source: F64) -> Network {
+  layers([500.0, clay, clay, 500.0], [0.0, source, 0.0, 0.0, 0.002])
+}
+
+const clay_band_levels: List<F64> = [500.0, 500.0, 520.0, 540.0, 540.0]
+
+test "a start that balances with its clay far out is solved, but only with the option on" {
+  expect_solved(run_level(clay_band(0.0), []), [], clay_band_levels)
+
+  hurried = run_level(clay_band(0.0), [], Options { ..watchful, max_rounds: 1 })
+  expect hurried.report.outcome == :failed(:still_moving(4)) and hurried.levels == [500.0; 5]
+
+  unwatched = run_level(clay_band(0.0), [], Options.new(0.01))
+  expect unwatched.report.outcome == :converged and unwatched.report.history.size == 1
+  expect unwatched.levels == [500.0; 5]
+}
+
+test "a start that's right comes back unchanged in one round" {
+  options = Options { ..watchful, max_rounds: each(1, 200) }
+  solved = run(clay_band(0.0), clay_band_levels, first_fixed(5), [], options)
+  expect solved.report.outcome == :converged and solved.levels == clay_band_levels
+
+  // The round shows the step that tested it, of which none was taken.
+  expect solved.report.history is [round]
+    and 0.0 < round.step.largest_change < watchful.level_tolerance
+    and round.step.damping == 0.0
+}
+
+test "a start from the last answer follows a change in the rain" {
+  var network = layers([100.0, 100.0, 100.0, clay], [0.0, 0.0, 0.0, -250.0, 0.002])
+  first = run_level(network, [])
+  expect_solved(first, [], [500.0, 497.5, 495.0, 492.5, 512.5])
+
+  network.sources[4] = 0.008
+  second = run(network, first.levels, first.states, [], watchful)
+  expect_solved(second, [], [500.0, 497.5, 495.0, 492.5, 572.5])
 }
 
 test "a bad level_tolerance is named before the model is called" {
