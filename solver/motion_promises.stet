@@ -6,10 +6,11 @@ import ./model { Cell }
 import ./outer_loop
 import ./report_promises { checks_made }
 
-// A step was taken between each check and the next, and the last asked to move no level further
-// than `tolerance`.
+// A step was solved between each check and the next, or after the first if that's the only one. The
+// last asked to move no level further than `tolerance`.
 pub spec fn has_stopped_moving(tolerance: F64) -> Bool {
-  checks_made().size == outer_loop.take_step.calls.size + 1 and is_last_step_within(tolerance)
+  outer_loop.take_step.calls.size == max(checks_made().size - 1, 1)
+    and is_last_step_within(tolerance)
 }
 
 pub spec fn is_last_step_within(tolerance: F64) -> Bool {

@@ -26,6 +26,7 @@ pub type Transcript {
   wells: List<Well>,
   checks: List<Check> = [],
   unfinished: Check? = none,  // An update that no `apply` has followed yet.
+  last_proposed: List<F64> = [],
   is_stopped: Bool = false,
 }
 
@@ -86,6 +87,7 @@ pub Transcript is Recorder {
 
   fn note_apply(edit self, proposed: [F64], outflows: [F64], goes_on: Bool) {
     @note_call(goes_on)
+    @last_proposed = proposed
     begun = @unfinished.take() else return
     expect proposed == levels_of(begun.cells)
     if goes_on and outflows.all(flow => flow.is_finite()) {
@@ -144,6 +146,8 @@ pub fn Transcript.audit(self, run: Run, options: Options) {
     expect passed == @checks.size - 1
     cells = @checks[@checks.size - 1].cells
     expect run.levels == levels_of(cells) and run.states == states_of(cells)
+    expect run.levels == @last_proposed
+    if @checks.size == 1 { expect bits(run.levels) == bits(@start_levels) }
     for i, state in @start_states {
       if state is :fixed {
         expect run.levels[i].bits() == @start_levels[i].bits() and run.states[i] is :fixed
@@ -171,10 +175,18 @@ pub fn Transcript.audit(self, run: Run, options: Options) {
 }
 
 // Says whether the step before this round broke `level_tolerance`, by the report's word or by what
-// the model saw.
+// the model saw. The start is judged by the step after it.
 fn Transcript.is_moving(self, round: Size, report: Report, options: Options) -> Bool {
-  if options.level_tolerance == 0.0 or round == 0 { return false }
-  (before, after) = (@checks[round - 1].cells, @checks[round].asked)
+  if options.level_tolerance == 0.0 { return false }
+  step = report.history[max(round - 1, 0)].step
+
+  // A pocket that fills or drains asks for more than any tolerance, and is given `max_change`.
+  is_drift = step.reduction == 1.0 and step.largest_change.abs() == options.max_change
+  if step.largest_change.abs() > options.level_tolerance or is_drift { return true }
+
+  // The model doesn't see the step of a solve that ends in its first round.
+  if @checks.size == 1 { return report.outcome is :failed(_) }
+  (before, after) = (@checks[max(round - 1, 0)].cells, @checks[max(round, 1)].asked)
   moved_far = @checks[round].cells_where(i => {
     distance = (after[i].level - before[i].level).abs()
     is_lone = before[i].conductance + before[i].leakage == 0.0
@@ -183,10 +195,7 @@ fn Transcript.is_moving(self, round: Size, report: Report, options: Options) -> 
       or (is_lone and distance > 0.0 and not has_landed)
   })
 
-  // A pocket that fills or drains asks for more than any tolerance, and is given `max_change`.
-  step = report.history[round - 1].step
-  is_drift = step.reduction == 1.0 and step.largest_change.abs() == options.max_change
-  step.largest_change.abs() > options.level_tolerance or is_drift or not moved_far.is_empty()
+  not moved_far.is_empty()
 }
 
 fn Transcript.audit_history(self, report: Report, options: Options) {

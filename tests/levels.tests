@@ -303,6 +303,18 @@ fn draw_pace(edit rng: random.Rng) -> Options {
   }
 }
 
+test "a start that balances ends within the tolerance of elimination" (trial: Trial) {
+  var rng = random.stream(trial.seed, 6), network = draw_grid(trial)
+  for edit link in network.links { link.conductance *= pick(edit rng, [clay, 100.0]) }
+  size = network.sources.size
+  network.sources = List.filled_by(size, _ => clay * rng.float())
+  exact = network.exact_levels(List.filled(size, 500.0), first_fixed(size))
+  solved = run_level(network, [])
+  expect solved.report.history[0].balance.is_acceptable(watchful)
+  expect solved.report.outcome == :converged
+  expect are_near(solved.levels, exact, watchful.level_tolerance)
+}
+
 test "sand among clay ends within the tolerance of elimination" (trial: Trial) {
   var rng = random.stream(trial.seed, 6), network = draw_grid(trial)
   for edit link in network.links {
