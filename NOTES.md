@@ -1,9 +1,7 @@
 # Notes
 
 ## Open questions for the owner
-- **Should `level_tolerance` test a start that already balances?** Rule 8 says that such a start comes
-  back unchanged, so today it succeeds with no step, even if its clay is far out. That includes an
-  answer that was found with the option off.
+None.
 
 ## Rules that must always hold
 1. **Success means that every cell balances.** No cell, apart from a fixed one, gains or loses more
@@ -16,7 +14,8 @@
 5. **A failed solve leaves my starting values alone.**
 6. **Cells that keep flipping between wet and dry are named,** all of them.
 7. **A solve always ends, and if it fails it says why.**
-8. **A start that already balances succeeds,** and comes back unchanged.
+8. **A start that already balances succeeds,** and comes back unchanged. With `level_tolerance` on,
+   that's so if a step from it asks to move no level further than that.
 9. **The history and the worst cells are what my model really answered,** up to the last round that
    was checked.
 10. **Pockets that together are within my tolerances are never called cut off.**
@@ -48,8 +47,10 @@
 - The starting values are the levels and the states. After a failure, the model's own conductances
   are those of the last levels that were tried.
 - A solve that fails before it has checked one round has no history and no worst cells.
-- Symmetry is probed before each step, among the wet cells. A start that already balances is accepted
-  with no probe.
+- Symmetry is probed before each step, among the wet cells. With `level_tolerance` off, a start that
+  already balances is accepted with no probe.
+- The step that tests a start can fail as any other can, as by coming upon a pocket. If the start passes,
+  its round has that step with a `damping` of 0, and `apply` is asked for the start's flows once more.
 - A very fine `reduction` isn't followed past rounding. Nor is it followed past a tenth of the
   tolerances, unless `level_tolerance` is on.
 - A solve that gives up blames a pocket only if the last round's equations still have it.

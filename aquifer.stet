@@ -46,11 +46,12 @@ export fn solve(
   claim ranks_last_check(result.worst_cells, checks_made(), options.worst_count)
   claim names_flipping_cells(result.flipping_cells, old states, checks_made(), options)
   claim (result.outcome is :failed(:stopped)) == was_stopped()
-  claim if start_balances(old levels, old states, [], options) {
-    result.outcome is :converged
-      and result.history.size == 1
-      and identical(levels, old levels)
-      and states == old states
+  claim if start_balances(old levels, old states, [], options) and options.level_tolerance == 0.0 {
+    result.outcome is :converged and result.history.size == 1
+  }
+
+  claim if result.outcome is :converged and result.history.size == 1 {
+    identical(levels, old levels) and states == old states
   }
 
   outer_loop.solve(
@@ -90,11 +91,12 @@ export fn solve_preconditioned(
   claim ranks_last_check(result.worst_cells, checks_made(), options.worst_count)
   claim names_flipping_cells(result.flipping_cells, old states, checks_made(), options)
   claim (result.outcome is :failed(:stopped)) == was_stopped()
-  claim if start_balances(old levels, old states, [], options) {
-    result.outcome is :converged
-      and result.history.size == 1
-      and identical(levels, old levels)
-      and states == old states
+  claim if start_balances(old levels, old states, [], options) and options.level_tolerance == 0.0 {
+    result.outcome is :converged and result.history.size == 1
+  }
+
+  claim if result.outcome is :converged and result.history.size == 1 {
+    identical(levels, old levels) and states == old states
   }
 
   outer_loop.solve(edit levels, edit states, [], options, update, apply, :by_model, precondition)
@@ -131,11 +133,13 @@ export fn solve_with_wells(
   claim ranks_last_check(result.worst_cells, checks_made(), options.worst_count)
   claim names_flipping_cells(result.flipping_cells, old states, checks_made(), options)
   claim (result.outcome is :failed(:stopped)) == was_stopped()
-  claim if start_balances(old levels, old states, wells, options) {
-    result.outcome is :converged
-      and result.history.size == 1
-      and identical(levels, old levels)
-      and states == old states
+  claim if start_balances(old levels, old states, wells, options)
+      and options.level_tolerance == 0.0 {
+    result.outcome is :converged and result.history.size == 1
+  }
+
+  claim if result.outcome is :converged and result.history.size == 1 {
+    identical(levels, old levels) and states == old states
   }
 
   outer_loop.solve(
@@ -178,11 +182,13 @@ export fn solve_preconditioned_with_wells(
   claim ranks_last_check(result.worst_cells, checks_made(), options.worst_count)
   claim names_flipping_cells(result.flipping_cells, old states, checks_made(), options)
   claim (result.outcome is :failed(:stopped)) == was_stopped()
-  claim if start_balances(old levels, old states, wells, options) {
-    result.outcome is :converged
-      and result.history.size == 1
-      and identical(levels, old levels)
-      and states == old states
+  claim if start_balances(old levels, old states, wells, options)
+      and options.level_tolerance == 0.0 {
+    result.outcome is :converged and result.history.size == 1
+  }
+
+  claim if result.outcome is :converged and result.history.size == 1 {
+    identical(levels, old levels) and states == old states
   }
 
   outer_loop.solve(edit levels, edit states, wells, options, update, apply, :by_model, precondition)

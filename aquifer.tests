@@ -688,7 +688,9 @@ fn solve_farmland(trial: Trial, level_tolerance: F64 = 0.0) -> Report {
   match solved.report.outcome {
     :converged => {
       again = with Ground = edit terrain { trial.run(solved.levels, solved.states, options) }
-      expect again.report.outcome == :converged and again.report.history.size == 1
+      if again.keeps_start(options) {
+        expect again.report.outcome == :converged and again.report.history.size == 1
+      }
     }
     :failed(:cut_off(cell)) => {
       pockets = terrain.current.pockets()

@@ -63,6 +63,22 @@ pub fn Snapshot.forecast(take cells: List<Cell>, take outflows: List<F64>) -> Sn
   Snapshot { cells, outflows, flipped: [], pumping: Pumping {} }
 }
 
+// Asks the model again for the flows that `levels` cause.
+pub fn Snapshot.with_fresh_flows(self, levels: [F64], apply: Apply) -> Snapshot {
+  claim (fails :stopped) == was_stopped()
+  claim if succeeds {
+    identical(result.cells, @cells)
+      and last call_apply(proposed, flows, _) returned _
+      and identical(proposed, levels)
+      and identical(flows, result.outflows)
+  }
+
+  var outflows = List.filled(@cells.size, 0.0)
+  call_apply(levels, edit outflows, apply)
+  check_flows(outflows)
+  Snapshot { ..self, outflows }
+}
+
 // Returns a cell's source as the model gave it. Adding a huge yield back wouldn't recover that.
 pub fn Snapshot.own_source(self, cell: Size) -> F64 {
   require cell < @cells.size

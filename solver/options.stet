@@ -16,7 +16,8 @@ pub data Options {
   // Without it, a model with no sources could never balance. Finite, and 0 or more.
   budget_floor: F64,
 
-  // The most rounds of the outer loop. 1 or more. With 1, the starting levels are only checked.
+  // The most rounds of the outer loop. 1 or more. With 1, the starting levels are only checked, and
+  // tested by a step if `level_tolerance` is on.
   max_rounds: Int = 200,
 
   // The most iterations of conjugate gradients in one step. 1 or more.
@@ -52,8 +53,9 @@ pub data Options {
   worst_count: Int = 10,
 
   // A round isn't a success if the step before it asked to move any level further than this, before
-  // damping or `max_change` cut it down. It isn't a bound on the true error, and a start that
-  // already balances takes no step. Finite, and 0 or more. 0 turns it off.
+  // damping or `max_change` cut it down. It isn't a bound on the true error. A start that already
+  // balances is tested by a step, and comes back unchanged if that asks for no more than this.
+  // Finite, and 0 or more. 0 turns it off.
   level_tolerance: F64 = 0.0,
 }
 

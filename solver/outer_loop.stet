@@ -53,11 +53,13 @@ pub fn solve(
   claim ranks_last_check(result.worst_cells, checks_made(), options.worst_count)
   claim names_flipping_cells(result.flipping_cells, old states, checks_made(), options)
   claim (result.outcome is :failed(:stopped)) == was_stopped()
-  claim if start_balances(old levels, old states, wells, options) {
-    result.outcome is :converged
-      and result.history.size == 1
-      and identical(levels, old levels)
-      and states == old states
+  claim if start_balances(old levels, old states, wells, options)
+      and options.level_tolerance == 0.0 {
+    result.outcome is :converged and result.history.size == 1
+  }
+
+  claim if result.outcome is :converged and result.history.size == 1 {
+    identical(levels, old levels) and states == old states
   }
 
   var draft_levels = copy levels
@@ -112,11 +114,13 @@ fn converge(
 
   claim journal.is_of(old states, checks_made())
   claim (fails :stopped) == was_stopped()
-  claim if start_balances(old levels, old states, wells, options) {
-    succeeds
-      and journal.history.size == 1
-      and identical(levels, old levels)
-      and states == old states
+  claim if start_balances(old levels, old states, wells, options)
+      and options.level_tolerance == 0.0 {
+    succeeds and journal.history.size == 1
+  }
+
+  claim if succeeds and journal.history.size == 1 {
+    identical(levels, old levels) and states == old states
   }
 
   // The first check is of the start itself.
@@ -142,9 +146,10 @@ fn converge(
     invariant journal.is_of(old states, checks_made())
     invariant identical(states, states_after(old states, checks_made()))
 
-    // It only goes past the first check if that one didn't pass.
+    // It only goes past the first check if that one didn't pass, or has to be tested by a step.
     invariant if checks_made().first() is some(first) {
-      not (first.states() == old states and balances(first.cells, first.outflows, options))
+      options.watches_levels()
+        or not (first.states() == old states and balances(first.cells, first.outflows, options))
     } else {
       identical(levels, old levels)
     }
@@ -170,10 +175,15 @@ fn converge(
     // A cell that has just flipped may flip back, so that round can't be the last.
     is_balanced = measured.is_acceptable(options)
     has_passed = is_balanced and snapshot.flipped.is_empty()
-    if has_passed and moving_cell is none { return }
+    tests_start = has_passed and options.watches_levels() and journal.history.size == 1
+    if has_passed and moving_cell is none and not tests_start { return }
 
-    reason =
+    reason = if tests_start {
+      none
+    } else {
       stall.reason_to_give_up(journal.history, headway.last_round, snapshot, measured, options)
+    }
+
     if reason is not none and has_passed and moving_cell is some(cell) {
       fail Problem.still_moving(cell)
     }
@@ -217,6 +227,7 @@ fn converge(
       damping: damping.choose(largest_change, step, options),
     }
 
+    start: List<F64> = if tests_start { copy levels } else { [] }
     moving_cell = take_step(
       edit levels,
       edit headway,
@@ -228,7 +239,24 @@ fn converge(
       options,
       field,
     )
+
+    // The step has called `apply` since the check, and a success rests on the model's last word.
+    if tests_start and moving_cell is none {
+      if balance.measure(snapshot.with_fresh_flows(start, apply)).is_acceptable(options) {
+        levels.copy_from(start)
+        journal.end_round(Step { ..step, damping: 0.0 })
+        return
+      }
+    }
+
     journal.end_round(step)
+    if tests_start and options.max_rounds == 1 {
+      fail if moving_cell is some(cell) {
+        Problem.still_moving(cell)
+      } else {
+        Problem.out_of_rounds
+      }
+    }
   }
 }
 

@@ -10,6 +10,14 @@ import ./wells { Well }
 // A solve's report, and the levels and states that it left.
 pub data Run { report: Report, levels: List<F64>, states: List<CellState> }
 
+// Expects the start to have balanced, and says whether `level_tolerance` lets it stand.
+pub fn Run.keeps_start(self, options: Options) -> Bool {
+  first = @report.history[0]
+  expect first.flips == 0 and first.balance.is_acceptable(options)
+  options.level_tolerance == 0.0
+    or (first.step.largest_change.abs() <= options.level_tolerance and first.step.reduction != 1.0)
+}
+
 // The cells that `update` was given, its answer, and the answer of the next `apply`. Once it has
 // those, the wells' yields are taken off the cells' sources.
 data Check {

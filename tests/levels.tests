@@ -1,6 +1,7 @@
 // Whole solves with `level_tolerance`. Each is audited against what the model really answered.
 
 import random
+import ../aquifer
 import ../solver/model { CellState, Preconditioning }
 import ../solver/networks { Link, Network, are_near, first_fixed }
 import ../solver/options { Options }
@@ -122,6 +123,22 @@ test "a start that's right comes back unchanged in one round" {
   expect solved.report.history is [round]
     and 0.0 < round.step.largest_change < watchful.level_tolerance
     and round.step.damping == 0.0
+}
+
+test "a start isn't a success if the model's last word on it doesn't balance" {
+  network = line([0.0, -250.0])
+  var levels = [500.0, 497.5], states = first_fixed(2), times_asked = 0
+  report = aquifer.solve(
+    edit levels,
+    edit states,
+    Options { ..watchful, max_rounds: 1 },
+    (edit cells) => network.update(edit cells),
+    (proposed, edit outflows) => {
+      if proposed[0] == 500.0 { times_asked += 1 }
+      times_asked > 1 or network.apply(proposed, edit outflows)
+    },
+  )
+  expect report.outcome == :failed(:out_of_rounds)
 }
 
 test "a start from the last answer follows a change in the rain" {

@@ -441,7 +441,9 @@ fn solve_farmland(trial: Trial, level_tolerance: F64 = 0.0) -> Report {
         run_ground(solved.levels, solved.states, wells, options, preconditioning)
       }
 
-      expect again.report.history.size == 1 and again.report.yields == solved.report.yields
+      if again.keeps_start(options) {
+        expect again.report.history.size == 1 and again.report.yields == solved.report.yields
+      }
     }
     :failed(:cut_off(cell)) => {
       pockets = terrain.current.pockets()
