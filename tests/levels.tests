@@ -151,6 +151,11 @@ test "a start from the last answer follows a change in the rain" {
   expect_solved(second, [], [500.0, 497.5, 495.0, 492.5, 572.5])
 }
 
+test "a first step that's small only because it's loose isn't the last" {
+  solved = run_level(clay_band(-0.4), [])
+  expect_solved(solved, [], [500.0, 499.999, 519.999, 539.999, 539.999])
+}
+
 test "a bad level_tolerance is named before the model is called" {
   report = run_audited(
     [500.0; 2],
