@@ -155,6 +155,7 @@ pub fn Transcript.audit(self, run: Run, options: Options) {
     cells = @checks[@checks.size - 1].cells
     expect run.levels == levels_of(cells) and run.states == states_of(cells)
     expect run.levels == @last_proposed
+    if options.level_tolerance > 0.0 { @audit_last_step(run.report, options) }
     if @checks.size == 1 { expect bits(run.levels) == bits(@start_levels) }
     for i, state in @start_states {
       if state is :fixed {
@@ -204,6 +205,17 @@ fn Transcript.is_moving(self, round: Size, report: Report, options: Options) -> 
   })
 
   not moved_far.is_empty()
+}
+
+// The step that a success rests on was solved to a millionth, or ran out of iterations, or left
+// only rounding. What it left in a pond within the tolerances isn't known here.
+fn Transcript.audit_last_step(self, report: Report, options: Options) {
+  round = max(@checks.size - 2, 0)
+  step = report.history[round].step
+  if step.reduction <= 1e-6 or step.iterations == options.max_iterations { return }
+  scale = total(@checks[round].cells.map(cell => cell.conductance * cell.level.abs()))
+  expect step.reduction * report.history[round].balance.worst_imbalance
+    <= 16.0 * F64.epsilon() * scale
 }
 
 fn Transcript.audit_history(self, report: Report, options: Options) {

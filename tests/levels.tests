@@ -337,6 +337,22 @@ test "a start that balances ends within the tolerance of elimination" (trial: Tr
   expect are_near(solved.levels, exact, watchful.level_tolerance)
 }
 
+test "a start that's only just out of balance ends near elimination too" (trial: Trial) {
+  var rng = random.stream(trial.seed, 6), network = draw_grid(trial)
+  for edit link in network.links[1..] { link.conductance *= pick(edit rng, [clay, 100.0]) }
+  size = network.sources.size
+  network.links[0].conductance = 500.0
+  network.sources = List.filled_by(size, _ => clay * rng.float())
+  network.sources[1] = -0.5 * rng.float()
+
+  // A well that's far above its lowest level is just a source.
+  wells: List<Well> = each([], [well(1, 0.01, 400.0)])
+  solved = run_level(network, wells)
+  network.sources[1] -= wells.sum(one => one.rate)
+  exact = network.exact_levels(List.filled(size, 500.0), first_fixed(size))
+  expect solved.report.outcome == :converged and are_near(solved.levels, exact, 0.01)
+}
+
 test "sand among clay ends within the tolerance of elimination" (trial: Trial) {
   var rng = random.stream(trial.seed, 6), network = draw_grid(trial)
   for edit link in network.links {
