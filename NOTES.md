@@ -25,8 +25,8 @@ None.
 13. **Every rule above holds with wells,** counting exactly the yields that are reported.
 14. **A program that gives no wells builds unchanged,** and gets exactly the answers that it did before
     there were wells, as quickly.
-15. **With `level_tolerance` on, no success follows a step that asked to move a level further** than
-    that.
+15. **With `level_tolerance` on, every success rests on a finely solved step** that asked to move no
+    level further than that.
 16. **With it off, every answer is exactly what it was before there was such an option,** as quickly.
 17. **If only the solver's wells and the fixed cells take water out, no well dries a cell** whose bedrock
     is a centimeter or more below every lowest level, fixed level and starting level.
@@ -93,7 +93,10 @@ None.
 - A well that asks for nothing is never short. One in a dry cell is, and the demo calls it cut back.
 - A bad well fails the solve before the model is called. Bad options, sizes and levels are named first.
 - With `level_tolerance` on, a step's `reduction` is at most 1e-6 once the worst imbalance times the
-  caller's `reduction` is within `cell_tolerance`. A loose step can end before it reaches the clay.
+  caller's `reduction` is within `cell_tolerance`. Any other step that asks for no more than
+  `level_tolerance` is solved again that finely, and only the second try's iterations count.
+- A fine step with wells that hasn't found in 30 passes which of them are cut back is still moving,
+  however little it asks for.
 - With `level_tolerance` on, a round that balances but flips a cell takes a step too.
 - For `level_tolerance`, a pocket that fills or drains asks to move without limit, however small
   `max_change` is. A lone cell that's heading for a lowest level asks for the whole way there.

@@ -20,6 +20,12 @@ pub data Solution {
 
   // With wells, the cells that reach or pass a lowest level, each with the last that it reaches.
   landings: Map<Size, F64> = Map(),
+
+  // With wells, the passes ran out before they had found which cells rest on a lowest level.
+  is_unfinished: Bool = false,
+
+  // It was solved to a fine `reduction`, as far as rounding and `max_iterations` allowed.
+  is_fine: Bool = false,
 }
 
 // Iterates until the residual is down to `target` of its first length. If the iterations run out

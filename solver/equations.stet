@@ -6,7 +6,7 @@
 import math
 import ./balance { Budget }
 import ./model { Cell, Snapshot }
-import ./options { Options, fine_reduction }
+import ./options { Options }
 
 // A cell that's held has no equation, and is 0 in all four lists.
 pub type Equations {
@@ -67,10 +67,10 @@ pub fn Equations.rounding_along(self, direction: [F64]) -> F64 {
 
 // Returns the fraction to cut the residual to. That's the caller's `reduction`, unless it's finer
 // than the tolerances need or than doubles can show. Iterating on from there would chase rounding,
-// which can look like a pocket with no outlet or a bad preconditioner. `level_tolerance` needs
-// more.
+// which can look like a pocket with no outlet or a bad preconditioner. But flows that are within
+// the tolerances say nothing of how far the levels have to go, so `level_tolerance` needs more.
 pub fn Equations.useful_reduction(self, budget: Budget, options: Options) -> F64 {
-  if options.watches_levels() { return max(@reduction_for_levels(options), F64.epsilon()) }
+  if options.watches_levels() { return max(options.reduction, F64.epsilon()) }
 
   length = math.dot(@imbalances, @imbalances).sqrt()
 
@@ -78,15 +78,6 @@ pub fn Equations.useful_reduction(self, budget: Budget, options: Options) -> F64
   enough = min(options.cell_tolerance, budget.allowance(options) / F64(@imbalances.size).sqrt())
   needed = if length > enough { enough / length } else { 1.0 }
   max(options.reduction, max(margin * needed, F64.epsilon()))
-}
-
-// Flows that are within the tolerances say nothing of how far the levels have to go. A loose step
-// can also end before it reaches the clay, and so ask for next to nothing while that's meters out.
-// That matters once the flows are near enough for this step to be the last.
-fn Equations.reduction_for_levels(self, options: Options) -> F64 {
-  may_be_last =
-    @imbalances.all(amount => amount.abs() * options.reduction <= options.cell_tolerance)
-  if may_be_last { min(options.reduction, fine_reduction) } else { options.reduction }
 }
 
 // A step aims at this fraction of the tolerances, since the next update changes the equations.

@@ -6,7 +6,7 @@ import ./motion_promises { asks_within, is_within }
 import ./pockets
 
 // Returns the cell that the step asked to move furthest, if that's further than `tolerance`. It's
-// the first of any that tie.
+// the first of any that tie. A step that wasn't solved finely is never small enough.
 pub fn find_moving(
   snapshot: Snapshot,
   solution: Solution,
@@ -22,13 +22,15 @@ pub fn find_moving(
   }
 
   // A drifting pocket is always moving. Only a lone cell before it can tie.
-  var moving_cell = solution.pocket, furthest = tolerance
+  var moving_cell = solution.pocket, furthest = if solution.is_fine { tolerance } else { -1.0 }
   for i in 0..snapshot.cells.size {
     invariant if moving_cell is none and tolerance.is_finite() {
-      identical(furthest, tolerance) and solution.pocket is none and every j in 0..i {
-        is_within(solution, snapshot.cells, j, tolerance)
-          and not (drifts_lone and pockets.would_drift_alone(snapshot, j))
-      }
+      (if solution.is_fine { identical(furthest, tolerance) } else { i == 0 and furthest < 0.0 })
+        and solution.pocket is none
+        and every j in 0..i {
+          is_within(solution, snapshot.cells, j, tolerance)
+            and not (drifts_lone and pockets.would_drift_alone(snapshot, j))
+        }
     }
 
     distance = distance_asked(snapshot, solution, drifts_lone, i)

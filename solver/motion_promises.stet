@@ -19,11 +19,13 @@ pub spec fn is_last_step_within(tolerance: F64) -> Bool {
       and asks_within(solution, snapshot.cells, tolerance))
 }
 
-// No pocket is to fill or drain, and no cell is to go further than `tolerance`, even to a well's
-// lowest level.
+// The step was solved finely. No pocket is to fill or drain, and no cell is to go further than
+// `tolerance`, even to a well's lowest level.
 pub spec fn asks_within(solution: Solution, cells: [Cell], tolerance: F64) -> Bool {
   opaque
-  solution.pocket is none and every i in 0..cells.size { is_within(solution, cells, i, tolerance) }
+  (solution.is_fine or cells.is_empty())
+    and solution.pocket is none
+    and every i in 0..cells.size { is_within(solution, cells, i, tolerance) }
 }
 
 pub spec fn is_within(solution: Solution, cells: [Cell], i: Size, tolerance: F64) -> Bool {

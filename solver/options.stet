@@ -25,7 +25,8 @@ pub data Options {
 
   // A step's iterations end when they've cut the residual to this fraction. Between 0 and 1. They
   // may end sooner, once it's well within the tolerances or is down to rounding. With
-  // `level_tolerance` on, the tolerances don't end them, and the last steps cut it to 1e-6 or less.
+  // `level_tolerance` on, the tolerances don't end them, and a success rests on a step that
+  // aims at 1e-6 or less.
   reduction: F64 = 0.1,
 
   // The largest fraction of a step to take. Above 0, and at most 1. The solver takes less by itself
@@ -86,7 +87,7 @@ pub fn Options.check(self) {
 pub fn Options.watches_levels(self) -> Bool { @level_tolerance > 0.0 }
 
 // A step that's solved to this `reduction` or less is fine, and any other is loose.
-pub const fine_reduction = 1e-6
+const fine_reduction = 1e-6
 
 pub fn Options.is_fine(self) -> Bool { @reduction <= fine_reduction }
 

@@ -285,6 +285,12 @@ fn probe_and_solve(
     symmetry.check_preconditioner(equations, options.symmetry_tolerance, round, precondition)
   }
 
+  // A step that's likely to be the last would only have to be solved again.
+  may_be_last = options.watches_levels()
+    and equations.imbalances.all(
+      amount => amount.abs() * options.reduction <= options.cell_tolerance
+    )
+  first_try = if may_be_last { options.made_fine() } else { options }
   var solution = solve_step(
     snapshot,
     equations,
@@ -292,16 +298,12 @@ fn probe_and_solve(
     edit well_pockets,
     edit may_hide_pond,
     budget,
-    options,
+    first_try,
     apply,
     preconditioning,
     precondition,
   )
-
-  // A loose step is good enough, unless it may do harm that the next can't undo.
-  if not options.is_fine()
-      and solution.pocket is none
-      and depths.is_suspect(solution, snapshot, field) {
+  if not first_try.is_fine() and needs_care(solution, snapshot, field, options) {
     solution = solve_step(
       snapshot,
       Equations(snapshot),
@@ -325,6 +327,16 @@ fn probe_and_solve(
   solution
 }
 
+// A loose step can end before it reaches the clay, and so ask for next to nothing while that's
+// meters out. It can also dry a cell, which the next step can't undo.
+fn needs_care(loose: Solution, snapshot: Snapshot, field: WellField, options: Options) -> Bool {
+  require loose.changes.size == snapshot.cells.size, field.cell_count == snapshot.cells.size
+
+  if loose.pocket is not none { return false }
+  (options.watches_levels() and largest(loose.changes).abs() <= options.level_tolerance)
+    or depths.is_suspect(loose, snapshot, field)
+}
+
 fn solve_step(
   snapshot: Snapshot,
   take equations: Equations,
@@ -344,8 +356,9 @@ fn solve_step(
   claim (fails :stopped) == was_stopped()
   claim well_pockets.cell_count == field.cell_count
   claim if succeeds { result.changes.size == snapshot.cells.size }
+  claim if succeeds and result.is_fine { options.reduction <= 1e-6 }
 
-  if field.tiers.is_empty() {
+  solution = if field.tiers.is_empty() {
     pockets.solve_around(
       snapshot,
       equations,
@@ -369,6 +382,8 @@ fn solve_step(
       precondition,
     )
   }
+
+  Solution { ..solution, is_fine: options.is_fine() and not solution.is_unfinished }
 }
 
 // Returns the change that's furthest from 0.

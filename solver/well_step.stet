@@ -54,10 +54,15 @@ pub fn solve(
 
   var plain = forecast.without_wells(cells, field), iterations = 0
   first_length = residual_length(plain)
+  var length = first_length, is_unfinished = true
   for _ in 0..max_passes {
     invariant not was_stopped()
 
-    pass_options = Options { ..options, max_iterations: options.max_iterations - iterations }
+    var pass_options = Options { ..options, max_iterations: options.max_iterations - iterations }
+    if options.is_fine() and length > first_length {
+      pass_options.reduction *= first_length / length
+    }
+
     solution = pockets.solve_around(
       plain,
       Equations(plain),
@@ -78,6 +83,7 @@ pub fn solve(
       }
 
       plain = forecast.without_wells(cells, field)
+      length = residual_length(plain)
       continue
     }
 
@@ -88,8 +94,14 @@ pub fn solve(
 
     held = plain.cells.map(cell => cell.state)
     plain = forecast.without_wells(cells, field)
-    if iterations >= options.max_iterations { break }
-    if is_clear and plain.cells.map(cell => cell.state) == held { break }
+    is_solved = is_clear and plain.cells.map(cell => cell.state) == held
+
+    // The iterations' own figure is free of the rounding in the forecast's levels.
+    length = if is_solved { solution.reduction * length } else { residual_length(plain) }
+    if is_solved or iterations >= options.max_iterations {
+      is_unfinished = false
+      break
+    }
   }
 
   // As without wells, a lone cell's move is left out of the changes, so it holds no other back.
@@ -99,8 +111,14 @@ pub fn solve(
     forecast.levels[i] - cells[i].level
   })
 
-  reduction = if first_length > 0.0 { residual_length(plain) / first_length } else { 0.0 }
-  Solution { changes, iterations, reduction, landings: forecast.landings(cells, field) }
+  reduction = if first_length > 0.0 { length / first_length } else { 0.0 }
+  Solution {
+    changes,
+    iterations,
+    reduction,
+    landings: forecast.landings(cells, field),
+    is_unfinished,
+  }
 }
 
 fn residual_length(snapshot: Snapshot) -> F64 {
