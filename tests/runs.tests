@@ -92,6 +92,21 @@ pub fn layers(conductances: [F64], sources: [F64]) -> Network {
   Network { sources, links }
 }
 
+// Cells numbered by rows, with no sources, each joined to its neighbors by the conductance.
+pub fn grid(width: Size, height: Size, conductance: F64) -> Network {
+  var links = List<Link>()
+  for to in 1..width * height {
+    if to % width > 0 { links.push(Link { from: to - 1, to, conductance }) }
+    if to >= width { links.push(Link { from: to - width, to, conductance }) }
+  }
+
+  Network { sources: List.filled(width * height, 0.0), links }
+}
+
+pub fn first_column_fixed(width: Size, height: Size) -> List<CellState> {
+  List.filled_by(width * height, i => if i % width == 0 { CellState.fixed } else { CellState.wet })
+}
+
 pub fn well(cell: Int, rate: F64, lowest_level: F64) -> Well { Well { cell, rate, lowest_level } }
 
 pub fn expect_solved(solved: Run, yields: [F64], levels: [F64]) {

@@ -1,0 +1,56 @@
+// Wells in sand that's parted by clay. Each solve is audited against what the model really
+// answered.
+
+import ../solver/networks { Link, Network, are_near, first_fixed }
+import ../solver/options { Options }
+import ../solver/transcripts { Run }
+import ../solver/wells { Well }
+import ./runs { expect_solved, first_column_fixed, grid, layers, run, usual, well }
+
+const clay = 0.0001
+
+// The default options, with `level_tolerance` off and on.
+fn defaults() -> Options { Options { ..usual, level_tolerance: each(0.0, 0.001) } }
+
+// All the cells start at 500, and the first is fixed.
+fn run_line(network: Network, wells: [Well], options: Options) -> Run {
+  size = network.sources.size
+  run(network, List.filled(size, 500.0), first_fixed(size), wells, options)
+}
+
+test "two wells behind clay share the rain at their lowest level" {
+  network = layers([0.01, 500.0, 0.01, 500.0, 500.0], [0.0, 0.0, 0.0, 50.0, 5.0, 0.0])
+  solved = run_line(network, [well(3, 1000.0, 490.0), well(4, 10.0, 490.0)], defaults())
+  expect solved.report.outcome == :converged and are_near(solved.report.yields, [50.05, 5.0], 0.005)
+  expect are_near(solved.levels[1..3], [495.0; 2], 0.1)
+  expect are_near(solved.levels[3..], [490.0; 3], 0.005)
+}
+
+test "a well behind clay drains its sand, and the sand beyond" {
+  network = layers([clay, 100.0, 100.0, clay, 100.0], [0.0; 6])
+  wells = [well(3, 100.0, 495.0), well(4, 250.0, 499.0)]
+  solved = run_line(network, wells, Options { ..usual, level_tolerance: 0.001 })
+  expect_solved(solved, [0.0005, 0.0], [500.0, 495.0, 495.0, 495.0, 495.0, 495.0])
+}
+
+// Square blocks of sand, of side `block`, with clay between them.
+fn blocks(width: Size, height: Size, block: Size, sand: F64, between: F64) -> Network {
+  var network = grid(width, height, sand)
+  for edit link in network.links {
+    if link.from % width / block != link.to % width / block
+        or link.from / width / block != link.to / width / block {
+      link.conductance = between
+    }
+  }
+
+  network
+}
+
+test "37 wells in blocks of sand find their yields" {
+  cells = List.filled_by(39, i => 7 + 23 * i).filter(cell => cell % 30 != 0)
+  wells = List.filled_by(cells.size, i => well(cells[i], 250.0, 470.0 + 10.0 * F64(i % 3)))
+  network = blocks(30, 30, 5, 500.0, clay)
+  solved = run(network, [500.0; 900], first_column_fixed(30, 30), wells, defaults())
+  expect solved.report.outcome == :converged and wells.size == 37
+  expect solved.report.yields.sum().is_near(1250.07, 0.05)
+}
