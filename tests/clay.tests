@@ -1,11 +1,15 @@
 // Wells in sand that's parted by clay. Each solve is audited against what the model really
 // answered.
 
+import random
+import ../solver/model { CellState, Preconditioning }
 import ../solver/networks { Link, Network, are_near, first_fixed }
 import ../solver/options { Options }
 import ../solver/transcripts { Run }
 import ../solver/wells { Well }
-import ./runs { expect_solved, first_column_fixed, grid, layers, run, usual, well }
+import ./runs {
+  Trial, expect_solved, first_column_fixed, grid, layers, pick, run, run_by, usual, well,
+}
 
 const clay = 0.0001
 
@@ -53,4 +57,45 @@ test "37 wells in blocks of sand find their yields" {
   solved = run(network, [500.0; 900], first_column_fixed(30, 30), wells, defaults())
   expect solved.report.outcome == :converged and wells.size == 37
   expect solved.report.yields.sum().is_near(1250.07, 0.05)
+}
+
+// Rains on some of the cells, and returns wells for some of those that aren't fixed.
+fn draw_pumping(edit rng: random.Rng, edit network: Network, states: [CellState]) -> List<Well> {
+  var wells = List<Well>()
+  for cell, state in states {
+    if state is :fixed { continue }
+    network.sources[cell] = pick(edit rng, [0.0, 0.0, 0.0, 0.002, 5.0, 50.0])
+    if rng.chance(0.3) {
+      rate = pick(edit rng, [10.0, 250.0, 1000.0])
+      wells.push(well(cell, rate, pick(edit rng, [470.0, 490.0, 495.0, 499.0])))
+    }
+  }
+
+  wells
+}
+
+test "any line of sand and clay with wells is solved at the default options" (seed: u32) {
+  var rng = random.new(seed)
+  (options, preconditioning) = (defaults(), each(Preconditioning.all))
+
+  // Only about one line in 500 is hard.
+  for _ in 0..20 {
+    links = List.filled_by(3 + rng.below(8), _ => pick(edit rng, [clay, 0.01, 100.0, 500.0]))
+    size = links.size + 1
+    var network = layers(links, List.filled(size, 0.0))
+    wells = draw_pumping(edit rng, edit network, first_fixed(size))
+    levels = List.filled(size, 500.0)
+    solved = run_by(preconditioning, network, levels, first_fixed(size), wells, options)
+    expect solved.report.outcome == :converged
+  }
+}
+
+test "so is any grid of blocks" (trial: Trial) {
+  (width, height) = (trial.width + 3, trial.height + 1)
+  states = first_column_fixed(width, height)
+  var rng = random.new(trial.seed)
+  var network = blocks(width, height, 2 + rng.below(2), 500.0, pick(edit rng, [clay, 0.01]))
+  wells = draw_pumping(edit rng, edit network, states)
+  solved = run(network, List.filled(states.size, 500.0), states, wells, defaults())
+  expect solved.report.outcome == :converged
 }

@@ -52,13 +52,25 @@ pub fn run_audited(
   finished
 }
 
-// Tries both preconditioners. The model's own leaves the imbalances as they are.
+// Tries both preconditioners.
 pub fn run(
   network: Network,
   levels: [F64],
   states: [CellState],
   wells: [Well],
   options: Options = usual,
+) -> Run {
+  run_by(each(Preconditioning.all), network, levels, states, wells, options)
+}
+
+// The model's own preconditioner leaves the imbalances as they are.
+pub fn run_by(
+  preconditioning: Preconditioning,
+  network: Network,
+  levels: [F64],
+  states: [CellState],
+  wells: [Well],
+  options: Options,
 ) -> Run {
   run_audited(
     levels,
@@ -67,7 +79,7 @@ pub fn run(
     options,
     (edit cells) => network.update(edit cells),
     (proposed, edit outflows) => network.apply(proposed, edit outflows),
-    each(Preconditioning.all),
+    preconditioning,
     (imbalances, edit changes) => {
       changes.copy_from(imbalances)
       true
