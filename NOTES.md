@@ -81,7 +81,8 @@ None.
 - A pocket that gains nothing balances anywhere below its wells. One that they drain stops at the
   deepest lowest level. If a well elsewhere is deeper, loose or damped steps can leave it lower.
 - A loose step with wells is solved again to a `reduction` of 1e-6 if it takes a cell below all the water
-  there is, and below anywhere that a well could be pumping. Only the second try's iterations count.
+  there is, and below anywhere that a well could be pumping, or if 30 passes haven't found which wells
+  are cut back. Only the second try's iterations count.
 - With wells, no step leaves a cell below every lowest level, all the water that there was, and every
   cell that the model takes water from. It's raised to the lowest of those.
 - A closed basin that stalls stays `stalled` if its wells could take its net gain.

@@ -328,13 +328,15 @@ fn probe_and_solve(
 }
 
 // A loose step can end before it reaches the clay, and so ask for next to nothing while that's
-// meters out. It can also dry a cell, which the next step can't undo.
+// meters out. It can dry a cell, which the next step can't undo. And it can be too rough for its
+// passes to find which wells are cut back.
 fn needs_care(loose: Solution, snapshot: Snapshot, field: WellField, options: Options) -> Bool {
   require loose.changes.size == snapshot.cells.size, field.cell_count == snapshot.cells.size
 
   if loose.pocket is not none { return false }
   (options.watches_levels() and largest(loose.changes).abs() <= options.level_tolerance)
     or depths.is_suspect(loose, snapshot, field)
+    or loose.is_unfinished
 }
 
 fn solve_step(

@@ -88,8 +88,15 @@ pub fn solve(
     }
 
     iterations += solution.iterations
-    is_clear = follow(edit forecast, solution.changes, cells, field, apply)
-    forecast.relax(cells, field, negligible, apply)
+    is_clear = if options.is_fine() {
+      follow_to_rest(edit forecast, solution.changes, cells, field, apply)
+    } else {
+      follow(edit forecast, solution.changes, cells, field, apply)
+    }
+
+    // Until its neighbors balance, a cell that's let off its lowest level may be sent straight
+    // back.
+    if is_clear or not options.is_fine() { forecast.relax(cells, field, negligible, apply) }
     _ = well_pockets.settle(edit forecast, snapshot, field, tolerance, apply)
 
     held = plain.cells.map(cell => cell.state)
@@ -147,12 +154,9 @@ fn follow(
 
   var fraction = 1.0
   for _ in 0..max_halvings {
-    var levels = List.filled_by(cells.size, i => forecast.levels[i] + fraction * changes[i])
+    var levels = moved_by(forecast.levels, fraction, changes)
     through = forecast.moved_to(levels, cells, field, apply)
-    for i, tiers in field.tiers {
-      if first_crossed(forecast.levels[i], levels[i], tiers) is some(level) { levels[i] = level }
-    }
-
+    stop_at_wells(edit levels, forecast.levels, field)
     if levels == through.levels {
       forecast = through
       return fraction == 1.0
@@ -168,4 +172,82 @@ fn follow(
   }
 
   false
+}
+
+// The same for a fine step, which always brings a cell to rest on a lowest level if any would pass
+// one. Sand behind clay can be asked to move by kilometers, and then halving alone only hops from
+// one side of that level to the other. With a cell at rest, the next pass moves the sand as one.
+fn follow_to_rest(
+  edit forecast: Forecast,
+  changes: [F64],
+  cells: [Cell],
+  field: WellField,
+  apply: Apply,
+) -> Bool {
+  require forecast.levels.size == cells.size,
+    changes.size == cells.size,
+    field.cell_count == cells.size
+
+  claim (fails :stopped) == was_stopped()
+  claim forecast.levels.size == cells.size
+
+  first = first_arrival(forecast.levels, changes, field) else {
+    forecast = forecast.moved_to(moved_by(forecast.levels, 1.0, changes), cells, field, apply)
+    return true
+  }
+
+  var fraction = 1.0
+  for _ in 0..max_halvings {
+    if fraction <= first.fraction { break }
+    var levels = moved_by(forecast.levels, fraction, changes)
+    stop_at_wells(edit levels, forecast.levels, field)
+    stopped = forecast.moved_to(levels, cells, field, apply)
+    if stopped.saving > 0.0 {
+      forecast = stopped
+      return false
+    }
+
+    fraction /= 2.0
+  }
+
+  // The changes are right up to there, so this much saves energy.
+  var levels = moved_by(forecast.levels, first.fraction, changes)
+  levels[first.cell] = first.level
+  forecast = forecast.moved_to(levels, cells, field, apply)
+  false
+}
+
+// A cell reaches a lowest level at this fraction of its change.
+data Arrival { cell: Size, level: F64, fraction: F64 }
+
+fn first_arrival(levels: [F64], changes: [F64], field: WellField) -> Arrival? {
+  require levels.size == field.cell_count, changes.size == field.cell_count
+
+  claim if result is some(arrival) { arrival.cell < levels.size }
+
+  var first: Arrival? = none
+  for cell, tiers in field.tiers {
+    level = first_crossed(levels[cell], levels[cell] + changes[cell], tiers) else continue
+    fraction = (level - levels[cell]) / changes[cell]
+    if fraction < (first?.fraction else F64.infinity()) {
+      first = Arrival { cell, level, fraction }
+    }
+  }
+
+  first
+}
+
+fn moved_by(levels: [F64], fraction: F64, changes: [F64]) -> List<F64> {
+  require changes.size == levels.size
+
+  List.filled_by(levels.size, i => levels[i] + fraction * changes[i])
+}
+
+// Stops each cell at the first lowest level on its way from where it was.
+fn stop_at_wells(edit levels: [F64], from: [F64], field: WellField) {
+  require levels.size == field.cell_count, from.size == field.cell_count
+
+  for i, tiers in field.tiers {
+    if first_crossed(from[i], levels[i], tiers) is some(level) { levels[i] = level }
+  }
 }
