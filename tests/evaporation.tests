@@ -1,12 +1,15 @@
 // Whole solves with evaporation that fades with depth. Each is audited against what the model
 // really answered.
 
+import random
 import ../solver/model { Cell, CellState }
 import ../solver/networks { Network, first_fixed }
 import ../solver/options { Options }
 import ../solver/transcripts { Run }
 import ../solver/wells { Well }
-import ./runs { expect_solved, first_column_fixed, grid, layers, run_audited, usual }
+import ./runs {
+  Trial, draw_wells, expect_solved, first_column_fixed, grid, layers, pick, run_audited, usual,
+}
 
 // A cell that evaporates `rate` at `top` and above, falling in a straight line to nothing at
 // `bottom`.
@@ -48,20 +51,71 @@ test "one cell finds the level at which its evaporation fades" {
 }
 
 // A grid of 10 by 10 with rain, whose first column is fixed and whose last five evaporate.
-fn salt_flat(rate: F64) -> Basin {
+fn salt_flat() -> Basin {
   cells = List<Size>.filled_by(100, i => i)
   sources = cells.map(cell => if cell % 10 == 0 { 0.0 } else { 0.5 })
   Basin {
     network: Network { ..grid(10, 10, 10.0), sources },
-    pans: cells.filter(cell => cell % 10 >= 5).map(cell => Pan { cell, rate }),
+    pans: cells.filter(cell => cell % 10 >= 5).map(cell => Pan { cell, rate: 500.0 }),
     states: first_column_fixed(10, 10),
   }
 }
 
 test "so does a salt flat" {
-  solved = salt_flat(500.0).run()
+  solved = salt_flat().run()
   expect solved.report.outcome == :converged
   for row in solved.levels.chunks(10) {
     expect row[4].is_near(496.118, 0.005) and row[9].is_near(495.001, 0.005)
   }
+}
+
+// A grid with rain, whose first column is fixed. Its last few evaporate, on ground that may be
+// uneven.
+fn draw_basin(edit rng: random.Rng, trial: Trial) -> Basin {
+  (width, height) = (trial.width + 1, trial.height)
+  var network = grid(width, height, 10.0.pow(2.0 * rng.float()))
+  for edit link in network.links { link.conductance *= rng.normal().exp() }
+  network.sources.fill(2.0 * rng.float())
+
+  (rate, depth) = (pick(edit rng, [20.0, 100.0, 2000.0]), pick(edit rng, [0.1, 1.0, 3.0]))
+  (first_column, relief) = (1 + rng.below(width - 1), pick(edit rng, [0.0, 3.0]))
+  var pans = List<Pan>()
+  for cell in 0..width * height {
+    top = 496.0 + relief * rng.float()
+    if cell % width >= first_column { pans.push(Pan { cell, rate, top, bottom: top - depth }) }
+  }
+
+  Basin { network, pans, states: first_column_fixed(width, height) }
+}
+
+test "any salt flat is solved at the default options" (trial: Trial) {
+  var rng = random.new(trial.seed)
+  expect draw_basin(edit rng, trial).run().report.outcome == :converged
+}
+
+test "and with wells or level_tolerance" (trial: Trial) {
+  var rng = random.new(trial.seed)
+  basin = draw_basin(edit rng, trial)
+  wells =
+    draw_wells(edit rng, 1, basin.states.size, 488.0).filter(one => basin.states[one.cell] is :wet)
+  watchful = Options { ..usual, level_tolerance: 0.001 }
+  expect basin.run(watchful).report.outcome == :converged
+  expect basin.run(each(usual, watchful), wells).report.outcome == :converged
+}
+
+test "so is a closed basin that starts where its evaporation fades" (trial: Trial) {
+  var rng = random.new(trial.seed), basin = draw_basin(edit rng, trial)
+  basin.states.fill(:wet)
+
+  // The rain is less than the salt flat can take.
+  pan = basin.pans[0]
+  basin.network.sources.fill(0.1 * rng.float() * pan.rate / F64(trial.width + 1))
+  expect basin.run(start: (pan.top + pan.bottom) / 2.0).report.outcome == :converged
+}
+
+test "a solve that swings until it succeeds by itself is left alone, even in its last rounds" {
+  var rng = random.new(339)
+  solved = draw_basin(edit rng, Trial { width: 3, height: 2, seed: 0 }).run()
+  expect solved.report.outcome == :converged and solved.report.history.size == 199
+  expect solved.levels[7] == 495.90152350594485
 }
