@@ -1,7 +1,12 @@
 # Notes
 
 ## Open questions for the owner
-None.
+- **May a salt flat take more than `max_rounds`?** Some plain solves swing for 199 rounds and then succeed,
+  and rule 16 keeps their answers. So one that's still swinging at 200 can only be helped after that, and
+  it gets up to 100 more rounds. The ticket's grid takes 207. If such answers may change, the careful steps
+  could begin at once, as they do with wells, and would typically take 15 rounds in all.
+- **Should a closed basin look for its salt flat without `max_change`?** If it starts above or below where
+  its evaporation fades, it has no leakage, and looks like any pocket. Today it's `cut_off`.
 
 ## Rules that must always hold
 1. **Success means that every cell balances.** No cell, apart from a fixed one, gains or loses more
@@ -23,11 +28,11 @@ None.
 12. **On success, no well pumps from below its lowest level,** and none is cut back while its cell is
     wet and above it.
 13. **Every rule above holds with wells,** counting exactly the yields that are reported.
-14. **A program that gives no wells builds unchanged,** and gets exactly the answers that it did before
-    there were wells, as quickly.
+14. **A program that gives no wells builds unchanged,** and the wells' code has no effect on its solves.
 15. **With `level_tolerance` on, every success rests on a finely solved step** that asked to move no
     level further than that.
-16. **With it off, every answer is exactly what it was before there was such an option,** as quickly.
+16. **With no wells and `level_tolerance` off, a solve that has succeeded in any version gives exactly the
+    same answer,** as quickly. With wells and the option off, the option's code has no effect.
 17. **If only the solver's wells and the fixed cells take water out, no well dries a cell** whose bedrock
     is a centimeter or more below every lowest level, fixed level and starting level.
 
@@ -104,3 +109,13 @@ None.
 - `level_tolerance` doesn't fill or drain a pocket that the tolerances leave alone.
 - With `level_tolerance` on, the steps are shrinking if the last one's `largest_change` was smaller than
   the one before. Unless cells keep flipping, it's also enough that they fall as an imbalance has to.
+- A cell's ramp is where its source falls most steeply. A step has leapt one if the source changed by more
+  than the leakage at either end explains. Careful steps are fine, and stop each cell on its ramp, or
+  halfway along the stretch that's known to hold it. A round's `step` leaves those stops out.
+- With wells or `level_tolerance`, steps are careful from the first leap. Otherwise they're careful only
+  once the solve would have failed: as `out_of_rounds` after a leap, or as `stalled` after a leap or any
+  change of leakage. Such a stall starts careful steps with wells or `level_tolerance` too.
+- Narrowing down a ramp counts as progress, so a flow that jumps takes about 50 more rounds to stall.
+- A pocket that's filling or draining by `max_change` doesn't start careful steps.
+- Without `max_change`, a pocket that's heading back to ramps that its cells have met goes to the furthest
+  of them, and the steps are careful from then on.

@@ -9,10 +9,11 @@ import ./headway { Headway }
 import ./model { Apply, Cell, CellState, Precondition, Preconditioning, Snapshot, Update }
 import ./motion
 import ./motion_promises { asks_within, has_stopped_moving, is_last_step_within }
-import ./options { Options }
+import ./options { Options, spare_rounds }
 import ./pockets
 import ./problem { Problem }
 import ./promises { balances, keeps_fixed, was_freshly_checked, was_stopped }
+import ./ramps { Ramps }
 import ./report { Journal, Report, Step }
 import ./report_promises {
   checks_made, has_settled, last_yields, names_flipping_cells, ranks_last_check, records_checks,
@@ -140,6 +141,7 @@ fn converge(
 
   var step = Step {}, had_pocket = false, may_hide_pond = true, headway = Headway()
   var well_pockets = WellPockets(levels.size), moving_cell: Size? = none
+  var ramps = Ramps(), limits = options
   loop {
     invariant keeps_fixed(old levels, old states, levels, states)
     invariant not was_stopped()
@@ -161,8 +163,8 @@ fn converge(
 
     invariant if checks_made().is_empty() { moving_cell is none }
     invariant model.observe called or checks_made().is_empty()
-    invariant options.patience >= 2
-    decreases max(options.max_rounds - journal.history.size, 0)
+    invariant limits.patience >= 2 and limits.max_rounds <= options.max_rounds + spare_rounds
+    decreases max(options.max_rounds + spare_rounds - journal.history.size, 0)
 
     prove identical(states, states_after(journal.start, journal.checks))
     snapshot = model.observe(edit levels, edit states, field, update, apply)
@@ -178,10 +180,29 @@ fn converge(
     tests_start = has_passed and options.watches_levels() and journal.history.size == 1
     if has_passed and moving_cell is none and not tests_start { return }
 
-    reason = if tests_start {
+    round = journal.history.size - 1
+    ramps.note(snapshot, round)
+    last_headway = max(headway.last_round, ramps.last_round)
+    var reason = if tests_start {
       none
     } else {
-      stall.reason_to_give_up(journal.history, headway.last_round, snapshot, measured, options)
+      stall.reason_to_give_up(journal.history, last_headway, snapshot, measured, limits)
+    }
+
+    // A plain solve that succeeds has to give exactly the answer that it always has, and swinging
+    // levels can come right in any round. So it only heeds the ramps once it would have failed.
+    is_plain = field.tiers.is_empty() and not options.watches_levels()
+    needs_ramps = match reason {
+      some(:stalled) => not ramps.is_empty()
+      some(:out_of_rounds) => ramps.has_leapt and is_plain
+      none => ramps.has_leapt and not is_plain
+      else => false
+    }
+
+    if needs_ramps and not ramps.are_heeded and not had_pocket {
+      ramps.heed(round)
+      if ramps.has_leapt and is_plain { limits = options.with_spare_rounds() }
+      if journal.history.size < limits.max_rounds { (reason, step) = (none, Step {}) }
     }
 
     if reason is not none and has_passed and moving_cell is some(cell) {
@@ -207,6 +228,7 @@ fn converge(
       field,
       edit well_pockets,
       edit may_hide_pond,
+      ramps,
       measured.budget,
       journal.history.size,
       options,
@@ -219,6 +241,11 @@ fn converge(
     }
 
     had_pocket = solution.pocket is not none
+    if had_pocket and not options.max_change.is_finite() {
+      ramps.heed(round)
+      step = Step {}
+    }
+
     largest_change = largest(solution.changes)
     step = Step {
       iterations: solution.iterations,
@@ -238,6 +265,7 @@ fn converge(
       journal.history.size,
       options,
       field,
+      ramps,
     )
 
     // The step has called `apply` since the check, and a success rests on the model's last word.
@@ -266,6 +294,7 @@ fn probe_and_solve(
   field: WellField,
   edit well_pockets: WellPockets,
   edit may_hide_pond: Bool,
+  ramps: Ramps,
   budget: Budget,
   round: Int,
   options: Options,
@@ -290,7 +319,10 @@ fn probe_and_solve(
     and equations.imbalances.all(
       amount => amount.abs() * options.reduction <= options.cell_tolerance
     )
-  first_try = if may_be_last { options.made_fine() } else { options }
+
+  // A cell that was stopped on its ramp is so far out of balance that a loose step sees little
+  // else.
+  first_try = if may_be_last or ramps.are_heeded { options.made_fine() } else { options }
   var solution = solve_step(
     snapshot,
     equations,
@@ -318,10 +350,16 @@ fn probe_and_solve(
     )
   }
 
-  // A pocket may yet fill up to a spring, or dry out. Only `max_change` says how far to let it go.
+  // A pocket may yet fill up to a spring, or dry out. Only `max_change` says how far to let it go,
+  // unless it's heading back to a ramp.
   if solution.pocket is some(cell) {
-    if not options.max_change.is_finite() { fail Problem.cut_off(cell) }
-    for edit change in solution.changes { change *= options.max_change }
+    distance = if options.max_change.is_finite() {
+      options.max_change
+    } else {
+      ramps.distance_ahead(snapshot, solution.changes) else fail Problem.cut_off(cell)
+    }
+
+    for edit change in solution.changes { change *= distance }
   }
 
   solution
@@ -410,6 +448,7 @@ fn take_step(
   round: Size,
   options: Options,
   field: WellField,
+  ramps: Ramps,
 ) -> Size? {
   require snapshot.cells.size == levels.size, solution.changes.size == levels.size
 
@@ -447,6 +486,7 @@ fn take_step(
     drift_lone_cells(edit levels, snapshot, options.max_damping * options.max_change)
   }
 
+  ramps.stop_cells(edit levels, snapshot)
   depths.hold_up(edit levels, snapshot, field)
   if options.max_change.is_finite() {
     headway.note_step(snapshot, measured.budget, solution, levels, round, options)

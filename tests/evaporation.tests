@@ -103,14 +103,28 @@ test "and with wells or level_tolerance" (trial: Trial) {
   expect basin.run(each(usual, watchful), wells).report.outcome == :converged
 }
 
-test "so is a closed basin that starts where its evaporation fades" (trial: Trial) {
+// The same with no fixed cell, and less rain than its salt flat can take.
+fn draw_closed_basin(trial: Trial) -> Basin {
   var rng = random.new(trial.seed), basin = draw_basin(edit rng, trial)
   basin.states.fill(:wet)
+  basin.network.sources.fill(0.1 * rng.float() * basin.pans[0].rate / F64(trial.width + 1))
+  basin
+}
 
-  // The rain is less than the salt flat can take.
+fn Pan.middle(self) -> F64 { (@top + @bottom) / 2.0 }
+
+test "so is a closed basin whose whole flat starts where its evaporation fades" (trial: Trial) {
+  var basin = draw_closed_basin(trial)
   pan = basin.pans[0]
-  basin.network.sources.fill(0.1 * rng.float() * pan.rate / F64(trial.width + 1))
-  expect basin.run(start: (pan.top + pan.bottom) / 2.0).report.outcome == :converged
+  basin.pans = basin.pans.map(other => Pan { ..pan, cell: other.cell })
+  expect basin.run(start: pan.middle()).report.outcome == :converged
+}
+
+test "a closed basin that has to drain to a ramp it has never met needs max_change" {
+  basin = draw_closed_basin(Trial { width: 3, height: 5, seed: 6 })
+  start = each(500.0, basin.pans[0].middle())
+  expect basin.run(start: start).report.outcome is :failed(:cut_off(_))
+  expect basin.run(Options { ..usual, max_change: 0.05 }, start: start).report.outcome == :converged
 }
 
 test "a solve that swings until it succeeds by itself is left alone, even in its last rounds" {
@@ -118,4 +132,21 @@ test "a solve that swings until it succeeds by itself is left alone, even in its
   solved = draw_basin(edit rng, Trial { width: 3, height: 2, seed: 0 }).run()
   expect solved.report.outcome == :converged and solved.report.history.size == 199
   expect solved.levels[7] == 495.90152350594485
+}
+
+test "a max_rounds below the default is never passed" {
+  max_rounds = each(5, 199)
+  report = salt_flat().run(Options { ..usual, max_rounds }).report
+  expect report.outcome == :failed(:out_of_rounds) and report.history.size == max_rounds
+}
+
+test "a flow that jumps is still a stall" {
+  basin = Basin {
+    network: layers([10.0], [0.0; 2]),
+    pans: [Pan { cell: 1, rate: 100.0, top: 495.0 + 6e-14 }],
+    states: first_fixed(2),
+  }
+
+  report = basin.run(Options { ..usual, level_tolerance: each(0.0, 0.001) }).report
+  expect report.outcome == :failed(:stalled) and report.history.size < 100
 }
