@@ -63,10 +63,11 @@ pub fn Ramps.note(edit self, snapshot: Snapshot, round: Size) {
     if cell < size { @points[cell] = point_at(snapshot, cell) }
   }
 
-  for i, cell in snapshot.cells {
-    if cell.level == @points[i].level { continue }
-    last = replace(edit @points[i], point_at(snapshot, i))
-    @note_move(i, last, @points[i])
+  for i in 0..size {
+    (from, to) = (@points[i], point_at(snapshot, i))
+    @points[i] = to
+    if to.level == from.level { continue }
+    if to.source != from.source or to.leakage != from.leakage { @note_move(i, from, to) }
   }
 
   for i, edit ramp in @found {
@@ -81,7 +82,7 @@ pub fn Ramps.note(edit self, snapshot: Snapshot, round: Size) {
   }
 }
 
-fn point_at(snapshot: Snapshot, i: Size) -> Point {
+inline fn point_at(snapshot: Snapshot, i: Size) -> Point {
   require i < snapshot.cells.size
 
   cell = snapshot.cells[i]
