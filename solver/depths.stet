@@ -47,23 +47,44 @@ pub fn hold_up(edit levels: [F64], snapshot: Snapshot, field: WellField) {
   }
 
   if field.tiers.is_empty() { return }
-  var floor = lowest_water(snapshot)
-  for well in field.wells {
-    if well.rate > 0.0 and well.lowest_level < floor { floor = well.lowest_level }
-  }
-
+  floor = lowest_outlet(levels, snapshot, field)
   for i, cell in snapshot.cells {
-    if cell.state is :wet and snapshot.own_source(i) < 0.0 and levels[i] < floor {
-      floor = levels[i]
+    invariant every j, other in snapshot.cells {
+      is_raised = j < i and other.state is :wet and (old levels)[j] < floor
+      identical(levels[j], if is_raised { floor } else { (old levels)[j] })
     }
-  }
 
-  for i, cell in snapshot.cells {
     if cell.state is :wet and levels[i] < floor { levels[i] = floor }
   }
 }
 
+fn lowest_outlet(levels: [F64], snapshot: Snapshot, field: WellField) -> F64 {
+  require levels.size == snapshot.cells.size
+
+  claim every cell in snapshot.cells { cell.state is :dry or not cell.level < result }
+  claim every bed: F64 {
+    if is_bed_below(bed, snapshot, field.wells) { bed < result }
+  }
+
+  var lowest = lowest_water(snapshot)
+  for well in field.wells {
+    if well.rate > 0.0 and well.lowest_level < lowest { lowest = well.lowest_level }
+  }
+
+  for i, cell in snapshot.cells {
+    if cell.state is :wet and snapshot.own_source(i) < 0.0 and levels[i] < lowest {
+      lowest = levels[i]
+    }
+  }
+
+  lowest
+}
+
 fn lowest_water(snapshot: Snapshot) -> F64 {
+  claim every cell in snapshot.cells { cell.state is :dry or not cell.level < result }
+  claim result == F64.infinity()
+    or any cell in snapshot.cells { cell.state is not :dry and cell.level == result }
+
   var lowest = F64.infinity()
   for cell in snapshot.cells {
     if cell.state is not :dry and cell.level < lowest { lowest = cell.level }

@@ -22,22 +22,21 @@ pub fn find_moving(
   }
 
   // A drifting pocket is always moving. Only a lone cell before it can tie.
-  var moving_cell = solution.pocket, furthest = if solution.is_fine { tolerance } else { -1.0 }
+  var moving_cell = solution.pocket, furthest = tolerance
   for i in 0..snapshot.cells.size {
     invariant if moving_cell is none and tolerance.is_finite() {
-      (if solution.is_fine { identical(furthest, tolerance) } else { i == 0 and furthest < 0.0 })
-        and solution.pocket is none
-        and every j in 0..i {
-          is_within(solution, snapshot.cells, j, tolerance)
-            and not (drifts_lone and pockets.would_drift_alone(snapshot, j))
-        }
+      identical(furthest, tolerance) and solution.pocket is none and every j in 0..i {
+        is_within(solution, snapshot.cells, j, tolerance)
+          and not (drifts_lone and pockets.would_drift_alone(snapshot, j))
+      }
     }
 
     distance = distance_asked(snapshot, solution, drifts_lone, i)
     if distance > furthest { (moving_cell, furthest) = (i, distance) }
   }
 
-  moving_cell
+  if moving_cell is not none or solution.is_fine { return moving_cell }
+  solution.changes.find_max_by(change => change.abs())
 }
 
 fn distance_asked(snapshot: Snapshot, solution: Solution, drifts_lone: Bool, i: Size) -> F64 {

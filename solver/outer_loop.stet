@@ -162,6 +162,7 @@ fn converge(
     }
 
     invariant if checks_made().is_empty() { moving_cell is none }
+    invariant journal.history.size == checks_made().size
     invariant model.observe called or checks_made().is_empty()
     invariant limits.patience >= 2 and limits.max_rounds <= options.max_rounds + spare_rounds
     decreases max(options.max_rounds + spare_rounds - journal.history.size, 0)
@@ -173,6 +174,9 @@ fn converge(
     prove snapshot.lists_flips_since(states_after(journal.start, journal.checks))
     measured = balance.measure(snapshot)
     journal.begin_round(snapshot, measured, options)
+    prove if journal.history.size == 1 and snapshot.flipped.is_empty() {
+      identical(levels, old levels) and states == old states
+    }
 
     // A cell that has just flipped may flip back, so that round can't be the last.
     is_balanced = measured.is_acceptable(options)
@@ -451,6 +455,7 @@ fn take_step(
   ramps: Ramps,
 ) -> Size? {
   require snapshot.cells.size == levels.size, solution.changes.size == levels.size
+  proved require every i, cell in snapshot.cells { cell.level == levels[i] }
 
   claim never fails :stopped
   claim every i in 0..levels.size {

@@ -3,6 +3,7 @@
 // sign of the ramp, so steps can leap back and forth across it for ever. One that stops on it
 // can't.
 
+import ./equations { is_held }
 import ./model { Snapshot }
 
 // What the model said of a cell at one level.
@@ -117,13 +118,12 @@ pub fn Ramps.stop_cells(self, edit levels: [F64], snapshot: Snapshot) {
   require levels.size == snapshot.cells.size
 
   claim every i, cell in snapshot.cells {
-    (old levels)[i] < levels[i] < cell.level
-      or cell.level < levels[i] < (old levels)[i]
-      or identical(levels[i], (old levels)[i])
+    if is_held(cell) { identical(levels[i], (old levels)[i]) }
   }
 
   if not @are_heeded { return }
   for i, cell in snapshot.cells {
+    if is_held(cell) { continue }
     stop = @found.get(i)?.middle() else continue
     if cell.level < stop < levels[i] or levels[i] < stop < cell.level { levels[i] = stop }
   }

@@ -82,8 +82,10 @@ pub spec fn count_short(wells: [Well], yields: [F64], count: Int) -> Int {
 
 // The model takes no water out of a wet cell, and `bed` is below all the water and all the wells.
 pub spec fn is_bed_below(bed: F64, check: Snapshot, wells: [Well]) -> Bool {
-  every well in wells { bed < well.lowest_level } and every i, cell in check.cells {
-    (cell.state is :dry or bed < cell.level)
-      and (cell.state is not :wet or check.own_source(i) >= 0.0)
-  }
+  bed.is_finite()
+    and every well in wells { bed < well.lowest_level }
+    and every i, cell in check.cells {
+      (cell.state is :dry or bed < cell.level)
+        and (cell.state is not :wet or check.own_source(i) >= 0.0)
+    }
 }
