@@ -85,9 +85,10 @@
 - A pocket within the tolerances, counting what its wells yield as it stands, isn't moved to them.
 - A pocket that gains nothing balances anywhere below its wells. One that they drain stops at the
   deepest lowest level. If a well elsewhere is deeper, loose or damped steps can leave it lower.
-- A loose step with wells is solved again to a `reduction` of 1e-6 if it takes a cell below all the water
-  there is, and below anywhere that a well could be pumping, or if 30 passes haven't found which wells
-  are cut back. Only the second try's iterations count.
+- A loose step with wells is solved again to a `reduction` of 1e-6 if the wells draw the water below the
+  fixed cells, and it takes a cell below both them and all the water there is, by over 1% of its largest
+  change. So is one whose 30 passes haven't found which wells are cut back, in a round with no flips.
+  Only the second try's iterations count.
 - With wells, no step leaves a cell below every lowest level, all the water that there was, and every
   cell that the model takes water from. It's raised to the lowest of those.
 - A closed basin that stalls stays `stalled` if its wells could take its net gain.

@@ -6,14 +6,15 @@ import ./model { Snapshot }
 import ./well_promises { is_bed_below }
 import ./wells { WellField }
 
-// Says whether a step takes a cell below all the water there is, and below anywhere that a well
-// could still be pumping. The model's own sinks can do that, but so can a loosely solved step.
+// Says whether the wells draw the water below the fixed cells, and a step takes a cell below both
+// all the water there is and anywhere that they could still be pumping. The model's own sinks can
+// do that, but so can a loosely solved step.
 pub fn is_suspect(solution: Solution, snapshot: Snapshot, field: WellField) -> Bool {
   require solution.changes.size == snapshot.cells.size, field.cell_count == snapshot.cells.size
 
   if field.tiers.is_empty() { return false }
   levels = List.filled_by(field.cell_count, i => snapshot.cells[i].level + solution.changes[i])
-  var floor = lowest_water(snapshot)
+  var floor = F64.infinity()
   for well in field.wells {
     if well.rate == 0.0 { continue }
 
@@ -22,12 +23,20 @@ pub fn is_suspect(solution: Solution, snapshot: Snapshot, field: WellField) -> B
     floor = min(floor, max(reach, well.lowest_level))
   }
 
+  if snapshot.cells.any(cell => cell.state is :fixed and cell.level < floor) { return false }
+  floor = min(floor, lowest_water(snapshot))
+  var undershoot = 0.0, furthest = 0.0
   for i, cell in snapshot.cells {
-    if cell.state is :wet and levels[i] < floor { return true }
+    if cell.state is :wet { undershoot = max(undershoot, floor - levels[i]) }
+    furthest = max(furthest, solution.changes[i].abs())
   }
 
-  false
+  undershoot > slack * furthest
 }
+
+// Solving a large step finely takes long, so one that goes too deep by no more than this fraction
+// of its largest change is left to `hold_up`.
+const slack = 0.01
 
 // Water runs downhill, so it's lowest where it leaves. This raises any wet cell that a step has
 // left below every well's lowest level, the model's own sinks, and all the water that there was.

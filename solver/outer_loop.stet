@@ -378,7 +378,7 @@ fn needs_care(loose: Solution, snapshot: Snapshot, field: WellField, options: Op
   if loose.pocket is not none { return false }
   (options.watches_levels() and largest(loose.changes).abs() <= options.level_tolerance)
     or depths.is_suspect(loose, snapshot, field)
-    or loose.is_unfinished
+    or (loose.is_unfinished and snapshot.flipped.is_empty())
 }
 
 fn solve_step(

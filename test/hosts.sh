@@ -27,6 +27,19 @@ expect_demo 1 '^Failed: some cells keep flipping' 60 130000
 expect_demo 1 '^Failed: some cells keep flipping' 300 200000
 expect_demo 0 ': 376 ask for 129987 and yield 124[0-9][0-9][0-9], with 4 cut back$' 60 130000 5
 expect_demo 0 ': 9176 ask for [0-9]* and yield 133[0-9][0-9][0-9], with 44[0-9] cut back$' 300 200000 5
+
+# A step of each of these comes close to being solved again finely, which would take twice as long.
+expect_iterations() {
+  most=$1
+  shift
+  expect_demo 0 '^Solved' "$@"
+  count=$(awk '/^$/ { exit } { sum += $6 } END { print sum }' dist/demo.txt)
+  [ "$count" -le "$most" ] || { echo "demo $*: took $count iterations, and not $most"; exit 1; }
+}
+
+expect_iterations 190 30 1000000 100
+expect_iterations 3000 400 200000 5
+
 expect_demo 2 '^usage' 1
 expect_demo 2 '^usage' 60 130000 deep
 
