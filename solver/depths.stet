@@ -12,7 +12,6 @@ import ./wells { WellField }
 pub fn is_suspect(solution: Solution, snapshot: Snapshot, field: WellField) -> Bool {
   require solution.changes.size == snapshot.cells.size, field.cell_count == snapshot.cells.size
 
-  if field.tiers.is_empty() { return false }
   levels = List.filled_by(field.cell_count, i => snapshot.cells[i].level + solution.changes[i])
   var floor = F64.infinity()
   for well in field.wells {

@@ -370,15 +370,21 @@ fn probe_and_solve(
 }
 
 // A loose step can end before it reaches the clay, and so ask for next to nothing while that's
-// meters out. It can dry a cell, which the next step can't undo. And it can be too rough for its
-// passes to find which wells are cut back.
+// meters out. It can dry a cell, which the next step can't undo. And it can be too rough to find
+// which wells are cut back, though that can wait while cells are flipping.
 fn needs_care(loose: Solution, snapshot: Snapshot, field: WellField, options: Options) -> Bool {
   require loose.changes.size == snapshot.cells.size, field.cell_count == snapshot.cells.size
 
   if loose.pocket is not none { return false }
-  (options.watches_levels() and largest(loose.changes).abs() <= options.level_tolerance)
-    or depths.is_suspect(loose, snapshot, field)
-    or (loose.is_unfinished and snapshot.flipped.is_empty())
+  if options.watches_levels() and largest(loose.changes).abs() <= options.level_tolerance {
+    return true
+  }
+
+  if field.tiers.is_empty() { return false }
+  has_fallen_short =
+    loose.reduction > max(options.reduction, 0.5) and loose.iterations < options.max_iterations
+  depths.is_suspect(loose, snapshot, field)
+    or ((loose.is_unfinished or has_fallen_short) and snapshot.flipped.is_empty())
 }
 
 fn solve_step(

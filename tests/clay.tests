@@ -37,6 +37,21 @@ test "a well behind clay drains its sand, and the sand beyond" {
   expect_solved(solved, [0.0005, 0.0], [500.0, 495.0, 495.0, 495.0, 495.0, 495.0])
 }
 
+test "loose steps that each leave most of the imbalance don't crawl to a stall" {
+  network = layers(
+    [0.01, 0.01, 500.0, 1.0, 100.0, 0.01, 0.01, clay, clay, 100.0],
+    [0.0, 0.0, 0.0, 0.0, 50.0, 0.0, 0.0, 0.002, 50.0, 0.0, 0.0],
+  )
+  wells = [
+    well(1, 10.0, 470.0),
+    well(1, 100.0, 499.0),
+    well(5, 1000.0, 495.0),
+    well(1, 1000.0, 495.0),
+  ]
+  report = run_line(network, wells, defaults()).report
+  expect report.outcome == :converged and report.history.size < 10
+}
+
 // Square blocks of sand, of side `block`, with clay between them.
 fn blocks(width: Size, height: Size, block: Size, sand: F64, between: F64) -> Network {
   var network = grid(width, height, sand)
