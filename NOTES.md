@@ -87,9 +87,8 @@
   deepest lowest level. If a well elsewhere is deeper, loose or damped steps can leave it lower.
 - A loose step with wells is solved again to a `reduction` of 1e-6 if the wells draw the water below the
   fixed cells, and it takes a cell below both them and all the water there is, by over 1% of its largest
-  change. In a round with no flips, so is one whose 30 passes haven't found which wells are cut back, or
-  that has iterations to spare and has met neither its `reduction` nor one of a half.
-  Only the second try's iterations count.
+  change. So is one with iterations to spare that has met neither its `reduction` nor one of a half, in a
+  round with no flips. Only the second try's iterations count.
 - With wells, no step leaves a cell below every lowest level, all the water that there was, and every
   cell that the model takes water from. It's raised to the lowest of those.
 - A closed basin that stalls stays `stalled` if its wells could take its net gain.

@@ -383,8 +383,7 @@ fn needs_care(loose: Solution, snapshot: Snapshot, field: WellField, options: Op
   if field.tiers.is_empty() { return false }
   has_fallen_short =
     loose.reduction > max(options.reduction, 0.5) and loose.iterations < options.max_iterations
-  depths.is_suspect(loose, snapshot, field)
-    or ((loose.is_unfinished or has_fallen_short) and snapshot.flipped.is_empty())
+  depths.is_suspect(loose, snapshot, field) or (has_fallen_short and snapshot.flipped.is_empty())
 }
 
 fn solve_step(
