@@ -1,5 +1,7 @@
 # Reviews
 
+Bugs 1, 2, 7 and 9 have since been mended, and `level_tolerance` now tests a start that already balances.
+
 ## 2027-01-08, at 6b5a328
 
 I called the released library from C. I tried the six cases of the `level_tolerance` ticket, and about
