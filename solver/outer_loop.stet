@@ -311,6 +311,9 @@ fn probe_and_solve(
   claim (fails :stopped) == was_stopped()
   claim well_pockets.cell_count == field.cell_count
   claim if succeeds { result.changes.size == snapshot.cells.size }
+  claim if succeeds and result.is_fine {
+    last solve_step(options: asked) returned _ and asked.reduction <= 1e-6
+  }
 
   equations = Equations(snapshot)
   symmetry.check_apply(equations, options.symmetry_tolerance, round, apply)
