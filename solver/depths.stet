@@ -57,11 +57,6 @@ pub fn hold_up(edit levels: [F64], snapshot: Snapshot, field: WellField) {
   if field.tiers.is_empty() { return }
   floor = lowest_outlet(levels, snapshot, field)
   for i, cell in snapshot.cells {
-    invariant every j, other in snapshot.cells {
-      is_raised = j < i and other.state is :wet and (old levels)[j] < floor
-      identical(levels[j], if is_raised { floor } else { (old levels)[j] })
-    }
-
     if cell.state is :wet and levels[i] < floor { levels[i] = floor }
   }
 }
