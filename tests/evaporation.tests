@@ -47,7 +47,7 @@ test "one cell finds the level at which its evaporation fades" {
     states: first_fixed(2),
   }
 
-  expect_solved(basin.run(), [], [500.0, 495.455])
+  expect_solved(basin.run(Options { ..usual, max_rounds: each(15, 200) }), [], [500.0, 495.455])
 }
 
 // A grid of 10 by 10 with rain, whose first column is fixed and whose last five evaporate.
@@ -62,8 +62,8 @@ fn salt_flat() -> Basin {
 }
 
 test "so does a salt flat" {
-  solved = salt_flat().run()
-  expect solved.report.outcome == :converged
+  solved = salt_flat().run(Options { ..usual, max_rounds: each(50, 199, 200) })
+  expect solved.report.outcome == :converged and solved.report.history.size <= 50
   for row in solved.levels.chunks(10) {
     expect row[4].is_near(496.118, 0.005) and row[9].is_near(495.001, 0.005)
   }
