@@ -103,6 +103,23 @@ test "and with wells or level_tolerance" (trial: Trial) {
   expect basin.run(each(usual, watchful), wells).report.outcome == :converged
 }
 
+test "300 salt flats are each solved in 50 rounds" {
+  var rng = random.new(each(0..300))
+  basin = draw_basin(edit rng, Trial { width: 5, height: 5, seed: 0 })
+  expect basin.run(Options { ..usual, max_rounds: 50 }).report.outcome == :converged
+}
+
+test "a salt flat gets the same help, just as early, without level_tolerance" (trial: Trial) {
+  var rng = random.new(trial.seed)
+  basin = draw_basin(edit rng, trial)
+
+  // These leave the option no other way to change a step. It's too soon for a stall.
+  exact = Options { ..Options.new(0.0), reduction: 1e-6, max_rounds: 15 }
+  plain = basin.run(exact).report.history
+  watched = basin.run(Options { ..exact, level_tolerance: 0.001 }).report.history
+  for i in 0..min(plain.size, watched.size) { expect plain[i].balance == watched[i].balance }
+}
+
 // The same with no fixed cell, and less rain than its salt flat can take.
 fn draw_closed_basin(trial: Trial) -> Basin {
   var rng = random.new(trial.seed), basin = draw_basin(edit rng, trial)
