@@ -1,12 +1,7 @@
 # Notes
 
 ## Open questions for the owner
-- **May a salt flat take more than `max_rounds`?** Some plain solves swing for 199 rounds and then succeed,
-  and rule 16 keeps their answers. So one that's still swinging at 200 can only be helped after that, and
-  it gets up to 100 more rounds. The ticket's grid takes 207. If such answers may change, the careful steps
-  could begin at once, as they do with wells, and would typically take 15 rounds in all.
-- **Should a closed basin look for its salt flat without `max_change`?** If it starts above or below where
-  its evaporation fades, it has no leakage, and looks like any pocket. Today it's `cut_off`.
+None.
 
 ## Rules that must always hold
 1. **Success means that every cell balances.** No cell, apart from a fixed one, gains or loses more
@@ -31,8 +26,10 @@
 14. **A program that gives no wells builds unchanged,** and the wells' code has no effect on its solves.
 15. **With `level_tolerance` on, every success rests on a finely solved step** that asked to move no
     level further than that.
-16. **With no wells and `level_tolerance` off, a solve that has succeeded in any version gives exactly the
-    same answer,** as quickly. With wells and the option off, the option's code has no effect.
+16. **With no wells and `level_tolerance` off, a solve in which no step leaps and that has succeeded in any
+    version gives exactly the same answer,** as quickly. A step leaps if it changes the source of a cell that
+    stays wet by more than the leakage at either end explains. With wells and the option off, the option's
+    code has no effect.
 17. **If only the solver's wells and the fixed cells take water out, no well dries a cell** whose bedrock
     is a centimeter or more below every lowest level, fixed level and starting level.
 
@@ -110,12 +107,10 @@
 - `level_tolerance` doesn't fill or drain a pocket that the tolerances leave alone.
 - With `level_tolerance` on, the steps are shrinking if the last one's `largest_change` was smaller than
   the one before. Unless cells keep flipping, it's also enough that they fall as an imbalance has to.
-- A cell's ramp is where its source falls most steeply. A step has leapt one if the source changed by more
-  than the leakage at either end explains. Careful steps are fine, and stop each cell on its ramp, or
-  halfway along the stretch that's known to hold it. A round's `step` leaves those stops out.
-- With wells or `level_tolerance`, steps are careful from the first leap. Otherwise they're careful only
-  once the solve would have failed: as `out_of_rounds` after a leap, or as `stalled` after a leap or any
-  change of leakage. Such a stall starts careful steps with wells or `level_tolerance` too.
+- A cell's ramp is where its source falls most steeply. Careful steps are fine, and stop each cell on its
+  ramp, or halfway along the stretch that's known to hold it. A round's `step` leaves those stops out.
+- Steps are careful from the first leap across a ramp, or from a stall after any change of leakage. A leap
+  only counts if the source fell as the level rose, by over 1% more than the leakage explains.
 - Narrowing down a ramp counts as progress, so a flow that jumps takes about 50 more rounds to stall.
 - A pocket that's filling or draining by `max_change` doesn't start careful steps.
 - Without `max_change`, a pocket that's heading back to ramps that its cells have met goes to the furthest

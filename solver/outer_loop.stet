@@ -193,13 +193,10 @@ fn converge(
       stall.reason_to_give_up(journal.history, last_headway, snapshot, measured, limits)
     }
 
-    // A plain solve that succeeds has to give exactly the answer that it always has, and swinging
-    // levels can come right in any round. So it only heeds the ramps once it would have failed.
     is_plain = field.tiers.is_empty() and not options.watches_levels()
     needs_ramps = match reason {
       some(:stalled) => not ramps.is_empty()
-      some(:out_of_rounds) => ramps.has_leapt and is_plain
-      none => ramps.has_leapt and not is_plain
+      none => ramps.has_leapt
       else => false
     }
 

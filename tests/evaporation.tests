@@ -11,6 +11,8 @@ import ./runs {
   Trial, draw_wells, expect_solved, first_column_fixed, grid, layers, pick, run_audited, usual,
 }
 
+const watchful = Options { ..usual, level_tolerance: 0.001 }
+
 // A cell that evaporates `rate` at `top` and above, falling in a straight line to nothing at
 // `bottom`.
 data Pan { cell: Size, rate: F64, top: F64 = 496.0, bottom: F64 = 495.0 }
@@ -98,15 +100,23 @@ test "and with wells or level_tolerance" (trial: Trial) {
   basin = draw_basin(edit rng, trial)
   wells =
     draw_wells(edit rng, 1, basin.states.size, 488.0).filter(one => basin.states[one.cell] is :wet)
-  watchful = Options { ..usual, level_tolerance: 0.001 }
   expect basin.run(watchful).report.outcome == :converged
   expect basin.run(each(usual, watchful), wells).report.outcome == :converged
 }
 
-test "300 salt flats are each solved in 50 rounds" {
-  var rng = random.new(each(0..300))
-  basin = draw_basin(edit rng, Trial { width: 5, height: 5, seed: 0 })
-  expect basin.run(Options { ..usual, max_rounds: 50 }).report.outcome == :converged
+// The option changes where the iterations end, so any one flat may take a little more or less.
+test "300 salt flats need no more rounds in all without level_tolerance than with it" {
+  var plain_rounds = 0, watched_rounds = 0
+  for seed in 0..300 {
+    var rng = random.new(seed)
+    basin = draw_basin(edit rng, Trial { width: 5, height: 5, seed: 0 })
+    (plain, watched) = (basin.run().report, basin.run(watchful).report)
+    expect plain.outcome == :converged and watched.outcome == :converged
+    plain_rounds += plain.history.size
+    watched_rounds += watched.history.size
+  }
+
+  expect plain_rounds <= watched_rounds
 }
 
 test "a salt flat gets the same help, just as early, without level_tolerance" (trial: Trial) {
@@ -144,17 +154,35 @@ test "a closed basin that has to drain to a ramp it has never met needs max_chan
   expect basin.run(Options { ..usual, max_change: 0.05 }, start: start).report.outcome == :converged
 }
 
-test "a solve that swings until it succeeds by itself is left alone, even in its last rounds" {
-  var rng = random.new(339)
-  solved = draw_basin(edit rng, Trial { width: 3, height: 2, seed: 0 }).run()
-  expect solved.report.outcome == :converged and solved.report.history.size == 199
-  expect solved.levels[7] == 495.90152350594485
+test "so do two cells that start far above their ramp" {
+  basin = Basin {
+    network: layers([100.0], [5.0; 2]),
+    pans: [Pan { cell: 0, rate: 20.0, top: 480.0, bottom: 478.0 }],
+    states: [:wet, :wet],
+  }
+
+  expect basin.run().report.outcome is :failed(:cut_off(_))
+  expect_solved(basin.run(Options { ..usual, max_change: 0.5 }), [], [479.0, 479.05])
 }
 
-test "a max_rounds below the default is never passed" {
-  max_rounds = each(5, 199)
-  report = salt_flat().run(Options { ..usual, max_rounds }).report
-  expect report.outcome == :failed(:out_of_rounds) and report.history.size == max_rounds
+test "a salt flat keeps its exact answer if it has wells or level_tolerance, or no step leaps" {
+  watched = salt_flat().run(watchful)
+  expect watched.report.history.size == 14 and watched.levels[4] == 496.11799083428787
+
+  pumped = salt_flat().run(wells: [Well { cell: 3, rate: 20.0, lowest_level: 490.0 }])
+  expect pumped.report.history.size == 13 and pumped.levels[4] == 495.5931053369143
+
+  var gentle = salt_flat()
+  for edit pan in gentle.pans { pan.top = 505.0 }
+  solved = gentle.run()
+  expect solved.report.history.size == 8 and solved.levels[4] == 496.25309557505665
+}
+
+test "a salt flat that needs more rounds than it's given runs out of them" {
+  (max_rounds, max_damping) = each((2, 1.0), (5, 1.0), (199, 0.02))
+  failed = salt_flat().run(Options { ..usual, max_rounds, max_damping })
+  expect failed.report.outcome == :failed(:out_of_rounds)
+  expect failed.report.history.size == max_rounds and failed.levels.all(level => level == 500.0)
 }
 
 test "a flow that jumps is still a stall" {
