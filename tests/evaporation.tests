@@ -179,7 +179,7 @@ test "a salt flat keeps its exact answer if it has wells or level_tolerance, or 
 }
 
 test "a salt flat that needs more rounds than it's given runs out of them" {
-  (max_rounds, max_damping) = each((2, 1.0), (5, 1.0), (199, 0.02))
+  (max_rounds, max_damping) = each((2, 1.0), (5, 1.0), (199, 0.02), (200, 0.02))
   failed = salt_flat().run(Options { ..usual, max_rounds, max_damping })
   expect failed.report.outcome == :failed(:out_of_rounds)
   expect failed.report.history.size == max_rounds and failed.levels.all(level => level == 500.0)
