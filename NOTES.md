@@ -32,6 +32,7 @@ None.
     code has no effect.
 17. **If only the solver's wells and the fixed cells take water out, no well dries a cell** whose bedrock
     is a centimeter or more below every lowest level, fixed level and starting level.
+18. **A solve never takes more rounds than `max_rounds`.**
 
 ## Other rules
 - The caller gives the tolerance for a cell. By default the whole aquifer may be out by that much, or

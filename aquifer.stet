@@ -7,8 +7,8 @@ import ./solver/outer_loop
 import ./solver/promises { keeps_fixed, was_freshly_checked, was_stopped }
 import ./solver/report { Report }
 import ./solver/report_promises {
-  checks_made, has_settled, last_yields, names_flipping_cells, ranks_last_check, records_checks,
-  start_balances,
+  checks_made, has_settled, keeps_to_rounds, last_yields, names_flipping_cells, ranks_last_check,
+  records_checks, start_balances,
 }
 import ./solver/well_promises { are_fair_yields }
 import ./solver/wells { Well }
@@ -43,6 +43,7 @@ export fn solve(
   }
 
   claim records_checks(result.history, old states, checks_made())
+  claim keeps_to_rounds(result.history, options)
   claim ranks_last_check(result.worst_cells, checks_made(), options.worst_count)
   claim names_flipping_cells(result.flipping_cells, old states, checks_made(), options)
   claim (result.outcome is :failed(:stopped)) == was_stopped()
@@ -88,6 +89,7 @@ export fn solve_preconditioned(
   }
 
   claim records_checks(result.history, old states, checks_made())
+  claim keeps_to_rounds(result.history, options)
   claim ranks_last_check(result.worst_cells, checks_made(), options.worst_count)
   claim names_flipping_cells(result.flipping_cells, old states, checks_made(), options)
   claim (result.outcome is :failed(:stopped)) == was_stopped()
@@ -130,6 +132,7 @@ export fn solve_with_wells(
   claim if result.outcome is :converged { are_fair_yields(wells, result.yields, levels, states) }
   claim identical(result.yields, last_yields(checks_made()))
   claim records_checks(result.history, old states, checks_made())
+  claim keeps_to_rounds(result.history, options)
   claim ranks_last_check(result.worst_cells, checks_made(), options.worst_count)
   claim names_flipping_cells(result.flipping_cells, old states, checks_made(), options)
   claim (result.outcome is :failed(:stopped)) == was_stopped()
@@ -179,6 +182,7 @@ export fn solve_preconditioned_with_wells(
   claim if result.outcome is :converged { are_fair_yields(wells, result.yields, levels, states) }
   claim identical(result.yields, last_yields(checks_made()))
   claim records_checks(result.history, old states, checks_made())
+  claim keeps_to_rounds(result.history, options)
   claim ranks_last_check(result.worst_cells, checks_made(), options.worst_count)
   claim names_flipping_cells(result.flipping_cells, old states, checks_made(), options)
   claim (result.outcome is :failed(:stopped)) == was_stopped()

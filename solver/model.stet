@@ -114,6 +114,7 @@ pub fn observe(
 
   claim (fails :stopped) == was_stopped()
   claim fails == answered_badly(old levels, old states)
+  claim call_update.calls.size == 1
   claim if succeeds and states == old states { identical(levels, old levels) }
 
   // The model is asked about these very levels and states, and all that it fills in starts at zero.

@@ -16,8 +16,8 @@ import ./promises { balances, keeps_fixed, was_freshly_checked, was_stopped }
 import ./ramps { Ramps }
 import ./report { Journal, Report, Step }
 import ./report_promises {
-  checks_made, has_settled, last_yields, names_flipping_cells, ranks_last_check, records_checks,
-  start_balances, states_after,
+  checks_made, has_settled, keeps_to_rounds, last_yields, names_flipping_cells, ranks_last_check,
+  records_checks, start_balances, states_after,
 }
 import ./stall
 import ./symmetry
@@ -51,6 +51,7 @@ pub fn solve(
   claim if result.outcome is :converged { are_fair_yields(wells, result.yields, levels, states) }
   claim identical(result.yields, last_yields(checks_made()))
   claim records_checks(result.history, old states, checks_made())
+  claim keeps_to_rounds(result.history, options)
   claim ranks_last_check(result.worst_cells, checks_made(), options.worst_count)
   claim names_flipping_cells(result.flipping_cells, old states, checks_made(), options)
   claim (result.outcome is :failed(:stopped)) == was_stopped()
@@ -114,6 +115,7 @@ fn converge(
   }
 
   claim journal.is_of(old states, checks_made())
+  claim keeps_to_rounds(journal.history, options)
   claim (fails :stopped) == was_stopped()
   claim if start_balances(old levels, old states, wells, options)
       and options.level_tolerance == 0.0 {
@@ -163,6 +165,7 @@ fn converge(
 
     invariant if checks_made().is_empty() { moving_cell is none }
     invariant journal.history.size == checks_made().size
+    invariant model.call_update.calls.size == journal.history.size < options.max_rounds
     invariant model.observe called or checks_made().is_empty()
     invariant limits.patience >= 2 and limits.max_rounds <= options.max_rounds + spare_rounds
     decreases max(options.max_rounds + spare_rounds - journal.history.size, 0)

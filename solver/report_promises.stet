@@ -85,6 +85,12 @@ pub spec fn records_checks(history: [Round], start: [CellState], checks: [Snapsh
   }
 }
 
+// Counting the calls of `update` takes in a round that was cut short, which the history leaves out.
+pub spec fn keeps_to_rounds(history: [Round], options: Options) -> Bool {
+  limit = max(options.max_rounds, 0)
+  history.size <= limit and model.call_update.calls.size <= limit
+}
+
 pub spec fn last_yields(checks: [Snapshot]) -> [F64] {
   if checks.last() is some(check) { check.pumping.yields } else { [] }
 }

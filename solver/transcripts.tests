@@ -219,8 +219,7 @@ fn Transcript.audit_last_step(self, report: Report, options: Options) {
 }
 
 fn Transcript.audit_history(self, report: Report, options: Options) {
-  spare_rounds = if @may_overrun(options) { 100 } else { 0 }
-  expect @checks.size - spare_rounds <= options.max_rounds
+  expect @checks.size <= options.max_rounds
 
   var counts = List.filled_by(@start_states.size, cell => FlippingCell { cell, flips: 0 })
   for i, round in report.history {
@@ -241,24 +240,6 @@ fn Transcript.audit_history(self, report: Report, options: Options) {
   expect report.flipping_cells.sorted_by(named => named.cell)
     == counts.filter(count => count.flips >= options.flip_limit)
   expect report.flipping_cells.map(named => -named.flips).is_sorted()
-}
-
-// Only a plain solve may, and only if a step changed a source by more than its leakage showed.
-fn Transcript.may_overrun(self, options: Options) -> Bool {
-  if options.max_rounds < 200 or options.level_tolerance > 0.0 { return false }
-  if @wells.any(well => well.rate > 0.0) { return false }
-  for round in 1..@checks.size {
-    for i, after in @checks[round].cells {
-      before = @checks[round - 1].cells[i]
-      shown = max(before.leakage, after.leakage) * (after.level - before.level).abs()
-      if before.state == after.state
-          and (after.source - before.source).abs() > 1.001 * shown + 1e-9 {
-        return true
-      }
-    }
-  }
-
-  false
 }
 
 fn Transcript.audit_steps(self, report: Report, options: Options) {
