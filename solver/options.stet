@@ -3,8 +3,6 @@
 import ./problem { Problem }
 import ./promises { are_in_range }
 
-const default_rounds = 200
-
 // Flows and levels are in the model's own units.
 pub data Options {
   // The most that any one cell may gain or lose. Finite, and 0 or more.
@@ -19,9 +17,8 @@ pub data Options {
   budget_floor: F64,
 
   // The most rounds of the outer loop. 1 or more. With 1, the starting levels are only checked, and
-  // tested by a step if `level_tolerance` is on. At 200 or more, a solve that has swung across
-  // evaporation that fades with depth may take 100 more, if it has no wells or `level_tolerance`.
-  max_rounds: Int = default_rounds,
+  // tested by a step if `level_tolerance` is on.
+  max_rounds: Int = 200,
 
   // The most iterations of conjugate gradients in one step. 1 or more.
   max_iterations: Int = 10_000,
@@ -96,15 +93,6 @@ pub fn Options.is_fine(self) -> Bool { @reduction <= fine_reduction }
 
 pub fn Options.made_fine(self) -> Options {
   if @is_fine() { self } else { Options { ..self, reduction: fine_reduction } }
-}
-
-// The rounds that a solve may take to start again with more careful steps.
-pub const spare_rounds = 100
-
-// A caller who has lowered `max_rounds` wants no more than that.
-pub fn Options.with_spare_rounds(self) -> Options {
-  if @max_rounds < default_rounds { return self }
-  Options { ..self, max_rounds: @max_rounds.saturating_add(spare_rounds) }
 }
 
 fn check_range(name: Str, is_in_range: Bool) {

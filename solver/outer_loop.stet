@@ -9,7 +9,7 @@ import ./headway { Headway }
 import ./model { Apply, Cell, CellState, Precondition, Preconditioning, Snapshot, Update }
 import ./motion
 import ./motion_promises { asks_within, has_stopped_moving, is_last_step_within }
-import ./options { Options, spare_rounds }
+import ./options { Options }
 import ./pockets
 import ./problem { Problem }
 import ./promises { balances, keeps_fixed, was_freshly_checked, was_stopped }
@@ -143,7 +143,7 @@ fn converge(
 
   var step = Step {}, had_pocket = false, may_hide_pond = true, headway = Headway()
   var well_pockets = WellPockets(levels.size), moving_cell: Size? = none
-  var ramps = Ramps(), limits = options
+  var ramps = Ramps()
   loop {
     invariant keeps_fixed(old levels, old states, levels, states)
     invariant not was_stopped()
@@ -167,8 +167,7 @@ fn converge(
     invariant journal.history.size == checks_made().size
     invariant model.call_update.calls.size == journal.history.size < options.max_rounds
     invariant model.observe called or checks_made().is_empty()
-    invariant limits.patience >= 2 and limits.max_rounds <= options.max_rounds + spare_rounds
-    decreases max(options.max_rounds + spare_rounds - journal.history.size, 0)
+    decreases options.max_rounds - journal.history.size
 
     prove identical(states, states_after(journal.start, journal.checks))
     snapshot = model.observe(edit levels, edit states, field, update, apply)
@@ -193,10 +192,9 @@ fn converge(
     var reason = if tests_start {
       none
     } else {
-      stall.reason_to_give_up(journal.history, last_headway, snapshot, measured, limits)
+      stall.reason_to_give_up(journal.history, last_headway, snapshot, measured, options)
     }
 
-    is_plain = field.tiers.is_empty() and not options.watches_levels()
     needs_ramps = match reason {
       some(:stalled) => not ramps.is_empty()
       none => ramps.has_leapt
@@ -205,8 +203,7 @@ fn converge(
 
     if needs_ramps and not ramps.are_heeded and not had_pocket {
       ramps.heed(round)
-      if ramps.has_leapt and is_plain { limits = options.with_spare_rounds() }
-      if journal.history.size < limits.max_rounds { (reason, step) = (none, Step {}) }
+      if journal.history.size < options.max_rounds { (reason, step) = (none, Step {}) }
     }
 
     if reason is not none and has_passed and moving_cell is some(cell) {
