@@ -28,6 +28,17 @@ expect_demo 1 '^Failed: some cells keep flipping' 300 200000
 expect_demo 0 ': 376 ask for 129987 and yield 124[0-9][0-9][0-9], with 4 cut back$' 60 130000 5
 expect_demo 0 ': 9176 ask for [0-9]* and yield 133[0-9][0-9][0-9], with 44[0-9] cut back$' 300 200000 5
 
+# These have to keep their answers, to the last digit that they print.
+expect_checksum() {
+  wanted=$1
+  shift
+  [ "$(dist/demo "$@" 2>&1 | cksum)" = "$wanted" ] || { echo "demo $*: its output changed"; exit 1; }
+}
+
+expect_checksum '1354923704 2896'
+expect_checksum '936236935 2537' 60 130000
+expect_checksum '3388630863 3683' 60 130000 5
+
 # A step of each of these comes close to being solved again finely, which would take twice as long.
 expect_iterations() {
   most=$1
