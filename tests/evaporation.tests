@@ -130,7 +130,31 @@ test "a salt flat gets the same help, just as early, without level_tolerance" (t
   for i in 0..min(plain.size, watched.size) { expect plain[i].balance == watched[i].balance }
 }
 
-// The same with no fixed cell, and less rain than its salt flat can take.
+// One that's nearly closed, on rough ground. Its evaporation is weak, and fades within centimeters.
+fn draw_sheltered_basin(trial: Trial) -> Basin {
+  var rng = random.new(trial.seed), basin = draw_basin(edit rng, trial)
+  shelter = 10.0.pow(-3.0 * rng.float())
+  for edit link in basin.network.links {
+    if basin.states[link.from] is :fixed { link.conductance *= shelter }
+  }
+
+  (rate, depth) = (pick(edit rng, [2.0, 5.0, 20.0]), pick(edit rng, [0.02, 0.1]))
+  for edit pan in basin.pans {
+    top = 496.0 + 3.0 * rng.float()
+    pan = Pan { cell: pan.cell, rate, top, bottom: top - depth }
+  }
+
+  basin.network.sources.fill(rng.float() * rate * F64(basin.pans.size) / F64(basin.states.size))
+  basin
+}
+
+// Careful steps alone stall on the first, and never stop finding new ramps on the second.
+test "a sheltered basin is solved, though careful steps go round in circles" {
+  basin = draw_sheltered_basin(Trial { width: 3, height: 2, seed: each(49, 2185) })
+  expect basin.run().report.outcome == :converged
+}
+
+// A basin with no fixed cell, and less rain than its salt flat can take.
 fn draw_closed_basin(trial: Trial) -> Basin {
   var rng = random.new(trial.seed), basin = draw_basin(edit rng, trial)
   basin.states.fill(:wet)
