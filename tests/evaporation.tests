@@ -154,6 +154,10 @@ test "a sheltered basin is solved, though careful steps go round in circles" {
   expect basin.run().report.outcome == :converged
 }
 
+test "and so is any other" (trial: Trial) {
+  expect draw_sheltered_basin(trial).run().report.outcome == :converged
+}
+
 // A basin with no fixed cell, and less rain than its salt flat can take.
 fn draw_closed_basin(trial: Trial) -> Basin {
   var rng = random.new(trial.seed), basin = draw_basin(edit rng, trial)
