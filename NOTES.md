@@ -1,7 +1,9 @@
 # Notes
 
 ## Open questions for the owner
-None.
+- **May a solve with wells or `level_tolerance` take short steps too?** Careful steps alone leave about 1 in
+  150 nearly closed salt flats unsolved, so other solves fall back on short ones. These don't, since they
+  have to give exactly the answers that they did, and so such a flat still fails with them.
 
 ## Rules that must always hold
 1. **Success means that every cell balances.** No cell, apart from a fixed one, gains or loses more
@@ -112,7 +114,11 @@ None.
   ramp, or halfway along the stretch that's known to hold it. A round's `step` leaves those stops out.
 - Steps are careful from the first leap across a ramp, or from a stall after any change of leakage. A leap
   only counts if the source fell as the level rose, by over 1% more than the leakage explains.
-- Narrowing down a ramp counts as progress, so a flow that jumps takes about 50 more rounds to stall.
+- With no wells and `level_tolerance` off, careful steps also become short once a step has leapt, if they
+  stall or have taken 100 rounds. A short step goes at most half as far as the last if it turns back, and a
+  fifth further if not. A pocket's filling or draining isn't shortened. Wells that ask for nothing are none.
+- Narrowing down a ramp counts as progress, so a flow that jumps takes about 50 more rounds to stall. So do
+  the first 16 rounds of short steps, which add about 25 to that.
 - A pocket that's filling or draining by `max_change` doesn't start careful steps.
 - Without `max_change`, a pocket that's heading back to ramps that its cells have met goes to the furthest
   of them, and the steps are careful from then on.

@@ -24,6 +24,19 @@ test "the caller's limits apply on top" {
   expect choose(-8.0, rose_by_2, limited) == 1.0 / 6.0
 }
 
+test "a short step is held to half of the last move if it turns back, and otherwise may grow" {
+  expect choose_short(-8.0, rose_by_2, defaults) == 1.0 / 8.0
+  expect choose_short(8.0, rose_by_2, defaults) == 2.4 / 8.0
+  expect choose_short(each(-1.0, 0.0, 2.0), rose_by_2, defaults) == 1.0
+  expect choose_short(50.0, Step {}, defaults) == 1.0
+}
+
+test "the caller's limits apply to a short step too" {
+  limited = Options { ..defaults, max_damping: 0.5, max_change: 2.0 }
+  expect choose_short(1.0, rose_by_2, limited) == 0.5
+  expect choose_short(8.0, rose_by_2, limited) == 0.25
+}
+
 test "swings die out, by whatever factor a whole step would overshoot" (hundredths: u16) {
   overshoot = 1.0 + F64(hundredths) / 100.0
   options = Options {

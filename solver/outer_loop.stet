@@ -206,6 +206,13 @@ fn converge(
       if journal.history.size < options.max_rounds { (reason, step) = (none, Step {}) }
     }
 
+    // A solve with wells or `level_tolerance` has to keep its answer, so it takes no short steps.
+    may_shorten = field.tiers.is_empty() and not options.watches_levels() and not had_pocket
+    if may_shorten and journal.history.size < options.max_rounds {
+      has_stalled = reason is some(:stalled)
+      if ramps.shorten_steps(has_stalled, round) and has_stalled { reason = none }
+    }
+
     if reason is not none and has_passed and moving_cell is some(cell) {
       fail Problem.still_moving(cell)
     }
@@ -252,7 +259,11 @@ fn converge(
       iterations: solution.iterations,
       reduction: solution.reduction,
       largest_change,
-      damping: damping.choose(largest_change, step, options),
+      damping: if ramps.need_short_steps and not had_pocket {
+        damping.choose_short(largest_change, step, options)
+      } else {
+        damping.choose(largest_change, step, options)
+      },
     }
 
     start: List<F64> = if tests_start { copy levels } else { [] }

@@ -41,8 +41,13 @@ pub type Ramps {
   found: Map<Size, Ramp> = Map(),
   pub readonly has_leapt: Bool = false,   // Some step has taken a cell across a hidden ramp.
   pub readonly are_heeded: Bool = false,  // Until they are, they have no effect on any step.
+  pub readonly need_short_steps: Bool = false,
 
-  // The index of the last round that began to heed them or has since narrowed one down, or 0.
+  // The index of the round that began to heed them, and later of the one that began short steps.
+  first_round: Size = 0,
+
+  // The index of the last round that began to heed them or has since narrowed one down, or 0. The
+  // first rounds of short steps count too.
   pub readonly last_round: Size = 0,
 }
 
@@ -51,11 +56,31 @@ pub fn Ramps.new() -> Ramps { Ramps {} }
 pub fn Ramps.is_empty(self) -> Bool { @found.is_empty() }
 
 pub fn Ramps.heed(edit self, round: Size) {
-  if not @are_heeded { (@are_heeded, @last_round) = (true, round) }
+  if not @are_heeded {
+    (@are_heeded, @first_round, @last_round) = (true, round, round)
+  }
+}
+
+// Careful steps can keep finding ramps as they go round in circles, and so never stall. Few that
+// are getting anywhere take this many rounds.
+const careful_rounds = 100
+
+// Short steps take about this many rounds to calm a wide swing, which may look like a stall.
+const calming_rounds = 16
+
+// In a nearly closed basin, the cells that no ramp stops can swing far enough to undo what careful
+// steps gain. If those seem to have failed, this begins short steps, and returns true.
+pub fn Ramps.shorten_steps(edit self, has_stalled: Bool, round: Size) -> Bool {
+  if @need_short_steps or not (@has_leapt and @are_heeded) { return false }
+  if not has_stalled and round - @first_round < careful_rounds { return false }
+  (@need_short_steps, @first_round, @last_round) = (true, round, round)
+  true
 }
 
 // Learns from the check of the round of index `round`.
 pub fn Ramps.note(edit self, snapshot: Snapshot, round: Size) {
+  if @need_short_steps and round - @first_round <= calming_rounds { @last_round = round }
+
   size = snapshot.cells.size
   if @points.size != size { @points = List.filled_by(size, i => point_at(snapshot, i)) }
 

@@ -158,6 +158,14 @@ test "and so is any other" (trial: Trial) {
   expect draw_sheltered_basin(trial).run().report.outcome == :converged
 }
 
+// NOTES.md asks the owner whether these may have short steps too.
+test "with wells or level_tolerance, a sheltered basin keeps its answer, even if that's a stall" {
+  basin = draw_sheltered_basin(Trial { width: 3, height: 2, seed: 49 })
+  expect basin.run(watchful).report.outcome == :failed(:stalled)
+  trickle = Well { cell: 1, rate: 0.001, lowest_level: 400.0 }
+  expect basin.run(wells: [trickle]).report.outcome == :failed(:stalled)
+}
+
 // A basin with no fixed cell, and less rain than its salt flat can take.
 fn draw_closed_basin(trial: Trial) -> Basin {
   var rng = random.new(trial.seed), basin = draw_basin(edit rng, trial)
