@@ -186,12 +186,15 @@ fn accept_update(edit levels: [F64], edit states: [CellState], cells: [Cell]) ->
 
   var flipped = List<Size>()
   for i, cell in cells {
-    // The cells before this one have their new states, and each that changed is listed once.
+    // The list is as long as the number of flips so far.
     invariant flipped.size == count_flips(old states, cells, i)
+
+    // The cells before this one have their new states.
     invariant every j in 0..states.size {
       states[j] == if j < i { cells[j].state } else { (old states)[j] }
     }
 
+    // Each that changed is listed once.
     invariant every j: Size {
       flipped.count(other => other == j) == Int(states.get(j) != (old states).get(j))
     }
