@@ -31,7 +31,8 @@
 16. **With no wells and `level_tolerance` off, a solve in which no step leaps and that has succeeded in any
     version gives exactly the same answer,** as quickly. A step leaps if it changes the source of a cell that
     stays wet by more than the leakage at either end explains. With wells and the option off, the option's
-    code has no effect.
+    code has no effect. A solve that has wells or `level_tolerance`, or in which no step leaps, keeps exactly
+    the answer that it had before the other solves got careful steps early, as quickly.
 17. **If only the solver's wells and the fixed cells take water out, no well dries a cell** whose bedrock
     is a centimeter or more below every lowest level, fixed level and starting level.
 18. **A solve never takes more rounds than `max_rounds`.**
