@@ -158,7 +158,7 @@ test "and so is any other" (trial: Trial) {
   expect draw_sheltered_basin(trial).run().report.outcome == :converged
 }
 
-// NOTES.md asks the owner whether these may have short steps too.
+// These take no short steps, which README.md gives as a limit.
 test "with wells or level_tolerance, a sheltered basin keeps its answer, even if that's a stall" {
   basin = draw_sheltered_basin(Trial { width: 3, height: 2, seed: 49 })
   expect basin.run(watchful).report.outcome == :failed(:stalled)
