@@ -3,19 +3,18 @@
 
 import ./conjugate_gradients { Solution }
 import ./model { Cell }
-import ./outer_loop
+import ./movement
 import ./report_promises { checks_made }
 
 // A step was solved between each check and the next, or after the first if that's the only one. The
 // last asked to move no level further than `tolerance`.
 pub spec fn has_stopped_moving(tolerance: F64) -> Bool {
-  outer_loop.take_step.calls.size == max(checks_made().size - 1, 1)
-    and is_last_step_within(tolerance)
+  movement.take_step.calls.size == max(checks_made().size - 1, 1) and is_last_step_within(tolerance)
 }
 
 pub spec fn is_last_step_within(tolerance: F64) -> Bool {
-  not outer_loop.take_step called
-    or (last outer_loop.take_step(_, _, snapshot, _, solution) returned none
+  not movement.take_step called
+    or (last movement.take_step(_, _, snapshot, _, solution) returned none
       and asks_within(solution, snapshot.cells, tolerance))
 }
 

@@ -1,0 +1,172 @@
+// Solves a round's equations for the step to take, as finely as that step needs.
+
+import ./balance { Budget }
+import ./conjugate_gradients { Solution }
+import ./depths
+import ./equations { Equations }
+import ./model { Apply, Precondition, Preconditioning, Snapshot }
+import ./options { Options }
+import ./pockets
+import ./problem { Problem }
+import ./promises { was_stopped }
+import ./ramps { Ramps }
+import ./symmetry
+import ./well_pockets { WellPockets }
+import ./well_step
+import ./wells { WellField }
+
+// The equations change with each update, so each round probes them again, with new vectors.
+pub fn probe_and_solve(
+  snapshot: Snapshot,
+  field: WellField,
+  edit well_pockets: WellPockets,
+  edit may_hide_pond: Bool,
+  ramps: Ramps,
+  budget: Budget,
+  round: Int,
+  options: Options,
+  apply: Apply,
+  preconditioning: Preconditioning,
+  precondition: Precondition,
+) -> Solution {
+  require field.cell_count == snapshot.cells.size, well_pockets.cell_count == field.cell_count
+
+  claim (fails :stopped) == was_stopped()
+  claim well_pockets.cell_count == field.cell_count
+  claim if succeeds { result.changes.size == snapshot.cells.size }
+  claim if succeeds and result.is_fine {
+    last solve_step(options: asked) returned _ and asked.reduction <= 1e-6
+  }
+
+  equations = Equations(snapshot)
+  symmetry.check_apply(equations, options.symmetry_tolerance, round, apply)
+  if preconditioning is :by_model {
+    symmetry.check_preconditioner(equations, options.symmetry_tolerance, round, precondition)
+  }
+
+  // A step that's likely to be the last would only have to be solved again.
+  may_be_last = options.watches_levels()
+    and equations.imbalances.all(
+      amount => amount.abs() * options.reduction <= options.cell_tolerance
+    )
+
+  // A cell that was stopped on its ramp is so far out of balance that a loose step sees little
+  // else.
+  first_try = if may_be_last or ramps.are_heeded { options.made_fine() } else { options }
+  var solution = solve_step(
+    snapshot,
+    equations,
+    field,
+    edit well_pockets,
+    edit may_hide_pond,
+    budget,
+    first_try,
+    apply,
+    preconditioning,
+    precondition,
+  )
+  if not first_try.is_fine() and needs_care(solution, snapshot, field, options) {
+    solution = solve_step(
+      snapshot,
+      Equations(snapshot),
+      field,
+      edit well_pockets,
+      edit may_hide_pond,
+      budget,
+      options.made_fine(),
+      apply,
+      preconditioning,
+      precondition,
+    )
+  }
+
+  // A pocket may yet fill up to a spring, or dry out. Only `max_change` says how far to let it go,
+  // unless it's heading back to a ramp.
+  if solution.pocket is some(cell) {
+    distance = if options.max_change.is_finite() {
+      options.max_change
+    } else {
+      ramps.distance_ahead(snapshot, solution.changes) else fail Problem.cut_off(cell)
+    }
+
+    for edit change in solution.changes { change *= distance }
+  }
+
+  solution
+}
+
+// A loose step can end before it reaches the clay, and so ask for next to nothing while that's
+// meters out. It can dry a cell, which the next step can't undo. And it can be too rough to find
+// which wells are cut back, though that can wait while cells are flipping.
+fn needs_care(loose: Solution, snapshot: Snapshot, field: WellField, options: Options) -> Bool {
+  require loose.changes.size == snapshot.cells.size, field.cell_count == snapshot.cells.size
+
+  if loose.pocket is not none { return false }
+  if options.watches_levels() and largest(loose.changes).abs() <= options.level_tolerance {
+    return true
+  }
+
+  if field.tiers.is_empty() { return false }
+  has_fallen_short =
+    loose.reduction > max(options.reduction, 0.5) and loose.iterations < options.max_iterations
+  depths.is_suspect(loose, snapshot, field) or (has_fallen_short and snapshot.flipped.is_empty())
+}
+
+fn solve_step(
+  snapshot: Snapshot,
+  take equations: Equations,
+  field: WellField,
+  edit well_pockets: WellPockets,
+  edit may_hide_pond: Bool,
+  budget: Budget,
+  options: Options,
+  apply: Apply,
+  preconditioning: Preconditioning,
+  precondition: Precondition,
+) -> Solution {
+  require field.cell_count == snapshot.cells.size,
+    well_pockets.cell_count == field.cell_count,
+    equations.diagonal.size == field.cell_count
+
+  claim (fails :stopped) == was_stopped()
+  claim well_pockets.cell_count == field.cell_count
+  claim if succeeds { result.changes.size == snapshot.cells.size }
+  claim if succeeds and result.is_fine { options.reduction <= 1e-6 }
+
+  solution = if field.tiers.is_empty() {
+    pockets.solve_around(
+      snapshot,
+      equations,
+      edit may_hide_pond,
+      budget,
+      options,
+      apply,
+      preconditioning,
+      precondition,
+    )
+  } else {
+    well_step.solve(
+      snapshot,
+      field,
+      edit well_pockets,
+      edit may_hide_pond,
+      budget,
+      options,
+      apply,
+      preconditioning,
+      precondition,
+    )
+  }
+
+  Solution { ..solution, is_fine: options.is_fine() and not solution.is_unfinished }
+}
+
+// Returns the change that's furthest from 0.
+pub fn largest(changes: [F64]) -> F64 {
+  var furthest = 0.0
+  for change in changes {
+    if change.abs() > furthest.abs() { furthest = change }
+  }
+
+  furthest
+}
