@@ -14,8 +14,8 @@ pub spec fn has_stopped_moving(tolerance: F64) -> Bool {
 
 pub spec fn is_last_step_within(tolerance: F64) -> Bool {
   not movement.take_step called
-    or (last movement.take_step(_, _, snapshot, _, solution) returned none
-      and asks_within(solution, snapshot.cells, tolerance))
+    or (last movement.take_step(_, _, check, solution) returned none
+      and asks_within(solution, check.snapshot.cells, tolerance))
 }
 
 // The step was solved finely. No pocket is to fill or drain, and no cell is to go further than

@@ -1,6 +1,7 @@
 // Moves the levels by a step that has been solved.
 
-import ./balance { Balance }
+import ./balance
+import ./check { Check }
 import ./conjugate_gradients { Solution }
 import ./depths
 import ./equations { is_held }
@@ -17,48 +18,47 @@ import ./stall
 import ./well_promises { is_bed_below }
 import ./wells { WellField }
 
-// Moves the levels for the round of index `round` to check. If the step breaks `level_tolerance`,
-// this returns the cell that it asked to move furthest.
+// Moves the levels for the next round to check. If the step breaks `level_tolerance`, this returns
+// the cell that it asked to move furthest.
 pub fn take_step(
   edit levels: [F64],
   edit headway: Headway,
-  snapshot: Snapshot,
-  measured: Balance,
+  check: Check,
   solution: Solution,
   step: Step,
-  round: Size,
   options: Options,
   field: WellField,
   ramps: Ramps,
 ) -> Size? {
-  require snapshot.cells.size == levels.size, solution.changes.size == levels.size
-  proved require every i, cell in snapshot.cells { cell.level == levels[i] }
+  require check.snapshot.cells.size == levels.size, solution.changes.size == levels.size
+  proved require every i, cell in check.snapshot.cells { cell.level == levels[i] }
 
   claim never fails :stopped
   claim every i in 0..levels.size {
-    if snapshot.cells[i].state is :fixed { identical(levels[i], (old levels)[i]) }
+    if check.snapshot.cells[i].state is :fixed { identical(levels[i], (old levels)[i]) }
   }
 
   // No well dries a cell that it can't reach.
   claim every bed: F64 {
-    if succeeds and not field.tiers.is_empty() and is_bed_below(bed, snapshot, field.wells) {
-      every i, cell in snapshot.cells { cell.state is not :wet or not levels[i] <= bed }
+    if succeeds and not field.tiers.is_empty() and is_bed_below(bed, check.snapshot, field.wells) {
+      every i, cell in check.snapshot.cells { cell.state is not :wet or not levels[i] <= bed }
     }
   }
 
   claim if succeeds and result is none and 0.0 < options.level_tolerance < F64.infinity() {
-    asks_within(solution, snapshot.cells, options.level_tolerance)
+    asks_within(solution, check.snapshot.cells, options.level_tolerance)
   }
 
   // Nor has a lone cell been filled or drained, which a solution doesn't show.
   claim if succeeds and result is none and 0.0 < options.level_tolerance < F64.infinity() {
-    every i, cell in snapshot.cells {
+    every i, cell in check.snapshot.cells {
       if is_held(cell) and solution.landings.get(i) is none {
         identical(levels[i], (old levels)[i])
       }
     }
   }
 
+  (snapshot, measured, next_round) = (check.snapshot, check.measured, check.round + 1)
   move_levels(edit levels, snapshot.cells, solution.changes, step.damping)
   land(edit levels, snapshot, solution, step, options)
   drifts_lone = options.max_change.is_finite()
@@ -71,10 +71,10 @@ pub fn take_step(
   ramps.stop_cells(edit levels, snapshot)
   depths.hold_up(edit levels, snapshot, field)
   if options.max_change.is_finite() {
-    headway.note_step(snapshot, measured.budget, solution, levels, round, options)
+    headway.note_step(snapshot, measured.budget, solution, levels, next_round, options)
   }
 
-  headway.note_landings(snapshot, solution, levels, round)
+  headway.note_landings(snapshot, solution, levels, next_round)
   if not options.watches_levels() { return none }
   motion.find_moving(snapshot, solution, drifts_lone, options.level_tolerance)
 }

@@ -1,6 +1,7 @@
 // Updates the model and solves its equations in turn, until the water balances.
 
 import ./balance
+import ./check { Check }
 import ./damping
 import ./headway { Headway }
 import ./model { Apply, CellState, Precondition, Preconditioning, Update }
@@ -17,8 +18,7 @@ import ./report_promises {
   records_checks, start_balances, states_after,
 }
 import ./stall
-import ./step_solver
-import ./well_pockets { WellPockets }
+import ./step_solver { StepSolver }
 import ./well_promises { are_fair_yields }
 import ./wells { Well, WellField }
 
@@ -137,9 +137,8 @@ fn converge(
   if levels.find_where(level => not level.is_finite()) is some(i) { fail Problem.bad_level(i) }
   field = WellField(wells, states)
 
-  var step = Step {}, had_pocket = false, may_hide_pond = true, headway = Headway()
-  var well_pockets = WellPockets(levels.size), moving_cell: Size? = none
-  var ramps = Ramps()
+  var solver = StepSolver(field, preconditioning), headway = Headway(), ramps = Ramps()
+  var step = Step {}, had_pocket = false, moving_cell: Size? = none
   loop {
     invariant keeps_fixed(old levels, old states, levels, states)
     invariant not was_stopped()
@@ -176,19 +175,18 @@ fn converge(
       identical(levels, old levels) and states == old states
     }
 
-    // A cell that has just flipped may flip back, so that round can't be the last.
-    is_balanced = measured.is_acceptable(options)
-    has_passed = is_balanced and snapshot.flipped.is_empty()
+    round = journal.history.size - 1
+    check = Check { round, snapshot, measured }
+    (is_balanced, has_passed) = (check.is_balanced(options), check.has_passed(options))
     tests_start = has_passed and options.watches_levels() and journal.history.size == 1
     if has_passed and moving_cell is none and not tests_start { return }
 
-    round = journal.history.size - 1
-    ramps.note(snapshot, round)
+    ramps.note(check.snapshot, round)
     last_headway = max(headway.last_round, ramps.last_round)
     var reason = if tests_start {
       none
     } else {
-      stall.reason_to_give_up(journal.history, last_headway, snapshot, measured, options)
+      stall.reason_to_give_up(journal.history, last_headway, check.snapshot, measured, options)
     }
 
     needs_ramps = match reason {
@@ -216,7 +214,7 @@ fn converge(
     // A pocket is a better reason to give up, but only if this round's equations still have one.
     may_be_drifting = headway.last_round > 0 or step.largest_change.abs() > options.max_change
     if reason is some(:out_of_rounds) and may_be_drifting and not is_balanced {
-      pockets.check_outlets(snapshot, pockets.tolerance(measured.budget, options), apply)
+      pockets.check_outlets(check.snapshot, pockets.tolerance(measured.budget, options), apply)
     }
 
     if reason is some(problem) and (is_balanced or not had_pocket) { fail problem }
@@ -227,19 +225,7 @@ fn converge(
       continue
     }
 
-    solution = step_solver.probe_and_solve(
-      snapshot,
-      field,
-      edit well_pockets,
-      edit may_hide_pond,
-      ramps,
-      measured.budget,
-      journal.history.size,
-      options,
-      apply,
-      preconditioning,
-      precondition,
-    )
+    solution = solver.probe_and_solve(check, ramps, options, apply, precondition)
     if reason is some(problem) {
       fail if solution.pocket is some(cell) { Problem.cut_off(cell) } else { problem }
     }
@@ -263,22 +249,12 @@ fn converge(
     }
 
     start: List<F64> = if tests_start { copy levels } else { [] }
-    moving_cell = movement.take_step(
-      edit levels,
-      edit headway,
-      snapshot,
-      measured,
-      solution,
-      step,
-      journal.history.size,
-      options,
-      field,
-      ramps,
-    )
+    moving_cell =
+      movement.take_step(edit levels, edit headway, check, solution, step, options, field, ramps)
 
     // The step has called `apply` since the check, and a success rests on the model's last word.
     if tests_start and moving_cell is none {
-      if balance.measure(snapshot.with_fresh_flows(start, apply)).is_acceptable(options) {
+      if balance.measure(check.snapshot.with_fresh_flows(start, apply)).is_acceptable(options) {
         levels.copy_from(start)
         journal.end_round(Step { ..step, damping: 0.0 })
         return

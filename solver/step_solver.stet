@@ -1,6 +1,6 @@
 // Solves a round's equations for the step to take, as finely as that step needs.
 
-import ./balance { Budget }
+import ./check { Check }
 import ./conjugate_gradients { Solution }
 import ./depths
 import ./equations { Equations }
@@ -15,33 +15,42 @@ import ./well_pockets { WellPockets }
 import ./well_step
 import ./wells { WellField }
 
+// One of these serves a whole solve, and keeps what its steps have learned about the pockets.
+pub type StepSolver {
+  pub readonly field: read WellField,
+  preconditioning: Preconditioning,
+  well_pockets: WellPockets,
+  may_hide_pond: Bool = true,  // Until a search for one has found none.
+}
+  claim @well_pockets.cell_count == @field.cell_count
+
+pub fn StepSolver.new(field: WellField, preconditioning: Preconditioning) -> StepSolver {
+  StepSolver { field, preconditioning, well_pockets: WellPockets(field.cell_count) }
+}
+
 // The equations change with each update, so each round probes them again, with new vectors.
-pub fn probe_and_solve(
-  snapshot: Snapshot,
-  field: WellField,
-  edit well_pockets: WellPockets,
-  edit may_hide_pond: Bool,
+pub fn StepSolver.probe_and_solve(
+  edit self,
+  check: Check,
   ramps: Ramps,
-  budget: Budget,
-  round: Int,
   options: Options,
   apply: Apply,
-  preconditioning: Preconditioning,
   precondition: Precondition,
 ) -> Solution {
-  require field.cell_count == snapshot.cells.size, well_pockets.cell_count == field.cell_count
+  require check.snapshot.cells.size == @field.cell_count
 
   claim (fails :stopped) == was_stopped()
-  claim well_pockets.cell_count == field.cell_count
-  claim if succeeds { result.changes.size == snapshot.cells.size }
+  claim @field.cell_count == old @field.cell_count
+  claim if succeeds { result.changes.size == check.snapshot.cells.size }
   claim if succeeds and result.is_fine {
-    last solve_step(options: asked) returned _ and asked.reduction <= 1e-6
+    last StepSolver.solve_step(options: asked) returned _ and asked.reduction <= 1e-6
   }
 
+  (snapshot, seed) = (check.snapshot, check.round + 1)
   equations = Equations(snapshot)
-  symmetry.check_apply(equations, options.symmetry_tolerance, round, apply)
-  if preconditioning is :by_model {
-    symmetry.check_preconditioner(equations, options.symmetry_tolerance, round, precondition)
+  symmetry.check_apply(equations, options.symmetry_tolerance, seed, apply)
+  if @preconditioning is :by_model {
+    symmetry.check_preconditioner(equations, options.symmetry_tolerance, seed, precondition)
   }
 
   // A step that's likely to be the last would only have to be solved again.
@@ -53,31 +62,9 @@ pub fn probe_and_solve(
   // A cell that was stopped on its ramp is so far out of balance that a loose step sees little
   // else.
   first_try = if may_be_last or ramps.are_heeded { options.made_fine() } else { options }
-  var solution = solve_step(
-    snapshot,
-    equations,
-    field,
-    edit well_pockets,
-    edit may_hide_pond,
-    budget,
-    first_try,
-    apply,
-    preconditioning,
-    precondition,
-  )
-  if not first_try.is_fine() and needs_care(solution, snapshot, field, options) {
-    solution = solve_step(
-      snapshot,
-      Equations(snapshot),
-      field,
-      edit well_pockets,
-      edit may_hide_pond,
-      budget,
-      options.made_fine(),
-      apply,
-      preconditioning,
-      precondition,
-    )
+  var solution = @solve_step(check, equations, first_try, apply, precondition)
+  if not first_try.is_fine() and needs_care(solution, snapshot, @field, options) {
+    solution = @solve_step(check, Equations(snapshot), options.made_fine(), apply, precondition)
   }
 
   // A pocket may yet fill up to a spring, or dry out. Only `max_change` says how far to let it go,
@@ -112,48 +99,42 @@ fn needs_care(loose: Solution, snapshot: Snapshot, field: WellField, options: Op
   depths.is_suspect(loose, snapshot, field) or (has_fallen_short and snapshot.flipped.is_empty())
 }
 
-fn solve_step(
-  snapshot: Snapshot,
+fn StepSolver.solve_step(
+  edit self,
+  check: Check,
   take equations: Equations,
-  field: WellField,
-  edit well_pockets: WellPockets,
-  edit may_hide_pond: Bool,
-  budget: Budget,
   options: Options,
   apply: Apply,
-  preconditioning: Preconditioning,
   precondition: Precondition,
 ) -> Solution {
-  require field.cell_count == snapshot.cells.size,
-    well_pockets.cell_count == field.cell_count,
-    equations.diagonal.size == field.cell_count
+  require check.snapshot.cells.size == @field.cell_count,
+    equations.diagonal.size == @field.cell_count
 
   claim (fails :stopped) == was_stopped()
-  claim well_pockets.cell_count == field.cell_count
-  claim if succeeds { result.changes.size == snapshot.cells.size }
+  claim @field.cell_count == old @field.cell_count
+  claim if succeeds { result.changes.size == check.snapshot.cells.size }
   claim if succeeds and result.is_fine { options.reduction <= 1e-6 }
 
-  solution = if field.tiers.is_empty() {
+  solution = if @field.tiers.is_empty() {
     pockets.solve_around(
-      snapshot,
+      check.snapshot,
       equations,
-      edit may_hide_pond,
-      budget,
+      edit @may_hide_pond,
+      check.measured.budget,
       options,
       apply,
-      preconditioning,
+      @preconditioning,
       precondition,
     )
   } else {
     well_step.solve(
-      snapshot,
-      field,
-      edit well_pockets,
-      edit may_hide_pond,
-      budget,
+      check,
+      @field,
+      edit @well_pockets,
+      edit @may_hide_pond,
       options,
       apply,
-      preconditioning,
+      @preconditioning,
       precondition,
     )
   }

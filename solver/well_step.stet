@@ -5,7 +5,7 @@
 // rest. The moves lower the forecast's energy, so the passes leave a sound step wherever they end.
 
 import math
-import ./balance { Budget }
+import ./check { Check }
 import ./conjugate_gradients { Solution }
 import ./equations { Equations, is_held }
 import ./forecast { Forecast }
@@ -21,24 +21,24 @@ const max_passes = 30
 
 // The passes share the step's `max_iterations`.
 pub fn solve(
-  snapshot: Snapshot,
+  check: Check,
   field: WellField,
   edit well_pockets: WellPockets,
   edit may_hide_pond: Bool,
-  budget: Budget,
   options: Options,
   apply: Apply,
   preconditioning: Preconditioning,
   precondition: Precondition,
 ) -> Solution {
-  require field.cell_count == snapshot.cells.size, well_pockets.cell_count == field.cell_count
+  require field.cell_count == check.snapshot.cells.size, well_pockets.cell_count == field.cell_count
 
   claim (fails :stopped) == was_stopped()
   claim well_pockets.cell_count == field.cell_count
-  claim if succeeds { result.changes.size == snapshot.cells.size }
+  claim if succeeds { result.changes.size == check.snapshot.cells.size }
   claim before model.call_apply { not was_stopped() }
   claim before model.call_precondition { not was_stopped() }
 
+  (snapshot, budget) = (check.snapshot, check.measured.budget)
   cells = snapshot.cells[..]
   tolerance = pockets.tolerance(budget, options)
 
