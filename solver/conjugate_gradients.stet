@@ -28,6 +28,16 @@ pub data Solution {
   is_fine: Bool = false,
 }
 
+// Returns the change that's furthest from 0.
+pub fn Solution.largest_change(self) -> F64 {
+  var furthest = 0.0
+  for change in @changes {
+    if change.abs() > furthest.abs() { furthest = change }
+  }
+
+  furthest
+}
+
 // Iterates until the residual is down to `target` of its first length. If the iterations run out
 // first, the changes so far are still a step in the right direction, so they're returned.
 //

@@ -12,9 +12,9 @@ import ./motion_promises { asks_within }
 import ./options { Options }
 import ./pockets
 import ./problem { Problem }
-import ./ramps { Ramps }
 import ./report { Step }
 import ./stall
+import ./stepping { Stepping }
 import ./well_promises { is_bed_below }
 import ./wells { WellField }
 
@@ -28,7 +28,7 @@ pub fn take_step(
   step: Step,
   options: Options,
   field: WellField,
-  ramps: Ramps,
+  stepping: Stepping,
 ) -> Size? {
   require check.snapshot.cells.size == levels.size, solution.changes.size == levels.size
   proved require every i, cell in check.snapshot.cells { cell.level == levels[i] }
@@ -68,7 +68,7 @@ pub fn take_step(
     drift_lone_cells(edit levels, snapshot, options.max_damping * options.max_change)
   }
 
-  ramps.stop_cells(edit levels, snapshot)
+  if stepping.is_careful() { stepping.ramps.stop_cells(edit levels, snapshot) }
   depths.hold_up(edit levels, snapshot, field)
   if options.max_change.is_finite() {
     headway.note_step(snapshot, measured.budget, solution, levels, next_round, options)

@@ -2,7 +2,6 @@
 
 import ./balance
 import ./check { Check }
-import ./damping
 import ./headway { Headway }
 import ./model { Apply, CellState, Precondition, Preconditioning, Update }
 import ./motion_promises { has_stopped_moving, is_last_step_within }
@@ -11,7 +10,6 @@ import ./options { Options }
 import ./pockets
 import ./problem { Problem }
 import ./promises { balances, keeps_fixed, was_freshly_checked, was_stopped }
-import ./ramps { Ramps }
 import ./report { Journal, Report, Step }
 import ./report_promises {
   checks_made, has_settled, keeps_to_rounds, last_yields, names_flipping_cells, ranks_last_check,
@@ -19,6 +17,7 @@ import ./report_promises {
 }
 import ./stall
 import ./step_solver { StepSolver }
+import ./stepping { Stepping }
 import ./well_promises { are_fair_yields }
 import ./wells { Well, WellField }
 
@@ -137,8 +136,8 @@ fn converge(
   if levels.find_where(level => not level.is_finite()) is some(i) { fail Problem.bad_level(i) }
   field = WellField(wells, states)
 
-  var solver = StepSolver(field, preconditioning), headway = Headway(), ramps = Ramps()
-  var step = Step {}, had_pocket = false, moving_cell: Size? = none
+  var solver = StepSolver(field, preconditioning), headway = Headway(), stepping = Stepping()
+  var had_pocket = false, moving_cell: Size? = none
   loop {
     invariant keeps_fixed(old levels, old states, levels, states)
     invariant not was_stopped()
@@ -181,30 +180,20 @@ fn converge(
     tests_start = has_passed and options.watches_levels() and journal.history.size == 1
     if has_passed and moving_cell is none and not tests_start { return }
 
-    ramps.note(check.snapshot, round)
-    last_headway = max(headway.last_round, ramps.last_round)
+    stepping.note(check)
+    last_headway = max(headway.last_round, stepping.last_round)
     var reason = if tests_start {
       none
     } else {
       stall.reason_to_give_up(journal.history, last_headway, check.snapshot, measured, options)
     }
 
-    needs_ramps = match reason {
-      some(:stalled) => not ramps.is_empty()
-      none => ramps.has_leapt
-      else => false
-    }
-
-    if needs_ramps and not ramps.are_heeded and not had_pocket {
-      ramps.heed(round)
-      if journal.history.size < options.max_rounds { (reason, step) = (none, Step {}) }
-    }
-
-    // A solve with wells or `level_tolerance` has to keep its answer, so it takes no short steps.
-    may_shorten = field.tiers.is_empty() and not options.watches_levels() and not had_pocket
-    if may_shorten and journal.history.size < options.max_rounds {
-      has_stalled = reason is some(:stalled)
-      if ramps.shorten_steps(has_stalled, round) and has_stalled { reason = none }
+    if reason is none | some(:stalled)
+        and not had_pocket
+        and journal.history.size < options.max_rounds {
+      // A solve with wells or `level_tolerance` takes no short steps.
+      may_shorten = field.tiers.is_empty() and not options.watches_levels()
+      if stepping.take_more_care(round, reason is not none, may_shorten) { reason = none }
     }
 
     if reason is not none and has_passed and moving_cell is some(cell) {
@@ -212,7 +201,8 @@ fn converge(
     }
 
     // A pocket is a better reason to give up, but only if this round's equations still have one.
-    may_be_drifting = headway.last_round > 0 or step.largest_change.abs() > options.max_change
+    may_be_drifting =
+      headway.last_round > 0 or stepping.last_step.largest_change.abs() > options.max_change
     if reason is some(:out_of_rounds) and may_be_drifting and not is_balanced {
       pockets.check_outlets(check.snapshot, pockets.tolerance(measured.budget, options), apply)
     }
@@ -225,32 +215,16 @@ fn converge(
       continue
     }
 
-    solution = solver.probe_and_solve(check, ramps, options, apply, precondition)
+    solution = solver.probe_and_solve(check, stepping, options, apply, precondition)
     if reason is some(problem) {
       fail if solution.pocket is some(cell) { Problem.cut_off(cell) } else { problem }
     }
 
     had_pocket = solution.pocket is not none
-    if had_pocket and not options.max_change.is_finite() {
-      ramps.heed(round)
-      step = Step {}
-    }
-
-    largest_change = step_solver.largest(solution.changes)
-    step = Step {
-      iterations: solution.iterations,
-      reduction: solution.reduction,
-      largest_change,
-      damping: if ramps.need_short_steps and not had_pocket {
-        damping.choose_short(largest_change, step, options)
-      } else {
-        damping.choose(largest_change, step, options)
-      },
-    }
-
+    step = stepping.damp(solution, round, options)
     start: List<F64> = if tests_start { copy levels } else { [] }
     moving_cell =
-      movement.take_step(edit levels, edit headway, check, solution, step, options, field, ramps)
+      movement.take_step(edit levels, edit headway, check, solution, step, options, field, stepping)
 
     // The step has called `apply` since the check, and a success rests on the model's last word.
     if tests_start and moving_cell is none {

@@ -39,48 +39,20 @@ fn Ramp.is_hidden(self) -> Bool {
 pub type Ramps {
   points: List<Point> = [],  // Each cell's, at the last check.
   found: Map<Size, Ramp> = Map(),
-  pub readonly has_leapt: Bool = false,   // Some step has taken a cell across a hidden ramp.
-  pub readonly are_heeded: Bool = false,  // Until they are, they have no effect on any step.
-  pub readonly need_short_steps: Bool = false,
-
-  // The index of the round that began to heed them, and later of the one that began short steps.
-  first_round: Size = 0,
-
-  // The index of the last round that began to heed them or has since narrowed one down, or 0. The
-  // first rounds of short steps count too.
-  pub readonly last_round: Size = 0,
 }
 
 pub fn Ramps.new() -> Ramps { Ramps {} }
 
 pub fn Ramps.is_empty(self) -> Bool { @found.is_empty() }
 
-pub fn Ramps.heed(edit self, round: Size) {
-  if not @are_heeded {
-    (@are_heeded, @first_round, @last_round) = (true, round, round)
-  }
+// What one check shows of the step before it.
+pub data Findings {
+  has_leapt: Bool = false,     // It took a cell across a hidden ramp.
+  has_narrowed: Bool = false,  // It narrowed down the stretch in which a ramp lies.
 }
 
-// Careful steps can keep finding ramps as they go round in circles, and so never stall. Few that
-// are getting anywhere take this many rounds.
-const careful_rounds = 100
-
-// Short steps take about this many rounds to calm a wide swing, which may look like a stall.
-const calming_rounds = 16
-
-// In a nearly closed basin, the cells that no ramp stops can swing far enough to undo what careful
-// steps gain. If those seem to have failed, this begins short steps, and returns true.
-pub fn Ramps.shorten_steps(edit self, has_stalled: Bool, round: Size) -> Bool {
-  if @need_short_steps or not (@has_leapt and @are_heeded) { return false }
-  if not has_stalled and round - @first_round < careful_rounds { return false }
-  (@need_short_steps, @first_round, @last_round) = (true, round, round)
-  true
-}
-
-// Learns from the check of the round of index `round`.
-pub fn Ramps.note(edit self, snapshot: Snapshot, round: Size) {
-  if @need_short_steps and round - @first_round <= calming_rounds { @last_round = round }
-
+// Learns from the snapshot of each check in turn.
+pub fn Ramps.note(edit self, snapshot: Snapshot) -> Findings {
   size = snapshot.cells.size
   if @points.size != size { @points = List.filled_by(size, i => point_at(snapshot, i)) }
 
@@ -89,11 +61,15 @@ pub fn Ramps.note(edit self, snapshot: Snapshot, round: Size) {
     if cell < size { @points[cell] = point_at(snapshot, cell) }
   }
 
+  var findings = Findings {}
   for i in 0..size {
     (from, to) = (@points[i], point_at(snapshot, i))
     @points[i] = to
     if to.level == from.level { continue }
-    if to.source != from.source or to.leakage != from.leakage { @note_move(i, from, to) }
+    if to.source == from.source and to.leakage == from.leakage { continue }
+    is_leap = Ramp.between(from, to).is_hidden()
+    if is_leap { findings.has_leapt = true }
+    if is_leap or to.leakage != from.leakage { @note_move(i, from, to, is_leap) }
   }
 
   for i, edit ramp in @found {
@@ -101,11 +77,13 @@ pub fn Ramps.note(edit self, snapshot: Snapshot, round: Size) {
     if ramp.low.level < point.level < ramp.high.level {
       (below, above) = (Ramp.between(ramp.low, point), Ramp.between(point, ramp.high))
       ramp = if below.slope() > above.slope() { below } else { above }
-      if @are_heeded { @last_round = round }
+      findings.has_narrowed = true
     }
 
     if point.leakage > (1.0 - slack) * ramp.slope() { ramp = Ramp.between(point, point) }
   }
+
+  findings
 }
 
 inline fn point_at(snapshot: Snapshot, i: Size) -> Point {
@@ -115,14 +93,10 @@ inline fn point_at(snapshot: Snapshot, i: Size) -> Point {
   Point { level: cell.level, source: snapshot.own_source(i), leakage: cell.leakage }
 }
 
-fn Ramps.note_move(edit self, cell: Size, from: Point, to: Point) {
+fn Ramps.note_move(edit self, cell: Size, from: Point, to: Point, is_leap: Bool) {
   claim @points.size == old @points.size
 
   crossed = Ramp.between(from, to)
-  is_leap = crossed.is_hidden()
-  if is_leap { @has_leapt = true }
-  if not is_leap and from.leakage == to.leakage { return }
-
   steeper = if from.leakage > to.leakage { from } else { to }
   known = @found.get(cell) else {
     @found[cell] = if is_leap { crossed } else { Ramp.between(steeper, steeper) }
@@ -146,7 +120,6 @@ pub fn Ramps.stop_cells(self, edit levels: [F64], snapshot: Snapshot) {
     if is_held(cell) { identical(levels[i], (old levels)[i]) }
   }
 
-  if not @are_heeded { return }
   for i, cell in snapshot.cells {
     if is_held(cell) { continue }
     stop = @found.get(i)?.middle() else continue

@@ -13,7 +13,9 @@ import ./report { Round }
 const improvement = 0.99
 
 // Returns none if the solve should take another step. `last_headway` is the index of the last round
-// in which a pocket had filled or drained further, or 0.
+// to make headway that no imbalance shows, or 0. That's a pocket that has filled or drained
+// further, a cell that's nearer to a well's lowest level, a ramp that's narrowed down, or the start
+// of careful or short steps.
 pub fn reason_to_give_up(
   history: [Round],
   last_headway: Size,
@@ -25,7 +27,7 @@ pub fn reason_to_give_up(
 
   claim if result is none { history.size < options.max_rounds }
 
-  // A pocket that's still on its way is never given up on early.
+  // A solve that has just made headway is never given up on early.
   claim if last_headway == history.size - 1 and history.size < options.max_rounds { result is none }
 
   if has_stalled(history, options, last_headway) {

@@ -9,7 +9,7 @@ import ./options { Options }
 import ./pockets
 import ./problem { Problem }
 import ./promises { was_stopped }
-import ./ramps { Ramps }
+import ./stepping { Stepping }
 import ./symmetry
 import ./well_pockets { WellPockets }
 import ./well_step
@@ -32,7 +32,7 @@ pub fn StepSolver.new(field: WellField, preconditioning: Preconditioning) -> Ste
 pub fn StepSolver.probe_and_solve(
   edit self,
   check: Check,
-  ramps: Ramps,
+  stepping: Stepping,
   options: Options,
   apply: Apply,
   precondition: Precondition,
@@ -61,7 +61,7 @@ pub fn StepSolver.probe_and_solve(
 
   // A cell that was stopped on its ramp is so far out of balance that a loose step sees little
   // else.
-  first_try = if may_be_last or ramps.are_heeded { options.made_fine() } else { options }
+  first_try = if may_be_last or stepping.is_careful() { options.made_fine() } else { options }
   var solution = @solve_step(check, equations, first_try, apply, precondition)
   if not first_try.is_fine() and needs_care(solution, snapshot, @field, options) {
     solution = @solve_step(check, Equations(snapshot), options.made_fine(), apply, precondition)
@@ -73,7 +73,7 @@ pub fn StepSolver.probe_and_solve(
     distance = if options.max_change.is_finite() {
       options.max_change
     } else {
-      ramps.distance_ahead(snapshot, solution.changes) else fail Problem.cut_off(cell)
+      stepping.ramps.distance_ahead(snapshot, solution.changes) else fail Problem.cut_off(cell)
     }
 
     for edit change in solution.changes { change *= distance }
@@ -89,7 +89,7 @@ fn needs_care(loose: Solution, snapshot: Snapshot, field: WellField, options: Op
   require loose.changes.size == snapshot.cells.size, field.cell_count == snapshot.cells.size
 
   if loose.pocket is not none { return false }
-  if options.watches_levels() and largest(loose.changes).abs() <= options.level_tolerance {
+  if options.watches_levels() and loose.largest_change().abs() <= options.level_tolerance {
     return true
   }
 
@@ -140,14 +140,4 @@ fn StepSolver.solve_step(
   }
 
   Solution { ..solution, is_fine: options.is_fine() and not solution.is_unfinished }
-}
-
-// Returns the change that's furthest from 0.
-pub fn largest(changes: [F64]) -> F64 {
-  var furthest = 0.0
-  for change in changes {
-    if change.abs() > furthest.abs() { furthest = change }
-  }
-
-  furthest
 }
