@@ -2,12 +2,11 @@
 
 import ./balance
 import ./check { Check }
-import ./headway { Headway }
+import ./course { Course }
 import ./model { Apply, CellState, Precondition, Preconditioning, Update }
 import ./motion_promises { has_stopped_moving, is_last_step_within }
 import ./movement
 import ./options { Options }
-import ./pockets
 import ./problem { Problem }
 import ./promises { balances, keeps_fixed, was_freshly_checked, was_stopped }
 import ./report { Journal, Report, Step }
@@ -15,9 +14,6 @@ import ./report_promises {
   checks_made, has_settled, keeps_to_rounds, last_yields, names_flipping_cells, ranks_last_check,
   records_checks, start_balances, states_after,
 }
-import ./stall
-import ./step_solver { StepSolver }
-import ./stepping { Stepping }
 import ./well_promises { are_fair_yields }
 import ./wells { Well, WellField }
 
@@ -136,8 +132,7 @@ fn converge(
   if levels.find_where(level => not level.is_finite()) is some(i) { fail Problem.bad_level(i) }
   field = WellField(wells, states)
 
-  var solver = StepSolver(field, preconditioning), headway = Headway(), stepping = Stepping()
-  var had_pocket = false, moving_cell: Size? = none
+  var course = Course(field, preconditioning)
   loop {
     invariant keeps_fixed(old levels, old states, levels, states)
     invariant not was_stopped()
@@ -153,11 +148,11 @@ fn converge(
     }
 
     invariant if options.watches_levels() { checks_made().size == movement.take_step.calls.size }
-    invariant if options.watches_levels() and moving_cell is none {
+    invariant if options.watches_levels() and course.moving_cell is none {
       is_last_step_within(options.level_tolerance)
     }
 
-    invariant if checks_made().is_empty() { moving_cell is none }
+    invariant if checks_made().is_empty() { course.moving_cell is none }
     invariant journal.history.size == checks_made().size
     invariant model.call_update.calls.size == journal.history.size < options.max_rounds
     invariant model.observe called or checks_made().is_empty()
@@ -174,74 +169,66 @@ fn converge(
       identical(levels, old levels) and states == old states
     }
 
-    round = journal.history.size - 1
-    check = Check { round, snapshot, measured }
-    (is_balanced, has_passed) = (check.is_balanced(options), check.has_passed(options))
-    tests_start = has_passed and options.watches_levels() and journal.history.size == 1
-    if has_passed and moving_cell is none and not tests_start { return }
+    check = Check { round: journal.history.size - 1, snapshot, measured }
+    if check.has_passed(options) and options.watches_levels() and check.round == 0 {
+      if test_start(edit levels, edit journal, edit course, check, options, apply, precondition) {
+        return
+      }
 
-    stepping.note(check)
-    last_headway = max(headway.last_round, stepping.last_round)
-    var reason = if tests_start {
-      none
-    } else {
-      stall.reason_to_give_up(journal.history, last_headway, check.snapshot, measured, options)
-    }
-
-    if reason is none | some(:stalled)
-        and not had_pocket
-        and journal.history.size < options.max_rounds {
-      // A solve with wells or `level_tolerance` takes no short steps.
-      may_shorten = field.tiers.is_empty() and not options.watches_levels()
-      if stepping.take_more_care(round, reason is not none, may_shorten) { reason = none }
-    }
-
-    if reason is not none and has_passed and moving_cell is some(cell) {
-      fail Problem.still_moving(cell)
-    }
-
-    // A pocket is a better reason to give up, but only if this round's equations still have one.
-    may_be_drifting =
-      headway.last_round > 0 or stepping.last_step.largest_change.abs() > options.max_change
-    if reason is some(:out_of_rounds) and may_be_drifting and not is_balanced {
-      pockets.check_outlets(check.snapshot, pockets.tolerance(measured.budget, options), apply)
-    }
-
-    if reason is some(problem) and (is_balanced or not had_pocket) { fail problem }
-
-    // What's left may be mere rounding, which is only worth chasing to see if the levels move.
-    if is_balanced and not options.watches_levels() {
-      had_pocket = false
       continue
     }
 
-    solution = solver.probe_and_solve(check, stepping, options, apply, precondition)
-    if reason is some(problem) {
-      fail if solution.pocket is some(cell) { Problem.cut_off(cell) } else { problem }
+    if check.has_passed(options) and course.moving_cell is none { return }
+
+    course.note(check)
+    if course.reason_to_give_up(journal.history, check, options) is some(reason) {
+      fail course.best_reason(reason, check, options, apply, precondition)
     }
 
-    had_pocket = solution.pocket is not none
-    step = stepping.damp(solution, round, options)
-    start: List<F64> = if tests_start { copy levels } else { [] }
-    moving_cell =
-      movement.take_step(edit levels, edit headway, check, solution, step, options, field, stepping)
-
-    // The step has called `apply` since the check, and a success rests on the model's last word.
-    if tests_start and moving_cell is none {
-      if balance.measure(check.snapshot.with_fresh_flows(start, apply)).is_acceptable(options) {
-        levels.copy_from(start)
-        journal.end_round(Step { ..step, damping: 0.0 })
-        return
-      }
+    // What's left may be mere rounding, which is only worth chasing to see if the levels move.
+    if check.is_balanced(options) and not options.watches_levels() {
+      course.skip_step()
+    } else {
+      solution = course.solve_step(check, options, apply, precondition)
+      journal.end_round(course.take_step(edit levels, check, solution, options))
     }
+  }
+}
 
-    journal.end_round(step)
-    if tests_start and options.max_rounds == 1 {
-      fail if moving_cell is some(cell) {
-        Problem.still_moving(cell)
-      } else {
-        Problem.out_of_rounds
-      }
-    }
+// With `level_tolerance` on, a start that balances has to be tested by a step. If it passes, this
+// puts its levels back and returns true. Otherwise the solve goes on from that step.
+fn test_start(
+  edit levels: [F64],
+  edit journal: Journal,
+  edit course: Course,
+  check: Check,
+  options: Options,
+  apply: Apply,
+  precondition: Precondition,
+) -> Bool {
+  require journal.history.size == 1,
+    check.snapshot.cells.size == levels.size,
+    course.solver.field.cell_count == levels.size
+  proved require every i, cell in check.snapshot.cells { cell.level == levels[i] }
+
+  course.note(check)
+  solution = course.solve_step(check, options, apply, precondition)
+  start = copy levels
+  step = course.take_step(edit levels, check, solution, options)
+
+  // The step has called `apply` since the check, and a success rests on the model's last word.
+  if course.moving_cell is none
+      and balance.measure(check.snapshot.with_fresh_flows(start, apply)).is_acceptable(options) {
+    levels.copy_from(start)
+    journal.end_round(Step { ..step, damping: 0.0 })
+    return true
+  }
+
+  journal.end_round(step)
+  if options.max_rounds > 1 { return false }
+  fail if course.moving_cell is some(cell) {
+    Problem.still_moving(cell)
+  } else {
+    Problem.out_of_rounds
   }
 }
