@@ -13,29 +13,26 @@ pub data Solution {
 
   // If the residual has since grown to twice its shortest length or more, this is that length.
   rebounded_from: F64 = F64.infinity(),
-
-  // A cell in a pocket that has no outlet. The equations then have no solution, and `changes` is
-  // just the way that the pocket would drift, scaled so that this cell moves by 1.
-  pocket: Size? = none,
-
-  // With wells, the cells that reach or pass a lowest level, each with the last that it reaches.
-  landings: Map<Size, F64> = Map(),
-
-  // With wells, the passes ran out before they had found which cells rest on a lowest level.
-  is_unfinished: Bool = false,
-
-  // It was solved to a fine `reduction`, as far as rounding and `max_iterations` allowed.
-  is_fine: Bool = false,
 }
 
-// Returns the change that's furthest from 0.
-pub fn Solution.largest_change(self) -> F64 {
-  var furthest = 0.0
-  for change in @changes {
-    if change.abs() > furthest.abs() { furthest = change }
+// The way that a pocket with no outlet would fill or drain.
+pub data Drift {
+  cell: Size,            // The one that moves fastest.
+  direction: List<F64>,  // It's scaled so that this cell moves by 1.
+  iterations: Int,       // How many it took to come upon the pocket.
+}
+
+// Equations that have such a pocket have no solution.
+pub type Answer = solved(Solution) | drifts(Drift)
+
+// It's for a grid of `size` cells, and kept to the limit on iterations.
+pub spec fn Answer.fits(self, size: Int, max_iterations: Int) -> Bool {
+  (values, iterations) = match self {
+    :solved(solution) => (solution.changes, solution.iterations)
+    :drifts(drift) => (drift.direction, drift.iterations)
   }
 
-  furthest
+  values.size == size and 0 <= iterations <= max(max_iterations, 0)
 }
 
 // Iterates until the residual is down to `target` of its first length. If the iterations run out
@@ -50,17 +47,16 @@ pub fn solve(
   apply: Apply,
   preconditioning: Preconditioning,
   precondition: Precondition,
-) -> Solution {
+) -> Answer {
   claim (fails :stopped) == was_stopped()
-  claim if succeeds { result.changes.size == equations.diagonal.size }
-  claim if succeeds { 0 <= result.iterations <= max(max_iterations, 0) }
+  claim if succeeds { result.fits(equations.diagonal.size, max_iterations) }
 
   var limit = max_iterations
   loop {
     decreases max(limit, 0)
 
     match iterate(equations, target, limit, apply, preconditioning, precondition) {
-      :solved(solution) => return solution
+      :ended(answer) => return answer
       :strayed(best_count) => limit = best_count
     }
   }
@@ -69,7 +65,7 @@ pub fn solve(
 // A pocket that neither gains nor loses needs no outlet, but the iterations can go astray chasing
 // its rounding. `strayed` has how many of them left the shortest residual. Running those again is
 // cheaper than saving the changes at each one.
-type Attempt = solved(Solution) | strayed(Int)
+type Attempt = ended(Answer) | strayed(Int)
 
 fn iterate(
   equations: Equations,
@@ -82,8 +78,7 @@ fn iterate(
   claim (fails :stopped) == was_stopped()
   claim if succeeds {
     match result {
-      :solved(solution) => solution.changes.size == equations.diagonal.size
-        and 0 <= solution.iterations <= max(max_iterations, 0)
+      :ended(answer) => answer.fits(equations.diagonal.size, max_iterations)
       :strayed(best_count) => 0 <= best_count < max_iterations
     }
   }
@@ -98,7 +93,7 @@ fn iterate(
   first = lower_residual(equations, 0.0, edit residual, edit scratch)
   if not first.squared_length.is_finite() { fail Problem.overflow }
   if size == 0 or first.squared_length == 0.0 {
-    return :solved(Solution { changes, iterations: 0, reduction: 0.0 })
+    return :ended(:solved(Solution { changes, iterations: 0, reduction: 0.0 }))
   }
 
   // Each step is taken in the next iteration, in the same pass that turns the direction.
@@ -120,8 +115,8 @@ fn iterate(
         return :strayed(best_count)
       }
 
-      drift = direction.map(x => x / direction[cell].abs())
-      return :solved(Solution { changes: drift, iterations, reduction: 1.0, pocket: cell })
+      scaled = direction.map(x => x / direction[cell].abs())
+      return :ended(:drifts(Drift { cell, direction: scaled, iterations }))
     }
 
     step = alignment / curvature.actual
@@ -139,7 +134,7 @@ fn iterate(
     F64.infinity()
   }
 
-  :solved(Solution { changes, iterations, reduction, rebounded_from })
+  :ended(:solved(Solution { changes, iterations, reduction, rebounded_from }))
 }
 
 // Puts the model's estimate in place of the diagonal's, and returns its product with the residual.

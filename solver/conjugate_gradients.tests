@@ -11,17 +11,22 @@ fn solve_by_diagonal(
   target: F64,
   max_iterations: Int,
   apply: Apply,
-) -> Solution {
+) -> Answer {
   solve(equations, target, max_iterations, apply, :by_diagonal, (_, edit _changes) => false)
 }
 
-fn solve_network(network: Network, target: F64 = 1e-13, max_iterations: Int = 2000) -> Solution {
+fn answer_for(network: Network, target: F64 = 1e-13, max_iterations: Int = 2000) -> Answer {
   solve_by_diagonal(
     equations_of(network),
     target,
     max_iterations,
     (levels, edit outflows) => network.apply(levels, edit outflows),
   )
+}
+
+fn solve_network(network: Network, target: F64 = 1e-13, max_iterations: Int = 2000) -> Solution {
+  :solved(solution) = answer_for(network, target, max_iterations) else panic("it found a pocket")
+  solution
 }
 
 type SmallSize = Int where 1 <= it <= 30
@@ -56,7 +61,7 @@ test "nothing moves if nothing is out of balance" {
 test "a pocket with rain and no outlet is named" {
   var network = row([1.0; 40])
   network.links[29].conductance = 0.0
-  expect solve_network(network).pocket is some(30..=39)
+  expect answer_for(network) is :drifts(drift) and drift.cell is 30..=39
 }
 
 test "a pocket behind a tight fault isn't taken for one with no outlet" {

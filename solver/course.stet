@@ -1,13 +1,13 @@
 // Carries a solve on from a check that didn't end it, or else says why it can't go on.
 
 import ./check { Check }
-import ./conjugate_gradients { Solution }
 import ./headway { Headway }
 import ./model { Apply, Precondition, Preconditioning }
 import ./movement
 import ./options { Options }
 import ./pockets
 import ./problem { Problem }
+import ./proposal { Proposal }
 import ./report { Round, Step }
 import ./stall
 import ./step_solver { StepSolver }
@@ -95,7 +95,7 @@ pub fn Course.solve_step(
   options: Options,
   apply: Apply,
   precondition: Precondition,
-) -> Solution {
+) -> Proposal {
   require check.snapshot.cells.size == @solver.field.cell_count
 
   @solver.probe_and_solve(check, @stepping, options, apply, precondition)
@@ -106,19 +106,19 @@ pub fn Course.take_step(
   edit self,
   edit levels: [F64],
   check: Check,
-  solution: Solution,
+  proposal: Proposal,
   options: Options,
 ) -> Step {
-  require check.snapshot.cells.size == levels.size, solution.changes.size == levels.size
+  require check.snapshot.cells.size == levels.size, proposal.changes.size == levels.size
   proved require every i, cell in check.snapshot.cells { cell.level == levels[i] }
 
-  step = @stepping.damp(solution, check.round, options)
-  @had_pocket = solution.pocket is not none
+  step = @stepping.damp(proposal, check.round, options)
+  @had_pocket = proposal.pocket is not none
   @moving_cell = movement.take_step(
     edit levels,
     edit @headway,
     check,
-    solution,
+    proposal,
     step,
     options,
     @solver.field,

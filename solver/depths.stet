@@ -1,24 +1,24 @@
 // Keeps wells from drawing the water lower than they can reach. A cell that a step dries by mistake
 // may never rewet, so it isn't enough for the next step to put that right.
 
-import ./conjugate_gradients { Solution }
 import ./model { Snapshot }
+import ./proposal { Proposal }
 import ./well_promises { is_bed_below }
 import ./wells { WellField }
 
 // Says whether the wells draw the water below the fixed cells, and a step takes a cell below both
 // all the water there is and anywhere that they could still be pumping. The model's own sinks can
 // do that, but so can a loosely solved step.
-pub fn is_suspect(solution: Solution, snapshot: Snapshot, field: WellField) -> Bool {
-  require solution.changes.size == snapshot.cells.size, field.cell_count == snapshot.cells.size
+pub fn is_suspect(proposal: Proposal, snapshot: Snapshot, field: WellField) -> Bool {
+  require proposal.changes.size == snapshot.cells.size, field.cell_count == snapshot.cells.size
 
-  levels = List.filled_by(field.cell_count, i => snapshot.cells[i].level + solution.changes[i])
+  levels = List.filled_by(field.cell_count, i => snapshot.cells[i].level + proposal.changes[i])
   var floor = F64.infinity()
   for well in field.wells {
     if well.rate == 0.0 { continue }
 
     // Until some well is cut back, they're all just sinks, and may overshoot as any other does.
-    reach = if solution.landings.is_empty() { well.lowest_level } else { levels[well.cell] }
+    reach = if proposal.landings.is_empty() { well.lowest_level } else { levels[well.cell] }
     floor = min(floor, max(reach, well.lowest_level))
   }
 
@@ -27,7 +27,7 @@ pub fn is_suspect(solution: Solution, snapshot: Snapshot, field: WellField) -> B
   var undershoot = 0.0, furthest = 0.0
   for i, cell in snapshot.cells {
     if cell.state is :wet { undershoot = max(undershoot, floor - levels[i]) }
-    furthest = max(furthest, solution.changes[i].abs())
+    furthest = max(furthest, proposal.changes[i].abs())
   }
 
   undershoot > slack * furthest

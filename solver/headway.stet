@@ -2,10 +2,10 @@
 // imbalance stays the same either way, so only its levels can show which.
 
 import ./balance { Budget }
-import ./conjugate_gradients { Solution }
 import ./model { Snapshot }
 import ./options { Options }
 import ./pockets
+import ./proposal { Proposal }
 
 // The highest level that a cell has been filled to, and the lowest that it has been drained to.
 data Marks { high: F64 = -F64.infinity(), low: F64 = F64.infinity() }
@@ -28,21 +28,21 @@ pub fn Headway.note_step(
   edit self,
   snapshot: Snapshot,
   budget: Budget,
-  solution: Solution,
+  proposal: Proposal,
   levels: [F64],
   round: Size,
   options: Options,
 ) {
-  require levels.size == snapshot.cells.size, solution.changes.size == levels.size
+  require levels.size == snapshot.cells.size, proposal.changes.size == levels.size
 
   // Until the iterations come upon a closed basin, it's their own steps that move it.
-  is_all_pocket = solution.pocket is none
+  is_all_pocket = proposal.pocket is none
     and pockets.is_closed_basin(snapshot.cells, budget, options)
     and pockets.lone_total(snapshot) <= pockets.tolerance(budget, options)
 
   in_pocket = List.filled_by(levels.size, i => {
-    is_drifting = solution.pocket is not none
-      and solution.changes[i].abs() >= slowest_drift * options.max_change
+    is_drifting = proposal.pocket is not none
+      and proposal.changes[i].abs() >= slowest_drift * options.max_change
     is_all_pocket or is_drifting or pockets.is_alone(snapshot.cells[i], snapshot.outflows[i])
   })
 
@@ -58,15 +58,15 @@ pub fn Headway.note_step(
 pub fn Headway.note_landings(
   edit self,
   snapshot: Snapshot,
-  solution: Solution,
+  proposal: Proposal,
   levels: [F64],
   round: Size,
 ) {
   require levels.size == snapshot.cells.size
 
-  if solution.landings.is_empty() { return }
+  if proposal.landings.is_empty() { return }
   for i, cell in snapshot.cells {
-    if solution.landings.has(i) { @note_move(i, cell.level, levels, round) }
+    if proposal.landings.has(i) { @note_move(i, cell.level, levels, round) }
   }
 }
 

@@ -1,9 +1,9 @@
 // The terms that the claims about `level_tolerance` are written in. Like promises.stet, none of
 // this runs, and it shares no logic with the code that it judges.
 
-import ./conjugate_gradients { Solution }
 import ./model { Cell }
 import ./movement
+import ./proposal { Proposal }
 import ./report_promises { checks_made }
 
 // A step was solved between each check and the next, or after the first if that's the only one. The
@@ -14,22 +14,22 @@ pub spec fn has_stopped_moving(tolerance: F64) -> Bool {
 
 pub spec fn is_last_step_within(tolerance: F64) -> Bool {
   not movement.take_step called
-    or (last movement.take_step(_, _, check, solution) returned none
-      and asks_within(solution, check.snapshot.cells, tolerance))
+    or (last movement.take_step(_, _, check, asked) returned none
+      and asks_within(asked, check.snapshot.cells, tolerance))
 }
 
 // The step was solved finely. No pocket is to fill or drain, and no cell is to go further than
 // `tolerance`, even to a well's lowest level.
-pub spec fn asks_within(solution: Solution, cells: [Cell], tolerance: F64) -> Bool {
+pub spec fn asks_within(proposal: Proposal, cells: [Cell], tolerance: F64) -> Bool {
   opaque
-  (solution.is_fine or cells.is_empty())
-    and solution.pocket is none
-    and every i in 0..cells.size { is_within(solution, cells, i, tolerance) }
+  (proposal.is_fine or cells.is_empty())
+    and proposal.pocket is none
+    and every i in 0..cells.size { is_within(proposal, cells, i, tolerance) }
 }
 
-pub spec fn is_within(solution: Solution, cells: [Cell], i: Size, tolerance: F64) -> Bool {
-  solution.changes.get(i) is some(change)
+pub spec fn is_within(proposal: Proposal, cells: [Cell], i: Size, tolerance: F64) -> Bool {
+  proposal.changes.get(i) is some(change)
     and cells.get(i) is some(cell)
     and not change.abs() > tolerance
-    and not (solution.landings.get(i) is some(level) and (level - cell.level).abs() > tolerance)
+    and not (proposal.landings.get(i) is some(level) and (level - cell.level).abs() > tolerance)
 }

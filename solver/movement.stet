@@ -2,7 +2,6 @@
 
 import ./balance
 import ./check { Check }
-import ./conjugate_gradients { Solution }
 import ./depths
 import ./equations { is_held }
 import ./headway { Headway }
@@ -12,6 +11,7 @@ import ./motion_promises { asks_within }
 import ./options { Options }
 import ./pockets
 import ./problem { Problem }
+import ./proposal { Proposal }
 import ./report { Step }
 import ./stall
 import ./stepping { Stepping }
@@ -24,13 +24,13 @@ pub fn take_step(
   edit levels: [F64],
   edit headway: Headway,
   check: Check,
-  solution: Solution,
+  proposal: Proposal,
   step: Step,
   options: Options,
   field: WellField,
   stepping: Stepping,
 ) -> Size? {
-  require check.snapshot.cells.size == levels.size, solution.changes.size == levels.size
+  require check.snapshot.cells.size == levels.size, proposal.changes.size == levels.size
   proved require every i, cell in check.snapshot.cells { cell.level == levels[i] }
 
   claim never fails :stopped
@@ -46,21 +46,21 @@ pub fn take_step(
   }
 
   claim if succeeds and result is none and 0.0 < options.level_tolerance < F64.infinity() {
-    asks_within(solution, check.snapshot.cells, options.level_tolerance)
+    asks_within(proposal, check.snapshot.cells, options.level_tolerance)
   }
 
-  // Nor has a lone cell been filled or drained, which a solution doesn't show.
+  // Nor has a lone cell been filled or drained, which a proposal doesn't show.
   claim if succeeds and result is none and 0.0 < options.level_tolerance < F64.infinity() {
     every i, cell in check.snapshot.cells {
-      if is_held(cell) and solution.landings.get(i) is none {
+      if is_held(cell) and proposal.landings.get(i) is none {
         identical(levels[i], (old levels)[i])
       }
     }
   }
 
   (snapshot, measured, next_round) = (check.snapshot, check.measured, check.round + 1)
-  move_levels(edit levels, snapshot.cells, solution.changes, step.damping)
-  land(edit levels, snapshot, solution, step, options)
+  move_levels(edit levels, snapshot.cells, proposal.changes, step.damping)
+  land(edit levels, snapshot, proposal, step, options)
   drifts_lone = options.max_change.is_finite()
     and stall.find_stranded(snapshot, measured, options) is not none
     and pockets.lone_total(snapshot) > pockets.tolerance(measured.budget, options)
@@ -71,12 +71,12 @@ pub fn take_step(
   if stepping.is_careful() { stepping.ramps.stop_cells(edit levels, snapshot) }
   depths.hold_up(edit levels, snapshot, field)
   if options.max_change.is_finite() {
-    headway.note_step(snapshot, measured.budget, solution, levels, next_round, options)
+    headway.note_step(snapshot, measured.budget, proposal, levels, next_round, options)
   }
 
-  headway.note_landings(snapshot, solution, levels, next_round)
+  headway.note_landings(snapshot, proposal, levels, next_round)
   if not options.watches_levels() { return none }
-  motion.find_moving(snapshot, solution, drifts_lone, options.level_tolerance)
+  motion.find_moving(snapshot, proposal, drifts_lone, options.level_tolerance)
 }
 
 fn move_levels(edit levels: [F64], cells: [Cell], changes: [F64], fraction: F64) {
@@ -97,24 +97,24 @@ fn move_levels(edit levels: [F64], cells: [Cell], changes: [F64], fraction: F64)
 // A well's yield only changes at its lowest level, which damped steps might never reach. So a cell
 // that they leave short of it goes on. It leaves its neighbors behind, and so it waits until that
 // would upset its flows by no more than it's out of balance.
-fn land(edit levels: [F64], snapshot: Snapshot, solution: Solution, step: Step, options: Options) {
-  require snapshot.cells.size == levels.size, solution.changes.size == levels.size
+fn land(edit levels: [F64], snapshot: Snapshot, proposal: Proposal, step: Step, options: Options) {
+  require snapshot.cells.size == levels.size, proposal.changes.size == levels.size
 
   claim every i in 0..levels.size {
-    if snapshot.cells[i].state is :fixed or solution.landings.get(i) is none {
+    if snapshot.cells[i].state is :fixed or proposal.landings.get(i) is none {
       identical(levels[i], (old levels)[i])
     }
   }
 
-  if solution.landings.is_empty() { return }
+  if proposal.landings.is_empty() { return }
 
   // Only `max_damping` is waived. A cell that ignored the damping of a swing could keep it going.
   undamped = step.largest_change.abs() * (step.damping / options.max_damping)
   for i, cell in snapshot.cells {
     if cell.state is not :wet { continue }
-    level = solution.landings.get(i) else continue
+    level = proposal.landings.get(i) else continue
     distance = (level - cell.level).abs()
-    short = distance - (step.damping * solution.changes[i]).abs()
+    short = distance - (step.damping * proposal.changes[i]).abs()
     imbalance = balance.imbalance(cell, snapshot.outflows[i])
     if short < 0.0 or short * (cell.conductance + cell.leakage) > imbalance.abs() { continue }
 

@@ -189,8 +189,8 @@ fn converge(
     if check.is_balanced(options) and not options.watches_levels() {
       course.skip_step()
     } else {
-      solution = course.solve_step(check, options, apply, precondition)
-      journal.end_round(course.take_step(edit levels, check, solution, options))
+      proposal = course.solve_step(check, options, apply, precondition)
+      journal.end_round(course.take_step(edit levels, check, proposal, options))
     }
   }
 }
@@ -212,9 +212,9 @@ fn test_start(
   proved require every i, cell in check.snapshot.cells { cell.level == levels[i] }
 
   course.note(check)
-  solution = course.solve_step(check, options, apply, precondition)
+  proposal = course.solve_step(check, options, apply, precondition)
   start = copy levels
-  step = course.take_step(edit levels, check, solution, options)
+  step = course.take_step(edit levels, check, proposal, options)
 
   // The step has called `apply` since the check, and a success rests on the model's last word.
   if course.moving_cell is none

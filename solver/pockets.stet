@@ -3,7 +3,7 @@
 
 import math
 import ./balance { Budget }
-import ./conjugate_gradients { Solution, flat }
+import ./conjugate_gradients { Answer, flat }
 import ./equations { Equations, is_held }
 import ./model { Apply, Cell, Precondition, Preconditioning, Snapshot }
 import ./options { Options }
@@ -94,20 +94,19 @@ pub fn solve_around(
   apply: Apply,
   preconditioning: Preconditioning,
   precondition: Precondition,
-) -> Solution {
+) -> Answer {
   require equations.diagonal.size == snapshot.cells.size
 
   claim (fails :stopped) == was_stopped()
-  claim if succeeds { result.changes.size == snapshot.cells.size }
-  claim if succeeds { 0 <= result.iterations <= max(options.max_iterations, 0) }
+  claim if succeeds { result.fits(snapshot.cells.size, options.max_iterations) }
 
   target = equations.useful_reduction(budget, options)
-  solution = conjugate_gradients.solve(
+  answer = conjugate_gradients.solve(
     equations, target, options.max_iterations, apply, preconditioning, precondition,
   )
 
-  gains = find_tolerable(snapshot, solution, tolerance(budget, options), edit may_hide_pond, apply)
-    else return solution
+  gains = find_tolerable(snapshot, answer, tolerance(budget, options), edit may_hide_pond, apply)
+    else return answer
   equations.set_gains_aside(gains.shares)
   new_target = equations.useful_reduction(budget, options)
   conjugate_gradients.solve(
@@ -115,7 +114,7 @@ pub fn solve_around(
   )
 }
 
-// If the solution ran into pockets that together are within the tolerance, this returns their
+// If the iterations ran into pockets that together are within the tolerance, this returns their
 // gains.
 //
 // The iterations may run out before they come upon such a pond. The sign of one is a residual that
@@ -123,26 +122,29 @@ pub fn solve_around(
 // after a search that finds none.
 fn find_tolerable(
   snapshot: Snapshot,
-  solution: Solution,
+  answer: Answer,
   tolerance: F64,
   edit may_hide_pond: Bool,
   apply: Apply,
 ) -> Gains? {
-  require solution.changes.size == snapshot.cells.size
+  require answer is not :drifts(drift) or drift.direction.size == snapshot.cells.size
 
   claim (fails :stopped) == was_stopped()
   claim if succeeds and result is some(gains) { gains.shares.size == snapshot.cells.size }
 
-  if solution.pocket is not none {
-    if least_total(snapshot.cells, solution.changes, apply) > tolerance { return none }
-    gains = measure(snapshot, apply)
-    return if gains.total <= tolerance { gains } else { none }
+  match answer {
+    :drifts(drift) => {
+      if least_total(snapshot.cells, drift.direction, apply) > tolerance { return none }
+      gains = measure(snapshot, apply)
+      if gains.total <= tolerance { gains } else { none }
+    }
+    :solved(solution) => {
+      if not (may_hide_pond and solution.rebounded_from < 10.0 * tolerance) { return none }
+      gains = measure(snapshot, apply)
+      may_hide_pond = 0.0 < gains.total <= tolerance
+      if may_hide_pond { gains } else { none }
+    }
   }
-
-  if not (may_hide_pond and solution.rebounded_from < 10.0 * tolerance) { return none }
-  gains = measure(snapshot, apply)
-  may_hide_pond = 0.0 < gains.total <= tolerance
-  if may_hide_pond { gains } else { none }
 }
 
 // Returns a lower limit on what the pockets gain or lose together, from just those that a drift

@@ -1,7 +1,6 @@
 // Solves a round's equations for the step to take, as finely as that step needs.
 
 import ./check { Check }
-import ./conjugate_gradients { Solution }
 import ./depths
 import ./equations { Equations }
 import ./model { Apply, Precondition, Preconditioning, Snapshot }
@@ -9,6 +8,7 @@ import ./options { Options }
 import ./pockets
 import ./problem { Problem }
 import ./promises { was_stopped }
+import ./proposal { Finding, Proposal }
 import ./stepping { Stepping }
 import ./symmetry
 import ./well_pockets { WellPockets }
@@ -36,7 +36,7 @@ pub fn StepSolver.probe_and_solve(
   options: Options,
   apply: Apply,
   precondition: Precondition,
-) -> Solution {
+) -> Proposal {
   require check.snapshot.cells.size == @field.cell_count
 
   claim (fails :stopped) == was_stopped()
@@ -62,33 +62,37 @@ pub fn StepSolver.probe_and_solve(
   // A cell that was stopped on its ramp is so far out of balance that a loose step sees little
   // else.
   first_try = if may_be_last or stepping.is_careful() { options.made_fine() } else { options }
-  var solution = @solve_step(check, equations, first_try, apply, precondition)
-  if not first_try.is_fine() and needs_care(solution, snapshot, @field, options) {
-    solution = @solve_step(check, Equations(snapshot), options.made_fine(), apply, precondition)
+  var finding = @solve_step(check, equations, first_try, apply, precondition)
+  if not first_try.is_fine()
+      and finding is :step(loose)
+      and is_too_loose(loose, snapshot, @field, options) {
+    finding = @solve_step(check, Equations(snapshot), options.made_fine(), apply, precondition)
   }
 
-  // A pocket may yet fill up to a spring, or dry out. Only `max_change` says how far to let it go,
-  // unless it's heading back to a ramp.
-  if solution.pocket is some(cell) {
-    distance = if options.max_change.is_finite() {
-      options.max_change
-    } else {
-      stepping.ramps.distance_ahead(snapshot, solution.changes) else fail Problem.cut_off(cell)
+  match take finding {
+    :step(proposal) => proposal
+
+    // A pocket may yet fill up to a spring, or dry out. Only `max_change` says how far to let it
+    // go, unless it's heading back to a ramp.
+    :drifts(drift) => {
+      distance = if options.max_change.is_finite() {
+        options.max_change
+      } else {
+        stepping.ramps.distance_ahead(snapshot, drift.direction)
+          else fail Problem.cut_off(drift.cell)
+      }
+
+      Proposal.of_drift(drift, distance)
     }
-
-    for edit change in solution.changes { change *= distance }
   }
-
-  solution
 }
 
 // A loose step can end before it reaches the clay, and so ask for next to nothing while that's
 // meters out. It can dry a cell, which the next step can't undo. And it can be too rough to find
 // which wells are cut back, though that can wait while cells are flipping.
-fn needs_care(loose: Solution, snapshot: Snapshot, field: WellField, options: Options) -> Bool {
+fn is_too_loose(loose: Proposal, snapshot: Snapshot, field: WellField, options: Options) -> Bool {
   require loose.changes.size == snapshot.cells.size, field.cell_count == snapshot.cells.size
 
-  if loose.pocket is not none { return false }
   if options.watches_levels() and loose.largest_change().abs() <= options.level_tolerance {
     return true
   }
@@ -106,28 +110,17 @@ fn StepSolver.solve_step(
   options: Options,
   apply: Apply,
   precondition: Precondition,
-) -> Solution {
+) -> Finding {
   require check.snapshot.cells.size == @field.cell_count,
     equations.diagonal.size == @field.cell_count
 
   claim (fails :stopped) == was_stopped()
   claim @field.cell_count == old @field.cell_count
-  claim if succeeds { result.changes.size == check.snapshot.cells.size }
-  claim if succeeds and result.is_fine { options.reduction <= 1e-6 }
+  claim if succeeds { result.size() == check.snapshot.cells.size }
+  claim if succeeds and result is :step(proposal) and proposal.is_fine { options.reduction <= 1e-6 }
 
-  solution = if @field.tiers.is_empty() {
-    pockets.solve_around(
-      check.snapshot,
-      equations,
-      edit @may_hide_pond,
-      check.measured.budget,
-      options,
-      apply,
-      @preconditioning,
-      precondition,
-    )
-  } else {
-    well_step.solve(
+  if not @field.tiers.is_empty() {
+    return well_step.solve(
       check,
       @field,
       edit @well_pockets,
@@ -139,5 +132,19 @@ fn StepSolver.solve_step(
     )
   }
 
-  Solution { ..solution, is_fine: options.is_fine() and not solution.is_unfinished }
+  answer = pockets.solve_around(
+    check.snapshot,
+    equations,
+    edit @may_hide_pond,
+    check.measured.budget,
+    options,
+    apply,
+    @preconditioning,
+    precondition,
+  )
+
+  match take answer {
+    :solved(solution) => :step(Proposal.of_solution(solution, options))
+    :drifts(drift) => :drifts(drift)
+  }
 }

@@ -1,9 +1,9 @@
 // Decides whether steps are ordinary, careful or short, and so how much of each to take.
 
 import ./check { Check }
-import ./conjugate_gradients { Solution }
 import ./damping
 import ./options { Options }
+import ./proposal { Proposal }
 import ./ramps { Ramps }
 import ./report { Step }
 
@@ -83,20 +83,20 @@ fn Stepping.begin(edit self, manner: Manner, round: Size) {
 }
 
 // Returns the step to take, with its damping.
-pub fn Stepping.damp(edit self, solution: Solution, round: Size, options: Options) -> Step {
+pub fn Stepping.damp(edit self, proposal: Proposal, round: Size, options: Options) -> Step {
   // Without `max_change`, a pocket only moves to get back to its ramps, and has to stop on them.
   // That turns back on the last step, but damping it as a swing would leave it short of them.
-  if solution.pocket is not none and not options.max_change.is_finite() {
+  if proposal.pocket is not none and not options.max_change.is_finite() {
     if not @is_careful() { @begin(:careful(round), round) }
     @last_step = Step {}
   }
 
-  largest_change = solution.largest_change()
+  largest_change = proposal.largest_change()
   @last_step = Step {
-    iterations: solution.iterations,
-    reduction: solution.reduction,
+    iterations: proposal.iterations,
+    reduction: proposal.reduction,
     largest_change,
-    damping: if @manner is :short(_) and solution.pocket is none {
+    damping: if @manner is :short(_) and proposal.pocket is none {
       damping.choose_short(largest_change, @last_step, options)
     } else {
       damping.choose(largest_change, @last_step, options)

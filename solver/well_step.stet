@@ -6,13 +6,14 @@
 
 import math
 import ./check { Check }
-import ./conjugate_gradients { Solution }
+import ./conjugate_gradients { Drift }
 import ./equations { Equations, is_held }
 import ./forecast { Forecast }
 import ./model { Apply, Cell, Precondition, Preconditioning, Snapshot }
 import ./options { Options }
 import ./pockets
 import ./promises { was_stopped }
+import ./proposal { Finding, Proposal }
 import ./well_pockets { WellPockets }
 import ./wells { WellField, first_crossed }
 
@@ -29,12 +30,12 @@ pub fn solve(
   apply: Apply,
   preconditioning: Preconditioning,
   precondition: Precondition,
-) -> Solution {
+) -> Finding {
   require field.cell_count == check.snapshot.cells.size, well_pockets.cell_count == field.cell_count
 
   claim (fails :stopped) == was_stopped()
   claim well_pockets.cell_count == field.cell_count
-  claim if succeeds { result.changes.size == check.snapshot.cells.size }
+  claim if succeeds { result.size() == check.snapshot.cells.size }
   claim before model.call_apply { not was_stopped() }
   claim before model.call_precondition { not was_stopped() }
 
@@ -63,7 +64,7 @@ pub fn solve(
       pass_options.reduction *= first_length / length
     }
 
-    solution = pockets.solve_around(
+    answer = pockets.solve_around(
       plain,
       Equations(plain),
       edit may_hide_pond,
@@ -74,17 +75,21 @@ pub fn solve(
       precondition,
     )
 
-    // This pocket is above the tolerances. If it can go to its wells, the iterations start again.
-    // Otherwise it's cut off, or it drifts.
-    if solution.pocket is not none {
-      well_pockets.search(snapshot, field, apply)
-      if not well_pockets.settle(edit forecast, snapshot, field, 0.0, apply) {
-        return Solution { ..solution, iterations: iterations + solution.iterations }
-      }
+    solution = match take answer {
+      :solved(solution) => solution
 
-      plain = forecast.without_wells(cells, field)
-      length = residual_length(plain)
-      continue
+      // This pocket is above the tolerances. If it can go to its wells, the iterations start again.
+      // Otherwise it's cut off, or it drifts.
+      :drifts(drift) => {
+        well_pockets.search(snapshot, field, apply)
+        if not well_pockets.settle(edit forecast, snapshot, field, 0.0, apply) {
+          return :drifts(Drift { ..drift, iterations: iterations + drift.iterations })
+        }
+
+        plain = forecast.without_wells(cells, field)
+        length = residual_length(plain)
+        continue
+      }
     }
 
     iterations += solution.iterations
@@ -119,13 +124,11 @@ pub fn solve(
   })
 
   reduction = if first_length > 0.0 { length / first_length } else { 0.0 }
-  Solution {
-    changes,
-    iterations,
-    reduction,
-    landings: forecast.landings(cells, field),
-    is_unfinished,
-  }
+
+  // If the passes ran out, they haven't found which cells rest on a lowest level.
+  is_fine = options.is_fine() and not is_unfinished
+  landings = forecast.landings(cells, field)
+  :step(Proposal { changes, iterations, reduction, is_fine, landings })
 }
 
 fn residual_length(snapshot: Snapshot) -> F64 {
