@@ -12,6 +12,7 @@ import ./forecast { Forecast }
 import ./model { Apply, Cell, Precondition, Preconditioning, Snapshot }
 import ./options { Options }
 import ./pockets
+import ./problem { Problem }
 import ./promises { was_stopped }
 import ./proposal { Finding, Proposal }
 import ./well_pockets { WellPockets }
@@ -20,7 +21,6 @@ import ./wells { WellField, first_crossed }
 // The next round carries on from where these leave off, with fresher equations.
 const max_passes = 30
 
-// The passes share the step's `max_iterations`.
 pub fn solve(
   check: Check,
   field: WellField,
@@ -59,17 +59,12 @@ pub fn solve(
   for _ in 0..max_passes {
     invariant not was_stopped()
 
-    var pass_options = Options { ..options, max_iterations: options.max_iterations - iterations }
-    if options.is_fine() and length > first_length {
-      pass_options.reduction *= first_length / length
-    }
-
     answer = pockets.solve_around(
       plain,
       Equations(plain),
       edit may_hide_pond,
       budget,
-      pass_options,
+      options_for_pass(options, iterations, length, first_length),
       apply,
       preconditioning,
       precondition,
@@ -93,15 +88,7 @@ pub fn solve(
     }
 
     iterations += solution.iterations
-    is_clear = if options.is_fine() {
-      follow_to_rest(edit forecast, solution.changes, cells, field, apply)
-    } else {
-      follow(edit forecast, solution.changes, cells, field, apply)
-    }
-
-    // Until its neighbors balance, a cell that's let off its lowest level may be sent straight
-    // back.
-    if is_clear or not options.is_fine() { forecast.relax(cells, field, negligible, apply) }
+    is_clear = follow(edit forecast, solution.changes, cells, field, negligible, options, apply)
     _ = well_pockets.settle(edit forecast, snapshot, field, tolerance, apply)
 
     held = plain.cells.map(cell => cell.state)
@@ -131,60 +118,33 @@ pub fn solve(
   :step(Proposal { changes, iterations, reduction, is_fine, landings })
 }
 
+// The passes share the step's `max_iterations`, of which they've used `iterations`.
+//
+// A pass cuts the residual from its present `length`, but the step is judged by `first_length`. A
+// move may have left the residual longer than that, and then a pass has to cut it by as much more
+// for the step to be fine. A loose step makes no such promise.
+fn options_for_pass(options: Options, iterations: Int, length: F64, first_length: F64) -> Options {
+  require 0 <= iterations <= max(options.max_iterations, 0)
+
+  var for_pass = Options { ..options, max_iterations: options.max_iterations - iterations }
+  if options.is_fine() and length > first_length { for_pass.reduction *= first_length / length }
+  for_pass
+}
+
 fn residual_length(snapshot: Snapshot) -> F64 {
   imbalances = Equations(snapshot).imbalances
   math.dot(imbalances, imbalances).sqrt()
 }
 
-const max_halvings = 30
-
 // Makes the changes and returns true, if they take no cell past a lowest level. Otherwise they're
-// wrong from there on, and this halves them until they save energy. It tries both letting such
-// cells go through, which suits many small wells, and stopping them there, which suits large ones.
+// wrong from there on, and this makes only as much of them as helps.
 fn follow(
   edit forecast: Forecast,
   changes: [F64],
   cells: [Cell],
   field: WellField,
-  apply: Apply,
-) -> Bool {
-  require forecast.levels.size == cells.size,
-    changes.size == cells.size,
-    field.cell_count == cells.size
-
-  claim (fails :stopped) == was_stopped()
-  claim forecast.levels.size == cells.size
-
-  var fraction = 1.0
-  for _ in 0..max_halvings {
-    var levels = moved_by(forecast.levels, fraction, changes)
-    through = forecast.moved_to(levels, cells, field, apply)
-    stop_at_wells(edit levels, forecast.levels, field)
-    if levels == through.levels {
-      forecast = through
-      return fraction == 1.0
-    }
-
-    stopped = forecast.moved_to(levels, cells, field, apply)
-    if through.saving > 0.0 or stopped.saving > 0.0 {
-      forecast = if through.saving > stopped.saving { through } else { stopped }
-      return false
-    }
-
-    fraction /= 2.0
-  }
-
-  false
-}
-
-// The same for a fine step, which always brings a cell to rest on a lowest level if any would pass
-// one. Sand behind clay can be asked to move by kilometers, and then halving alone only hops from
-// one side of that level to the other. With a cell at rest, the next pass moves the sand as one.
-fn follow_to_rest(
-  edit forecast: Forecast,
-  changes: [F64],
-  cells: [Cell],
-  field: WellField,
+  negligible: F64,
+  options: Options,
   apply: Apply,
 ) -> Bool {
   require forecast.levels.size == cells.size,
@@ -196,28 +156,97 @@ fn follow_to_rest(
 
   first = first_arrival(forecast.levels, changes, field) else {
     forecast = forecast.moved_to(moved_by(forecast.levels, 1.0, changes), cells, field, apply)
+    forecast.relax(cells, field, negligible, apply)
     return true
   }
 
-  var fraction = 1.0
-  for _ in 0..max_halvings {
-    if fraction <= first.fraction { break }
+  if options.is_fine() {
+    // This doesn't relax. Until its neighbors balance, a cell that's let off its lowest level may
+    // be sent straight back.
+    forecast = moved_to_rest(forecast, changes, first, cells, field, apply)
+  } else {
+    if moved_loosely(forecast, changes, cells, field, apply) is some(moved) { forecast = moved }
+    forecast.relax(cells, field, negligible, apply)
+  }
+
+  false
+}
+
+// A loose step tries both letting cells go through their lowest levels, which suits many small
+// wells, and stopping them there, which suits large ones.
+fn moved_loosely(
+  forecast: Forecast,
+  changes: [F64],
+  cells: [Cell],
+  field: WellField,
+  apply: Apply,
+) -> Forecast? {
+  require forecast.levels.size == cells.size,
+    changes.size == cells.size,
+    field.cell_count == cells.size
+
+  claim (fails :stopped) == was_stopped()
+  claim if succeeds and result is some(moved) { moved.levels.size == cells.size }
+
+  halve_until_it_helps(0.0, fraction => {
+    var levels = moved_by(forecast.levels, fraction, changes)
+    through = forecast.moved_to(levels, cells, field, apply)
+    stop_at_wells(edit levels, forecast.levels, field)
+    if levels == through.levels { return through }
+
+    stopped = forecast.moved_to(levels, cells, field, apply)
+    if not (through.saving > 0.0 or stopped.saving > 0.0) { return none }
+    if through.saving > stopped.saving { through } else { stopped }
+  })
+}
+
+// A fine step always brings a cell to rest on a lowest level. Sand behind clay can be asked to move
+// by kilometers, and then halving alone only hops from one side of that level to the other. With a
+// cell at rest, the next pass moves the sand as one.
+fn moved_to_rest(
+  forecast: Forecast,
+  changes: [F64],
+  first: Arrival,
+  cells: [Cell],
+  field: WellField,
+  apply: Apply,
+) -> Forecast {
+  require forecast.levels.size == cells.size,
+    changes.size == cells.size,
+    field.cell_count == cells.size,
+    first.cell < cells.size
+
+  claim (fails :stopped) == was_stopped()
+  claim if succeeds { result.levels.size == cells.size }
+
+  further = halve_until_it_helps(first.fraction, fraction => {
     var levels = moved_by(forecast.levels, fraction, changes)
     stop_at_wells(edit levels, forecast.levels, field)
     stopped = forecast.moved_to(levels, cells, field, apply)
-    if stopped.saving > 0.0 {
-      forecast = stopped
-      return false
-    }
+    if stopped.saving > 0.0 { stopped } else { none }
+  })
 
+  if take further is some(moved) { return moved }
+
+  // The changes are right up to the first arrival, so this much saves energy.
+  var levels = moved_by(forecast.levels, first.fraction, changes)
+  levels[first.cell] = first.level
+  forecast.moved_to(levels, cells, field, apply)
+}
+
+const max_halvings = 30
+
+// Tries the whole of a move, then half of it and so on, while that's more than the fraction
+// `least`. `attempt` returns none if its fraction doesn't help.
+fn halve_until_it_helps(least: F64, attempt: fn(F64) -> Forecast? fails Problem) -> Forecast? {
+  var fraction = 1.0
+  for _ in 0..max_halvings {
+    if fraction <= least { break }
+    if attempt(fraction) is some(moved) { return moved }
     fraction /= 2.0
   }
 
-  // The changes are right up to there, so this much saves energy.
-  var levels = moved_by(forecast.levels, first.fraction, changes)
-  levels[first.cell] = first.level
-  forecast = forecast.moved_to(levels, cells, field, apply)
-  false
+  none
 }
 
 // A cell reaches a lowest level at this fraction of its change.
