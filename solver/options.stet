@@ -26,7 +26,8 @@ pub data Options {
   // A step's iterations end when they've cut the residual to this fraction. Between 0 and 1. They
   // may end sooner, once it's well within the tolerances or is down to rounding. With
   // `level_tolerance` on, the tolerances don't end them, and a success rests on a step that
-  // aims at 1e-6 or less.
+  // aims at 1e-6 or less. Wells, and evaporation that fades with depth, can bring steps as fine as
+  // that even with it off.
   reduction: F64 = 0.1,
 
   // The largest fraction of a step to take. Above 0, and at most 1. The solver takes less by itself

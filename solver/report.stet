@@ -28,7 +28,10 @@ pub data Step {
   iterations: Int = 0,        // How many iterations of conjugate gradients it took.
   reduction: F64 = 0.0,       // The fraction of the residual that those left.
   largest_change: F64 = 0.0,  // The largest change of a level that they asked for, with its sign.
-  damping: F64 = 0.0,         // The fraction of each change that was made.
+
+  // The fraction of each change that was made. A cell goes further if it lands at a well's lowest
+  // level, and less far if it stops where its evaporation fades or is held up above the wells.
+  damping: F64 = 0.0,
 }
 
 // One pass of the outer loop, which updates the model, checks the balance and then takes a step.
