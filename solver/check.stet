@@ -8,7 +8,7 @@ pub data Check {
   round: Size,  // The round's index in the history.
   snapshot: Snapshot,
   measured: Balance,
-}
+} where round < Size.largest()  // So the next round has an index too.
 
 pub fn Check.is_balanced(self, options: Options) -> Bool { @measured.is_acceptable(options) }
 

@@ -49,6 +49,8 @@ pub fn solve(
   precondition: Precondition,
 ) -> Answer {
   claim (fails :stopped) == was_stopped()
+  claim before model.call_apply { not was_stopped() }
+  claim before model.call_precondition { not was_stopped() }
   claim if succeeds { result.fits(equations.diagonal.size, max_iterations) }
 
   var limit = max_iterations
@@ -76,6 +78,8 @@ fn iterate(
   precondition: Precondition,
 ) -> Attempt {
   claim (fails :stopped) == was_stopped()
+  claim before model.call_apply { not was_stopped() }
+  claim before model.call_precondition { not was_stopped() }
   claim if succeeds {
     match result {
       :ended(answer) => answer.fits(equations.diagonal.size, max_iterations)

@@ -7,6 +7,7 @@ import ./movement
 import ./options { Options }
 import ./pockets
 import ./problem { Problem }
+import ./promises { was_stopped }
 import ./proposal { Proposal }
 import ./report { Round, Step }
 import ./stall
@@ -42,6 +43,7 @@ pub fn Course.reason_to_give_up(
   require options.patience >= 2
 
   claim if result is none { history.size < options.max_rounds }
+  claim result is not some(:stopped)
 
   last_headway = max(@headway.last_round, @stepping.last_round)
   reason = stall.reason_to_give_up(history, last_headway, check.snapshot, check.measured, options)
@@ -72,6 +74,11 @@ pub fn Course.best_reason(
 ) -> Problem {
   require check.snapshot.cells.size == @solver.field.cell_count
 
+  claim (fails :stopped) == was_stopped()
+  claim before model.call_apply { not was_stopped() }
+  claim before model.call_precondition { not was_stopped() }
+  claim if succeeds and reason is not :stopped { result is not :stopped }
+
   if check.has_passed(options) and @moving_cell is some(cell) { return :still_moving(cell) }
   if check.is_balanced(options) { return reason }
 
@@ -98,6 +105,12 @@ pub fn Course.solve_step(
 ) -> Proposal {
   require check.snapshot.cells.size == @solver.field.cell_count
 
+  claim (fails :stopped) == was_stopped()
+  claim before model.call_apply { not was_stopped() }
+  claim before model.call_precondition { not was_stopped() }
+  claim @solver.field.cell_count == old @solver.field.cell_count
+  claim if succeeds { result.changes.size == check.snapshot.cells.size }
+
   @solver.probe_and_solve(check, @stepping, options, apply, precondition)
 }
 
@@ -111,6 +124,11 @@ pub fn Course.take_step(
 ) -> Step {
   require check.snapshot.cells.size == levels.size, proposal.changes.size == levels.size
   proved require every i, cell in check.snapshot.cells { cell.level == levels[i] }
+
+  claim never fails :stopped
+  claim every i in 0..levels.size {
+    if check.snapshot.cells[i].state is :fixed { identical(levels[i], (old levels)[i]) }
+  }
 
   step = @stepping.damp(proposal, check.round, options)
   @had_pocket = proposal.pocket is not none

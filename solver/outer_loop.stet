@@ -211,6 +211,15 @@ fn test_start(
     course.solver.field.cell_count == levels.size
   proved require every i, cell in check.snapshot.cells { cell.level == levels[i] }
 
+  claim (fails :stopped) == was_stopped()
+  claim before model.call_apply { not was_stopped() }
+  claim before model.call_precondition { not was_stopped() }
+  claim every i in 0..levels.size {
+    if check.snapshot.cells[i].state is :fixed { identical(levels[i], (old levels)[i]) }
+  }
+
+  claim if succeeds and result { identical(levels, old levels) }
+
   course.note(check)
   proposal = course.solve_step(check, options, apply, precondition)
   start = copy levels

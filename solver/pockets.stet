@@ -98,6 +98,8 @@ pub fn solve_around(
   require equations.diagonal.size == snapshot.cells.size
 
   claim (fails :stopped) == was_stopped()
+  claim before model.call_apply { not was_stopped() }
+  claim before model.call_precondition { not was_stopped() }
   claim if succeeds { result.fits(snapshot.cells.size, options.max_iterations) }
 
   target = equations.useful_reduction(budget, options)

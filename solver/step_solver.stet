@@ -40,6 +40,8 @@ pub fn StepSolver.probe_and_solve(
   require check.snapshot.cells.size == @field.cell_count
 
   claim (fails :stopped) == was_stopped()
+  claim before model.call_apply { not was_stopped() }
+  claim before model.call_precondition { not was_stopped() }
   claim @field.cell_count == old @field.cell_count
   claim if succeeds { result.changes.size == check.snapshot.cells.size }
   claim if succeeds and result.is_fine {
@@ -115,6 +117,8 @@ fn StepSolver.solve_step(
     equations.diagonal.size == @field.cell_count
 
   claim (fails :stopped) == was_stopped()
+  claim before model.call_apply { not was_stopped() }
+  claim before model.call_precondition { not was_stopped() }
   claim @field.cell_count == old @field.cell_count
   claim if succeeds { result.size() == check.snapshot.cells.size }
   claim if succeeds and result is :step(proposal) and proposal.is_fine { options.reduction <= 1e-6 }
