@@ -1,7 +1,7 @@
 import random
 import ./solver/balance { Budget }
 import ./solver/model { Cell, Preconditioning }
-import ./solver/networks { Link, Network, River, are_near, first_fixed, row, tangle }
+import ./solver/networks { Link, Network, River, are_near, first_fixed, grid, line, tangle }
 import ./solver/strips { Grid, Strip }
 import ./solver/terrains { Ground, Terrain, farmland, hills }
 import ./solver/transcripts {
@@ -85,7 +85,7 @@ test "it finds the levels that elimination does" (starts: Starts, seed: u32) {
 }
 
 test "the history runs from the starting levels to the final check" {
-  history = run(row([0.0, 0.0, -2.0])).report.history
+  history = run(line([0.0, 0.0, -2.0], [1.0])).report.history
   expect history.map(round => round.balance.worst_imbalance) == [2.0, 0.0]
   expect history.map(round => round.balance.budget.from_fixed) == [0.0, 2.0]
   expect history.map(round => (round.step.iterations, round.step.largest_change))
@@ -94,12 +94,13 @@ test "the history runs from the starting levels to the final check" {
 
 test "a fixed level keeps its very bits" {
   level = each(-0.0, 5e-324, 0.1, -430.5)
-  expect run_from(row([1.0; 3]), [level, 0.0, 0.0], first_fixed(3)).report.outcome == :converged
+  expect run_from(line([1.0; 3], [1.0]), [level, 0.0, 0.0], first_fixed(3)).report.outcome
+    == :converged
 }
 
 test "a river can stand in for a fixed cell" {
   network = Network {
-    ..row([0.0, 3.0]),
+    ..line([0.0, 3.0], [1.0]),
     rivers: [River { cell: 0, stage: 500.0, conductance: 2.0 }],
   }
 
@@ -111,8 +112,12 @@ test "an empty grid balances" {
 }
 
 test "with one round it only checks, and reports the worst cells" {
-  report =
-    run(row([9.0, 1.0, -3.0, 2.0]), Options { ..tight, max_rounds: 1, worst_count: 2 }).report
+  report = run(line([9.0, 1.0, -3.0, 2.0], [1.0]), Options {
+    ..tight,
+    max_rounds: 1,
+    worst_count: 2,
+  }).report
+
   expect report.outcome == :failed(:out_of_rounds) and report.history.size == 1
   expect report.worst_cells.map(entry => (entry.cell, entry.imbalance)) == [(2, -3.0), (3, 2.0)]
 }
@@ -157,7 +162,7 @@ test "the model can stop the solve at any call" {
 }
 
 test "bad arguments are reported" {
-  network = row([0.0; 2])
+  network = line([0.0; 2], [1.0])
   expect run_from(network, [0.0, 0.0], [:wet]).report.outcome == :failed(:wrong_size)
   expect run_from(network, [0.0, F64.nan()], first_fixed(2)).report.outcome
     == :failed(:bad_level(1))
@@ -200,7 +205,7 @@ test "damping settles a level that would swing for thousands of steps" {
 }
 
 test "no step moves a level further than max_change" {
-  solved = run(row([0.0, 10.0]), Options { ..tight, max_change: 0.25 })
+  solved = run(line([0.0, 10.0], [1.0]), Options { ..tight, max_change: 0.25 })
   expect solved.report.outcome == :converged
   left = solved.report.history.map(round => round.balance.worst_imbalance)
   expect are_near(left, List.filled_by(41, i => 10.0 - 0.25 * F64(i)), 1e-9)
@@ -237,7 +242,7 @@ test "a mound that max_change builds slowly isn't taken for a stall" {
 }
 
 test "a well's cone that spreads a few cells in each round isn't taken for a stall" {
-  network = row(List.filled(99, 0.0) + [-10.0])
+  network = line(List.filled(99, 0.0) + [-10.0], [1.0])
   options = Options { ..Options.new(1e-3), max_iterations: 10, max_rounds: 2000 }
   expect run(network, options).report.outcome == :converged
 }
@@ -286,7 +291,7 @@ test "a tolerance that rounding can't meet is a stall" {
 }
 
 test "a dry cell that the model hasn't shut off is named" {
-  report = run_from(row([0.0, 1.0, 0.0]), [0.0; 3], [:fixed, :wet, :dry]).report
+  report = run_from(line([0.0, 1.0, 0.0], [1.0]), [0.0; 3], [:fixed, :wet, :dry]).report
   expect report.outcome == :failed(:flow_in_dry_cell(2)) and report.worst_cells[0].cell == 2
 }
 
@@ -296,7 +301,11 @@ test "rain on cells with no neighbors is named, whichever tolerance it breaks" {
 }
 
 test "a pond with no sources just levels out" {
-  expect are_near(run_from(row([0.0; 2]), [1.0, 3.0], [:wet, :wet]).levels, [2.0, 2.0], 1e-9)
+  expect are_near(
+    run_from(line([0.0; 2], [1.0]), [1.0, 3.0], [:wet, :wet]).levels,
+    [2.0, 2.0],
+    1e-9,
+  )
 }
 
 // The first `size` cells are a closed pond that isn't level yet, whose well takes just its rain.
@@ -389,7 +398,7 @@ test "a fine reduction is followed while the tolerances need it" {
 }
 
 test "balanced cells aren't a success if the model loses water" {
-  network = row([0.0, 1.0, 2.0])
+  network = line([0.0, 1.0, 2.0], [1.0])
   report = run_with(
     [0.0; 3],
     first_fixed(3),
@@ -430,7 +439,7 @@ test "symmetry that breaks partway through a solve is caught, even in the tighte
 }
 
 fn run_preconditioned(precondition: Precondition) -> Run {
-  network = row([1.0; 6])
+  network = line([1.0; 6], [1.0])
   run_audited(
     [0.0; 6],
     first_fixed(6),
@@ -485,7 +494,7 @@ test "a preconditioner that only sweeps one way is blamed" {
 expect run_preconditioned((_, edit _changes) => false).report.outcome == :failed(:stopped)
 
 test "a model that forgets to give its conductances is told so" {
-  network = row([0.0; 2])
+  network = line([0.0; 2], [1.0])
   report = run_with(
     [1.0, 0.0],
     first_fixed(2),
@@ -498,7 +507,7 @@ test "a model that forgets to give its conductances is told so" {
 
 // Rain falls on a closed basin, whose only outlet is a spring in its first cell.
 fn run_basin(spring_level: F64, options: Options, size: Size = 5) -> Run {
-  network = row(List.filled(size, 1.0))
+  network = line(List.filled(size, 1.0), [1.0])
   run_with(
     List.filled(size, 0.0),
     List.filled(size, CellState.wet),
@@ -559,7 +568,7 @@ test "with max_change, pockets of any size fill and drain" (sizes: PocketSizes) 
 }
 
 test "a lone cell that's within the tolerances stays where it is" {
-  network = Network { ..row([0.0; 2]), sources: [0.0, 9.0, 1e-10] }
+  network = line([0.0, 9.0, 1e-10], [1.0, 0.0])
   expect run(network, Options { ..tight, max_change: 3.0 }).levels == [0.0, 9.0, 0.0]
 }
 
@@ -761,7 +770,7 @@ test "it finds the levels that a terrain's wells and rain were worked out from" 
 // Rain keeps a film of water of `depth` on a shelf, and spills from it to a lake `drop` below.
 fn expect_film(drop: F64, depth: F64, first_depth: F64) {
   bedrock = 10.0 + drop
-  var terrain = Terrain { bedrock: [0.0, bedrock], network: row([0.0; 2]) }
+  var terrain = Terrain { bedrock: [0.0, bedrock], network: line([0.0; 2], [1.0]) }
   terrain.hold_at([10.0, bedrock + depth])
   solved = with Ground = take terrain {
     run_with(
@@ -828,18 +837,9 @@ test "a mishap at any call leaves a report of the rounds that were checked" {
   })
 }
 
-// Joins each of the cells from `first` to `last` to the next, by a conductance of 100.
-fn chain(first: Size, last: Size) -> List<Link> {
-  List.filled_by(last - first, i => Link { from: first + i, to: first + i + 1, conductance: 100.0 })
-}
-
 // A well draws on a fixed cell. Apart from them lies a pond of two cells, which gains `gain`.
 fn run_well_and_pond(gain: F64, options: Options) -> Run {
-  network = Network {
-    sources: [0.0, 0.0, 0.0, -250.0, gain, 0.0],
-    links: chain(0, 3) + chain(4, 5),
-  }
-
+  network = line([0.0, 0.0, 0.0, -250.0]).beside(line([gain, 0.0]))
   run_from(network, [500.0, 500.0, 500.0, 500.0, 510.0, 510.0], first_fixed(6), options)
 }
 
@@ -950,7 +950,7 @@ test "ponds that together break a tolerance are cut off, whatever their signs" (
 }
 
 test "a pond within the tolerances does no harm if the iterations run out before it's found" {
-  var network = Network { sources: List.filled(42, 0.0), links: chain(0, 39) + chain(40, 41) }
+  var network = line([0.0; 40]).beside(line([0.0; 2]))
   network.sources[39] = -250.0
   network.sources[40] = 9e-4
   options = Options { ..Options.new(1e-3), reduction: 1e-8, max_iterations: each(35..50) }
@@ -959,20 +959,8 @@ test "a pond within the tolerances does no harm if the iterations run out before
   expect are_near(solved.levels[39..], [402.5, 500.0, 500.0], 0.05)
 }
 
-// A square of cells with no sources, each joined to its neighbors by a conductance of 100.
-fn square(side: Size) -> Network {
-  size = side * side
-  var links = List<Link>()
-  for to in 1..size {
-    if to % side > 0 { links.push(Link { from: to - 1, to, conductance: 100.0 }) }
-    if to >= side { links.push(Link { from: to - side, to, conductance: 100.0 }) }
-  }
-
-  Network { sources: List.filled(size, 0.0), links }
-}
-
 test "a closed basin with a well is cut off, though the iterations run out before they find it" {
-  var basin = square(10)
+  var basin = grid(10, 10, 100.0)
   basin.sources[0] = -100.0
   options = Options { ..Options.new(1e-3), max_iterations: 10 }
   report = run_from(basin, [500.0; 100], [CellState.wet; 100], options).report
@@ -999,7 +987,7 @@ test "a closed basin that can't balance is cut off, whatever the options" (trial
 // One or two joined cells start at 500, and each gets rain of 5. For a level of the first,
 // `outlet` gives what it loses, and its leakage.
 fn run_rainy_pocket(size: Size, options: Options, outlet: fn(F64) -> (F64, F64)) -> Run {
-  network = Network { sources: List.filled(size, 5.0), links: chain(0, size - 1) }
+  network = line(List.filled(size, 5.0))
   run_with(
     List.filled(size, 500.0),
     List.filled(size, CellState.wet),
@@ -1077,10 +1065,9 @@ fn Pace.options(self, max_rounds: Int) -> Options {
 fn run_basins(basins: [Basin], first_sill: Sill, other_sills: Sill, options: Options) -> Report {
   var network = Network { sources: [], links: [] }, firsts = List<Size>()
   for basin in basins {
-    first = network.sources.size
-    firsts.push(first)
-    network.links += chain(first, first + basin.size - 1)
-    network.sources += List.filled(basin.size - 1, 0.0) + [basin.sign() * F64(basin.rate)]
+    firsts.push(network.sources.size)
+    network =
+      network.beside(line(List.filled(basin.size - 1, 0.0) + [basin.sign() * F64(basin.rate)]))
   }
 
   run_with(
@@ -1141,7 +1128,7 @@ test "a basin that keeps drying and rewetting is given up on" (basin: Basin, pac
   inner = -2.0 * F64(basin.rate)
   sources =
     List.filled_by(basin.size, i => if 0 < i < basin.size - 1 { inner } else { inner / 2.0 })
-  network = Network { sources, links: chain(0, basin.size - 1) }
+  network = line(sources)
   report = run_with(
     List.filled(basin.size, 500.0),
     List.filled(basin.size, CellState.wet),
@@ -1170,7 +1157,7 @@ test "a pocket goes on filling while a cell elsewhere keeps flipping" {
 }
 
 test "a closed basin fills even if the iterations always run out before they find it" {
-  var basin = square(6)
+  var basin = grid(6, 6, 100.0)
   basin.sources[35] = 20.0
   spring_level = each(510.0, F64.infinity())
   solved = run_with(
@@ -1193,7 +1180,7 @@ test "a closed basin fills even if the iterations always run out before they fin
 }
 
 test "a pocket that no step has found is cut off, if it's draining at full pace at max_rounds" {
-  var network = Network { sources: List.filled(22, 0.0), links: chain(0, 1) + chain(2, 21) }
+  var network = line([0.0; 2]).beside(line([0.0; 20]))
   network.sources[21] = -500.0
   options = Options { ..paced, max_iterations: 5, max_rounds: 50 }
   report = run_from(network, [500.0; 22], first_fixed(22), options).report
@@ -1201,7 +1188,7 @@ test "a pocket that no step has found is cut off, if it's draining at full pace 
 }
 
 test "a pond whose gain is mere rounding isn't blamed when max_change uses up the rounds" {
-  network = Network { sources: [0.0, 1e6, 0.1, 0.2, -0.3], links: chain(0, 1) + chain(2, 4) }
+  network = line([0.0, 1e6]).beside(line([0.1, 0.2, -0.3]))
   options = Options { ..paced, cell_tolerance: 0.0, max_rounds: 5 }
   expect run_from(network, [500.0; 5], first_fixed(5), options).report.outcome
     == :failed(:out_of_rounds)

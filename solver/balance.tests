@@ -12,8 +12,9 @@ fn unlinked(sources: [F64], state: CellState = :wet) -> Snapshot {
 }
 
 test "levels that carry each source to the fixed cell balance" {
-  balance =
-    measure(networks.row([9.0, 3.0, -1.0]).snapshot([10.0, 12.0, 11.0], [:fixed, :wet, :wet]))
+  balance = measure(
+    networks.line([9.0, 3.0, -1.0], [1.0]).snapshot([10.0, 12.0, 11.0], [:fixed, :wet, :wet])
+  )
   expect balance == Balance { budget: Budget { added: 3.0, removed: 1.0, from_fixed: -2.0 } }
   expect balance.is_acceptable(strict)
 }

@@ -1,4 +1,4 @@
-import ./networks { Network, are_near, first_fixed, row, tangle }
+import ./networks { Network, are_near, first_fixed, line, tangle }
 
 // The levels start at 0, so the changes are the new levels.
 fn equations_of(network: Network) -> Equations {
@@ -39,7 +39,7 @@ test "it agrees with elimination" (size: SmallSize, seed: u32) {
 
 test "a row takes an iteration for each wet cell, wherever its last block ends" {
   size = each(2, block_size - 1, block_size, block_size + 1, 2 * block_size + 3)
-  solution = solve_network(row(List.filled(size - 1, 0.0) + [1.0]), target: 1e-9)
+  solution = solve_network(line(List.filled(size - 1, 0.0) + [1.0], [1.0]), target: 1e-9)
   expect solution.iterations == size - 1
   expect are_near(solution.changes, List.filled_by(size, i => F64(i)), 1e-8)
 }
@@ -54,26 +54,26 @@ test "it stops at the first iteration that meets the target, or at the limit" {
 }
 
 test "nothing moves if nothing is out of balance" {
-  expect solve_network(row([0.0; 3]))
+  expect solve_network(line([0.0; 3], [1.0]))
     == Solution { changes: [0.0, 0.0, 0.0], iterations: 0, reduction: 0.0 }
 }
 
 test "a pocket with rain and no outlet is named" {
-  var network = row([1.0; 40])
+  var network = line([1.0; 40], [1.0])
   network.links[29].conductance = 0.0
   expect answer_for(network) is :drifts(drift) and drift.cell is 30..=39
 }
 
 test "a pocket behind a tight fault isn't taken for one with no outlet" {
-  var network = row([1e-9; 40])
+  var network = line([1e-9; 40], [1.0])
   network.links[29].conductance = 1e-9
   expect solve_network(network, target: 1e-6).changes[39].is_near(10.0, 1e-4)
 }
 
 test "a negative conductance is found" {
-  var network = row([1.0; 40])
+  var network = line([1.0; 40], [1.0])
   network.links[38].conductance = -0.2
-  equations = equations_of(row([1.0; 40]))
+  equations = equations_of(line([1.0; 40], [1.0]))
   expect solve_by_diagonal(
     equations,
     1e-9,
@@ -83,12 +83,12 @@ test "a negative conductance is found" {
 }
 
 test "a stop, a bad flow and an overflow are told apart" {
-  equations = equations_of(row([1.0; 4]))
+  equations = equations_of(line([1.0; 4], [1.0]))
   expect solve_by_diagonal(equations, 0.1, 9, (_, edit _outflows) => false) fails :stopped
   expect solve_by_diagonal(equations, 0.1, 9, (_, edit outflows) => {
     outflows[2] = F64.nan()
     true
   }) fails :bad_flow(2)
 
-  expect solve_network(row([1e200; 4])) fails :overflow
+  expect solve_network(line([1e200; 4], [1.0])) fails :overflow
 }

@@ -21,7 +21,7 @@ fn observe_one(state: CellState, change: fn(edit Cell)) -> (F64, CellState, Snap
 }
 
 test "a snapshot has the model's equations and flows" {
-  snapshot = networks.row([0.0, 2.0, -1.0]).snapshot([10.0, 7.0, 6.0], [:fixed, :wet, :wet])
+  snapshot = networks.line([0.0, 2.0, -1.0], [1.0]).snapshot([10.0, 7.0, 6.0], [:fixed, :wet, :wet])
   expect snapshot.cells[1] == Cell { level: 7.0, state: :wet, source: 2.0, conductance: 2.0 }
   expect snapshot.outflows == [3.0, -2.0, -1.0]
   expect snapshot.flipped.is_empty()
@@ -66,6 +66,6 @@ test "a cell with a bad number is named" {
 }
 
 test "a cell whose flow overflows is named" {
-  expect networks.row([0.0; 3])
+  expect networks.line([0.0; 3], [1.0])
     .snapshot([1e308, 1e308, -1e308], [:wet, :wet, :wet]) fails :bad_flow(1)
 }

@@ -10,10 +10,38 @@ pub data River { cell: Size, stage: F64, conductance: F64 }
 // A confined aquifer, whose conductances don't depend on its levels.
 pub data Network { sources: List<F64>, links: List<Link>, rivers: List<River> = [] }
 
-// A row of cells, each joined to the next by a conductance of 1.
-pub fn row(sources: [F64]) -> Network {
-  links = List.filled_by(sources.size - 1, i => Link { from: i, to: i + 1, conductance: 1.0 })
-  Network { sources, links }
+// Cells in a line, joined by the conductances in order. The last of those repeats, and 0 is no
+// link.
+pub fn line(sources: [F64], conductances: [F64] = [100.0]) -> Network {
+  links = List.filled_by(sources.size - 1, i => Link {
+    from: i,
+    to: i + 1,
+    conductance: conductances[min(i, conductances.size - 1)],
+  })
+
+  Network { sources, links: links.filter(link => link.conductance != 0.0) }
+}
+
+// Cells numbered by rows, with no sources, each joined to its neighbors by the conductance.
+pub fn grid(width: Size, height: Size, conductance: F64) -> Network {
+  var links = List<Link>()
+  for to in 1..width * height {
+    if to % width > 0 { links.push(Link { from: to - 1, to, conductance }) }
+    if to >= width { links.push(Link { from: to - width, to, conductance }) }
+  }
+
+  Network { sources: List.filled(width * height, 0.0), links }
+}
+
+// Adds the other's cells after these, with no link between the two.
+pub fn Network.beside(self, other: Network) -> Network {
+  first = @sources.size
+  Network {
+    sources: @sources + other.sources,
+    links: @links
+      + other.links.map(link => Link { ..link, from: first + link.from, to: first + link.to }),
+    rivers: @rivers + other.rivers.map(river => River { ..river, cell: first + river.cell }),
+  }
 }
 
 pub fn Network.update(self, edit cells: [Cell]) -> Bool {
@@ -115,6 +143,10 @@ pub fn Network.pockets(self) -> List<List<Size>> {
 // The first cell is fixed, and the others are wet.
 pub fn first_fixed(size: Size) -> List<CellState> {
   List.filled_by(size, i => if i == 0 { CellState.fixed } else { CellState.wet })
+}
+
+pub fn first_column_fixed(width: Size, height: Size) -> List<CellState> {
+  List.filled_by(width * height, i => if i % width == 0 { CellState.fixed } else { CellState.wet })
 }
 
 // The plain version of a solve, which builds the matrix and eliminates it.

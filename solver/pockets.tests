@@ -1,5 +1,5 @@
 import random
-import ./networks { Link, Network, River, first_fixed, row }
+import ./networks { Link, Network, River, first_fixed, line }
 
 // Returns the network's gains, and how many calls of `apply` it took to find them.
 fn gains_of(network: Network) -> (Gains, Int) {
@@ -42,14 +42,14 @@ test "it finds the pockets that following the links does" (size: SmallSize, seed
 }
 
 test "a thousand ponds take hardly more calls than one" {
-  var network = row(List.filled_by(2001, i => if i % 4 < 2 { 1.0 } else { 0.0 }))
+  var network = line(List.filled_by(2001, i => if i % 4 < 2 { 1.0 } else { 0.0 }), [1.0])
   network.links.retain(link => link.from % 2 == 1)
   (gains, calls) = gains_of(network)
   expect gains.total == 1000.0 and calls < 30
 }
 
 test "a link is an outlet unless it's lost in rounding" {
-  var network = row([0.0, 0.0, 1.0])
+  var network = line([0.0, 0.0, 1.0], [1.0])
   (conductance, total) = each((1e-12, 0.0), (1e-30, 1.0))
   network.links[0].conductance = conductance
   expect gains_of(network).0.total == total

@@ -2,7 +2,7 @@
 
 import random
 import ./model { Cell }
-import ./networks { Link, Network, River }
+import ./networks { Network, River, grid }
 
 // A cell dries at its bedrock, which stops its source. It rewets when a neighbor's water is more
 // than `rewet_depth` above that.
@@ -16,24 +16,15 @@ pub data Terrain {
 
 // A grid with no sources. Its bedrock is from 0 to 5, apart from some hills of 15 to 20.
 pub fn hills(width: Size, height: Size, seed: Int) -> Terrain {
-  size = width * height
-  var rng = random.new(seed), links = List<Link>()
-  for to in 1..size {
-    if to % width > 0 {
-      links.push(Link { from: to - 1, to, conductance: rng.normal().exp() })
-    }
+  var rng = random.new(seed), network = grid(width, height, 1.0)
+  for edit link in network.links { link.conductance = rng.normal().exp() }
 
-    if to >= width {
-      links.push(Link { from: to - width, to, conductance: rng.normal().exp() })
-    }
-  }
-
-  var bedrock = List.filled_by(size, _ => 5.0 * rng.float())
+  var bedrock = List.filled_by(width * height, _ => 5.0 * rng.float())
   for edit top in bedrock[1..] {
     if rng.chance(0.25) { top += 15.0 }
   }
 
-  Terrain { bedrock, network: Network { sources: List.filled(size, 0.0), links } }
+  Terrain { bedrock, network }
 }
 
 // The same, with rain, wells that may take more than can reach them, and a few rivers.

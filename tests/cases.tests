@@ -2,13 +2,13 @@
 
 import ../solver/balance { Budget }
 import ../solver/model { Cell, CellState }
-import ../solver/networks { Network, first_fixed }
+import ../solver/networks { Network, first_fixed, line }
 import ../solver/options { Options }
 import ../solver/problem { Problem }
 import ../solver/terrains { Ground, Terrain }
 import ../solver/transcripts { Run }
 import ../solver/wells { Well }
-import ./runs { expect_solved, layers, run_audited, run_by, run_ground, usual, well }
+import ./runs { expect_solved, run_audited, run_by, run_ground, usual, well }
 
 // `adjust` adds what the network leaves out, such as a spring.
 fn run_adjusted(
@@ -59,7 +59,7 @@ test "bad arguments are named in order" {
 }
 
 test "a source in a fixed cell is left out of the budget" {
-  network = layers([100.0, 100.0], [999.0, -50.0, 0.0])
+  network = line([999.0, -50.0, 0.0])
   solved = run_by(:by_diagonal, network, [500.0, 500.0, 490.0], [:fixed, :wet, :fixed], [], usual)
   expect_solved(solved, [], [500.0, 494.75, 490.0])
   expect solved.report.history.last()?.balance.budget
@@ -68,7 +68,7 @@ test "a source in a fixed cell is left out of the budget" {
 
 test "a river gives no more once the water is below its bed" {
   (pumped, level) = each((55.0, 499.5), (250.0, 485.0))
-  network = layers([10.0], [0.0, -pumped])
+  network = line([0.0, -pumped], [10.0])
   solved = run_adjusted(network, [500.0; 2], first_fixed(2), [], usual, (edit cells) => {
     cells[1].source += 100.0 * (500.0 - max(cells[1].level, 499.0))
     if cells[1].level > 499.0 { cells[1].leakage = 100.0 }
@@ -78,7 +78,7 @@ test "a river gives no more once the water is below its bed" {
 }
 
 test "a well is cut back as storage runs down" {
-  (network, wells) = (layers([100.0], [0.0; 2]), [well(1, 800.0, 493.5)])
+  (network, wells) = (line([0.0; 2]), [well(1, 800.0, 493.5)])
   var start: List<F64> = [500.0, 500.0]
   for (level, amount) in [(496.0, 800.0), (494.0, 800.0), (493.5, 700.0)] {
     solved = run_adjusted(network, start, first_fixed(2), wells, usual, (edit cells) => {
@@ -96,7 +96,7 @@ test "a well is cut back as storage runs down" {
 fn run_sill(options: Options) -> Run {
   terrain = Terrain {
     bedrock: [480.0, 502.0, 499.0],
-    network: layers([10.0, 10.0], [0.0, 0.0, 5.0]),
+    network: line([0.0, 0.0, 5.0], [10.0, 10.0]),
     rewet_depth: 0.5,
   }
 
@@ -111,8 +111,7 @@ test "a step dries a sill, unless max_change holds it back" {
 }
 
 fn run_three_ponds(options: Options) -> Run {
-  var network = layers([100.0; 5], [5.0, 0.0, 0.5, 0.0, 0.05, 0.0])
-  network.links.retain(link => link.from % 2 == 0)
+  network = line([5.0, 0.0]).beside(line([0.5, 0.0])).beside(line([0.05, 0.0]))
   run_adjusted(network, [500.0; 6], [CellState.wet; 6], [], options, (edit cells) => {
     for first in [0, 2, 4] {
       edit cell = cells[first]
@@ -134,7 +133,7 @@ test "slow pockets wait for fast ones, and so need more rounds" {
 
 fn run_lone_cell(max_change: F64) -> Run {
   options = Options { ..usual, max_change }
-  run_adjusted(layers([], [5.0]), [501.0], [:wet], [], options, (edit cells) => {
+  run_adjusted(line([5.0]), [501.0], [:wet], [], options, (edit cells) => {
     cells[0].source -= 10.0 * (cells[0].level - 478.0).clamp(0.0, 2.0)
     if 478.0 < cells[0].level < 480.0 { cells[0].leakage = 10.0 }
   })

@@ -3,13 +3,11 @@
 
 import random
 import ../solver/model { CellState, Preconditioning }
-import ../solver/networks { Link, Network, are_near, first_fixed }
+import ../solver/networks { Network, are_near, first_column_fixed, first_fixed, grid, line }
 import ../solver/options { Options }
 import ../solver/transcripts { Run }
 import ../solver/wells { Well }
-import ./runs {
-  Trial, expect_solved, first_column_fixed, grid, layers, pick, run, run_by, usual, well,
-}
+import ./runs { Trial, expect_solved, pick, run, run_by, usual, well }
 
 const clay = 0.0001
 
@@ -23,7 +21,7 @@ fn run_line(network: Network, wells: [Well], options: Options) -> Run {
 }
 
 test "two wells behind clay share the rain at their lowest level" {
-  network = layers([0.01, 500.0, 0.01, 500.0, 500.0], [0.0, 0.0, 0.0, 50.0, 5.0, 0.0])
+  network = line([0.0, 0.0, 0.0, 50.0, 5.0, 0.0], [0.01, 500.0, 0.01, 500.0, 500.0])
   solved = run_line(network, [well(3, 1000.0, 490.0), well(4, 10.0, 490.0)], defaults())
   expect solved.report.outcome == :converged and are_near(solved.report.yields, [50.05, 5.0], 0.005)
   expect are_near(solved.levels[1..3], [495.0; 2], 0.1)
@@ -31,16 +29,16 @@ test "two wells behind clay share the rain at their lowest level" {
 }
 
 test "a well behind clay drains its sand, and the sand beyond" {
-  network = layers([clay, 100.0, 100.0, clay, 100.0], [0.0; 6])
+  network = line([0.0; 6], [clay, 100.0, 100.0, clay, 100.0])
   wells = [well(3, 100.0, 495.0), well(4, 250.0, 499.0)]
   solved = run_line(network, wells, Options { ..usual, level_tolerance: 0.001 })
   expect_solved(solved, [0.0005, 0.0], [500.0, 495.0, 495.0, 495.0, 495.0, 495.0])
 }
 
 test "loose steps that each leave most of the imbalance don't crawl to a stall" {
-  network = layers(
-    [0.01, 0.01, 500.0, 1.0, 100.0, 0.01, 0.01, clay, clay, 100.0],
+  network = line(
     [0.0, 0.0, 0.0, 0.0, 50.0, 0.0, 0.0, 0.002, 50.0, 0.0, 0.0],
+    [0.01, 0.01, 500.0, 1.0, 100.0, 0.01, 0.01, clay, clay, 100.0],
   )
   wells = [
     well(1, 10.0, 470.0),
@@ -97,7 +95,7 @@ test "any line of sand and clay with wells is solved at the default options" (se
   for _ in 0..20 {
     links = List.filled_by(3 + rng.below(8), _ => pick(edit rng, [clay, 0.01, 100.0, 500.0]))
     size = links.size + 1
-    var network = layers(links, List.filled(size, 0.0))
+    var network = line(List.filled(size, 0.0), links)
     wells = draw_pumping(edit rng, edit network, first_fixed(size))
     levels = List.filled(size, 500.0)
     solved = run_by(preconditioning, network, levels, first_fixed(size), wells, options)

@@ -3,12 +3,12 @@
 
 import random
 import ../solver/model { Preconditioning }
-import ../solver/networks { Link, Network, first_fixed }
+import ../solver/networks { Link, Network, first_fixed, line }
 import ../solver/options { Options }
 import ../solver/terrains { Ground, Terrain, hills }
 import ../solver/transcripts { Run }
 import ../solver/wells { Well }
-import ./runs { Trial, expect_solved, layers, pick, run_ground, usual, well }
+import ./runs { Trial, expect_solved, pick, run_ground, usual, well }
 
 // All the bedrock is at 480, and a dry cell may or may not rewet.
 fn flat_ground(network: Network) -> Terrain {
@@ -39,14 +39,14 @@ test "a well that has to stop a meter above the bedrock doesn't dry its cell" {
     (-5.0, [500.0, 499.669, 483.101, 481.0], 325.87),
   )
 
-  terrain = flat_ground(layers([50.0, 1.0, 50.0], [0.0, source, 0.0, 0.0]))
+  terrain = flat_ground(line([0.0, source, 0.0, 0.0], [50.0, 1.0, 50.0]))
   solved = run_terrain(terrain, [well(2, 10.0, 490.0), well(3, 5000.0, 481.0)])
   expect_solved(solved, [0.0, amount], levels)
   expect solved.levels[3] == 481.0 and solved.states == first_fixed(4)
 }
 
 test "a well doesn't dry a cell beyond it" {
-  terrain = flat_ground(layers([10.0, 10.0, 1.0], [0.0, 5.0, 0.0, 0.0]))
+  terrain = flat_ground(line([0.0, 5.0, 0.0, 0.0], [10.0, 10.0, 1.0]))
   solved = run_terrain(terrain, [well(1, 5000.0, 482.0)])
   expect_solved(solved, [3605.0], [500.0, 482.0, 482.0, 482.0])
   expect solved.states == first_fixed(4)

@@ -3,13 +3,11 @@
 
 import random
 import ../solver/model { Cell, CellState }
-import ../solver/networks { Network, first_fixed }
+import ../solver/networks { Network, first_column_fixed, first_fixed, grid, line }
 import ../solver/options { Options }
 import ../solver/transcripts { Run }
 import ../solver/wells { Well }
-import ./runs {
-  Trial, draw_wells, expect_solved, first_column_fixed, grid, layers, pick, run_audited, usual,
-}
+import ./runs { Trial, draw_wells, expect_solved, pick, run_audited, usual }
 
 const watchful = Options { ..usual, level_tolerance: 0.001 }
 
@@ -44,7 +42,7 @@ fn Basin.run(self, options: Options = usual, wells: [Well] = [], start: F64 = 50
 
 test "one cell finds the level at which its evaporation fades" {
   basin = Basin {
-    network: layers([10.0], [0.0; 2]),
+    network: line([0.0; 2], [10.0]),
     pans: [Pan { cell: 1, rate: 100.0 }],
     states: first_fixed(2),
   }
@@ -192,7 +190,7 @@ test "a closed basin that has to drain to a ramp it has never met needs max_chan
 
 test "so do two cells that start far above their ramp" {
   basin = Basin {
-    network: layers([100.0], [5.0; 2]),
+    network: line([5.0; 2]),
     pans: [Pan { cell: 0, rate: 20.0, top: 480.0, bottom: 478.0 }],
     states: [:wet, :wet],
   }
@@ -223,7 +221,7 @@ test "a salt flat that needs more rounds than it's given runs out of them" {
 
 test "a flow that jumps is still a stall" {
   basin = Basin {
-    network: layers([10.0], [0.0; 2]),
+    network: line([0.0; 2], [10.0]),
     pans: [Pan { cell: 1, rate: 100.0, top: 495.0 + 6e-14 }],
     states: first_fixed(2),
   }

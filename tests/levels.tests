@@ -3,12 +3,12 @@
 import random
 import ../aquifer
 import ../solver/model { CellState, Preconditioning }
-import ../solver/networks { Link, Network, are_near, first_fixed }
+import ../solver/networks { Link, Network, are_near, first_fixed, line }
 import ../solver/options { Options }
 import ../solver/terrains { hills }
 import ../solver/transcripts { Run }
 import ../solver/wells { Well }
-import ./runs { Trial, draw_wells, expect_solved, layers, line, pick, run, run_audited, well }
+import ./runs { Trial, draw_wells, expect_solved, pick, run, run_audited, well }
 
 const watchful = Options { ..Options.new(0.01), level_tolerance: 0.001 }
 const clay = 0.0001
@@ -21,11 +21,10 @@ fn run_level(network: Network, wells: [Well], options: Options = watchful) -> Ru
 
 // Ten cells of sand, and then ten of clay. Cell 5 has the source.
 fn clay_line(source: F64) -> Network {
-  layers(List.filled(9, 500.0) + List.filled(10, clay), List.filled_by(20, i => if i == 5 {
-    source
-  } else {
-    0.0
-  }))
+  line(
+    List.filled_by(20, i => if i == 5 { source } else { 0.0 }),
+    List.filled(9, 500.0) + List.filled(10, clay),
+  )
 }
 
 const clay_line_levels: List<F64> = [500.0, 496.0, 492.0, 488.0, 484.0] + List.filled(15, 480.0)
@@ -53,7 +52,7 @@ test "it does so with damped or limited steps, and with a well" {
 }
 
 test "rain on clay beside a well that's cut back finds its level" {
-  network = layers([100.0, 100.0, 100.0, clay], [0.0, 0.0, 0.0, 0.0, 0.002])
+  network = line([0.0, 0.0, 0.0, 0.0, 0.002], [100.0, 100.0, 100.0, clay])
   solved = run_level(network, [well(3, 250.0, 494.0)])
   expect_solved(solved, [200.0], [500.0, 498.0, 496.0, 494.0, 514.0])
   expect solved.levels[3] == 494.0
@@ -79,7 +78,7 @@ test "a step of exactly the tolerance is small enough" {
 }
 
 test "a step counts for what it asked, and not for what max_change left of it" {
-  network = layers([clay], [0.0, -0.012])
+  network = line([0.0, -0.012], [clay])
   options = Options { ..watchful, level_tolerance: 1.0, max_change: 0.5 }
   expect run_level(network, [], Options { ..options, max_rounds: 100 }).report.outcome
     == :failed(:still_moving(1))
@@ -98,7 +97,7 @@ test "the cell that was asked to move furthest is named, the first of any that t
 
 // Rain in the sand at the far end has to cross two links of clay. Cell 1 has the source.
 fn clay_band(source: F64) -> Network {
-  layers([500.0, clay, clay, 500.0], [0.0, source, 0.0, 0.0, 0.002])
+  line([0.0, source, 0.0, 0.0, 0.002], [500.0, clay, clay, 500.0])
 }
 
 const clay_band_levels: List<F64> = [500.0, 500.0, 520.0, 540.0, 540.0]
@@ -142,7 +141,7 @@ test "a start isn't a success if the model's last word on it doesn't balance" {
 }
 
 test "a start from the last answer follows a change in the rain" {
-  var network = layers([100.0, 100.0, 100.0, clay], [0.0, 0.0, 0.0, -250.0, 0.002])
+  var network = line([0.0, 0.0, 0.0, -250.0, 0.002], [100.0, 100.0, 100.0, clay])
   first = run_level(network, [])
   expect_solved(first, [], [500.0, 497.5, 495.0, 492.5, 512.5])
 
@@ -181,7 +180,7 @@ test "a fine reduction is followed even once the flows are within the tolerances
 }
 
 test "a round that balances as a cell flips still takes its step" {
-  network = layers([clay], [0.0, -0.002])
+  network = line([0.0, -0.002], [clay])
   solved = run_audited(
     [500.0; 2],
     [:fixed, :dry],
@@ -257,14 +256,14 @@ test "a pocket that's on its way to its well at max_rounds still only needs more
 
 test "it's no stall while damped steps in clay shrink, though the imbalance stands still" {
   // A trickle in the last cell, which is dry, is within the tolerances and dwarfs the clay's flow.
-  network = layers([100.0, 1e-9], [0.0, -0.02, -2e-8, 0.005])
+  network = line([0.0, -0.02, -2e-8, 0.005], [100.0, 1e-9, 0.0])
   options = Options { ..watchful, max_damping: 0.25, reduction: 1e-12 }
   solved = run(network, [500.0; 4], [:fixed, :wet, :wet, :dry], [], options)
   expect_solved(solved, [], [500.0, 500.0, 480.0, 500.0])
 }
 
 test "a level that swings for ever within the flows' tolerances is given up on early" {
-  network = layers([100.0, clay], [0.0, -250.0, 0.0])
+  network = line([0.0, -250.0, 0.0], [100.0, clay])
   swung = run_audited(
     [500.0; 3],
     first_fixed(3),
@@ -284,11 +283,7 @@ test "a level that swings for ever within the flows' tolerances is given up on e
 
 // A pump draws on a fixed cell. Apart from them lies a pond of two cells, joined by `conductance`.
 fn run_beside_pond(conductance: F64, gain: F64, wells: [Well], options: Options) -> Run {
-  links: List<Link> = [
-    Link { from: 0, to: 1, conductance: 100.0 },
-    Link { from: 2, to: 3, conductance },
-  ]
-  run_level(Network { sources: [0.0, -250.0, gain, 0.0], links }, wells, options)
+  run_level(line([0.0, -250.0]).beside(line([gain, 0.0], [conductance])), wells, options)
 }
 
 test "a pond within the tolerances comes to rest, even in clay and with a well" {

@@ -4,7 +4,7 @@
 import random
 import ../aquifer
 import ../solver/model { Apply, CellState, Precondition, Preconditioning, Update }
-import ../solver/networks { Link, Network, are_near }
+import ../solver/networks { Network, are_near }
 import ../solver/options { Options }
 import ../solver/terrains { Ground }
 import ../solver/transcripts {
@@ -85,38 +85,6 @@ pub fn run_by(
       true
     },
   )
-}
-
-// Cells in a line, each joined to the next by a conductance of 100.
-pub fn line(sources: [F64]) -> Network {
-  links = List.filled_by(sources.size - 1, i => Link { from: i, to: i + 1, conductance: 100.0 })
-  Network { sources, links }
-}
-
-// Cells in a line, each joined to the next by one of the conductances.
-pub fn layers(conductances: [F64], sources: [F64]) -> Network {
-  links = List.filled_by(conductances.size, i => Link {
-    from: i,
-    to: i + 1,
-    conductance: conductances[i],
-  })
-
-  Network { sources, links }
-}
-
-// Cells numbered by rows, with no sources, each joined to its neighbors by the conductance.
-pub fn grid(width: Size, height: Size, conductance: F64) -> Network {
-  var links = List<Link>()
-  for to in 1..width * height {
-    if to % width > 0 { links.push(Link { from: to - 1, to, conductance }) }
-    if to >= width { links.push(Link { from: to - width, to, conductance }) }
-  }
-
-  Network { sources: List.filled(width * height, 0.0), links }
-}
-
-pub fn first_column_fixed(width: Size, height: Size) -> List<CellState> {
-  List.filled_by(width * height, i => if i % width == 0 { CellState.fixed } else { CellState.wet })
 }
 
 pub fn well(cell: Int, rate: F64, lowest_level: F64) -> Well { Well { cell, rate, lowest_level } }

@@ -3,14 +3,14 @@
 import random
 import ../aquifer
 import ../solver/model { CellState, Preconditioning }
-import ../solver/networks { Link, Network, River, are_near, first_fixed, tangle }
+import ../solver/networks { Link, Network, River, are_near, first_fixed, line, tangle }
 import ../solver/options { Options }
 import ../solver/report { Report }
 import ../solver/terrains { Ground, Terrain, farmland, hills }
 import ../solver/transcripts { Run }
 import ../solver/wells { Well }
 import ./runs {
-  Side, Trial, draw_wells, expect_solved, line, pick, run, run_audited, run_ground, usual, well,
+  Side, Trial, draw_wells, expect_solved, pick, run, run_audited, run_ground, usual, well,
 }
 
 // Four such cells start at 500, and the first is fixed.
@@ -121,10 +121,7 @@ test "a well that starts stopped or cut back pumps again when the water returns"
 fn run_shallows(wells: [Well], source: F64) -> Run {
   terrain = Terrain {
     bedrock: [490.0; 4],
-    network: Network {
-      sources: [0.0, 0.0, source, 0.0],
-      links: List.filled_by(2, i => Link { from: i, to: i + 1, conductance: 10.0 }),
-    },
+    network: line([0.0, 0.0, source, 0.0], [10.0, 10.0, 0.0]),
     rewet_depth: 0.5,
   }
 
@@ -275,22 +272,13 @@ test "a pocket that's still on its way to its well at max_rounds only needs more
 }
 
 test "a pond that's within the tolerances isn't filled to its well" {
-  network = line([0.0, -250.0, 5e-4, 0.0])
-  var links = copy network.links[..each(1, 3)]
-  links.retain(link => link.from != 1)
-  solved = run(
-    Network { ..network, links },
-    [500.0; 4],
-    first_fixed(4),
-    [well(2, 25.0, 900.0)],
-    each(usual, paced),
-  )
+  network = line([0.0, -250.0]).beside(line([5e-4, 0.0], [each(0.0, 100.0)]))
+  solved = run(network, [500.0; 4], first_fixed(4), [well(2, 25.0, 900.0)], each(usual, paced))
   expect_solved(solved, [0.0], [500.0, 497.5, 500.0, 500.0])
 }
 
 test "a pocket finds its well even if the iterations always run out before they find it" {
-  var network = line(List.filled(12, 1.0))
-  network.links.retain(link => link.from != 1)
+  network = line([1.0; 2]).beside(line([1.0; 10]))
   lowest = each(480.0, 520.0)
   options = Options { ..each(usual, paced), max_iterations: 5, max_rounds: 1000 }
   solved = run(network, [500.0; 12], first_fixed(12), [well(11, 25.0, lowest)], options)
@@ -392,8 +380,7 @@ test "a pocket that gains nothing ends at its deepest well, if its steps are exa
 }
 
 test "a pond within the tolerances isn't blamed while wells ask for more than can be added up" {
-  var network = line([0.0, 0.0, 0.0, 5e-4, 0.0])
-  network.links.retain(link => link.from != 2)
+  network = line([0.0; 3]).beside(line([5e-4, 0.0]))
   wells = [well(1, F64.max_value(), 498.0), well(2, F64.max_value(), 497.0)]
   solved =
     run(network, [500.0; 5], first_fixed(5), wells, Options { ..usual, budget_tolerance: 0.0 })
