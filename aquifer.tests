@@ -2,74 +2,12 @@ import random
 import ./solver/balance { Budget }
 import ./solver/model { Cell, Preconditioning }
 import ./solver/networks { Link, Network, River, are_near, first_fixed, grid, line, tangle }
-import ./solver/strips { Grid, Strip }
+import ./solver/strips { Strip }
 import ./solver/terrains { Ground, Terrain, farmland, hills }
-import ./solver/transcripts {
-  Recorder, Run, Transcript, record_apply, record_precondition, record_update,
-}
-
-const tight = Options.new(1e-9)
-
-// Every test solves through this, which audits the solve against what the model really answered.
-fn run_audited(
-  take levels: List<F64>,
-  take states: List<CellState>,
-  options: Options,
-  update: Update,
-  apply: Apply,
-  preconditioning: Preconditioning,
-  precondition: Precondition,
-) -> Run {
-  var transcript = Transcript(levels, states, [])
-  report = with Recorder = edit transcript {
-    match preconditioning {
-      :by_diagonal => solve(
-        edit levels,
-        edit states,
-        options,
-        (edit cells) => record_update(edit cells, update),
-        (proposed, edit outflows) => record_apply(proposed, edit outflows, apply),
-      )
-      :by_model => solve_preconditioned(
-        edit levels,
-        edit states,
-        options,
-        (edit cells) => record_update(edit cells, update),
-        (proposed, edit outflows) => record_apply(proposed, edit outflows, apply),
-        (imbalances, edit changes) => record_precondition(imbalances, edit changes, precondition),
-      )
-    }
-  }
-
-  finished = Run { report, levels, states }
-  transcript.audit(finished, options)
-  finished
-}
-
-fn run_with(
-  levels: [F64],
-  states: [CellState],
-  options: Options,
-  update: Update,
-  apply: Apply,
-) -> Run {
-  run_audited(levels, states, options, update, apply, :by_diagonal, (_, edit _changes) => false)
-}
-
-fn run_from(network: Network, levels: [F64], states: [CellState], options: Options = tight) -> Run {
-  run_with(
-    levels,
-    states,
-    options,
-    (edit cells) => network.update(edit cells),
-    (proposed, edit outflows) => network.apply(proposed, edit outflows),
-  )
-}
-
-// Starts from levels of 0, with the first cell fixed.
-fn run(network: Network, options: Options = tight) -> Run {
-  size = network.sources.size
-  run_from(network, List.filled(size, 0.0), first_fixed(size), options)
+import ./solver/transcripts { Run }
+import ./tests/runs {
+  Side, Trial, paced, run_adjusted, run_audited, run_from_zero, run_ground, run_plain, run_strip,
+  run_with, tight, usual,
 }
 
 data Start { level: i8, is_fixed: Bool }
@@ -79,13 +17,13 @@ test "it finds the levels that elimination does" (starts: Starts, seed: u32) {
   network = tangle(starts.size, seed)
   levels = starts.map(start => F64(start.level) / 3.0)
   states = starts.map(start => if start.is_fixed { CellState.fixed } else { CellState.wet })
-  solved = run_from(network, levels, states)
+  solved = run_plain(network, levels, states)
   expect solved.report.outcome == :converged
   expect are_near(solved.levels, network.exact_levels(levels, states), 1e-6)
 }
 
 test "the history runs from the starting levels to the final check" {
-  history = run(line([0.0, 0.0, -2.0], [1.0])).report.history
+  history = run_from_zero(line([0.0, 0.0, -2.0], [1.0])).report.history
   expect history.map(round => round.balance.worst_imbalance) == [2.0, 0.0]
   expect history.map(round => round.balance.budget.from_fixed) == [0.0, 2.0]
   expect history.map(round => (round.step.iterations, round.step.largest_change))
@@ -94,7 +32,7 @@ test "the history runs from the starting levels to the final check" {
 
 test "a fixed level keeps its very bits" {
   level = each(-0.0, 5e-324, 0.1, -430.5)
-  expect run_from(line([1.0; 3], [1.0]), [level, 0.0, 0.0], first_fixed(3)).report.outcome
+  expect run_plain(line([1.0; 3], [1.0]), [level, 0.0, 0.0], first_fixed(3)).report.outcome
     == :converged
 }
 
@@ -104,15 +42,15 @@ test "a river can stand in for a fixed cell" {
     rivers: [River { cell: 0, stage: 500.0, conductance: 2.0 }],
   }
 
-  expect are_near(run_from(network, [0.0, 0.0], [:wet, :wet]).levels, [501.5, 504.5], 1e-8)
+  expect are_near(run_plain(network, [0.0, 0.0], [:wet, :wet]).levels, [501.5, 504.5], 1e-8)
 }
 
 test "an empty grid balances" {
-  expect run(Network { sources: [], links: [] }).report.outcome == :converged
+  expect run_from_zero(Network { sources: [], links: [] }).report.outcome == :converged
 }
 
 test "with one round it only checks, and reports the worst cells" {
-  report = run(line([9.0, 1.0, -3.0, 2.0], [1.0]), Options {
+  report = run_from_zero(line([9.0, 1.0, -3.0, 2.0], [1.0]), Options {
     ..tight,
     max_rounds: 1,
     worst_count: 2,
@@ -124,9 +62,10 @@ test "with one round it only checks, and reports the worst cells" {
 
 test "the last round that's allowed can still succeed" {
   network = tangle(40, 1)
-  rounds = run(network).report.history.size
-  expect run(network, Options { ..tight, max_rounds: rounds }).report.outcome == :converged
-  expect run(network, Options { ..tight, max_rounds: rounds - 1 }).report.outcome
+  rounds = run_from_zero(network).report.history.size
+  expect run_from_zero(network, Options { ..tight, max_rounds: rounds }).report.outcome
+    == :converged
+  expect run_from_zero(network, Options { ..tight, max_rounds: rounds - 1 }).report.outcome
     == :failed(:out_of_rounds)
 }
 
@@ -163,27 +102,11 @@ test "the model can stop the solve at any call" {
 
 test "bad arguments are reported" {
   network = line([0.0; 2], [1.0])
-  expect run_from(network, [0.0, 0.0], [:wet]).report.outcome == :failed(:wrong_size)
-  expect run_from(network, [0.0, F64.nan()], first_fixed(2)).report.outcome
+  expect run_plain(network, [0.0, 0.0], [:wet]).report.outcome == :failed(:wrong_size)
+  expect run_plain(network, [0.0, F64.nan()], first_fixed(2)).report.outcome
     == :failed(:bad_level(1))
-  expect run(network, Options.new(-1.0)).report.outcome == :failed(:bad_option("cell_tolerance"))
-}
-
-fn run_strip(
-  take strip: Strip,
-  levels: [F64],
-  states: [CellState],
-  options: Options = tight,
-) -> Run {
-  with Grid = take strip {
-    run_with(
-      levels,
-      states,
-      options,
-      (edit cells) => Grid.update(edit cells),
-      (proposed, edit outflows) => Grid.apply(proposed, edit outflows),
-    )
-  }
+  expect run_from_zero(network, Options.new(-1.0)).report.outcome
+    == :failed(:bad_option("cell_tolerance"))
 }
 
 test "rain on an unconfined strip makes Dupuit's mound" {
@@ -205,7 +128,7 @@ test "damping settles a level that would swing for thousands of steps" {
 }
 
 test "no step moves a level further than max_change" {
-  solved = run(line([0.0, 10.0], [1.0]), Options { ..tight, max_change: 0.25 })
+  solved = run_from_zero(line([0.0, 10.0], [1.0]), Options { ..tight, max_change: 0.25 })
   expect solved.report.outcome == :converged
   left = solved.report.history.map(round => round.balance.worst_imbalance)
   expect are_near(left, List.filled_by(41, i => 10.0 - 0.25 * F64(i)), 1e-9)
@@ -243,8 +166,8 @@ test "a mound that max_change builds slowly isn't taken for a stall" {
 
 test "a well's cone that spreads a few cells in each round isn't taken for a stall" {
   network = line(List.filled(99, 0.0) + [-10.0], [1.0])
-  options = Options { ..Options.new(1e-3), max_iterations: 10, max_rounds: 2000 }
-  expect run(network, options).report.outcome == :converged
+  options = Options { ..usual, max_iterations: 10, max_rounds: 2000 }
+  expect run_from_zero(network, options).report.outcome == :converged
 }
 
 test "a well that dries its cell each time it's rewetted is named" {
@@ -286,23 +209,27 @@ test "a cell is named from its flip_limit on, even if it settles" {
 }
 
 test "a tolerance that rounding can't meet is a stall" {
-  report = run(tangle(30, each(1..6)), Options { ..Options.new(0.0), budget_tolerance: 0.0 }).report
+  report = run_from_zero(tangle(30, each(1..6)), Options {
+    ..Options.new(0.0),
+    budget_tolerance: 0.0,
+  }).report
+
   expect report.outcome == :failed(:stalled) and report.history.size < 50
 }
 
 test "a dry cell that the model hasn't shut off is named" {
-  report = run_from(line([0.0, 1.0, 0.0], [1.0]), [0.0; 3], [:fixed, :wet, :dry]).report
+  report = run_plain(line([0.0, 1.0, 0.0], [1.0]), [0.0; 3], [:fixed, :wet, :dry]).report
   expect report.outcome == :failed(:flow_in_dry_cell(2)) and report.worst_cells[0].cell == 2
 }
 
 test "rain on cells with no neighbors is named, whichever tolerance it breaks" {
   sources = each([0.0, 1.0, -2.0, 1.0], [0.0, 7e-10, 9e-10, 8e-10])
-  expect run(Network { sources, links: [] }).report.outcome == :failed(:cut_off(2))
+  expect run_from_zero(Network { sources, links: [] }).report.outcome == :failed(:cut_off(2))
 }
 
 test "a pond with no sources just levels out" {
   expect are_near(
-    run_from(line([0.0; 2], [1.0]), [1.0, 3.0], [:wet, :wet]).levels,
+    run_plain(line([0.0; 2], [1.0]), [1.0, 3.0], [:wet, :wet]).levels,
     [2.0, 2.0],
     1e-9,
   )
@@ -329,13 +256,13 @@ fn run_pond(size: Size, seed: Int, rain: F64, stray: F64, options: Options) -> R
 }
 
 test "a still pond isn't blamed for a well that's left running in a dry cell" {
-  expect run_pond(5, 1, rain: 0.0, stray: -5.0, options: Options.new(1e-3)).report.outcome
+  expect run_pond(5, 1, rain: 0.0, stray: -5.0, options: usual).report.outcome
     == :failed(:flow_in_dry_cell(5))
 }
 
 test "a pond that needs no outlet never changes why a solve fails" (trial: Trial, rain: u8) {
   size = trial.width * trial.height
-  options = Options { ..Options.new(1e-3), reduction: trial.options().reduction }
+  options = Options { ..usual, reduction: trial.options().reduction }
   expect run_pond(size, trial.seed, F64(rain), 0.0, options).report.outcome == :converged
   expect run_pond(size, trial.seed, F64(rain), -5.0, options).report.outcome
     == :failed(:flow_in_dry_cell(size))
@@ -351,11 +278,7 @@ test "a pond that needs no outlet never changes why a solve fails" (trial: Trial
 
 test "a still pond isn't blamed when level_tolerance chases its rounding" (trial: Trial, rain: u8) {
   size = trial.width * trial.height
-  options = Options {
-    ..Options.new(1e-3),
-    reduction: trial.options().reduction,
-    level_tolerance: 1e-6,
-  }
+  options = Options { ..usual, reduction: trial.options().reduction, level_tolerance: 1e-6 }
 
   expect run_pond(size, trial.seed, F64(rain), 0.0, options).report.outcome == :converged
 
@@ -369,29 +292,29 @@ test "a still pond isn't blamed when level_tolerance chases its rounding" (trial
 test "a pond that gains a trickle is still cut off, high above the datum" (trial: Trial) {
   size = trial.width * trial.height
   pond = Network { ..tangle(size, trial.seed), sources: List.filled(size, 1e-8), rivers: [] }
-  expect run_from(pond, List.filled(size, 500.0), List.filled(size, CellState.wet)).report.outcome
+  expect run_plain(pond, List.filled(size, 500.0), List.filled(size, CellState.wet)).report.outcome
     is :failed(:cut_off(_))
 }
 
 test "a reduction that's finer than rounding still solves" {
   options = Options { ..tight, reduction: 1e-300 }
   network = tangle(12, each(0..10))
-  expect run(network, options).report.outcome == :converged
+  expect run_from_zero(network, options).report.outcome == :converged
 
   // No tolerance ends these iterations.
   exact = Options { ..options, cell_tolerance: 0.0 }
-  expect run(network, exact).report.outcome == :failed(:stalled)
+  expect run_from_zero(network, exact).report.outcome == :failed(:stalled)
 }
 
 test "a closed basin whose well takes just its rain isn't cut off by a fine reduction" {
   sources = [100.0] + List.filled(28, 0.0) + [-100.0]
   basin = Network { ..tangle(30, each(0..10)), sources, rivers: [] }
   options = Options { ..Options.new(1e-7), reduction: 1e-8 }
-  expect run_from(basin, [500.0; 30], [CellState.wet; 30], options).report.outcome == :converged
+  expect run_plain(basin, [500.0; 30], [CellState.wet; 30], options).report.outcome == :converged
 }
 
 test "a fine reduction is followed while the tolerances need it" {
-  history = run(tangle(100, 1), Options { ..tight, reduction: 1e-6 }).report.history
+  history = run_from_zero(tangle(100, 1), Options { ..tight, reduction: 1e-6 }).report.history
   expect history.size == 3
     and history[0].step.reduction <= 1e-6
     and history[1].step.reduction > 1e-6
@@ -443,6 +366,7 @@ fn run_preconditioned(precondition: Precondition) -> Run {
   run_audited(
     [0.0; 6],
     first_fixed(6),
+    none,
     tight,
     (edit cells) => network.update(edit cells),
     (proposed, edit outflows) => network.apply(proposed, edit outflows),
@@ -569,7 +493,7 @@ test "with max_change, pockets of any size fill and drain" (sizes: PocketSizes) 
 
 test "a lone cell that's within the tolerances stays where it is" {
   network = line([0.0, 9.0, 1e-10], [1.0, 0.0])
-  expect run(network, Options { ..tight, max_change: 3.0 }).levels == [0.0, 9.0, 0.0]
+  expect run_from_zero(network, Options { ..tight, max_change: 3.0 }).levels == [0.0, 9.0, 0.0]
 }
 
 test "a pocket isn't blamed if its spring has begun to run by the last round" {
@@ -587,59 +511,14 @@ test "a pocket isn't blamed if a wetting front has reached it by the last round"
   expect report.outcome == :failed(:out_of_rounds)
 }
 
-type Side = Int where 1 <= it <= 6
-
-// All that's drawn for one solve of a terrain.
-data Trial { width: Side, height: Side, seed: u32, preconditioning: Preconditioning }
-
-// The first cell is fixed at 10. The others are wet or dry at random, at levels below any hill.
-fn Trial.start(self) -> (List<F64>, List<CellState>) {
-  var rng = random.stream(@seed, 2), levels: List<F64> = [10.0], states: List<CellState> = [:fixed]
-  for _ in 1..@width * @height {
-    levels.push(14.0 * rng.float())
-    states.push(if rng.chance(0.3) { :dry } else { :wet })
-  }
-
-  (levels, states)
-}
-
-fn Trial.options(self) -> Options {
-  var rng = random.stream(@seed, 3)
-  Options {
-    cell_tolerance: pick(edit rng, [0.0, 1e-9, 1e-3, 1.0]),
-    budget_tolerance: pick(edit rng, [0.0, 1e-5, 1.0]),
-    budget_floor: pick(edit rng, [0.0, 1e-9, 1e-3, 1.0]),
-    max_rounds: pick(edit rng, [1, 5, 40, 100, 200, 200]),
-    max_iterations: pick(edit rng, [1, 5, Int.max_value()]),
-    reduction: pick(edit rng, [1e-300, 1e-8, 0.1, 0.9]),
-    max_damping: pick(edit rng, [0.3, 0.7, 1.0]),
-    max_change: pick(edit rng, [0.5, 3.0, F64.infinity()]),
-    patience: pick(edit rng, [2, 8, Int.max_value()]),
-    flip_limit: pick(edit rng, [2, 3, 4, Int.max_value()]),
-    symmetry_tolerance: pick(edit rng, [1e-9, 1e-6, F64.infinity()]),
-    worst_count: pick(edit rng, [0, 1, 10, Int.max_value()]),
-  }
-}
-
-fn pick<T: Copy>(edit rng: random.Rng, choices: [T]) -> T { choices[rng.below(choices.size)] }
-
-fn Trial.run(self, levels: [F64], states: [CellState], options: Options) -> Run {
-  run_audited(
-    levels,
-    states,
-    options,
-    (edit cells) => Ground.update(edit cells),
-    (proposed, edit outflows) => Ground.apply(proposed, edit outflows),
-    @preconditioning,
-    (imbalances, edit changes) => Ground.precondition(imbalances, edit changes),
-  )
-}
-
 // With no sources, the fixed cell floods all the low ground that it can reach, and no hill.
 fn solve_lake(trial: Trial, options: Options) -> Report {
   terrain = hills(trial.width, trial.height, trial.seed)
   (levels, states) = trial.start()
-  solved = with Ground = copy terrain { trial.run(levels, states, options) }
+  solved = with Ground = copy terrain {
+    run_ground(levels, states, none, options, trial.preconditioning)
+  }
+
   if solved.report.outcome is :converged {
     for cell in terrain.network.reach(0, i => terrain.bedrock[i] < 10.0) {
       expect solved.states[cell] is not :dry and solved.levels[cell].is_near(10.0, 1e-3)
@@ -693,10 +572,16 @@ fn solve_farmland(trial: Trial, level_tolerance: F64 = 0.0) -> Report {
   var terrain = farmland(trial.width, trial.height, trial.seed)
   (levels, states) = trial.start()
   options = Options { ..trial.options(), level_tolerance }
-  solved = with Ground = edit terrain { trial.run(levels, states, options) }
+  solved = with Ground = edit terrain {
+    run_ground(levels, states, none, options, trial.preconditioning)
+  }
+
   match solved.report.outcome {
     :converged => {
-      again = with Ground = edit terrain { trial.run(solved.levels, solved.states, options) }
+      again = with Ground = edit terrain {
+        run_ground(solved.levels, solved.states, none, options, trial.preconditioning)
+      }
+
       if again.keeps_start(options) {
         expect again.report.outcome == :converged and again.report.history.size == 1
       }
@@ -762,7 +647,13 @@ test "it finds the levels that a terrain's wells and rain were worked out from" 
 
   options = Options { ..tight, reduction: min(trial.options().reduction, tight.reduction) }
   with Ground = take terrain {
-    solved = trial.run(List.filled(size, wanted[0]), first_fixed(size), options)
+    solved = run_ground(
+      List.filled(size, wanted[0]),
+      first_fixed(size),
+      none,
+      options,
+      trial.preconditioning,
+    )
     expect solved.report.outcome == :converged and are_near(solved.levels, wanted, 1e-6)
   }
 }
@@ -773,13 +664,7 @@ fn expect_film(drop: F64, depth: F64, first_depth: F64) {
   var terrain = Terrain { bedrock: [0.0, bedrock], network: line([0.0; 2], [1.0]) }
   terrain.hold_at([10.0, bedrock + depth])
   solved = with Ground = take terrain {
-    run_with(
-      [10.0, bedrock + first_depth],
-      first_fixed(2),
-      tight,
-      (edit cells) => Ground.update(edit cells),
-      (proposed, edit outflows) => Ground.apply(proposed, edit outflows),
-    )
+    run_ground([10.0, bedrock + first_depth], first_fixed(2), none, tight, :by_diagonal)
   }
 
   expect solved.report.outcome == :converged and solved.states == first_fixed(2)
@@ -808,6 +693,7 @@ test "a mishap at any call leaves a report of the rounds that were checked" {
     run_audited(
       levels,
       states,
+      none,
       Options { ..tight, flip_limit: 2, patience: 10 },  // So it lasts at least 20 rounds.
       (edit cells) => {
         updates += 1
@@ -840,15 +726,11 @@ test "a mishap at any call leaves a report of the rounds that were checked" {
 // A well draws on a fixed cell. Apart from them lies a pond of two cells, which gains `gain`.
 fn run_well_and_pond(gain: F64, options: Options) -> Run {
   network = line([0.0, 0.0, 0.0, -250.0]).beside(line([gain, 0.0]))
-  run_from(network, [500.0, 500.0, 500.0, 500.0, 510.0, 510.0], first_fixed(6), options)
+  run_plain(network, [500.0, 500.0, 500.0, 500.0, 510.0, 510.0], first_fixed(6), options)
 }
 
 test "a pond that's within the tolerances stays where it is, and the rest is solved" {
-  options = Options {
-    ..Options.new(1e-3),
-    reduction: each(0.1, 1e-8),
-    max_change: each(F64.infinity(), 0.5),
-  }
+  options = Options { ..usual, reduction: each(0.1, 1e-8), max_change: each(F64.infinity(), 0.5) }
 
   solved = run_well_and_pond(each(5e-4, 1e-3, -1e-3), options)
   expect solved.report.outcome == :converged
@@ -856,7 +738,7 @@ test "a pond that's within the tolerances stays where it is, and the rest is sol
 }
 
 test "a pond that gains more than the tolerances is cut off" {
-  options = Options { ..Options.new(1e-3), reduction: each(0.1, 1e-8) }
+  options = Options { ..usual, reduction: each(0.1, 1e-8) }
   expect run_well_and_pond(0.02, options).report.outcome is :failed(:cut_off(4 | 5))
 }
 
@@ -865,7 +747,7 @@ test "a lone cell that's within the tolerances isn't blamed or moved for a dry c
   report = run_with(
     [500.0, 500.0],
     [:wet, :dry],
-    Options { ..Options.new(1e-3), max_change: each(F64.infinity(), 0.5) },
+    Options { ..usual, max_change: each(F64.infinity(), 0.5) },
     (edit cells) => {
       expect cells[0].level == 500.0
       network.update(edit cells)
@@ -912,7 +794,7 @@ fn run_beside_ponds(trial: Trial, ponds: [Pond], total: F64, options: Options) -
   }
 
   with Ground = take terrain {
-    (trial.run(levels, first_fixed(levels.size), options), wanted)
+    (run_ground(levels, first_fixed(levels.size), none, options, trial.preconditioning), wanted)
   }
 }
 
@@ -953,8 +835,8 @@ test "a pond within the tolerances does no harm if the iterations run out before
   var network = line([0.0; 40]).beside(line([0.0; 2]))
   network.sources[39] = -250.0
   network.sources[40] = 9e-4
-  options = Options { ..Options.new(1e-3), reduction: 1e-8, max_iterations: each(35..50) }
-  solved = run_from(network, [500.0; 42], first_fixed(42), options)
+  options = Options { ..usual, reduction: 1e-8, max_iterations: each(35..50) }
+  solved = run_plain(network, [500.0; 42], first_fixed(42), options)
   expect solved.report.outcome == :converged
   expect are_near(solved.levels[39..], [402.5, 500.0, 500.0], 0.05)
 }
@@ -962,8 +844,8 @@ test "a pond within the tolerances does no harm if the iterations run out before
 test "a closed basin with a well is cut off, though the iterations run out before they find it" {
   var basin = grid(10, 10, 100.0)
   basin.sources[0] = -100.0
-  options = Options { ..Options.new(1e-3), max_iterations: 10 }
-  report = run_from(basin, [500.0; 100], [CellState.wet; 100], options).report
+  options = Options { ..usual, max_iterations: 10 }
+  report = run_plain(basin, [500.0; 100], [CellState.wet; 100], options).report
   expect report.outcome == :failed(:cut_off(report.worst_cells[0].cell))
 }
 
@@ -980,30 +862,20 @@ test "a closed basin that can't balance is cut off, whatever the options" (trial
   }
 
   report =
-    run_from(basin, List.filled(size, 500.0), List.filled(size, CellState.wet), options).report
+    run_plain(basin, List.filled(size, 500.0), List.filled(size, CellState.wet), options).report
   expect report.outcome is :failed(:cut_off(_))
 }
 
 // One or two joined cells start at 500, and each gets rain of 5. For a level of the first,
 // `outlet` gives what it loses, and its leakage.
 fn run_rainy_pocket(size: Size, options: Options, outlet: fn(F64) -> (F64, F64)) -> Run {
-  network = line(List.filled(size, 5.0))
-  run_with(
-    List.filled(size, 500.0),
-    List.filled(size, CellState.wet),
-    options,
-    (edit cells) => {
-      _ = network.update(edit cells)
-      (lost, leakage) = outlet(cells[0].level)
-      cells[0].source -= lost
-      cells[0].leakage = leakage
-      true
-    },
-    (proposed, edit outflows) => network.apply(proposed, edit outflows),
-  )
+  (levels, states) = (List.filled(size, 500.0), List.filled(size, CellState.wet))
+  run_adjusted(line(List.filled(size, 5.0)), levels, states, none, options, (edit cells) => {
+    (lost, leakage) = outlet(cells[0].level)
+    cells[0].source -= lost
+    cells[0].leakage = leakage
+  })
 }
-
-const paced = Options { ..Options.new(1e-3), max_change: 0.5 }
 
 test "a pocket fills to a spring that's many rounds away" {
   wanted: List<F64> = each([510.10, 510.15], [510.05])
@@ -1052,7 +924,7 @@ data Pace { is_damped: Bool, is_impatient: Bool, has_fine_steps: Bool }
 
 fn Pace.options(self, max_rounds: Int) -> Options {
   Options {
-    ..Options.new(1e-3),
+    ..usual,
     max_rounds,
     max_change: 0.3,
     max_damping: if @is_damped { 0.4 } else { 1.0 },
@@ -1070,29 +942,22 @@ fn run_basins(basins: [Basin], first_sill: Sill, other_sills: Sill, options: Opt
       network.beside(line(List.filled(basin.size - 1, 0.0) + [basin.sign() * F64(basin.rate)]))
   }
 
-  run_with(
-    List.filled(network.sources.size, 500.0),
-    List.filled(network.sources.size, CellState.wet),
-    options,
-    (edit cells) => {
-      _ = network.update(edit cells)
-      for i, basin in basins {
-        edit cell = cells[firsts[i]]
-        sill = 500.0 + basin.sign() * F64(basin.distance) * options.max_damping * options.max_change
-        if basin.sign() * (cell.level - sill) <= 0.0 { continue }
-        match if i == 0 { first_sill } else { other_sills } {
-          :spring => {
-            (cell.source, cell.leakage) = (cell.source - 100.0 * (cell.level - sill), 100.0)
-          }
-          :pump => cell.source -= 2.0 * basin.sign() * F64(basin.rate)
-          :nothing => {}
+  size = network.sources.size
+  (levels, states) = (List.filled(size, 500.0), List.filled(size, CellState.wet))
+  run_adjusted(network, levels, states, none, options, (edit cells) => {
+    for i, basin in basins {
+      edit cell = cells[firsts[i]]
+      sill = 500.0 + basin.sign() * F64(basin.distance) * options.max_damping * options.max_change
+      if basin.sign() * (cell.level - sill) <= 0.0 { continue }
+      match if i == 0 { first_sill } else { other_sills } {
+        :spring => {
+          (cell.source, cell.leakage) = (cell.source - 100.0 * (cell.level - sill), 100.0)
         }
+        :pump => cell.source -= 2.0 * basin.sign() * F64(basin.rate)
+        :nothing => {}
       }
-
-      true
-    },
-    (proposed, edit outflows) => network.apply(proposed, edit outflows),
-  ).report
+    }
+  }).report
 }
 
 fn Basin.sign(self) -> F64 {
@@ -1183,13 +1048,13 @@ test "a pocket that no step has found is cut off, if it's draining at full pace 
   var network = line([0.0; 2]).beside(line([0.0; 20]))
   network.sources[21] = -500.0
   options = Options { ..paced, max_iterations: 5, max_rounds: 50 }
-  report = run_from(network, [500.0; 22], first_fixed(22), options).report
+  report = run_plain(network, [500.0; 22], first_fixed(22), options).report
   expect report.outcome is :failed(:cut_off(2..=21)) and report.history.size == 50
 }
 
 test "a pond whose gain is mere rounding isn't blamed when max_change uses up the rounds" {
   network = line([0.0, 1e6]).beside(line([0.1, 0.2, -0.3]))
   options = Options { ..paced, cell_tolerance: 0.0, max_rounds: 5 }
-  expect run_from(network, [500.0; 5], first_fixed(5), options).report.outcome
+  expect run_plain(network, [500.0; 5], first_fixed(5), options).report.outcome
     == :failed(:out_of_rounds)
 }

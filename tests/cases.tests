@@ -1,61 +1,26 @@
 // Worked examples, of the rules and of the limits that README.md gives.
 
 import ../solver/balance { Budget }
-import ../solver/model { Cell, CellState }
-import ../solver/networks { Network, first_fixed, line }
+import ../solver/model { CellState }
+import ../solver/networks { first_fixed, line }
 import ../solver/options { Options }
 import ../solver/problem { Problem }
 import ../solver/terrains { Ground, Terrain }
 import ../solver/transcripts { Run }
-import ../solver/wells { Well }
-import ./runs { expect_solved, run_audited, run_by, run_ground, usual, well }
+import ./runs { expect_solved, run_adjusted, run_by, run_ground, run_refused, usual, well }
 
-// `adjust` adds what the network leaves out, such as a spring.
-fn run_adjusted(
-  network: Network,
-  levels: [F64],
-  states: [CellState],
-  wells: [Well],
-  options: Options,
-  adjust: fn(edit [Cell]),
-) -> Run {
-  run_audited(
-    levels,
-    states,
-    wells,
-    options,
-    (edit cells) => {
-      _ = network.update(edit cells)
-      adjust(edit cells)
-      true
-    },
-    (proposed, edit outflows) => network.apply(proposed, edit outflows),
-    :by_diagonal,
-    (_, edit _changes) => false,
-  )
-}
-
-fn expect_refused(levels: [F64], states: [CellState], options: Options, problem: Problem) {
-  report = run_audited(
-    levels,
-    states,
-    [well(0, 250.0, 490.0)],
-    options,
-    (edit _cells) => panic("update was called"),
-    (_, edit _outflows) => panic("apply was called"),
-    :by_diagonal,
-    (_, edit _changes) => panic("precondition was called"),
-  ).report
+fn expect_named(levels: [F64], states: [CellState], options: Options, problem: Problem) {
+  report = run_refused(levels, states, [well(0, 250.0, 490.0)], options)
   expect report.outcome == :failed(problem)
   expect report.history.is_empty() and report.yields.is_empty()
 }
 
 test "bad arguments are named in order" {
   no_rounds = Options { ..usual, max_rounds: 0 }
-  expect_refused([500.0, F64.nan()], [:fixed], no_rounds, :bad_option("max_rounds"))
-  expect_refused([500.0, F64.nan()], [:fixed], usual, :wrong_size)
-  expect_refused([500.0, F64.nan()], [:fixed, :wet], usual, :bad_level(1))
-  expect_refused([500.0, 500.0], [:fixed, :wet], usual, :bad_well(0))
+  expect_named([500.0, F64.nan()], [:fixed], no_rounds, :bad_option("max_rounds"))
+  expect_named([500.0, F64.nan()], [:fixed], usual, :wrong_size)
+  expect_named([500.0, F64.nan()], [:fixed, :wet], usual, :bad_level(1))
+  expect_named([500.0, 500.0], [:fixed, :wet], usual, :bad_well(0))
 }
 
 test "a source in a fixed cell is left out of the budget" {

@@ -5,24 +5,15 @@ import random
 import ../solver/model { CellState, Preconditioning }
 import ../solver/networks { Network, are_near, first_column_fixed, first_fixed, grid, line }
 import ../solver/options { Options }
-import ../solver/transcripts { Run }
 import ../solver/wells { Well }
-import ./runs { Trial, expect_solved, pick, run, run_by, usual, well }
-
-const clay = 0.0001
+import ./runs { Trial, clay, expect_solved, pick, run, run_by, run_level, usual, watchful, well }
 
 // The default options, with `level_tolerance` off and on.
-fn defaults() -> Options { Options { ..usual, level_tolerance: each(0.0, 0.001) } }
-
-// All the cells start at 500, and the first is fixed.
-fn run_line(network: Network, wells: [Well], options: Options) -> Run {
-  size = network.sources.size
-  run(network, List.filled(size, 500.0), first_fixed(size), wells, options)
-}
+fn defaults() -> Options { each(usual, watchful) }
 
 test "two wells behind clay share the rain at their lowest level" {
   network = line([0.0, 0.0, 0.0, 50.0, 5.0, 0.0], [0.01, 500.0, 0.01, 500.0, 500.0])
-  solved = run_line(network, [well(3, 1000.0, 490.0), well(4, 10.0, 490.0)], defaults())
+  solved = run_level(network, [well(3, 1000.0, 490.0), well(4, 10.0, 490.0)], defaults())
   expect solved.report.outcome == :converged and are_near(solved.report.yields, [50.05, 5.0], 0.005)
   expect are_near(solved.levels[1..3], [495.0; 2], 0.1)
   expect are_near(solved.levels[3..], [490.0; 3], 0.005)
@@ -31,7 +22,7 @@ test "two wells behind clay share the rain at their lowest level" {
 test "a well behind clay drains its sand, and the sand beyond" {
   network = line([0.0; 6], [clay, 100.0, 100.0, clay, 100.0])
   wells = [well(3, 100.0, 495.0), well(4, 250.0, 499.0)]
-  solved = run_line(network, wells, Options { ..usual, level_tolerance: 0.001 })
+  solved = run_level(network, wells, watchful)
   expect_solved(solved, [0.0005, 0.0], [500.0, 495.0, 495.0, 495.0, 495.0, 495.0])
 }
 
@@ -46,7 +37,7 @@ test "loose steps that each leave most of the imbalance don't crawl to a stall" 
     well(5, 1000.0, 495.0),
     well(1, 1000.0, 495.0),
   ]
-  report = run_line(network, wells, defaults()).report
+  report = run_level(network, wells, defaults()).report
   expect report.outcome == :converged and report.history.size < 10
 }
 

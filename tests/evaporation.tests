@@ -7,9 +7,7 @@ import ../solver/networks { Network, first_column_fixed, first_fixed, grid, line
 import ../solver/options { Options }
 import ../solver/transcripts { Run }
 import ../solver/wells { Well }
-import ./runs { Trial, draw_wells, expect_solved, pick, run_audited, usual }
-
-const watchful = Options { ..usual, level_tolerance: 0.001 }
+import ./runs { Trial, draw_wells, expect_solved, pick, run_adjusted, usual, watchful }
 
 // A cell that evaporates `rate` at `top` and above, falling in a straight line to nothing at
 // `bottom`.
@@ -24,19 +22,15 @@ fn Pan.evaporate(self, edit cell: Cell) {
 data Basin { network: Network, pans: List<Pan>, states: List<CellState> }
 
 fn Basin.run(self, options: Options = usual, wells: [Well] = [], start: F64 = 500.0) -> Run {
-  run_audited(
+  run_adjusted(
+    @network,
     List.filled(@states.size, start),
     @states,
     wells,
     options,
     (edit cells) => {
-      _ = @network.update(edit cells)
       for pan in @pans { pan.evaporate(edit cells[pan.cell]) }
-      true
     },
-    (proposed, edit outflows) => @network.apply(proposed, edit outflows),
-    :by_diagonal,
-    (_, edit _changes) => false,
   )
 }
 

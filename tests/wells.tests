@@ -1,7 +1,6 @@
 // Whole solves with wells. Each is audited against what the model really answered.
 
 import random
-import ../aquifer
 import ../solver/model { CellState, Preconditioning }
 import ../solver/networks { Link, Network, River, are_near, first_fixed, line, tangle }
 import ../solver/options { Options }
@@ -10,12 +9,13 @@ import ../solver/terrains { Ground, Terrain, farmland, hills }
 import ../solver/transcripts { Run }
 import ../solver/wells { Well }
 import ./runs {
-  Side, Trial, draw_wells, expect_solved, pick, run, run_audited, run_ground, usual, well,
+  Side, Trial, draw_wells, expect_solved, paced, pick, run, run_ground, run_level, run_refused,
+  run_with, usual, well,
 }
 
 // Four such cells start at 500, and the first is fixed.
 fn run_row(wells: [Well], options: Options = usual) -> Run {
-  run(line([0.0; 4]), [500.0; 4], first_fixed(4), wells, options)
+  run_level(line([0.0; 4]), wells, options)
 }
 
 test "a well that stays above its lowest level yields its whole rate" {
@@ -44,16 +44,7 @@ test "a failure reports the yields of its last check" {
 }
 
 fn expect_refused(wells: [Well], place: Size) {
-  report = run_audited(
-    [500.0; 4],
-    first_fixed(4),
-    wells,
-    usual,
-    (edit _cells) => panic("update was called"),
-    (_, edit _outflows) => panic("apply was called"),
-    each(Preconditioning.all),
-    (_, edit _changes) => panic("precondition was called"),
-  ).report
+  report = run_refused([500.0; 4], first_fixed(4), wells, usual)
   expect report.outcome == :failed(:bad_well(place)) and report.yields.is_empty()
 }
 
@@ -179,20 +170,11 @@ test "wells that ask for nothing change nothing" (trial: Trial) {
   var rng = random.stream(trial.seed, 5)
   idle = draw_wells(edit rng, 1, size, 2.0).map(drawn => Well { ..drawn, rate: 0.0 })
   terrain = farmland(trial.width, trial.height, trial.seed)
-  var levels = List.filled(size, 10.0), states = first_fixed(size)
+  (levels, states) = (List.filled(size, 10.0), first_fixed(size))
   solved = with Ground = copy terrain { run_ground(levels, states, idle, usual, :by_diagonal) }
-  report = with Ground = copy terrain {
-    aquifer.solve(
-      edit levels,
-      edit states,
-      usual,
-      (edit cells) => Ground.update(edit cells),
-      (proposed, edit outflows) => Ground.apply(proposed, edit outflows),
-    )
-  }
-
-  expect solved.levels == levels and solved.report.outcome == report.outcome
-  expect solved.report.history == report.history
+  plain = with Ground = copy terrain { run_ground(levels, states, none, usual, :by_diagonal) }
+  expect solved.levels == plain.levels and solved.report.outcome == plain.report.outcome
+  expect solved.report.history == plain.report.history
 }
 
 test "damped steps get past a lowest level that the answer is only just beyond" {
@@ -206,8 +188,6 @@ test "damped steps get past a lowest level that the answer is only just beyond" 
   )
   expect_solved(risen, [250.0], [500.0, 497.5, 495.0, 492.5])
 }
-
-const paced = Options { ..usual, max_change: 0.5 }
 
 // One or two joined cells start at 500, and share rain of `gain`. The well is in the last.
 fn run_pond(size: Size, gain: F64, rate: F64, lowest_level: F64, options: Options) -> Run {
@@ -250,18 +230,16 @@ test "a pocket that gains more than its well's rate, or loses water, is cut off"
 test "with max_change, what a well leaves over fills a pocket to its spring" {
   size = each(1, 2)
   pond = line(List.filled(size, 10.0 / F64(size)))
-  solved = run_audited(
+  solved = run_with(
     List.filled(size, 500.0),
     List.filled(size, CellState.wet),
-    [well(0, 8.0, each(480.0, 505.2))],
     paced,
     (edit cells) => {
       spring = River { cell: 0, stage: 510.0, conductance: 100.0 }
       Network { ..pond, rivers: [spring].filter(_ => cells[0].level > 510.0) }.update(edit cells)
     },
     (proposed, edit outflows) => pond.apply(proposed, edit outflows),
-    :by_diagonal,
-    (_, edit _changes) => false,
+    wells: [well(0, 8.0, each(480.0, 505.2))],
   )
   expect_solved(solved, [8.0], [510.02, 510.07][..size])
 }
