@@ -287,3 +287,15 @@ pub fn draw_wells(edit rng: random.Rng, first: Size, size: Size, low: F64) -> Li
     lowest_level: low + if rng.chance(0.5) { F64(rng.below(11)) } else { 10.0 * rng.float() },
   })
 }
+
+// Any of these options lets a confined aquifer be solved in the end.
+pub fn draw_options(edit rng: random.Rng) -> Options {
+  Options {
+    ..Options.new(1e-7),
+    budget_tolerance: 0.0,
+    max_rounds: 2000,
+    reduction: pick(edit rng, [1e-300, 1e-8, 0.1, 0.1]),
+    max_damping: pick(edit rng, [0.3, 1.0, 1.0]),
+    max_change: pick(edit rng, [0.5, 3.0, F64.infinity()]),
+  }
+}
