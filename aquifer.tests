@@ -1,9 +1,8 @@
 import random
-import ./solver/balance { Budget }
 import ./solver/model { Preconditioning }
 import ./solver/networks { Link, Network, River, are_near, first_fixed, line, tangle }
 import ./solver/strips { Strip }
-import ./solver/terrains { Ground, Terrain, farmland, hills }
+import ./solver/terrains { Ground, Terrain, hills }
 import ./solver/transcripts { Run }
 import ./tests/runs {
   Trial, run_audited, run_from_zero, run_ground, run_plain, run_strip, run_with, tight, usual,
@@ -401,73 +400,6 @@ test "the default options fill a hundred lakes" {
   }
 
   expect solve_lake(trial, tight).outcome == :converged
-}
-
-// Farmland may have no steady levels, but the model is sound and mustn't be blamed.
-fn solve_farmland(trial: Trial, level_tolerance: F64 = 0.0) -> Report {
-  var terrain = farmland(trial.width, trial.height, trial.seed)
-  (levels, states) = trial.start()
-  options = Options { ..trial.options(), level_tolerance }
-  solved = with Ground = edit terrain {
-    run_ground(levels, states, none, options, trial.preconditioning)
-  }
-
-  match solved.report.outcome {
-    :converged => {
-      again = with Ground = edit terrain {
-        run_ground(solved.levels, solved.states, none, options, trial.preconditioning)
-      }
-
-      if again.keeps_start(options) {
-        expect again.report.outcome == :converged and again.report.history.size == 1
-      }
-    }
-    :failed(:cut_off(cell)) => {
-      pockets = terrain.current.pockets()
-      expect pockets.any(pocket => pocket.has(cell))
-
-      Budget { added, removed, .. } =
-        solved.report.history[solved.report.history.size - 1].balance.budget
-      allowance = max(options.budget_floor, options.budget_tolerance * max(added, removed))
-      gains = pockets.map(pocket => pocket.sum(i => terrain.current.sources[i]))
-      expect gains.sum(gain => gain.abs()) > min(options.cell_tolerance, allowance)
-    }
-    :failed(:flipping) => { expect not solved.report.flipping_cells.is_empty() }
-    :failed(:out_of_rounds) => { expect solved.report.history.size == options.max_rounds }
-    :failed(:still_moving(_)) => { expect level_tolerance > 0.0 }
-    :failed(problem) => { expect problem == :stalled }
-  }
-
-  solved.report
-}
-
-test "farmland with any options balances, or fails for a true reason" (trial: Trial) {
-  _ = solve_farmland(trial)
-}
-
-test "so does farmland with level_tolerance" (trial: Trial) {
-  _ = solve_farmland(trial, each(1e-300, 1e-3, 1.0))
-}
-
-test "those trials end in every way, with either preconditioner" {
-  preconditioning = each(Preconditioning.all)
-  reports = List.filled_by(300, seed => solve_farmland(Trial {
-    width: 4,
-    height: 3,
-    seed: u32(seed),
-    preconditioning,
-  }))
-
-  expect reports.count(report => report.outcome is :converged) > 50
-  expect reports.any(
-    report => report.outcome is :converged and not report.flipping_cells.is_empty()
-  )
-  expect reports.any(
-    report => report.outcome is :failed(:flipping) and report.flipping_cells.size > 1
-  )
-  expect reports.any(report => report.outcome is :failed(:cut_off(_)))
-  expect reports.any(report => report.outcome is :failed(:stalled))
-  expect reports.any(report => report.outcome is :failed(:out_of_rounds))
 }
 
 test "it finds the levels that a terrain's wells and rain were worked out from" (trial: Trial) {

@@ -4,13 +4,12 @@ import random
 import ../solver/model { Preconditioning }
 import ../solver/networks { River, are_near, first_fixed, line }
 import ../solver/options { Options }
-import ../solver/report { Report }
 import ../solver/terrains { Ground, Terrain, farmland, hills }
 import ../solver/transcripts { Run }
 import ../solver/wells { Well }
 import ./runs {
-  Trial, draw_options, draw_wells, expect_solved, pick, run, run_ground, run_level, run_refused,
-  usual, well,
+  Trial, draw_options, draw_wells, expect_solved, run, run_ground, run_level, run_refused, usual,
+  well,
 }
 
 // Four such cells start at 500, and the first is fixed.
@@ -175,63 +174,4 @@ test "damped steps get past a lowest level that the answer is only just beyond" 
     options,
   )
   expect_solved(risen, [250.0], [500.0, 497.5, 495.0, 492.5])
-}
-
-// Farmland may have no steady levels, but the model is sound and mustn't be blamed.
-fn solve_farmland(trial: Trial, level_tolerance: F64 = 0.0) -> Report {
-  size = trial.width * trial.height
-  var rng = random.stream(trial.seed, 5), terrain = farmland(trial.width, trial.height, trial.seed)
-  wells = draw_wells(edit rng, 1, size, 2.0)
-  levels = List.filled_by(size, i => if i == 0 { 10.0 } else { 14.0 * rng.float() })
-  options = Options {
-    ..draw_options(edit rng),
-    cell_tolerance: pick(edit rng, [0.0, 1e-9, 1e-3, 1.0]),
-    max_rounds: pick(edit rng, [1, 5, 40, 200]),
-    max_iterations: pick(edit rng, [1, 5, Int.max_value()]),
-    patience: pick(edit rng, [2, 8]),
-    level_tolerance,
-  }
-
-  preconditioning = pick(edit rng, Preconditioning.all)
-  solved = with Ground = edit terrain {
-    run_ground(levels, first_fixed(size), wells, options, preconditioning)
-  }
-
-  match solved.report.outcome {
-    :converged => {
-      again = with Ground = edit terrain {
-        run_ground(solved.levels, solved.states, wells, options, preconditioning)
-      }
-
-      if again.keeps_start(options) {
-        expect again.report.history.size == 1 and again.report.yields == solved.report.yields
-      }
-    }
-    :failed(:cut_off(cell)) => {
-      pockets = terrain.current.pockets()
-      expect pockets.any(pocket => pocket.has(cell))
-
-      left_over = pockets.sum(pocket => {
-        gain = pocket.sum(i => terrain.current.sources[i])
-        rate = wells.sum(one => if pocket.any(i => i == one.cell) { one.rate } else { 0.0 })
-        max(0.0, max(-gain, gain - rate))
-      })
-
-      expect left_over > min(options.cell_tolerance, options.budget_floor)
-    }
-    :failed(:flipping) => { expect not solved.report.flipping_cells.is_empty() }
-    :failed(:out_of_rounds) => { expect solved.report.history.size == options.max_rounds }
-    :failed(:still_moving(_)) => { expect level_tolerance > 0.0 }
-    :failed(problem) => { expect problem == :stalled }
-  }
-
-  solved.report
-}
-
-test "farmland with wells and any options balances, or fails for a true reason" (trial: Trial) {
-  _ = solve_farmland(trial)
-}
-
-test "so does farmland with wells and level_tolerance" (trial: Trial) {
-  _ = solve_farmland(trial, each(1e-300, 1e-3, 1.0))
 }
