@@ -118,7 +118,7 @@ test "a closed basin within the tolerances isn't blamed if a dry cell tips the b
   expect reason_for([dry, wet(6e-7)]) == :stalled
 }
 
-const watchful = Options { ..impatient, level_tolerance: 1e-3 }
+const watching_steps = Options { ..impatient, level_tolerance: 1e-3 }
 
 // The imbalance never changes, and a last round follows that hasn't taken its step.
 fn steps(changes: [F64], repeated_flips: Size = 0) -> List<Round> {
@@ -133,25 +133,26 @@ fn steps(changes: [F64], repeated_flips: Size = 0) -> List<Round> {
 test "steps that keep shrinking are no stall, however slowly, but only with level_tolerance" {
   ratio = each(0.5, -0.5, 0.99999)
   history = steps(List.filled_by(each(5..30), i => ratio.powi(i)), each(0, 1))
-  expect not has_stalled(history, watchful) and has_stalled(history, impatient)
+  expect not has_stalled(history, watching_steps) and has_stalled(history, impatient)
 }
 
 test "steps that shrink unevenly are no stall, unless cells keep flipping" {
   changes = [9.0, 5.0, 7.0, 3.0, 4.0]
-  expect not has_stalled(steps(changes), watchful) and has_stalled(steps(changes, 1), watchful)
+  expect not has_stalled(steps(changes), watching_steps)
+    and has_stalled(steps(changes, 1), watching_steps)
 }
 
 test "steps that stay the same, swing or grow are a stall" {
-  expect has_stalled(steps(List.filled(5, each(0.0, 2.0))), watchful)
-  expect has_stalled(steps([2.0, -2.0, 2.0, -2.0, 2.0]), watchful)
-  expect has_stalled(steps([1.0, 2.0, 3.0, 4.0, 5.0]), watchful)
+  expect has_stalled(steps(List.filled(5, each(0.0, 2.0))), watching_steps)
+  expect has_stalled(steps([2.0, -2.0, 2.0, -2.0, 2.0]), watching_steps)
+  expect has_stalled(steps([1.0, 2.0, 3.0, 4.0, 5.0]), watching_steps)
 }
 
 test "steps that repeat are a stall within a few turns, whatever their cycle" (beats: Beats) {
   var changes = List<F64>(), has_ended = false
-  for i in 0..5 * max(watchful.patience, beats.size) {
+  for i in 0..5 * max(watching_steps.patience, beats.size) {
     changes.push(F64(beats[i % beats.size].change))
-    has_ended = has_ended or has_stalled(steps(changes), watchful)
+    has_ended = has_ended or has_stalled(steps(changes), watching_steps)
   }
 
   expect has_ended

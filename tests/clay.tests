@@ -1,5 +1,4 @@
-// Wells in sand that's parted by clay. Each solve is audited against what the model really
-// answered.
+// Wells in sand that's parted by clay.
 
 import random
 import ../solver/model { CellState, Preconditioning }

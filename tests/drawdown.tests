@@ -1,5 +1,4 @@
-// How far down wells may take the water. Each solve is audited against what the model really
-// answered.
+// How far down wells may take the water.
 
 import random
 import ../solver/model { Preconditioning }

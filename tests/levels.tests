@@ -1,4 +1,4 @@
-// Whole solves with `level_tolerance`. Each is audited against what the model really answered.
+// Whole solves with `level_tolerance`.
 
 import random
 import ../aquifer
