@@ -32,10 +32,6 @@ These are the ones that neither SPEC.md nor README.md gives. A step is *fine* if
 `reduction` of 1e-6 or less, and otherwise it's *loose*.
 
 ### Arguments and answers
-- The caller gives the tolerance for a cell. By default the whole aquifer may be out by that much, or
-  by 0.001% of what its sources add or remove if that's more.
-- The default `reduction` is 0.1. A cell keeps flipping once it has dried or rewetted `flip_limit`
-  times, which is 4 by default.
 - Bad arguments fail the solve before the model is called. Options are named first, then sizes, then
   levels and then wells. Every starting level has to be finite, even a dry cell's.
 - The budget takes the fixed cells' flows as one net figure, and ignores a source in a fixed cell. A
